@@ -1,0 +1,48 @@
+// What has been spent of the allowances. Every byte is paid for here before it's released.
+import bytes { Bytes }
+import ./tariff { Period }
+
+data Spending { period_end: Moment, bytes: Size }
+
+// Nothing is ever forgotten, so a clock that's set back can't find a period unspent. It only grows
+// by two entries a day.
+pub type Account { history: List<Spending> = [] }
+
+pub Account is Bytes
+
+pub data OverAllowance {}
+
+pub fn Account.new() -> Account { Account {} }
+
+// Counts what was paid in every period that ends after this one starts. That's usually just this
+// one. But if the hours or the time zone have changed, it includes any period that overlaps, and if
+// the clock has gone back, all the later ones.
+pub fn Account.spent(self, period: Period) -> Int {
+  @history.sum(entry => if entry.period_end > period.start { Int(entry.bytes) } else { 0 })
+}
+
+pub fn Account.left(self, period: Period) -> Size {
+  claim result == max(period.allowance - @spent(period), 0)
+
+  Size(max(period.allowance - @spent(period), 0))
+}
+
+pub fn Account.pay(edit self, period: Period, bytes: Size) {
+  require period.start < period.end
+  claim succeeds == ((old self).spent(period) + bytes <= period.allowance)
+  claim if fails { self == old self }
+  claim if succeeds { @spent(period) == (old self).spent(period) + bytes }
+
+  // No allowance is ever given back, and the bytes count however the periods are redrawn later.
+  claim every other: Period { @spent(other) >= (old self).spent(other) }
+  claim every other: Period {
+    if succeeds and other.start < period.end { @spent(other) == (old self).spent(other) + bytes }
+  }
+
+  if bytes > period.allowance - @spent(period) { fail OverAllowance {} }
+  if @history.last() is some(latest) and latest.period_end == period.end {
+    @history[@history.size - 1].bytes += bytes
+  } else {
+    @history.push(Spending { period_end: period.end, bytes })
+  }
+}
