@@ -1,0 +1,98 @@
+// Decides which of the files that are ready get the allowance, and in what order.
+import ./tariff { Period }
+
+// - `weight`: how many times larger a file may be than one of low importance, and still go first.
+// - `daytime_percent`: how much of the day's allowance a file may use if it could wait for night.
+pub table Importance | weight: Int | daytime_percent: Int {
+  low                | 1           | 0
+  normal             | 10          | 1
+  high               | 100         | 10
+}
+
+// A file that's overdue, or that seems to have stopped changing. `cost` is its parcel's size.
+pub data Candidate { name: Text, cost: Size, importance: Importance, deadline: Moment }
+
+// `left` is what remains of this period's allowance, and `next_allowance` is all of the next one's.
+pub data Terms { now: Moment, period: Period, left: Size, next_allowance: Size }
+
+pub type Verdict =
+  | send
+  | cheaper_overnight
+  | keeping_reserve  // It fits, but only in what's kept for files that fall due.
+  | no_room
+  | too_large  // It's more than any period's whole allowance.
+
+pub data Decision { file: Candidate, verdict: Verdict }
+
+// The end of the night, when what's left of its allowance is about to be lost.
+pub const last_call = 30m
+
+pub fn Terms.is_last_call(self) -> Bool { @period.is_night and @now >= @period.end - last_call }
+
+pub spec fn bytes_sent(decisions: [Decision]) -> Int {
+  decisions.sum(decision => if decision.verdict is :send { decision.file.cost } else { 0 })
+}
+
+// Returns a decision for each file, in the order that they should go.
+pub fn decide(files: [Candidate], terms: Terms) -> List<Decision> {
+  claim is_permutation(result.map(decision => decision.file), files)
+  claim bytes_sent(result) <= terms.left
+
+  // No file that can still wait comes before an overdue one.
+  claim every later in 0..result.size {
+    every earlier in 0..later {
+      if result[later].file.deadline <= terms.now { result[earlier].file.deadline <= terms.now }
+    }
+  }
+
+  // An overdue file goes whenever it fits in what the files before it have left.
+  claim every at, decision in result {
+    if decision.file.deadline <= terms.now {
+      (decision.verdict is :send) == (decision.file.cost <= terms.left - bytes_sent(result[..at]))
+    }
+  }
+
+  queue = files.sorted_by(file => rank(file, terms))
+  var decisions = List<Decision>(), left = terms.left
+  for at, file in queue {
+    invariant decisions.map(decision => decision.file) == queue[..at]
+
+    verdict = verdict_for(file, left, terms)
+    if verdict is :send { left -= file.cost }
+    decisions.push(Decision { file, verdict })
+  }
+
+  decisions
+}
+
+// Overdue files come first, by importance and then by how late they are. Next are those that fall
+// due in this period, and then the rest, each by their size for their importance.
+fn rank(file: Candidate, terms: Terms) -> (Int, Int, Moment) {
+  if file.deadline <= terms.now { return (0, -file.importance.weight, file.deadline) }
+  weighted_cost = file.cost * (Importance.high.weight / file.importance.weight)
+  (if file.deadline < terms.period.end { 1 } else { 2 }, weighted_cost, file.deadline)
+}
+
+fn verdict_for(file: Candidate, left: Size, terms: Terms) -> Verdict {
+  period = terms.period
+  fits_next_period = file.cost <= terms.next_allowance
+  if file.cost > left {
+    return if fits_next_period or file.cost <= period.allowance { :no_room } else { :too_large }
+  }
+
+  if file.deadline <= terms.now or file.deadline < period.end { return :send }
+
+  // This file could wait, so it has to leave something for those that won't be able to.
+  spare = left - file.cost
+  if period.is_night {
+    return if terms.is_last_call() or spare >= period.allowance / 10 {
+      :send
+    } else {
+      :keeping_reserve
+    }
+  }
+
+  if not fits_next_period { return :send }
+  is_small = file.cost * 100 <= period.allowance * file.importance.daytime_percent
+  if is_small and spare >= period.allowance / 2 { :send } else { :cheaper_overnight }
+}

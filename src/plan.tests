@@ -1,0 +1,90 @@
+import ./helpers { march, period_at }
+
+const noon = march(1, "12:00")
+const midnight = march(2, "00:00")
+const next_week = march(8, "12:00")
+
+fn terms_at(now: Moment, left: Size) -> Terms {
+  period = period_at(now)
+  Terms { now, period, left, next_allowance: period_at(period.end).allowance }
+}
+
+fn file(name: Str, cost: Size, deadline: Moment, importance: Importance = :normal) -> Candidate {
+  Candidate { name, cost, importance, deadline }
+}
+
+fn outcome(files: [Candidate], terms: Terms) -> Text {
+  decide(files, terms).map(decision => "{decision.file.name}:{decision.verdict.name}").join(" ")
+}
+
+test "an overdue file goes before a smaller and more important one that can wait" {
+  files = [file("soon", 10, noon + 1ms, :high), file("late", 995, noon, :low)]
+  expect outcome(files, terms_at(noon, 1000)) == "late:send soon:no_room"
+}
+
+test "an overdue file that doesn't fit holds nothing up" {
+  files = [file("big", 900, noon - 2h), file("small", 400, noon - 1h), file("soon", 100, noon + 1h)]
+  expect outcome(files, terms_at(noon, 500)) == "big:no_room small:send soon:send"
+}
+
+test "overdue files go by importance, and then by how late they are" {
+  files = [file("a", 1, noon - 1h), file("b", 2, noon - 2h), file("c", 3, noon, :high)]
+  expect outcome(files, terms_at(noon, 1000)) == "c:send b:send a:send"
+}
+
+test "other files go by their size for their importance, after any that fall due in the period" {
+  files = [
+    file("photo", 30, next_week, :low),
+    file("letter", 200, next_week),
+    file("wages", 2500, next_week, :high),
+    file("order", 4000, midnight + 1h, :low),
+  ]
+
+  expect outcome(files, terms_at(midnight, 10_000))
+    == "order:send letter:send wages:send photo:send"
+}
+
+test "by day, a file that can wait for night only goes if it's small for its importance" {
+  (importance, largest) = each((Importance.low, 0), (Importance.normal, 10), (Importance.high, 100))
+  terms = terms_at(noon, 1000)
+  expect outcome([file("a", Size(largest), next_week, importance)], terms) == "a:send"
+  expect outcome([file("a", Size(largest + 1), next_week, importance)], terms)
+    == "a:cheaper_overnight"
+}
+
+test "files that can wait leave half of the day's allowance" {
+  files = [file("a", 10, next_week), file("b", 10, next_week)]
+  expect outcome(files, terms_at(noon, 510)) == "a:send b:cheaper_overnight"
+}
+
+test "files that can wait leave a tenth of the night's allowance, until its last half hour" {
+  files = [file("a", 9001, next_week)]
+  expect outcome([file("a", 9000, next_week)], terms_at(midnight, 10_000)) == "a:send"
+  expect outcome(files, terms_at(march(2, "05:29"), 10_000)) == "a:keeping_reserve"
+  expect outcome(files, terms_at(march(2, "05:30"), 10_000)) == "a:send"
+}
+
+test "a file doesn't wait for a night that's too small for it" {
+  terms = Terms { ..terms_at(noon, 1000), next_allowance: 0 }
+  expect outcome([file("a", 800, next_week, :low)], terms) == "a:send"
+}
+
+test "a file that no period has room for is told apart from one that has to wait" {
+  files = [file("a", 10_000, noon), file("b", 10_001, noon)]
+  expect outcome(files, terms_at(noon, 1000)) == "a:no_room b:too_large"
+}
+
+type Cost = Int where 0 <= it <= 1200
+type Hours = Int where -3 <= it <= 30
+
+test "files that can wait never change what happens to the overdue ones" (
+  drawn: List<(Cost, Importance, Hours)>,
+  left: Cost,
+  is_night: Bool,
+) {
+  terms = terms_at(if is_night { midnight } else { noon }, left)
+  files =
+    drawn.map(((cost, importance, hours)) => file("", cost, terms.now + 1h * hours, importance))
+  alone = decide(files.filter(each => each.deadline <= terms.now), terms)
+  expect decide(files, terms).first_items(alone.size) == alone
+}
