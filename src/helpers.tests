@@ -1,5 +1,9 @@
+import codec
+import json
+import sha256
 import time
 import zone { Zone }
+import ./parcel { Fingerprint }
 import ./tariff { Period, Tariff }
 
 // Returns a moment in March 2027, in UTC, as in `march(2, "23:00")`.
@@ -23,3 +27,27 @@ pub fn small_tariff() -> Tariff {
 }
 
 pub fn period_at(now: Moment) -> Period { small_tariff().period_at(now) }
+
+pub fn fingerprint(contents: [u8]) -> Fingerprint {
+  Fingerprint { size: contents.size, sha256: sha256.sha256(contents) }
+}
+
+// Plays the far end, as README.md describes it.
+pub data FarEnd { files: Map<Text, List<u8>> = Map() }
+
+// Applies a parcel and returns its file's name. The test fails if any checksum is wrong.
+pub fn FarEnd.receive(edit self, parcel: [u8]) -> Text {
+  (first_line, some(body)) = parcel.cut('\n') else panic("a parcel has a header")
+  header = json.parse(first_line)
+  name = header.at("file").text()
+  edit contents = @files.get_or_insert(name, [])
+  contents.truncate(Size(header.at("from").opt_int() else 0))
+  if header.at("from_sha256").opt_text() is some(earlier) {
+    expect codec.hex(sha256.sha256(contents)) == earlier
+  }
+
+  contents.extend(body)
+  expect contents.size == header.at("size").int()
+  expect codec.hex(sha256.sha256(contents)) == header.at("sha256").text()
+  copy name
+}

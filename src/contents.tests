@@ -1,0 +1,72 @@
+import system { FakeDisk }
+import ./helpers { FarEnd, fingerprint }
+import ./parcel { Released }
+
+with Fs, Disk, FileInfo, FileControl = FakeDisk.new()
+
+fn parcel_for(earlier: [u8]?, now: [u8]) -> Parcel? {
+  io.save("log", now)
+  released = earlier.map(bytes => Released { contents: fingerprint(bytes) })
+  parcel.needed("log", released, read(io.open("log"), earlier?.size else 0))
+}
+
+fn packed(made: Parcel) -> List<u8> {
+  var bytes = List<u8>()
+  pack(io.open("log"), made, chunk => bytes.extend(chunk))
+  bytes
+}
+
+fn body_sent(earlier: Str, now: Str) -> Text? {
+  bytes = packed(try parcel_for(earlier.bytes, now))
+  bytes.cut('\n').1?.utf8_lossy()
+}
+
+test "a whole file is a line of JSON and then its bytes" {
+  made = parcel_for(none, "abc") else panic("it's new")
+  sum = "ba7816bf8f01cfea414140de5dae2223b00361a396177a9cb410ff61f20015ad"
+  expect packed(made).utf8_lossy() == `{"file":"log","size":3,"sha256":"` + sum + "\"}\nabc"
+  expect made.cost() == parcel.cost_of_whole("log", 3)
+}
+
+test "only a file that has just grown is sent as an ending" {
+  expect body_sent("one two", "one two three") == " three"
+  expect body_sent("one two", "One two three") == "One two three"
+  expect body_sent("one two", "one twO three") == "one twO three"
+  expect body_sent("one two", "one") == "one"
+  expect body_sent("one two", "") == ""
+  expect body_sent("one two", "one two") is none
+}
+
+test "a file that grows while it's packed is sent as it was" {
+  made = parcel_for("a".bytes, "ab") else panic("it grew")
+  io.save("log", "abc")
+  expect packed(made).ends_with("\nb")
+}
+
+test "a file that's rewritten or cut while it's packed is refused, even before its ending" {
+  made = parcel_for("a".bytes, "ab") else panic("it grew")
+  io.save("log", each("Ab", "aB", "a", ""))
+  expect packed(made) fails io.Error { reason: :changed, .. }
+}
+
+test "an ending may start and end anywhere in a chunk" {
+  contents = List.filled_by(2 * chunk_size + each(0, 1), i => u8(i % 251))
+  earlier = contents[..chunk_size + each(-1, 0, 1)]
+  made = parcel_for(earlier, contents) else panic("it grew")
+  expect packed(made) == concat([made.header(), contents[earlier.size..]])
+}
+
+test "the far end gets exactly the file, for exactly the cost" (
+  earlier: List<u8>,
+  kept: u8,
+  added: List<u8>,
+) {
+  now = concat([earlier.first_items(Int(kept)), added])
+  var far_end = FarEnd { files: Map.of_pairs([("log", earlier)]) }
+  if parcel_for(earlier, now) is some(made) {
+    expect packed(made).size == made.cost()
+    _ = far_end.receive(packed(made))
+  }
+
+  expect far_end.files["log"] == now
+}

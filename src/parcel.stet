@@ -1,0 +1,72 @@
+// A parcel is one file in the outbox: a line of JSON, and then either a whole file or its new
+// ending.
+import bytes { Bytes }
+import codec
+import json { Json }
+
+// Stands for some bytes, without keeping them.
+pub data Fingerprint { size: Size, sha256: [u8; 32] }
+
+// What has been released of a file. `may_have_more` means that an ending may have gone out after
+// these bytes, so the far end has at least them.
+pub data Released { contents: Fingerprint, may_have_more: Bool = false }
+
+// One pass over a file. `start` covers as many bytes as were released, or all of a shorter file.
+pub data Reading { start: Fingerprint, whole: Fingerprint } where start.size <= whole.size
+
+// `contents` is what the far end will have. If the parcel is an ending, `follows` is the part of
+// that which it leaves out.
+pub data Parcel { name: Text, contents: Fingerprint, follows: Fingerprint? }
+  where (follows?.size else 0) <= contents.size
+
+pub Parcel is Bytes
+pub Released is Bytes
+
+// Returns the parcel that brings the far end up to date, or none if it already is.
+pub fn needed(name: Str, released: Released?, reading: Reading) -> Parcel? {
+  claim if result is some(made) { made.name == name and made.contents == reading.whole }
+
+  // An ending only follows bytes that were released, and that the file still starts with.
+  claim if result?.follows is some(earlier) {
+    released?.contents == earlier and reading.start == earlier
+  }
+
+  // Bytes that were released, and are still there, aren't sent again.
+  claim if released is some(earlier) and reading.start == earlier.contents {
+    result is none or result?.follows == earlier.contents
+  }
+
+  // A change is never passed over.
+  claim (result is none) == (released == Released { contents: reading.whole })
+
+  if released == Released { contents: reading.whole } { return none }
+  follows: Fingerprint? = if released?.contents == reading.start { reading.start } else { none }
+  Parcel { name, contents: reading.whole, follows }
+}
+
+// The offset in the file of the first byte that the parcel carries.
+pub fn Parcel.from(self) -> Size { @follows?.size else 0 }
+
+data Header { file: Text, size: Int, sha256: Text, from: Int?, from_sha256: Text? }
+
+Header is Json
+
+pub fn Parcel.header(self) -> Text {
+  header = Header {
+    file: @name,
+    size: @contents.size,
+    sha256: codec.hex(@contents.sha256),
+    from: @follows?.size,
+    from_sha256: @follows.map(earlier => codec.hex(earlier.sha256)),
+  }
+
+  "{json.encode(header)}\n"
+}
+
+// The header crosses the link too, so it counts against the allowance.
+pub fn Parcel.cost(self) -> Int { @header().size + @contents.size - @from() }
+
+// Returns what a whole file will cost, which doesn't depend on what's in it.
+pub fn cost_of_whole(name: Str, size: Size) -> Int {
+  Parcel { name, contents: Fingerprint { size, sha256: [0; 32] }, follows: none }.cost()
+}
