@@ -1,0 +1,108 @@
+// All that the watcher remembers from one run to the next.
+import bytes { Bytes }
+import system { FileTime }
+import ./account { Account }
+import ./parcel { Parcel, Released }
+import ./rhythm { Rhythm }
+import ./tariff { Period }
+
+// Tells whether a file may have changed, without reading it. `changed` is the kernel's ctime, which
+// no program can put back.
+pub data Stamp { inode: Int, size: Size, modified: FileTime, changed: FileTime }
+
+pub data Tracked {
+  stamp: Stamp?,  // It's none while the file is missing.
+  rhythm: Rhythm,
+  waiting_since: Moment?,  // the first change that hasn't been released
+  released: Released? = none,
+}
+
+// A parcel that has been written to the staging folder, under its number.
+pub data Packed { number: Int, parcel: Parcel, waiting_since: Moment }
+
+// Parcels that have been paid for, and may not have reached the outbox yet.
+pub data Batch { period: Period, parcels: List<Packed> }
+
+pub type State {
+  pub readonly account: Account,
+  pub readonly files: Map<Text, Tracked> = Map(),
+  pub readonly next_number: Int = 1,
+  pub readonly batch: Batch? = none,
+  last_look: Moment,
+}
+
+pub State is Bytes { is_saved = true }
+
+pub fn State.new(now: Moment) -> State { State { account: Account.new(), last_look: now } }
+
+// Notes a file that was found, and returns whether it counts as edited. `was_written` is the
+// system's word that it was, since two writes in one tick of the disk's clock have the same stamp.
+pub fn State.see(edit self, name: Str, stamp: Stamp, was_written: Bool, now: Moment) -> Bool {
+  // A file that's found with an old time, as on the first run, has only just become our business.
+  edited_at = min(max(stamp.changed.moment(), @last_look), now)
+  edit file = @files.get(name) else {
+    @files[name] = Tracked { stamp, rhythm: Rhythm.new(edited_at), waiting_since: edited_at }
+    return true
+  }
+
+  if file.stamp == stamp and not was_written { return false }
+  file.stamp = stamp
+  file.rhythm.add_edit(edited_at)
+  file.waiting_since = file.waiting_since else edited_at
+  true
+}
+
+// What was released of a missing file is remembered, in case it comes back.
+pub fn State.see_missing(edit self, name: Str) {
+  edit file = @files.get(name) else return
+  if file.released is none {
+    @files.swap_remove(name)
+  } else {
+    (file.stamp, file.waiting_since) = (none, none)
+  }
+}
+
+// Ends a look at the files. If the clock has gone back, no file is left waiting for it to catch up.
+pub fn State.finish_look(edit self, now: Moment) {
+  if now < @last_look {
+    for _, edit file in @files {
+      file.waiting_since = file.waiting_since.map(since => min(since, now))
+      if file.rhythm.last_edit > now { file.rhythm.add_edit(now) }
+    }
+  }
+
+  @last_look = now
+}
+
+// Notes that a file turned out to hold just what was already released.
+pub fn State.see_unchanged(edit self, name: Str) { @files[name].waiting_since = none }
+
+// Pays for the parcels, and counts them as released unless `close_batch` says otherwise.
+pub fn State.open_batch(edit self, period: Period, take parcels: List<Packed>) {
+  require @batch is none and period.start < period.end
+
+  @account.pay(period, Size(parcels.sum(packed => packed.parcel.cost())))
+  for packed in parcels {
+    edit file = @files[packed.parcel.name]
+    file.waiting_since = none
+    file.released = Released { contents: packed.parcel.contents }
+  }
+
+  @next_number += parcels.size
+  @batch = Batch { period, parcels }
+}
+
+// Ends the batch. The files of the `withdrawn` parcels wait again, with their old deadlines.
+//
+// A power cut can undo a move to the outbox after the sender has read the parcel. So a withdrawn
+// parcel isn't refunded, and nothing that's sent later relies on whether it arrived.
+pub fn State.close_batch(edit self, withdrawn: [Packed]) {
+  for packed in withdrawn {
+    edit file = @files[packed.parcel.name]
+    if file.stamp is not none { file.waiting_since = packed.waiting_since }
+    file.released =
+      packed.parcel.follows.map(contents => Released { contents, may_have_more: true })
+  }
+
+  @batch = none
+}

@@ -1,0 +1,96 @@
+import ./helpers { fingerprint, march, period_at }
+import ./parcel { Reading }
+
+const noon = march(1, "12:00")
+
+fn stamp_at(moment: Moment) -> Stamp {
+  Stamp { inode: 1, size: 1, modified: FileTime.of(moment), changed: FileTime.of(moment) }
+}
+
+fn State.edit_at(edit self, moment: Moment) {
+  expect @see("a", stamp_at(moment), false, moment)
+  @finish_look(moment)
+}
+
+fn State.release(edit self, contents: Str, follows: Str? = none) -> Packed {
+  made = Parcel {
+    name: "a",
+    contents: fingerprint(contents),
+    follows: follows.map(it => fingerprint(it)),
+  }
+
+  waiting_since = @files["a"].waiting_since else panic("it's waiting")
+  packed = Packed { number: @next_number, parcel: made, waiting_since }
+  @open_batch(period_at(noon), [packed])
+  packed
+}
+
+fn edited_at_noon() -> State {
+  var state = State.new(noon)
+  state.edit_at(noon)
+  state
+}
+
+test "the delay runs from the first change that hasn't been released" {
+  var state = edited_at_noon()
+  state.edit_at(noon + 1h)
+  expect state.files["a"].waiting_since == noon
+  _ = state.release("one")
+  state.close_batch([])
+  expect state.files["a"].waiting_since is none
+  state.edit_at(noon + 2h)
+  expect state.files["a"].waiting_since == noon + 2h
+}
+
+test "the same stamp is only an edit if the system reported a write" {
+  var state = edited_at_noon()
+  expect not state.see("a", stamp_at(noon), false, noon + 1h)
+  expect state.see("a", stamp_at(noon), true, noon + 1h)
+}
+
+test "a file's own time counts, if it's between the last look and now" {
+  (changed, since) = each((noon - 9h, noon), (noon + 1h, noon + 1h), (noon + 9h, noon + 2h))
+  var state = State.new(noon)
+  _ = state.see("a", stamp_at(changed), false, noon + 2h)
+  expect state.files["a"].waiting_since == since
+}
+
+test "a clock that goes back doesn't add to a file's wait" {
+  var state = edited_at_noon()
+  state.finish_look(noon - 900h)
+  expect state.files["a"].waiting_since == noon - 900h
+  expect state.files["a"].rhythm.last_edit == noon - 900h
+}
+
+test "a missing file is forgotten, unless some of it was released" {
+  var state = edited_at_noon()
+  state.see_missing("a")
+  expect state.files.is_empty()
+
+  state.edit_at(noon)
+  _ = state.release("one")
+  state.see_missing("a")
+  expect state.files["a"].released?.contents == fingerprint("one")
+}
+
+test "a withdrawn file keeps its deadline, isn't refunded, and goes whole next time" {
+  var state = edited_at_noon()
+  packed = state.release("one")
+  state.close_batch([packed])
+  expect state.files["a"].waiting_since == noon and state.files["a"].released is none
+  expect state.account.spent(period_at(noon)) == packed.parcel.cost() and state.next_number == 2
+}
+
+test "after a withdrawn ending, even a file that's cut back to its old end is sent" {
+  var state = edited_at_noon()
+  state.close_batch([state.release("one two", follows: "one")])
+  one = fingerprint("one")
+  made = parcel.needed("a", state.files["a"].released, Reading { start: one, whole: one })
+  expect made == Parcel { name: "a", contents: one, follows: one }
+}
+
+test "a batch that's over the allowance changes nothing" {
+  var state = edited_at_noon()
+  expect state.release("x".repeat(1000)) fails account.OverAllowance {}
+  expect state == edited_at_noon()
+}
