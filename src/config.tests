@@ -1,0 +1,39 @@
+import io
+import system { FakeDisk }
+
+with Fs, Disk, FileInfo, FileControl = FakeDisk.new()
+
+const required = """
+  "folders": \{"office": "o"}, "day_allowance": "1.5MB", "night_allowance": 4096,
+  "night_starts": "23:00", "night_ends": "06:00"
+  """
+
+fn config_with(more: Str) -> Config {
+  io.save("worth.json", "\{{required}, {more}}")
+  Config.new(settings.load(() => settings.read_json<Written>("worth.json")), Zone.new_utc())
+}
+
+test "allowances are numbers of bytes, with or without a unit" {
+  tariff = config_with(`"rules": []`).tariff
+  expect tariff.day_allowance == 1_500_000 and tariff.night_allowance == 4096
+}
+
+test "the first rule that matches a file or a folder above it decides" {
+  config = config_with(
+    `"longest_delay": "2d", "rules": [`
+      + `{"files": "office/wages/", "importance": "high", "longest_delay": "1h"},`
+      + `{"files": "*.jpg", "importance": "low"}]`
+  )
+  expect config.priority_of("office/wages/may/slip.jpg")
+    == Priority { importance: :high, longest_delay: 1h }
+  expect config.priority_of("office/yards/bull.jpg")
+    == Priority { importance: :low, longest_delay: 48h }
+  expect config.priority_of("office/letter.odt")
+    == Priority { importance: :normal, longest_delay: 48h }
+}
+
+test "temporary files are ignored, unless the operator says otherwise" {
+  config = config_with(`"ignore": ["office/private/", "!*.part"]`)
+  expect config.ignores(each("office/~$a.docx", "office/.~lock.a.ods#", "office/private/a"), false)
+  expect not config.ignores(each("office/a.docx", "office/pump.part"), false)
+}
