@@ -1,0 +1,108 @@
+// The watcher's own folder, which has the saved state, the outbox and the ledger.
+//
+// A release takes three steps, so that a crash at any point neither overspends nor loses a change:
+// 1. The parcels are written to staging/, and synced.
+// 2. The state is saved, with the payment and the batch.
+// 3. Each parcel is renamed into outbox/. The sender may take it at once, so the sign that this has
+//    happened is that it's gone from staging/.
+import bytes
+import io
+import system
+import ./state { Packed, State }
+import ./tariff { Period }
+
+pub type Depot { folder: io.Folder, lock: io.Lock }
+
+// Starting afresh after any of these would forget what has been spent.
+pub table Refusal | message: Str {
+  in_use          | "another watcher is using it"
+  damaged         | "its state file is damaged"
+  state_missing   | "it has been used before, but its state file is missing"
+  state_behind    | "its outbox has parcels that are newer than its state file"
+}
+
+// A new depot is private, since it will hold copies of files that may be.
+pub fn Depot.open(path: Path) -> Depot {
+  io.make_private_folders(path)
+  folder = io.Folder.open_to_edit(path)
+  lock = folder.lock(0s) catch io.Error { reason: :busy, .. } { fail Refusal.in_use }
+  Depot { folder, lock }
+}
+
+pub fn Depot.load(self) -> State {
+  loaded = if @folder.exists("state") {
+    bytes.try_decode<State>(@folder.read("state")) else fail Refusal.damaged
+  } else {
+    if @folder.exists("ledger.txt") { fail Refusal.state_missing }
+    State.new(Clock.now())
+  }
+
+  @make_folders()
+  for name in @folder.list_names("outbox") {
+    number = name.strip_suffix(".parcel")?.to_int() else continue
+    if number >= loaded.next_number { fail Refusal.state_behind }
+  }
+
+  loaded
+}
+
+pub fn Depot.save(self, state: State) {
+  @folder.save("state", bytes.encode(state))
+
+  // Until the batch's end was saved, removing a parcel would have made it look released.
+  if state.batch is none {
+    @make_folders()
+    for name in @folder.list_names("staging") { @folder.remove("staging/{name}", durable: false) }
+  }
+}
+
+// Writes a parcel where the sender doesn't look. Call `sync_staged` before paying for it.
+pub fn Depot.stage<E>(self, number: Int, fill: fn(fn([u8]) fails io.Error) fails E | io.Error) {
+  @make_folders()
+  @folder.save_with(staged_name(number), durable: false, fill)
+}
+
+pub fn Depot.sync_staged(self, parcels: [Packed]) {
+  @folder.sync_all(parcels.map(packed => staged_name(packed.number)))
+  @folder.sync("staging")
+}
+
+// Finishes the state's batch, which may be from an earlier run, and returns the parcels that were
+// released. Those that missed the period that paid for them are withdrawn. After a failure, call it
+// again.
+pub fn Depot.deliver(self, edit state: State, period: Period) -> List<Packed> {
+  batch = copy state.batch else return []
+  @save(state)
+
+  var released = List<Packed>(), withdrawn = List<Packed>()
+  for packed in batch.parcels {
+    if not @folder.exists(staged_name(packed.number)) {
+      released.push(packed)
+    } else if batch.period == period and period.has(Clock.now()) {
+      @move_to_outbox(packed.number)
+      released.push(packed)
+    } else {
+      withdrawn.push(packed)
+    }
+  }
+
+  @folder.sync_all(["outbox", "staging"])
+  state.close_batch(withdrawn)
+  @save(state)
+  released
+}
+
+fn Depot.move_to_outbox(self, number: Int) {
+  @folder.rename(staged_name(number), "outbox/{parcel_name(number)}", durable: false)
+}
+
+fn Depot.make_folders(self) {
+  for name in ["staging", "outbox"] {
+    if not @folder.exists(name) { @folder.make_folders(name) }
+  }
+}
+
+// The names sort in the order that the parcels have to be applied.
+pub fn parcel_name(number: Int) -> Text { "{number.zero_pad(10)}.parcel" }
+
+fn staged_name(number: Int) -> Text { "staging/{parcel_name(number)}" }

@@ -1,0 +1,93 @@
+import system { FakeDisk, FileTime }
+import tasks
+import ./helpers { fingerprint, period_at }
+import ./parcel { Parcel }
+import ./state { Stamp }
+
+with Fs, Disk, FileInfo, FileControl = FakeDisk.new()
+
+// Returns a state that has just paid for two files, a and b.
+fn pay_for_two(depot: Depot) -> State {
+  now = Clock.now()
+  stamp = Stamp { inode: 1, size: 1, modified: FileTime.of(now), changed: FileTime.of(now) }
+  var state = depot.load(), parcels = List<Packed>()
+  for at, name in ["a", "b"] {
+    _ = state.see(name, stamp, false, now)
+    depot.stage(at + 1, add => add(name))
+    made = Parcel { name, contents: fingerprint(name), follows: none }
+    parcels.push(Packed { number: at + 1, parcel: made, waiting_since: now })
+  }
+
+  depot.sync_staged(parcels)
+  state.open_batch(period_at(now), parcels)
+  state
+}
+
+fn names_in(folder: Str) -> Text { io.list_names("depot/{folder}").join(" ") }
+
+fn names_of(parcels: [Packed]) -> Text { parcels.map(packed => packed.parcel.name).join(" ") }
+
+test "a batch is moved to the outbox, and the state is saved" {
+  depot = Depot.open("depot")
+  var state = pay_for_two(depot)
+  expect names_in("outbox") == ""
+  expect names_of(depot.deliver(edit state, period_at(Clock.now()))) == "a b"
+  expect names_in("outbox") == "0000000001.parcel 0000000002.parcel" and names_in("staging") == ""
+  expect state.batch is none and depot.load() == state
+}
+
+test "nothing reaches the outbox unless its payment is saved" {
+  depot = Depot.open("depot")
+  var state = pay_for_two(depot)
+  Fs.free_bytes = 0
+  expect depot.deliver(edit state, period_at(Clock.now())) fails io.Error { reason: :full, .. }
+  expect names_in("outbox") == ""
+}
+
+// Stops after the first parcel's move, and has the sender take that parcel.
+fn interrupt(depot: Depot) {
+  depot.save(pay_for_two(depot))
+  depot.move_to_outbox(1)
+  io.remove("depot/outbox/0000000001.parcel")
+}
+
+test "an interrupted batch is finished in the same period, and isn't paid for again" {
+  depot = Depot.open("depot")
+  interrupt(depot)
+  var state = depot.load()
+  expect names_of(depot.deliver(edit state, period_at(Clock.now()))) == "a b"
+  expect names_in("outbox") == "0000000002.parcel"
+  expect state.account.spent(period_at(Clock.now())) == 2 * parcel.cost_of_whole("a", 1)
+}
+
+test "what's left of a batch is withdrawn once its period is over, or its allowance has changed" {
+  depot = Depot.open("depot")
+  interrupt(depot)
+  paid_in = period_at(Clock.now())
+  (delay, period) = each(
+    (24h, paid_in),
+    (24h, period_at(Clock.now() + 24h)),
+    (0s, Period { ..paid_in, allowance: 1 }),
+  )
+  _ = tasks.sleep(delay)
+  var state = depot.load()
+  expect names_of(depot.deliver(edit state, period)) == "a"
+  expect names_in("outbox") == "" and names_in("staging") == ""
+  expect state.files["a"].waiting_since is none and state.files["b"].waiting_since is not none
+}
+
+test "a depot is refused if another watcher has it" {
+  _first = Depot.open("depot")
+  expect Depot.open("depot") fails Refusal.in_use
+}
+
+test "a depot is refused if it can't tell what has been spent" {
+  (name, refusal) = each(
+    ("state", Refusal.damaged),
+    ("ledger.txt", Refusal.state_missing),
+    ("outbox/0000000001.parcel", Refusal.state_behind),
+  )
+
+  Fs.files["depot/{name}"] = "x".bytes
+  expect Depot.open("depot").load() fails Refusal(found) and found == refusal
+}
