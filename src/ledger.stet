@@ -1,0 +1,75 @@
+// The ledger: a page of text that says what's left of the allowance, what's waiting, and why.
+import printf
+import unicode
+import ./plan { Importance, Verdict }
+import ./tariff { Period, Tariff }
+
+pub type Reason =
+  | being_edited(until: Moment)
+  | decided(Verdict)
+  | changed_while_copied
+  | unreadable(Text)
+  | depot_failed
+
+// `size` is the parcel's if that's known, and otherwise the file's.
+pub data Entry { name: Text, size: Int, importance: Importance, deadline: Moment, reason: Reason }
+
+pub data Ledger {
+  now: Moment,
+  period: Period,
+  spent: Int,
+  problems: List<Text>,
+  waiting: List<Entry>,
+}
+
+// The text leaves out the time now, so that it's only rewritten when there's news.
+pub fn Ledger.page(self, tariff: Tariff) -> Text {
+  next = tariff.period_at(@period.end)
+  var page = "{title(@period)} until {local_time(@period.end, tariff)}: "
+    + "{size_text(@spent)} of {size_text(@period.allowance)} released.\n"
+    + "{title(next)} until {local_time(next.end, tariff)}: {size_text(next.allowance)} to come.\n"
+
+  for problem in @problems {
+    page.add("Problem: {printf.replace_control_chars(problem)}\n")
+  }
+
+  if @waiting.is_empty() { return page + "\nNothing is waiting.\n" }
+
+  var rows: List<List<Text>> = [["FILE", "SIZE", "IMPORTANCE", "DUE", "WHY IT'S WAITING"]]
+  for entry in @waiting.sorted_by(entry => (entry.deadline, entry.name[..])) {
+    rows.push([
+      entry.name,
+      size_text(entry.size),
+      entry.importance.name,
+      local_time(entry.deadline, tariff) + if entry.deadline <= @now { " OVERDUE" } else { "" },
+      explain(entry.reason, tariff),
+    ])
+  }
+
+  page + "\n" + unicode.format_table(rows, [:left, :right])
+}
+
+fn explain(reason: Reason, tariff: Tariff) -> Text {
+  match reason {
+    :being_edited(until) =>
+      "likely to change again; ready if left until {local_time(until, tariff)}"
+    :decided(:send) => "next to go"
+    :decided(:cheaper_overnight) => "it can wait for the overnight period"
+    :decided(:keeping_reserve) => "the rest of tonight's allowance is kept for files that fall due"
+    :decided(:no_room) => "not enough is left of this period's allowance"
+    :decided(:too_large) => "larger than any period's allowance, so it can't be sent"
+    :changed_while_copied => "it changed while it was being copied"
+    :unreadable(why) => "it can't be read: {why}"
+    :depot_failed => "the depot can't be written"
+  }
+}
+
+fn title(period: Period) -> Str {
+  if period.is_night { "Overnight" } else { "Daytime" }
+}
+
+fn local_time(moment: Moment, tariff: Tariff) -> Text {
+  tariff.zone.format("%a %d %b %H:%M", moment)
+}
+
+pub fn size_text(bytes: Int) -> Text { printf.format_size(bytes, :decimal) }
