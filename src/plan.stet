@@ -12,8 +12,8 @@ pub table Importance | weight: Int | daytime_percent: Int {
 // A file that's overdue, or that seems to have stopped changing. `cost` is its parcel's size.
 pub data Candidate { name: Text, cost: Size, importance: Importance, deadline: Moment }
 
-// `left` is what remains of this period's allowance, and `next_allowance` is all of the next one's.
-pub data Terms { now: Moment, period: Period, left: Size, next_allowance: Size }
+// `left` is what remains of this period's allowance.
+pub data Terms { now: Moment, period: Period, left: Size, next_period: Period }
 
 pub type Verdict =
   | send
@@ -28,6 +28,21 @@ pub data Decision { file: Candidate, verdict: Verdict }
 pub const last_call = 30m
 
 pub fn Terms.is_last_call(self) -> Bool { @period.is_night and @now >= @period.end - last_call }
+
+// `settles_at` is when the file's burst of edits will probably be over, if it's left alone.
+pub data Timing { waiting_since: Moment, settles_at: Moment, deadline: Moment }
+
+// Returns false for a file that's held back because it's likely to change again.
+pub fn Timing.is_ready(self, terms: Terms) -> Bool {
+  claim if @deadline <= terms.now { result }
+
+  if @deadline <= terms.now or @settles_at <= terms.now { return true }
+
+  // A file that never settles would otherwise fall due by day. It gets this chance only once.
+  terms.is_last_call()
+    and @deadline < terms.next_period.end
+    and @waiting_since < terms.period.end - last_call
+}
 
 pub spec fn bytes_sent(decisions: [Decision]) -> Int {
   decisions.sum(decision => if decision.verdict is :send { decision.file.cost } else { 0 })
@@ -75,7 +90,7 @@ fn rank(file: Candidate, terms: Terms) -> (Int, Int, Moment) {
 
 fn verdict_for(file: Candidate, left: Size, terms: Terms) -> Verdict {
   period = terms.period
-  fits_next_period = file.cost <= terms.next_allowance
+  fits_next_period = file.cost <= terms.next_period.allowance
   if file.cost > left {
     return if fits_next_period or file.cost <= period.allowance { :no_room } else { :too_large }
   }

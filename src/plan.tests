@@ -6,7 +6,7 @@ const next_week = march(8, "12:00")
 
 fn terms_at(now: Moment, left: Size) -> Terms {
   period = period_at(now)
-  Terms { now, period, left, next_allowance: period_at(period.end).allowance }
+  Terms { now, period, left, next_period: period_at(period.end) }
 }
 
 fn file(name: Str, cost: Size, deadline: Moment, importance: Importance = :normal) -> Candidate {
@@ -15,6 +15,20 @@ fn file(name: Str, cost: Size, deadline: Moment, importance: Importance = :norma
 
 fn outcome(files: [Candidate], terms: Terms) -> Text {
   decide(files, terms).map(decision => "{decision.file.name}:{decision.verdict.name}").join(" ")
+}
+
+test "a file is held back until it settles or falls due" {
+  (settles_at, deadline) = each((noon, next_week), (next_week, noon))
+  timing = Timing { waiting_since: noon - 1h, settles_at, deadline }
+  expect not timing.is_ready(terms_at(noon - 1ms, 0)) and timing.is_ready(terms_at(noon, 0))
+}
+
+test "a busy file that would fall due by day is ready once, as the night ends" {
+  ending = terms_at(march(2, "05:30"), 0)
+  busy = Timing { waiting_since: noon, settles_at: next_week, deadline: noon + 24h }
+  expect busy.is_ready(ending) and not busy.is_ready(terms_at(ending.now - 1ms, 0))
+  expect not Timing { ..busy, deadline: march(2, "23:00") }.is_ready(ending)
+  expect not Timing { ..busy, waiting_since: ending.now }.is_ready(ending)
 }
 
 test "an overdue file goes before a smaller and more important one that can wait" {
@@ -65,7 +79,8 @@ test "files that can wait leave a tenth of the night's allowance, until its last
 }
 
 test "a file doesn't wait for a night that's too small for it" {
-  terms = Terms { ..terms_at(noon, 1000), next_allowance: 0 }
+  var terms = terms_at(noon, 1000)
+  terms.next_period.allowance = 0
   expect outcome([file("a", 800, next_week, :low)], terms) == "a:send"
 }
 
