@@ -56,6 +56,9 @@ pub fn Depot.save(self, state: State) {
   }
 }
 
+// A power cut may lose the ledger, but the next run writes it again.
+pub fn Depot.write_ledger(self, page: Str) { @folder.save("ledger.txt", page, durable: false) }
+
 // Writes a parcel where the sender doesn't look. Call `sync_staged` before paying for it.
 pub fn Depot.stage<E>(self, number: Int, fill: fn(fn([u8]) fails io.Error) fails E | io.Error) {
   @make_folders()

@@ -5,21 +5,60 @@ import settings
 import system
 import zone
 import ./config { Config, Written }
+import ./depot { Depot, Refusal }
+import ./watcher { Watcher }
 
 // Watches the office folders, and puts changed files in an outbox when they're worth sending.
 data Options {
   config: cli.File,  // the folders, the allowances and the rules, as JSON
+  depot: cli.File,   // where to keep outbox/, ledger.txt and the saved state
 }
 
-Options is cli.Cli { config as "--config FILE" }
+Options is cli.Cli { config as "--config FILE", depot as "--depot FOLDER" }
+
+data Overlap { first: Text, second: Text }
 
 fn load_config() -> Config {
   written = settings.load(() => settings.read_json<Written>(cli.given<Options>().config.path()))
   Config.new(written, zone.local(system.time_zone()))
 }
 
+// A file that was in two folders would be paid for twice, and one in the depot over and over.
+fn check_apart(config: Config, depot_path: Path) {
+  for name, path in config.folders {
+    if io.is_within(path, depot_path) or io.is_within(depot_path, path) {
+      fail Overlap { first: name, second: "the depot" }
+    }
+
+    for other_name, other in config.folders {
+      if other_name != name and io.is_within(path, other) {
+        fail Overlap { first: name, second: other_name }
+      }
+    }
+  }
+}
+
+fn start(options: Options) -> Watcher {
+  config = load_config()
+  check_apart(config, options.depot.path())
+  Watcher.start(config, Depot.open(options.depot.path()))
+}
+
+fn report(exit_code: u8, message: Str) -> u8 {
+  io.report(exit_code, "worth: {system.unquoted_line(message)}")
+}
+
 fn main() -> u8 {
-  _ = cli.read<Options>("worth") catch e { return cli.report(e) }
-  _ = load_config() catch e { return io.report(2, "worth: {e}") }
-  0
+  options = cli.read<Options>("worth") catch e { return cli.report(e) }
+  var watcher = start(options) catch e {
+    return match e {
+      Overlap(both) => report(2, "{both.first} and {both.second} overlap")
+      Refusal(refusal) => report(2, "can't use {options.depot}: {refusal.message}")
+      else => report(2, "{e}")
+    }
+  }
+
+  problems = watcher.run_round()
+  for problem in problems { _ = report(1, problem) }
+  if problems.is_empty() { 0 } else { 1 }
 }

@@ -3,6 +3,7 @@ import bytes { Bytes }
 import system { FileTime }
 import ./account { Account }
 import ./parcel { Parcel, Released }
+import ./plan { Timing }
 import ./rhythm { Rhythm }
 import ./tariff { Period }
 
@@ -15,6 +16,15 @@ pub data Tracked {
   rhythm: Rhythm,
   waiting_since: Moment?,  // the first change that hasn't been released
   released: Released? = none,
+}
+
+pub fn Tracked.timing(self, longest_delay: Duration) -> Timing {
+  waiting_since = @waiting_since else panic("only a waiting file has a deadline")
+  Timing {
+    waiting_since,
+    settles_at: @rhythm.last_edit + @rhythm.quiet_needed(longest_delay),
+    deadline: waiting_since + longest_delay,
+  }
 }
 
 // A parcel that has been written to the staging folder, under its number.
@@ -34,6 +44,20 @@ pub type State {
 pub State is Bytes { is_saved = true }
 
 pub fn State.new(now: Moment) -> State { State { account: Account.new(), last_look: now } }
+
+// Returns each file that has a change that isn't known to be in the outbox, and since when.
+pub fn State.waiting(self) -> Map<Text, Moment> {
+  var waiting = Map<Text, Moment>()
+  for name, file in @files {
+    if file.waiting_since is some(since) { waiting[name] = since }
+  }
+
+  if @batch is some(batch) {
+    for packed in batch.parcels { waiting[packed.parcel.name] = packed.waiting_since }
+  }
+
+  waiting
+}
 
 // Notes a file that was found, and returns whether it counts as edited. `was_written` is the
 // system's word that it was, since two writes in one tick of the disk's clock have the same stamp.
