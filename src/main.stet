@@ -2,16 +2,20 @@
 import cli
 import io
 import settings
+import sockets
 import system
 import zone
 import ./config { Config, Written }
+import ./daemon
 import ./depot { Depot, Refusal }
+import ./follow { Changes }
 import ./watcher { Watcher }
 
 // Watches the office folders, and puts changed files in an outbox when they're worth sending.
 data Options {
   config: cli.File,  // the folders, the allowances and the rules, as JSON
   depot: cli.File,   // where to keep outbox/, ledger.txt and the saved state
+  once: Bool,        // look once, release what's worth sending, and exit
 }
 
 Options is cli.Cli { config as "--config FILE", depot as "--depot FOLDER" }
@@ -48,6 +52,20 @@ fn report(exit_code: u8, message: Str) -> u8 {
   io.report(exit_code, "worth: {system.unquoted_line(message)}")
 }
 
+fn run_once(edit watcher: Watcher) -> u8 {
+  outcome = watcher.run_round(Changes { everywhere: true }) else panic("nothing cancels it")
+  for problem in outcome.problems { _ = report(1, problem) }
+  if outcome.problems.is_empty() { 0 } else { 1 }
+}
+
+fn run_until_signal(edit watcher: Watcher) -> u8 {
+  _ = sockets.until_signal([:int, :term, :hup], 10s, () => daemon.run(edit watcher)) catch e {
+    return report(1, e.unquoted())
+  }
+
+  0
+}
+
 fn main() -> u8 {
   options = cli.read<Options>("worth") catch e { return cli.report(e) }
   var watcher = start(options) catch e {
@@ -58,7 +76,5 @@ fn main() -> u8 {
     }
   }
 
-  problems = watcher.run_round()
-  for problem in problems { _ = report(1, problem) }
-  if problems.is_empty() { 0 } else { 1 }
+  if options.once { run_once(edit watcher) } else { run_until_signal(edit watcher) }
 }

@@ -1,8 +1,10 @@
 // These tests run the real main on a simulated machine.
 import file_details
-import server/scenarios { CommandResult, read_file, run_command, wait, write_file }
+import io
+import server/scenarios { CommandResult, read_file, run_command, start_command, wait, write_file }
 
-const command = "--config worth.json --depot depot"
+const watch = "--config worth.json --depot depot"
+const once = "{watch} --once"
 
 const config_text = """
   \{
@@ -21,7 +23,7 @@ fn at_station(scene: fn()) {
   scenarios.run(main, autostart: false, files: files, scene)
 }
 
-fn run_once() { expect run_command(command).exit_code == 0 }
+fn look_once() { expect run_command(once).exit_code == 0 }
 
 // Plays the sender: empties the outbox, and returns its parcels in order.
 fn collect() -> List<List<u8>> {
@@ -66,7 +68,7 @@ table Mistake   | right: Str           | wrong: Str | message: Str {
 test "a mistake in the config is refused, with the reason" (mistake: Mistake) with scenarios {
   at_station(() => {
     write_file("worth.json", config_text.replace(mistake.right, mistake.wrong))
-    result = run_command(command)
+    result = run_command(once)
     expect result.exit_code == 2 and result.stderr.contains(mistake.message)
   })
 }
@@ -75,14 +77,14 @@ test "a file is held while it may change, then for the night, and then released 
     with scenarios {
   at_station(() => {
     write_file("office/letter", "Dear Sir")
-    run_once()
+    look_once()
     expect ledger_says("letter", "ready if left until Mon 01 Mar 09:05")
     wait(5m)
-    run_once()
+    look_once()
     expect ledger_says("letter", "it can wait for the overnight period") and bodies().is_empty()
     wait(14h)
-    expect run_command(command).stderr.contains("released all of office/letter")
-    run_once()
+    expect run_command(once).stderr.contains("released all of office/letter")
+    look_once()
     expect bodies() == ["Dear Sir"] and ledger_text().contains("Nothing is waiting")
   })
 }
@@ -91,7 +93,7 @@ test "a file goes as an ending, whole or not at all, by what was released" with 
   at_station(() => {
     for contents in ["one", "one two", "one two", "One two three", "One"] {
       write_file("office/now", contents)
-      run_once()
+      look_once()
       wait(1m)
     }
 
@@ -103,12 +105,12 @@ test "a restart doesn't renew the allowance, and the next period does" with scen
   at_station(() => {
     for name in ["a", "b"] {
       write_file("office/now-{name}", name.repeat(500))
-      run_once()
+      look_once()
     }
 
     expect bodies() == ["a".repeat(500)] and ledger_says("now-b", "OVERDUE  not enough is left")
     wait(14h)
-    run_once()
+    look_once()
     expect bodies() == ["b".repeat(500)]
   })
 }
@@ -119,7 +121,7 @@ test "a file that can't be read or can never fit holds nothing up" with scenario
     write_file("office/now-locked", "x".repeat(800))
     write_file("office/now-small", "small")
     scenarios.main_host().run_function(() => file_details.chmod("office/now-locked", 0))
-    run_once()
+    look_once()
     expect bodies() == ["small"]
     expect ledger_says("now-huge", "larger than any") and ledger_says("now-locked", "can't be read")
   })
@@ -129,7 +131,7 @@ test "a missing folder is reported, and the others still go" with scenarios {
   at_station(() => {
     write_file("worth.json", config_text.replace(`"office": `, `"yards": "nowhere", "office": `))
     write_file("office/now", "one")
-    expect run_command(command).exit_code == 1 and bodies() == ["one"]
+    expect run_command(once).exit_code == 1 and bodies() == ["one"]
     expect ledger_text().contains("Problem: yards: no such file or folder")
   })
 }
@@ -145,4 +147,136 @@ test "the depot and the folders have to be apart" with scenarios {
     result = run_command("--config worth.json --depot {depot}")
     expect result.exit_code == 2 and result.stderr.contains("overlap")
   })
+}
+
+// Saves a file as another program would, so that inotify reports it.
+fn save(name: Str, contents: Str) {
+  scenarios.main_host().run_function(() => {
+    io.save(Path.inside("office", name) else panic("it's a plain name"), contents)
+  })
+}
+
+fn while_watching(scene: fn()) {
+  process = start_command(watch)
+  wait(5s)
+  scene()
+  process.signal(:term)
+  expect process.wait_for_exit(10s) == 0
+}
+
+test "a change is noticed within seconds, even in a new folder" with scenarios {
+  at_station(() => while_watching(() => {
+    scenarios.main_host().run_function(() => io.make_folders("office/a/b"))
+    save("a/b/now", "one")
+    wait(2s)
+    expect bodies() == ["one"]
+    save("a/b/now", "one two")
+    wait(2s)
+    expect bodies() == ["+ two"]
+  }))
+}
+
+test "a burst is learned, remembered over a restart, and then costs one parcel" with scenarios {
+  at_station(() => {
+    write_file("worth.json", config_text.replace("1000", "100000"))
+    while_watching(() => {
+      for draft in 1..=4 {
+        save("wages", "Monday, draft {draft}")
+        wait(8m)
+      }
+    })
+
+    // The first pause is longer than a new file is given, but then it knows better.
+    expect bodies() == ["Monday, draft 1"]
+    wait(24h)
+    while_watching(() => {
+      expect bodies() == ["Monday, draft 4"]
+      for draft in 1..=4 {
+        save("wages", "Tuesday, draft {draft}")
+        wait(8m)
+      }
+
+      expect bodies().is_empty() and ledger_says("wages", "likely to change again")
+      wait(5m)
+      expect bodies() == ["Tuesday, draft 4"]
+    })
+  })
+}
+
+test "a file that never settles goes when it's due, and not before" with scenarios {
+  at_station(() => while_watching(() => {
+    for minute in 0..120 {
+      expect bodies().is_empty()
+      save("wages", "{minute}")
+      wait(1m)
+    }
+
+    wait(1s)
+    expect bodies() == ["119"]
+  }))
+}
+
+test "the night's start releases what was waiting for it" with scenarios {
+  at_station(() => while_watching(() => {
+    save("letter", "Dear Sir")
+    wait(14h - 6s)
+    expect bodies().is_empty()
+    wait(2s)
+    expect bodies() == ["Dear Sir"]
+  }))
+}
+
+test "a file that's removed, or whose folder is moved away, leaves the ledger" with scenarios {
+  at_station(() => {
+    for name in ["a", "old/b", "c"] { write_file("office/{name}", "text") }
+    while_watching(() => {
+      scenarios.main_host().run_function(() => io.remove("office/a"))
+      wait(2s)
+      expect not ledger_says("a", "") and ledger_says("old/b", "")
+      scenarios.main_host().run_function(() => io.rename("office/old", "old"))
+      wait(2s)
+      expect not ledger_says("old/b", "") and ledger_says("c", "")
+    })
+  })
+}
+
+test "a change that inotify doesn't report is found within ten minutes" with scenarios {
+  at_station(() => while_watching(() => {
+    scenarios.main_host().edit_disk(disk => disk.files["office/now"] = "unseen".bytes)
+    wait(10m)
+    expect bodies() == ["unseen"]
+  }))
+}
+
+test "a folder that goes away is followed again when it's back" with scenarios {
+  at_station(() => while_watching(() => {
+    scenarios.main_host().run_function(() => io.rename("office", "away"))
+    wait(2s)
+    expect ledger_text().contains("Problem: office")
+    scenarios.main_host().run_function(() => io.rename("away", "office"))
+    wait(2m)
+    save("now", "back")
+    wait(2s)
+    expect bodies() == ["back"] and not ledger_text().contains("Problem")
+  }))
+}
+
+test "with no watches to spare, it looks every minute" with scenarios {
+  at_station(() => {
+    scenarios.main_host().edit_disk(disk => disk.max_watches = 0)
+    while_watching(() => {
+      save("now", "one")
+      wait(1m)
+      expect bodies() == ["one"] and ledger_text().contains("can only be checked once a minute")
+    })
+  })
+}
+
+test "a second watcher is refused" with scenarios {
+  at_station(() => while_watching(() => {
+    expect run_command(each(watch, once)) == CommandResult {
+      exit_code: 2,
+      stderr: "worth: can't use depot: another watcher is using it\n",
+    }
+  }))
 }

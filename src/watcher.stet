@@ -1,18 +1,23 @@
 // One round of the work: look at the files, release what's worth sending, and write the ledger.
 import io
+import tasks
 import ./config { Config }
 import ./contents
 import ./depot { Depot }
+import ./follow { Changes }
 import ./ledger { Entry, Ledger, Reason }
 import ./office
 import ./parcel { Parcel }
 import ./plan { Candidate, Terms, Timing }
-import ./state { Packed, State, Tracked }
+import ./state { Packed, Stamp, State }
 
 pub type Watcher {
-  config: Config,
+  pub readonly config: Config,
   depot: Depot,
   state: State,
+  // It starts out true, since the last run may have ended before its save reached the disk.
+  has_unsaved_edits: Bool = true,
+  ledger_page: Text = "",
   // What each waiting file's parcel would cost, so that it isn't read again until it changes.
   costs: Map<Text, Size> = Map(),
   // Why each of these files is waiting, as of the latest round.
@@ -26,39 +31,86 @@ pub fn Watcher.start(take config: Config, take depot: Depot) -> Watcher {
   Watcher { config, depot, state }
 }
 
-// Returns the problems that the round met, which are in the ledger too if that can be written.
-pub fn Watcher.run_round(edit self) -> List<Text> {
+// `problems` are in the ledger too, if that can be written. `next_decision` is the first moment at
+// which a round could do something new, if no file changes.
+pub data Outcome { problems: List<Text>, next_decision: Moment }
+
+// Returns none if the task is canceled.
+pub fn Watcher.run_round(edit self, changes: Changes) -> Outcome? {
   @reasons.clear()
-  var failures = List<Text>()
+  terms_before = @terms()
+  var problems = List<Text>()
   {
-    @look_everywhere()
+    @look(changes)
     @release()
-    @depot.save(@state)
+
+    // A release saves the state itself. Edits are only saved now and then, to spare the disk.
+    if changes.everywhere { @save() }
   } catch e {
-    failures.push(e.unquoted())
+    problems.push(e.unquoted())
   }
 
-  problems = failures + @unreadable.map((name, why) => "{name}: {why}")
-  @depot.write_ledger(@ledger(problems).page(@config.tariff)) catch e {
-    return problems + [e.unquoted()]
+  if tasks.is_canceled() { return none }
+  for name, why in @unreadable { problems.push("{name}: {why}") }
+  for name, why in changes.unwatched {
+    if not @unreadable.has(name) {
+      problems.push("{name} can only be checked once a minute: {why}")
+    }
   }
 
-  problems
+  news = @ledger(problems)
+  @write_ledger(news, changes.everywhere) catch e { problems.push(e.unquoted()) }
+  Outcome { problems, next_decision: next_decision(news.waiting, terms_before) }
 }
 
-fn Watcher.look_everywhere(edit self) {
-  scan = office.scan(@config)
-  now = Clock.now()
-  for name in @state.files.keys() {
-    if scan.shows_missing(name) { @state.see_missing(name) }
+pub fn Watcher.save(edit self) {
+  if @has_unsaved_edits { @depot.save(@state) }
+  @has_unsaved_edits = false
+}
+
+fn next_decision(waiting: [Entry], terms: Terms) -> Moment {
+  var moments: List<Moment> = [terms.period.end - plan.last_call]
+  for entry in waiting {
+    moments.push(if entry.reason is :being_edited(until) { until } else { entry.deadline })
   }
 
-  for name, stamp in scan.files {
-    if @state.see(name, stamp, false, now) { @costs.swap_remove(name) }
+  moments.filter(moment => terms.now < moment < terms.period.end).min() else terms.period.end
+}
+
+fn Watcher.look(edit self, changes: Changes) {
+  if changes.everywhere {
+    scan = office.scan(@config)
+    for name in @state.files.keys() {
+      if scan.shows_missing(name) { @see(name, none, false) }
+    }
+
+    for name, stamp in scan.files { @see(name, stamp, changes.files.get(name) else false) }
+    @unreadable = scan.unreadable
+  } else {
+    for name, was_written in changes.files {
+      stamp = office.stamp_of(@config, name) catch e {
+        @unreadable[name] = "{e.reason}"
+        continue
+      }
+
+      @unreadable.swap_remove(name)
+      @see(name, stamp, was_written)
+    }
   }
 
-  @state.finish_look(now)
-  @unreadable = scan.unreadable
+  @state.finish_look(Clock.now())
+}
+
+fn Watcher.see(edit self, name: Str, stamp: Stamp?, was_written: Bool) {
+  if stamp is some(found) {
+    if not @state.see(name, found, was_written, Clock.now()) { return }
+  } else {
+    if @state.files.get(name)?.stamp is none { return }
+    @state.see_missing(name)
+  }
+
+  @costs.swap_remove(name)
+  @has_unsaved_edits = true
 }
 
 // Fails if the depot can't be written. Trouble with an office file only holds up that file.
@@ -152,7 +204,11 @@ fn Watcher.measure(edit self, name: Str) -> Size? {
 fn Watcher.parcel_for(edit self, name: Str, file: io.File) -> Parcel? {
   released = @state.files[name].released
   made = parcel.needed(name, released, contents.read(file, released?.contents.size else 0))
-  if made is none { @state.see_unchanged(name) }
+  if made is none {
+    @state.see_unchanged(name)
+    @has_unsaved_edits = true
+  }
+
   made
 }
 
@@ -201,4 +257,10 @@ fn Watcher.ledger(self, problems: List<Text>) -> Ledger {
 
   spent = @state.account.spent(terms.period)
   Ledger { now: terms.now, period: terms.period, spent, problems, waiting }
+}
+
+fn Watcher.write_ledger(edit self, news: Ledger, even_if_same: Bool) {
+  page = news.page(@config.tariff)
+  if even_if_same or page != @ledger_page { @depot.write_ledger(page) }
+  @ledger_page = page
 }
