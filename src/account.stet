@@ -46,3 +46,18 @@ pub fn Account.pay(edit self, period: Period, bytes: Size) {
     @history.push(Spending { period_end: period.end, bytes })
   }
 }
+
+// Returns true if bytes were paid for in a later period, so the clock is wrong now or was then.
+pub fn Account.is_ahead_of(self, next_period: Period) -> Bool {
+  @history.any(entry => entry.period_end >= next_period.end)
+}
+
+// Counts what was paid for at dates that haven't come yet as this period's, so that it stops
+// counting when this period ends. Only the operator can say that those dates were wrong.
+pub fn Account.trust_clock(edit self, period: Period) {
+  require period.start < period.end
+  claim @spent(period) == (old self).spent(period)
+
+  @history =
+    @history.map(entry => Spending { ..entry, period_end: min(entry.period_end, period.end) })
+}

@@ -13,9 +13,10 @@ import ./watcher { Watcher }
 
 // Watches the office folders, and puts changed files in an outbox when they're worth sending.
 data Options {
-  config: cli.File,  // the folders, the allowances and the rules, as JSON
-  depot: cli.File,   // where to keep outbox/, ledger.txt and the saved state
-  once: Bool,        // look once, release what's worth sending, and exit
+  config: cli.File,      // the folders, the allowances and the rules, as JSON
+  depot: cli.File,       // where to keep outbox/, ledger.txt and the saved state
+  once: Bool,            // look once, release what's worth sending, and exit
+  clock_is_right: Bool,  // count releases that are dated in the future as this period's
 }
 
 Options is cli.Cli { config as "--config FILE", depot as "--depot FOLDER" }
@@ -76,5 +77,6 @@ fn main() -> u8 {
     }
   }
 
+  if options.clock_is_right { watcher.trust_clock() }
   if options.once { run_once(edit watcher) } else { run_until_signal(edit watcher) }
 }

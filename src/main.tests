@@ -115,6 +115,24 @@ test "a restart doesn't renew the allowance, and the next period does" with scen
   })
 }
 
+test "a clock that has gone back gives no allowance, until the operator vouches for it"
+    with scenarios {
+  at_station(() => {
+    scenarios.move_clock(24h * 365)
+    write_file("office/now-a", "a".repeat(500))
+    look_once()
+    scenarios.move_clock(24h * -365)
+    write_file("office/now-b", "b".repeat(500))
+    wait(24h)
+    expect run_command(once).exit_code == 1 and ledger_text().contains("--clock-is-right")
+    expect run_command("{once} --clock-is-right").exit_code == 0
+    expect bodies() == ["a".repeat(500)]
+    wait(24h)
+    look_once()
+    expect bodies() == ["b".repeat(500)]
+  })
+}
+
 test "a file that can't be read or can never fit holds nothing up" with scenarios {
   at_station(() => {
     write_file("office/now-huge", "x".repeat(10_000))

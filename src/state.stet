@@ -98,6 +98,8 @@ pub fn State.finish_look(edit self, now: Moment) {
   @last_look = now
 }
 
+pub fn State.trust_clock(edit self, period: Period) { @account.trust_clock(period) }
+
 // Notes that a file turned out to hold just what was already released.
 pub fn State.see_unchanged(edit self, name: Str) { @files[name].waiting_since = none }
 

@@ -31,6 +31,8 @@ pub fn Watcher.start(take config: Config, take depot: Depot) -> Watcher {
   Watcher { config, depot, state }
 }
 
+pub fn Watcher.trust_clock(edit self) { @state.trust_clock(@terms().period) }
+
 // `problems` are in the ledger too, if that can be written. `next_decision` is the first moment at
 // which a round could do something new, if no file changes.
 pub data Outcome { problems: List<Text>, next_decision: Moment }
@@ -51,6 +53,13 @@ pub fn Watcher.run_round(edit self, changes: Changes) -> Outcome? {
   }
 
   if tasks.is_canceled() { return none }
+  if @state.account.is_ahead_of(@terms().next_period) {
+    problems.push(
+      "releases with later dates are counted against this period. "
+        + "Check the clock, and if it's right, restart with --clock-is-right"
+    )
+  }
+
   for name, why in @unreadable { problems.push("{name}: {why}") }
   for name, why in changes.unwatched {
     if not @unreadable.has(name) {
