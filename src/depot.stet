@@ -9,7 +9,6 @@ import bytes
 import io
 import system
 import ./state { Packed, State }
-import ./tariff { Period }
 
 pub type Depot { folder: io.Folder, lock: io.Lock }
 
@@ -30,13 +29,12 @@ pub fn Depot.open(path: Path) -> Depot {
 }
 
 pub fn Depot.load(self) -> State {
-  loaded = if @folder.exists("state") {
-    bytes.try_decode<State>(@folder.read("state")) else fail Refusal.damaged
-  } else {
+  if not @folder.exists("state") {
     if @folder.exists("ledger.txt") { fail Refusal.state_missing }
-    State.new(Clock.now())
+    @save(State.new(Clock.now()))
   }
 
+  loaded = bytes.try_decode<State>(@folder.read("state")) else fail Refusal.damaged
   @make_folders()
   for name in @folder.list_names("outbox") {
     number = name.strip_suffix(".parcel")?.to_int() else continue
@@ -56,8 +54,7 @@ pub fn Depot.save(self, state: State) {
   }
 }
 
-// A power cut may lose the ledger, but the next run writes it again.
-pub fn Depot.write_ledger(self, page: Str) { @folder.save("ledger.txt", page, durable: false) }
+pub fn Depot.write_ledger(self, page: Str) { @folder.save("ledger.txt", page) }
 
 // Writes a parcel where the sender doesn't look. Call `sync_staged` before paying for it.
 pub fn Depot.stage<E>(self, number: Int, fill: fn(fn([u8]) fails io.Error) fails E | io.Error) {
@@ -70,10 +67,9 @@ pub fn Depot.sync_staged(self, parcels: [Packed]) {
   @folder.sync("staging")
 }
 
-// Finishes the state's batch, which may be from an earlier run, and returns the parcels that were
-// released. Those that missed the period that paid for them are withdrawn. After a failure, call it
-// again.
-pub fn Depot.deliver(self, edit state: State, period: Period) -> List<Packed> {
+// Finishes the state's batch, and returns the parcels that were released. Those that missed the run
+// or the period that paid for them are withdrawn. After a failure, call it again.
+pub fn Depot.deliver(self, edit state: State) -> List<Packed> {
   batch = copy state.batch else return []
   @save(state)
 
@@ -81,7 +77,7 @@ pub fn Depot.deliver(self, edit state: State, period: Period) -> List<Packed> {
   for packed in batch.parcels {
     if not @folder.exists(staged_name(packed.number)) {
       released.push(packed)
-    } else if batch.period == period and period.has(Clock.now()) {
+    } else if batch.paid_in is some(period) and period.has(Clock.now()) {
       @move_to_outbox(packed.number)
       released.push(packed)
     } else {

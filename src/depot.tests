@@ -31,7 +31,7 @@ test "a batch is moved to the outbox, and the state is saved" {
   depot = Depot.open("depot")
   var state = pay_for_two(depot)
   expect names_in("outbox") == ""
-  expect names_of(depot.deliver(edit state, period_at(Clock.now()))) == "a b"
+  expect names_of(depot.deliver(edit state)) == "a b"
   expect names_in("outbox") == "0000000001.parcel 0000000002.parcel" and names_in("staging") == ""
   expect state.batch is none and depot.load() == state
 }
@@ -40,38 +40,32 @@ test "nothing reaches the outbox unless its payment is saved" {
   depot = Depot.open("depot")
   var state = pay_for_two(depot)
   Fs.free_bytes = 0
-  expect depot.deliver(edit state, period_at(Clock.now())) fails io.Error { reason: :full, .. }
+  expect depot.deliver(edit state) fails io.Error { reason: :full, .. }
   expect names_in("outbox") == ""
 }
 
 // Stops after the first parcel's move, and has the sender take that parcel.
-fn interrupt(depot: Depot) {
-  depot.save(pay_for_two(depot))
+fn interrupt(depot: Depot) -> State {
+  state = pay_for_two(depot)
+  depot.save(state)
   depot.move_to_outbox(1)
   io.remove("depot/outbox/0000000001.parcel")
+  state
 }
 
-test "an interrupted batch is finished in the same period, and isn't paid for again" {
+test "an interrupted batch is finished by the same run, and isn't paid for again" {
   depot = Depot.open("depot")
-  interrupt(depot)
-  var state = depot.load()
-  expect names_of(depot.deliver(edit state, period_at(Clock.now()))) == "a b"
+  var state = interrupt(depot)
+  expect names_of(depot.deliver(edit state)) == "a b"
   expect names_in("outbox") == "0000000002.parcel"
   expect state.account.spent(period_at(Clock.now())) == 2 * parcel.cost_of_whole("a", 1)
 }
 
-test "what's left of a batch is withdrawn once its period is over, or its allowance has changed" {
+test "what's left of a batch is withdrawn after a restart, or once its period is over" {
   depot = Depot.open("depot")
-  interrupt(depot)
-  paid_in = period_at(Clock.now())
-  (delay, period) = each(
-    (24h, paid_in),
-    (24h, period_at(Clock.now() + 24h)),
-    (0s, Period { ..paid_in, allowance: 1 }),
-  )
-  _ = tasks.sleep(delay)
-  var state = depot.load()
-  expect names_of(depot.deliver(edit state, period)) == "a"
+  var state = interrupt(depot)
+  if each(true, false) { state = depot.load() } else { _ = tasks.sleep(24h) }
+  expect names_of(depot.deliver(edit state)) == "a"
   expect names_in("outbox") == "" and names_in("staging") == ""
   expect state.files["a"].waiting_since is none and state.files["b"].waiting_since is not none
 }

@@ -1,7 +1,9 @@
 // These tests run the real main on a simulated machine.
 import file_details
 import io
+import sim
 import server/scenarios { CommandResult, read_file, run_command, start_command, wait, write_file }
+import ./helpers { FarEnd, period_at }
 
 const watch = "--config worth.json --depot depot"
 const once = "{watch} --once"
@@ -297,4 +299,154 @@ test "a second watcher is refused" with scenarios {
       stderr: "worth: can't use depot: another watcher is using it\n",
     }
   }))
+}
+
+// The sender and the far end. It keeps its own count of the bytes that it finds in each period.
+data Link { far_end: FarEnd = FarEnd {}, bytes_by_period: Map<Moment, Int> = Map() }
+
+// Empties the outbox. Call it before the period ends.
+fn Link.send(edit self) {
+  period = period_at(scenarios.main_host().run_function(() => Clock.now()))
+  edit total = @bytes_by_period.get_or_insert(period.start, 0)
+  for sent in collect() {
+    _ = @far_end.receive(sent)
+    total += sent.size
+  }
+
+  expect total <= period.allowance
+}
+
+// Gives the watcher time to catch up, and checks that the far end then has each of these files.
+fn Link.catch_up(edit self, names: [Str]) {
+  for _ in 0..4 {
+    wait(12h)
+    look_once()
+    @send()
+  }
+
+  for name in names {
+    contents = scenarios.read_file_bytes("office/{name}") else continue
+    expect @far_end.files.get("office/{name}") == contents
+  }
+
+  expect ledger_text().contains("Nothing is waiting")
+}
+
+test "whatever fails during a release, nothing is overspent, torn or lost" with scenarios {
+  at_station(() => {
+    var link = Link {}
+    write_file("office/now-log", "one")
+    look_once()
+    link.send()
+
+    // The day has room for the ending and one of the others.
+    write_file("office/now-log", "one two")
+    for name in ["a", "b"] { write_file("office/now-{name}", name.repeat(300)) }
+    scenarios.main_host().run_function(() => io.sync_tree("office"))
+    simulate(() => { _ = run_command(once) })
+    link.send()
+
+    wait(each(0s, 24h))
+    write_file("office/now-log", "one two three")
+    look_once()
+    link.send()
+    link.catch_up(["now-log", "now-a", "now-b"])
+  })
+}
+
+test "a first run that fails leaves a depot that can be used" with scenarios {
+  at_station(() => {
+    write_file("office/now", "one")
+    simulate(() => { _ = run_command(once) })
+    var link = Link {}
+    link.send()
+    link.catch_up(["now"])
+  })
+}
+
+test "a watcher waits out an outbox that it can't write, and only pays once" with scenarios {
+  at_station(() => while_watching(() => {
+    scenarios.main_host().run_function(() => file_details.chmod("depot/outbox", 0o500))
+    save("now", "x".repeat(500))
+    wait(5m)
+    expect ledger_says("now", "the depot can't be written") and ledger_text().contains("Problem")
+    scenarios.main_host().run_function(() => file_details.chmod("depot/outbox", 0o700))
+    wait(1m)
+    expect bodies() == ["x".repeat(500)]
+  }))
+}
+
+test "a file that's saved at any point of a release isn't torn, or forgotten" with scenarios {
+  set_time_limit(120s)
+  at_station(() => {
+    var link = Link {}
+    write_file("office/now", "one")
+    look_once()
+    write_file("office/now", "one two")
+    wait(1m)
+    (operation, latest) = (each(1..=150), each("one two three", "ONE TWO", "on"))
+    (_, saved) = sim.pause_at_file_operation(
+      operation,
+      1m,
+      () => run_command(once),
+      _ => { write_file("office/now", latest) },
+    )
+
+    if operation == 150 { expect saved is none }  // So no operation was left out.
+    link.send()
+    expect ["one", "one two", latest].any(version => link.far_end.files["office/now"] == version)
+    link.catch_up(["now"])
+  })
+}
+
+table Document | file: Str {
+  urgent       | "now"
+  wages        | "wages"
+  letter       | "letter"
+}
+
+type Length = Int where 0 <= it <= 400
+type Minutes = Int where 1 <= it <= 900
+
+type Step =
+  | append(Document, Length)
+  | rewrite(Document, Length)
+  | delete(Document)
+  | pass(Minutes)
+  | set_clock_back(Minutes)
+  | look
+
+type Steps = List<Step> where it.size <= 16
+
+test "through any edits and restarts, the far end catches up within the allowances" (steps: Steps)
+    with scenarios {
+  set_time_limit(120s)
+  at_station(() => {
+    var link = Link {}, set_back = 0s
+    for at, step in steps {
+      match step {
+        :append(document, length) => {
+          had = read_file("office/{document.file}") else ""
+          write_file("office/{document.file}", had + "+".repeat(length))
+        }
+        :rewrite(document, length) =>
+          write_file("office/{document.file}", "{at % 10}".repeat(length))
+        :delete(document) => scenarios.remove_file("office/{document.file}")
+        :pass(minutes) => wait(1m * minutes)
+        :set_clock_back(minutes) => {
+          scenarios.move_clock(-1m * minutes)
+          set_back += 1m * minutes
+        }
+        :look => {
+          _ = run_command(once)
+          link.send()
+        }
+      }
+
+      wait(1s)
+    }
+
+    scenarios.move_clock(set_back)
+    link.catch_up(["now", "wages", "letter"])
+  })
 }

@@ -31,7 +31,12 @@ pub fn Tracked.timing(self, longest_delay: Duration) -> Timing {
 pub data Packed { number: Int, parcel: Parcel, waiting_since: Moment }
 
 // Parcels that have been paid for, and may not have reached the outbox yet.
-pub data Batch { period: Period, parcels: List<Packed> }
+//
+// The period isn't saved, so a later run can't use this payment. A power cut can undo a move to the
+// outbox after the sender has taken the parcel, and moving it again would release it twice.
+pub data Batch { paid_in: Period?, parcels: List<Packed> }
+
+pub Batch is Bytes { skip paid_in }
 
 pub type State {
   pub readonly account: Account,
@@ -115,13 +120,13 @@ pub fn State.open_batch(edit self, period: Period, take parcels: List<Packed>) {
   }
 
   @next_number += parcels.size
-  @batch = Batch { period, parcels }
+  @batch = Batch { paid_in: period, parcels }
 }
 
 // Ends the batch. The files of the `withdrawn` parcels wait again, with their old deadlines.
 //
-// A power cut can undo a move to the outbox after the sender has read the parcel. So a withdrawn
-// parcel isn't refunded, and nothing that's sent later relies on whether it arrived.
+// A withdrawn parcel may have been sent just before a power cut. So it isn't refunded, and nothing
+// that's sent later relies on whether it arrived.
 pub fn State.close_batch(edit self, withdrawn: [Packed]) {
   for packed in withdrawn {
     edit file = @files[packed.parcel.name]

@@ -148,7 +148,9 @@ fn Watcher.release(edit self) {
 }
 
 fn Watcher.deliver(edit self) {
-  for packed in @depot.deliver(edit @state, @config.tariff.period_at(Clock.now())) {
+  // Stopping halfway would waste what has been paid.
+  released = tasks.uncanceled(forever, () => @depot.deliver(edit @state))
+  for packed in released {
     made = packed.parcel
     part: LogLine = if made.follows is none { "all" } else { "the ending" }
     Log.line(
