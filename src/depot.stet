@@ -45,6 +45,12 @@ pub fn Depot.load(self) -> State {
 }
 
 pub fn Depot.save(self, state: State) {
+  claim if succeeds {
+    any io.Folder.save(_, _, saved, _, durable) returned _ {
+      durable and saved == bytes.encode(state)
+    }
+  }
+
   @folder.save("state", bytes.encode(state))
 
   // Until the batch's end was saved, removing a parcel would have made it look released.
@@ -70,6 +76,16 @@ pub fn Depot.sync_staged(self, parcels: [Packed]) {
 // Finishes the state's batch, and returns the parcels that were released. Those that missed the run
 // or the period that paid for them are withdrawn. After a failure, call it again.
 pub fn Depot.deliver(self, edit state: State) -> List<Packed> {
+  // A parcel only moves once its batch is saved, and while the period that paid for it lasts.
+  claim before Depot.move_to_outbox(_, number) {
+    last Depot.save(_, saved) returned _
+      and saved.batch is some(paid)
+      and paid.parcels.any(packed => packed.number == number)
+      and paid.paid_in is some(period)
+      and last Clock.now returned now
+      and period.start <= now < period.end
+  }
+
   batch = copy state.batch else return []
   @save(state)
 

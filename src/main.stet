@@ -21,6 +21,9 @@ data Options {
 
 Options is cli.Cli { config as "--config FILE", depot as "--depot FOLDER" }
 
+// Nothing is renamed into the outbox but by `deliver`, whose claim says when it may be.
+claim never uses io.Folder.rename except [Depot.deliver]
+
 data Overlap { first: Text, second: Text }
 
 fn load_config() -> Config {

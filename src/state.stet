@@ -108,11 +108,22 @@ pub fn State.trust_clock(edit self, period: Period) { @account.trust_clock(perio
 // Notes that a file turned out to hold just what was already released.
 pub fn State.see_unchanged(edit self, name: Str) { @files[name].waiting_since = none }
 
+fn total_cost(parcels: [Packed]) -> Size { Size(parcels.sum(packed => packed.parcel.cost())) }
+
 // Pays for the parcels, and counts them as released unless `close_batch` says otherwise.
 pub fn State.open_batch(edit self, period: Period, take parcels: List<Packed>) {
   require @batch is none and period.start < period.end
+  claim if fails { identical(self, old self) }
+  claim if succeeds {
+    @batch is some(batch) and batch.paid_in == period and batch.parcels == old parcels
+  }
 
-  @account.pay(period, Size(parcels.sum(packed => packed.parcel.cost())))
+  claim if succeeds { @account.spent(period) <= period.allowance }
+  claim if succeeds and total_cost(old parcels) returns cost {
+    @account.spent(period) == (old @account).spent(period) + cost
+  }
+
+  @account.pay(period, total_cost(parcels))
   for packed in parcels {
     edit file = @files[packed.parcel.name]
     file.waiting_since = none
