@@ -8,7 +8,7 @@ import ./follow { Changes }
 import ./ledger { Entry, Ledger, Reason }
 import ./office
 import ./parcel { Parcel }
-import ./plan { Candidate, Terms, Timing }
+import ./plan { Candidate, Decision, Terms, Timing }
 import ./state { Packed, Stamp, State }
 
 pub type Watcher {
@@ -22,7 +22,8 @@ pub type Watcher {
   costs: Map<Text, Size> = Map(),
   // Why each of these files is waiting, as of the latest round.
   reasons: Map<Text, Reason> = Map(),
-  // The folders and files that couldn't be looked at, and why.
+  // The folders and files that couldn't be read, and why. Each is tried again when it changes, and
+  // at each full scan.
   unreadable: Map<Text, Text> = Map(),
 }
 
@@ -60,7 +61,10 @@ pub fn Watcher.run_round(edit self, changes: Changes) -> Outcome? {
     )
   }
 
-  for name, why in @unreadable { problems.push("{name}: {why}") }
+  for name, why in @unreadable {
+    if not @reasons.has(name) { problems.push("{name}: {why}") }
+  }
+
   for name, why in changes.unwatched {
     if not @unreadable.has(name) {
       problems.push("{name} can only be checked once a minute: {why}")
@@ -125,26 +129,36 @@ fn Watcher.see(edit self, name: Str, stamp: Stamp?, was_written: Bool) {
 // Fails if the depot can't be written. Trouble with an office file only holds up that file.
 fn Watcher.release(edit self) {
   @deliver()
-  terms = @terms()
-  decisions = plan.decide(@ready_files(terms), terms)
-  for decision in decisions { @reasons[decision.file.name] = :decided(decision.verdict) }
+  loop {
+    terms = @terms()
+    decisions = plan.decide(@ready_files(terms), terms)
+    unreadable_before = @unreadable.size
+    parcels = @pack_chosen(decisions, terms)
 
+    // A file that fails partway, as on a bad sector, mustn't keep its room from the others.
+    if @unreadable.size > unreadable_before { continue }
+    if parcels.is_empty() { return }
+    @depot.sync_staged(parcels)
+    @state.open_batch(terms.period, parcels) catch _ { panic("the parcels fit in what was left") }
+    return @deliver()
+  }
+}
+
+fn Watcher.pack_chosen(edit self, decisions: [Decision], terms: Terms) -> List<Packed> {
   var parcels = List<Packed>(), left = terms.left
   for decision in decisions {
+    file = decision.file
+    @reasons[file.name] = :decided(decision.verdict)
     if decision.verdict is not :send { continue }
 
     // Only an overdue file may go if it has grown since it was weighed.
-    file = decision.file
     most = if file.deadline <= terms.now { left } else { min(left, file.cost) }
     packed = @pack(file.name, @state.next_number + parcels.size, most) else continue
     left -= packed.parcel.cost()
     parcels.push(packed)
   }
 
-  if parcels.is_empty() { return }
-  @depot.sync_staged(parcels)
-  @state.open_batch(terms.period, parcels) catch _ { panic("the parcels fit in what was left") }
-  @deliver()
+  parcels
 }
 
 fn Watcher.deliver(edit self) {
@@ -171,7 +185,9 @@ fn Watcher.ready_files(edit self, terms: Terms) -> List<Candidate> {
   for name, _ in @state.waiting() {
     priority = @config.priority_of(name)
     timing = @state.files[name].timing(priority.longest_delay)
-    if not timing.is_ready(terms) {
+    if @unreadable.get(name) is some(why) {
+      @reasons[name] = :unreadable(why)
+    } else if not timing.is_ready(terms) {
       @reasons[name] = :being_edited(min(timing.settles_at, timing.deadline))
     } else if @cost_of(name) is some(cost) {
       ready.push(Candidate {
@@ -245,10 +261,13 @@ fn Watcher.pack(edit self, name: Str, number: Int, most: Size) -> Packed? {
 }
 
 fn Watcher.hold(edit self, name: Str, failure: io.Error) {
-  @reasons[name] = match failure.reason {
+  match failure.reason {
     :canceled => fail failure
-    :changed => :changed_while_copied
-    else => :unreadable("{failure.reason}")
+    :changed => @reasons[name] = :changed_while_copied
+    else => {
+      @unreadable[name] = "{failure.reason}"
+      @reasons[name] = :unreadable("{failure.reason}")
+    }
   }
 }
 
