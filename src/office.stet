@@ -74,10 +74,5 @@ fn locate(config: Config, name: Str) -> (io.Folder, Text) {
 fn stamp_in(folder: io.Folder, below: Str) -> Stamp? {
   found = try file_details.metadata_in(folder, below)
   if found.kind is not :file { return none }
-  Stamp {
-    inode: found.inode,
-    size: Size(found.size),
-    modified: found.modified,
-    changed: found.changed,
-  }
+  Stamp { inode: found.inode, size: found.size, modified: found.modified, changed: found.changed }
 }

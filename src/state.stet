@@ -9,7 +9,7 @@ import ./tariff { Period }
 
 // Tells whether a file may have changed, without reading it. `changed` is the kernel's ctime, which
 // no program can put back.
-pub data Stamp { inode: Int, size: Size, modified: FileTime, changed: FileTime }
+pub data Stamp { inode: Int, size: Int, modified: FileTime, changed: FileTime }
 
 pub data Tracked {
   stamp: Stamp?,  // It's none while the file is missing.

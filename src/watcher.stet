@@ -218,12 +218,13 @@ fn Watcher.measure(edit self, name: Str) -> Size? {
   file = office.open(@config, name)
   size = file.size()
 
-  // There's no need to read a file that can only go whole.
+  // A file is only read if it may have grown by something that could be sent.
+  largest = max(@config.tariff.day_allowance, @config.tariff.night_allowance)
   released = @state.files[name].released
-  if released is some(earlier) and earlier.contents.size <= size {
+  if released is some(earlier) and 0 <= size - earlier.contents.size <= largest {
     Size((try @parcel_for(name, file)).cost())
   } else {
-    Size(parcel.cost_of_whole(name, size))
+    Size.of(parcel.cost_of_whole(name, size)) else fail file.error(:too_large)
   }
 }
 

@@ -35,3 +35,8 @@ echo hail >> office/weather.log
 look
 [ "$(ls depot/outbox)" = 0000020002.parcel ]
 grep -q 'weather.log  200.0 MB .* not enough is left' depot/ledger.txt
+
+# A file that has outgrown every allowance isn't even read.
+truncate -s 1T office/weather.log
+look
+grep -q 'weather.log  1.1 TB .* larger than any' depot/ledger.txt
