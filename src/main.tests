@@ -364,6 +364,24 @@ test "a first run that fails leaves a depot that can be used" with scenarios {
   })
 }
 
+test "a running watcher that meets a fault still overspends and loses nothing" with scenarios {
+  set_time_limit(120s)
+  at_station(() => {
+    for name in ["a", "b", "c"] { write_file("office/now-{name}", name.repeat(300)) }
+    scenarios.main_host().run_function(() => io.sync_tree("office"))
+    var link = Link {}
+    simulate(() => {
+      process = start_command(watch)
+      wait(2m)
+      process.signal(:term)
+      _ = process.wait_for_exit(1m)
+    })
+
+    link.send()
+    link.catch_up(["now-a", "now-b", "now-c"])
+  })
+}
+
 test "a watcher waits out an outbox that it can't write, and only pays once" with scenarios {
   at_station(() => while_watching(() => {
     scenarios.main_host().run_function(() => file_details.chmod("depot/outbox", 0o500))
