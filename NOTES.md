@@ -7,11 +7,40 @@
   why. It isn't split across periods, since the far end would hold part of a file as if it were whole.
 - **Should the far end hear that a file was deleted or renamed?** It doesn't. A renamed file is sent
   as a new one.
+- **When does a byte count as released?** When it enters the outbox. A sender that falls behind may
+  carry it in a later period, which the watcher can't see.
+- **What if a file falls due while it's still being written?** It goes as far as it has got, as a
+  growing log has to, and the rest follows as its next change.
 
 ## Rules that must always hold
 1. We never release more bytes in a period than its allowance, even across restarts.
 2. An ending is sent alone only when the earlier bytes match what was already released.
 3. Overdue files that fit go before files that can still wait.
-4. What's in the outbox is a complete, fixed copy, whatever happens to the original afterward.
+4. What's in the outbox is a fixed copy of the file as it stood, whatever happens to the original afterward.
 5. No change is forgotten. A changed file is either released, or in the ledger with the reason why not.
 6. The office's own files are never changed.
+
+## Other rules
+- Everything that's in the folders at the first run counts as changed then.
+- Only regular files are sent. Links below a watched folder aren't followed.
+- These are ignored unless `ignore` brings them back with a `!`: `*~`, `~$*`, `.~lock.*#`, `.*.sw?`,
+  `*.tmp`, `*.part` and `*.crdownload`.
+- A byte of a name that isn't UTF-8 appears in a parcel's header as a private-use character.
+- A file's usual pause comes from its last 20 gaps between edits, leaving out those over half its
+  longest delay. One that's usually saved once and left waits only 30 seconds.
+- A file may be ten times larger for each step of importance, and keep its place in the queue.
+- A file that's too large for the night's allowance doesn't wait for night.
+- Files that can wait leave a tenth of the night's allowance until its last half hour. In that half
+  hour, a file that's still changing may go once, if it would otherwise fall due the next day.
+- An overdue file that changes while it's copied is tried again. Its room is kept for it, and other
+  files may go meanwhile. A file that can't be read gives up its room.
+- Changes are noticed in about a second, or up to half a minute after heavy work. Those that inotify
+  misses are found within ten minutes.
+- A kill may lose the last ten minutes of learning, and add as much to a file's delay.
+- Parcels that were paid for, but missed their period or were cut off by the end of the run, aren't
+  refunded. Their files wait again.
+- After a change of hours or time zone, what any overlapping period spent counts against this one.
+  So does what was spent at later dates, if the clock has gone back. If it was those dates that were
+  wrong, one start with `--clock-is-right` makes them stop counting when this period ends.
+- It won't start if its state is damaged, or missing from a depot that has been used, since it
+  couldn't tell what has been spent. A new depot sends everything again, with a fresh allowance.
