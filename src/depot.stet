@@ -5,10 +5,10 @@
 // 2. The state is saved, with the payment and the batch.
 // 3. Each parcel is renamed into outbox/. The sender may take it at once, so the sign that this has
 //    happened is that it's gone from staging/.
-import bytes
 import io
 import system
 import ./state { Packed, State }
+import ./state_file
 
 pub type Depot { folder: io.Folder, lock: io.Lock }
 
@@ -29,12 +29,18 @@ pub fn Depot.open(path: Path) -> Depot {
 }
 
 pub fn Depot.load(self) -> State {
+  claim if succeeds {
+    any io.Folder.read(_, name, _) returned saved {
+      name == "state" and identical(state_file.decode(saved), some(result))
+    }
+  }
+
   if not @folder.exists("state") {
     if @folder.exists("ledger.txt") { fail Refusal.state_missing }
     @save(State.new(Clock.now()))
   }
 
-  loaded = bytes.try_decode<State>(@folder.read("state")) else fail Refusal.damaged
+  loaded = state_file.decode(@folder.read("state")) else fail Refusal.damaged
   @make_folders()
   for name in @folder.list_names("outbox") {
     number = name.strip_suffix(".parcel")?.to_int() else continue
@@ -46,12 +52,12 @@ pub fn Depot.load(self) -> State {
 
 pub fn Depot.save(self, state: State) {
   claim if succeeds {
-    any io.Folder.save(_, _, saved, _, durable) returned _ {
-      durable and saved == bytes.encode(state)
+    any io.Folder.save(_, name, saved, _, durable) returned _ {
+      name == "state" and durable and saved == state_file.encode(state)
     }
   }
 
-  @folder.save("state", bytes.encode(state))
+  @folder.save("state", state_file.encode(state))
 
   // Until the batch's end was saved, removing a parcel would have made it look released.
   if state.batch is none {

@@ -85,3 +85,36 @@ test "a depot is refused if it can't tell what has been spent" {
   Fs.files["depot/{name}"] = "x".bytes
   expect Depot.open("depot").load() fails Refusal(found) and found == refusal
 }
+
+// Leaves a real state in the depot, with spending and released files, and returns its bytes.
+fn used_state(depot: Depot) -> List<u8> {
+  var state = pay_for_two(depot)
+  _ = depot.deliver(edit state)
+  io.read("depot/state")
+}
+
+test "a state is refused if any one of its bits is flipped" {
+  depot = Depot.open("depot")
+  saved = used_state(depot)
+  for at, byte in saved {
+    for bit in 0..8 {
+      var damaged = copy saved
+      damaged[at] = byte ^ (u8(1) << bit)
+      Fs.files["depot/state"] = damaged
+      expect depot.load() fails Refusal.damaged
+    }
+  }
+}
+
+test "a state is refused if it's cut short, added to, or zeroed from any point on" {
+  depot = Depot.open("depot")
+  saved = used_state(depot)
+  for at in 0..saved.size {
+    zeros = List.filled(saved.size - at, u8(0))
+    for damaged in [copy saved[..at], saved + zeros, concat([saved[..at], zeros])] {
+      if damaged == saved { continue }
+      Fs.files["depot/state"] = damaged
+      expect depot.load() fails Refusal.damaged
+    }
+  }
+}

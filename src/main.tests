@@ -1,9 +1,11 @@
 // These tests run the real main on a simulated machine.
+import bytes
 import file_details
 import io
 import sim
 import server/scenarios { CommandResult, read_file, run_command, start_command, wait, write_file }
 import ./helpers { FarEnd, period_at }
+import ./state_file
 
 const watch = "--config worth.json --depot depot"
 const once = "{watch} --once"
@@ -114,6 +116,36 @@ test "a restart doesn't renew the allowance, and the next period does" with scen
     wait(14h)
     look_once()
     expect bodies() == ["b".repeat(500)]
+  })
+}
+
+test "it won't start on a damaged state, and leaves that as it is" with scenarios {
+  at_station(() => {
+    write_file("office/now-a", "a".repeat(500))
+    look_once()
+    var saved = scenarios.read_file_bytes("depot/state") else panic("it was just saved")
+    saved[saved.size / 2] ^= 1
+    write_file("depot/state", saved)
+    write_file("office/now-b", "b")
+    expect run_command(each(watch, once)) == CommandResult {
+      exit_code: 2,
+      stderr: "worth: can't use depot: its state file is damaged\n",
+    }
+
+    expect bodies() == ["a".repeat(500)] and scenarios.read_file_bytes("depot/state") == saved
+  })
+}
+
+test "a state from before the checksum keeps what was spent, and is given one" with scenarios {
+  at_station(() => {
+    write_file("office/now-a", "a".repeat(500))
+    look_once()
+    saved = scenarios.read_file_bytes("depot/state") else panic("it was just saved")
+    write_file("depot/state", bytes.encode(state_file.decode(saved) else panic("it's sound")))
+    write_file("office/now-b", "b".repeat(500))
+    look_once()
+    expect bodies() == ["a".repeat(500)] and ledger_says("now-b", "not enough is left")
+    expect scenarios.read_file_bytes("depot/state")?.starts_with("worth state\n") == true
   })
 }
 

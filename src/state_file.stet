@@ -1,0 +1,37 @@
+// The bytes of the saved state: a mark, a SHA-256, and then the state. Without the checksum, a
+// damaged number would read as well as the true one, and could hide what has been spent.
+import bytes
+import sha256
+import ./state { State }
+
+const mark: [u8] = "worth state\n"
+const body_start = mark.size + 32
+
+// True if `saved` is the mark, the checksum of `body`, and `body`.
+pub spec fn seals(saved: [u8], body: [u8]) -> Bool { saved == mark + sha256.sha256_of(body) + body }
+
+pub fn encode(state: State) -> List<u8> {
+  claim seals(result, bytes.encode(state))
+
+  body = bytes.encode(state)
+  concat([mark, sha256.sha256(body), body])
+}
+
+// Returns none if the file is damaged.
+pub fn decode(saved: [u8]) -> State? {
+  claim if saved.starts_with(mark) and result is not none {
+    saved.size >= body_start and seals(saved, saved[body_start..])
+  }
+
+  claim every body: List<u8> {
+    if seals(saved, body) { identical(result, bytes.try_decode<State>(body)) }
+  }
+
+  // The first version saved the bare state, which never starts as the mark does. Refusing one would
+  // force a new depot, with a fresh allowance.
+  if not saved.starts_with(mark) { return bytes.try_decode<State>(saved) }
+
+  body = try saved.slice(body_start, saved.size)
+  if saved[mark.size..body_start] != sha256.sha256(body) { return none }
+  bytes.try_decode<State>(body)
+}
