@@ -118,3 +118,9 @@ test "a state is refused if it's cut short, added to, or zeroed from any point o
     }
   }
 }
+
+type Number = Int where 0 <= it < 10_000_000_000
+
+test "parcels' names sort as their numbers do" (first: Number, second: Number) {
+  expect (parcel_name(first) < parcel_name(second)) == (first < second)
+}

@@ -2,15 +2,21 @@ import settings
 import system { FakeDisk, FakeLog }
 import zone { Zone }
 import ./config { Written }
+import ./helpers { FarEnd }
 
 with Fs, Disk, FileInfo, FileControl = FakeDisk.new(), Log = FakeLog.new()
 
-// Everything is overdue at once, and the day has room for one file of 500 bytes.
+// The day allows 1,000 bytes. A file is overdue at once, unless it's in office/waits/, and then
+// it's ready after five minutes and falls due later that day. Its ending can give its importance.
 fn impatient_watcher() -> Watcher {
   io.save(
     "worth.json",
     `{"folders": {"office": "office"}, "longest_delay": "0s", "day_allowance": 1000,`
-      + `"night_allowance": 1000, "night_starts": "23:00", "night_ends": "06:00"}`,
+      + `"night_allowance": 1000, "night_starts": "23:00", "night_ends": "06:00", "rules": [`
+      + `{"files": "office/waits/*.high", "longest_delay": "2h", "importance": "high"},`
+      + `{"files": "office/waits/*.low", "longest_delay": "2h", "importance": "low"},`
+      + `{"files": "office/waits/", "longest_delay": "2h"},`
+      + `{"files": "*.high", "importance": "high"}, {"files": "*.low", "importance": "low"}]}`,
   )
 
   written = settings.load(() => settings.read_json<Written>("worth.json"))
@@ -32,4 +38,73 @@ test "a file that fails as it's read gives up its room, and is tried again later
   _ = tasks.sleep(24h)
   watcher.look_everywhere()
   expect watcher.state.waiting().is_empty()
+}
+
+// Saves a file whose whole parcel, with its header, has exactly this many bytes.
+fn write_costing(name: Str, cost: Int) {
+  path = "office/{name}"
+  var size: Size = 0
+  while parcel.cost_of_whole(path, size) < cost { size += 1 }
+  expect parcel.cost_of_whole(path, size) == cost
+  Fs.write_file(path, List.filled(size, u8(0)))
+}
+
+// Returns a watcher that has seen the files and let them settle, but has released nothing.
+fn settled_watcher(files: [(Str, Int)]) -> Watcher {
+  io.make_folders("office")
+  for (name, cost) in files { write_costing(name, cost) }
+  var watcher = impatient_watcher()
+  watcher.look(Changes { everywhere: true })
+  _ = tasks.sleep(5m)
+  watcher
+}
+
+// Returns the files whose parcels are in the outbox, in the order that the sender takes them.
+fn outbox() -> List<Text> {
+  var far_end = FarEnd {}
+  io.list_names("depot/outbox").map(name => {
+    far_end.receive(io.read("depot/outbox/{name}")).replace("office/", "")
+  })
+}
+
+test "the sender gets overdue files first, by importance, and then the others" {
+  var watcher = settled_watcher([
+    ("a.low", 130),
+    ("b", 130),
+    ("c.high", 130),
+    ("waits/d.low", 130),
+    ("waits/e", 140),
+    ("waits/f.high", 150),
+  ])
+
+  watcher.look_everywhere()
+  expect outbox() == ["c.high", "b", "a.low", "waits/f.high", "waits/e", "waits/d.low"]
+}
+
+test "when there's only room for one, the more important file gets it" {
+  folder = each("", "waits/")
+  var watcher = settled_watcher([("{folder}a", 600), ("{folder}b.high", 700)])
+  watcher.look_everywhere()
+  expect outbox() == ["{folder}b.high"]
+}
+
+// Weighs the files and then changes one, which is how an edit during a release looks.
+fn release_after_change(files: [(Str, Int)], changed: Str, new_cost: Int) -> Watcher {
+  var watcher = settled_watcher(files)
+  _ = watcher.ready_files(watcher.terms())
+  write_costing(changed, new_cost)
+  watcher.release()
+  watcher
+}
+
+test "a file that can wait doesn't go if it has grown since it was weighed" {
+  watcher = release_after_change([("waits/a", 200), ("waits/b", 300)], "waits/a", 201)
+  expect outbox() == ["waits/b"] and watcher.reasons["office/waits/a"] is :changed_while_copied
+}
+
+test "an overdue file that has grown goes if it fits, even in the room of one that can wait" {
+  (new_cost, sent): (Int, List<Text>) =
+    each((700, ["a", "waits/b"]), (701, ["a"]), (1000, ["a"]), (1001, ["waits/b"]))
+  _ = release_after_change([("a", 200), ("waits/b", 300)], "a", new_cost)
+  expect outbox() == sent
 }
