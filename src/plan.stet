@@ -80,6 +80,21 @@ pub fn decide(files: [Candidate], terms: Terms) -> List<Decision> {
   decisions
 }
 
+// Returns the verdict when the file's turn comes, and `left` is what really remains. That isn't
+// what was planned if a file before it has changed since it was weighed.
+pub fn Decision.verdict_with(self, left: Size, terms: Terms) -> Verdict {
+  claim if @file.deadline <= terms.now { (result is :send) == (@file.cost <= left) }
+  claim if @file.deadline > terms.now and result is :send {
+    @verdict is :send and @file.cost <= left
+  }
+
+  if @verdict is :send or @file.deadline <= terms.now {
+    verdict_for(@file, left, terms)
+  } else {
+    @verdict
+  }
+}
+
 // Overdue files come first, by importance and then by how late they are. Next are those that fall
 // due in this period, and then the rest, each by their size for their importance.
 fn rank(file: Candidate, terms: Terms) -> (Int, Int, Moment) {

@@ -78,6 +78,13 @@ test "files that can wait leave a tenth of the night's allowance, until its last
   expect outcome(files, terms_at(march(2, "05:30"), 10_000)) == "a:send"
 }
 
+test "the reserve is still kept if less is left than was planned" {
+  terms = terms_at(midnight, 10_000)
+  [decision] = decide([file("a", 5000, next_week)], terms) else panic("there's one file")
+  expect decision.verdict_with(6000, terms) is :send
+  expect decision.verdict_with(5999, terms) is :keeping_reserve
+}
+
 test "a file doesn't wait for a night that's too small for it" {
   var terms = terms_at(noon, 1000)
   terms.next_period.allowance = 0

@@ -148,14 +148,20 @@ fn Watcher.pack_chosen(edit self, decisions: [Decision], terms: Terms) -> List<P
   var parcels = List<Packed>(), left = terms.left
   for decision in decisions {
     file = decision.file
-    @reasons[file.name] = :decided(decision.verdict)
-    if decision.verdict is not :send { continue }
+    verdict = decision.verdict_with(left, terms)
+    @reasons[file.name] = :decided(verdict)
+    if verdict is not :send { continue }
 
     // Only an overdue file may go if it has grown since it was weighed.
-    most = if file.deadline <= terms.now { left } else { min(left, file.cost) }
-    packed = @pack(file.name, @state.next_number + parcels.size, most) else continue
-    left -= packed.parcel.cost()
-    parcels.push(packed)
+    most = if file.deadline <= terms.now { left } else { file.cost }
+    match @pack(file.name, @state.next_number + parcels.size, most) {
+      :staged(packed) => {
+        left -= packed.parcel.cost()
+        parcels.push(packed)
+      }
+      :changed => left -= file.cost  // It'll be tried again, so it keeps its room.
+      :left_out => {}
+    }
   }
 
   parcels
@@ -222,10 +228,19 @@ fn Watcher.measure(edit self, name: Str) -> Size? {
   largest = max(@config.tariff.day_allowance, @config.tariff.night_allowance)
   released = @state.files[name].released
   if released is some(earlier) and 0 <= size - earlier.contents.size <= largest {
-    Size((try @parcel_for(name, file)).cost())
+    // One that's cut short meanwhile is weighed whole, so that it isn't left out of the plan.
+    made = @parcel_for(name, file) catch io.Error { reason: :changed, .. } {
+      return whole_cost(name, file)
+    }
+
+    Size((try made).cost())
   } else {
-    Size.of(parcel.cost_of_whole(name, size)) else fail file.error(:too_large)
+    whole_cost(name, file)
   }
+}
+
+fn whole_cost(name: Str, file: io.File) -> Size {
+  Size.of(parcel.cost_of_whole(name, file.size())) else fail file.error(:too_large)
 }
 
 // Reads the file. If it holds just what was released, it stops waiting and this returns none.
@@ -240,24 +255,33 @@ fn Watcher.parcel_for(edit self, name: Str, file: io.File) -> Parcel? {
   made
 }
 
-// Stages the file's parcel, unless it can't be read or has come to cost more than `most`.
-fn Watcher.pack(edit self, name: Str, number: Int, most: Size) -> Packed? {
+type Packing =
+  | staged(Packed)
+  | changed   // It changed while it was being read.
+  | left_out  // It can't be read, has nothing new, or has outgrown its room.
+
+// Stages the file's parcel, if that costs no more than `most`.
+fn Watcher.pack(edit self, name: Str, number: Int, most: Size) -> Packing {
   @costs.swap_remove(name)
   file = office.open(@config, name) catch e {
     @hold(name, e)
-    return none
+    return :left_out
   }
 
   {
-    made = try @parcel_for(name, file)
-    if made.cost() > most { fail file.error(:changed) }
+    made = @parcel_for(name, file) else return :left_out
+    if made.cost() > most {
+      @reasons[name] = :changed_while_copied
+      return :left_out
+    }
+
     @depot.stage(number, add => contents.pack(file, made, add))
     waiting_since = @state.files[name].waiting_since else panic("only a waiting file is packed")
-    Packed { number, parcel: made, waiting_since }
+    :staged(Packed { number, parcel: made, waiting_since })
   } catch e {
     if e.path != file.name { fail e }
     @hold(name, e)
-    none
+    if e.reason is :changed { :changed } else { :left_out }
   }
 }
 

@@ -108,3 +108,32 @@ test "an overdue file that has grown goes if it fits, even in the room of one th
   _ = release_after_change([("a", 200), ("waits/b", 300)], "a", new_cost)
   expect outbox() == sent
 }
+
+test "room that one overdue file turns out not to need goes to the next, not to one that can wait" {
+  (new_cost, sent): (Int, List<Text>) = each((200, ["a.high", "b"]), (1001, ["b"]))
+  files: List<(Str, Int)> = [("a.high", 600), ("b", 700), ("waits/c", 350)]
+  watcher = release_after_change(files, "a.high", new_cost)
+  expect outbox() == sent and watcher.reasons["office/waits/c"] is :decided(:no_room)
+}
+
+// The next file that's read seems to end early, as if it were being rewritten.
+fn cut_next_reading_short() { Disk.read_at.answer_next(:ok(0)) }
+
+test "an overdue file that changes during its copy keeps its room, though another has grown" {
+  cut_next_reading_short()
+  var watcher = release_after_change([("a.high", 500), ("b", 200), ("waits/c", 300)], "b", 400)
+  expect outbox() == ["b"] and watcher.reasons["office/a.high"] is :changed_while_copied
+  watcher.look_everywhere()
+  expect outbox() == ["b", "a.high"]
+}
+
+test "an overdue file that changes while it's weighed still goes before one that can wait" {
+  var watcher = settled_watcher([("a", 200), ("waits/b", 700)])
+  io.rename("office/waits", "away")
+  watcher.release()
+  io.rename("away", "office/waits")
+  write_costing("a", 500)
+  cut_next_reading_short()
+  watcher.look_everywhere()
+  expect outbox() == ["a", "a"]
+}
