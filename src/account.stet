@@ -18,25 +18,39 @@ pub fn Account.new() -> Account { Account {} }
 // one. But if the hours or the time zone have changed, it includes any period that overlaps, and if
 // the clock has gone back, all the later ones.
 pub fn Account.spent(self, period: Period) -> Int {
+  claim result == @counted(period)
+
   @history.sum(entry => if entry.period_end > period.start { Int(entry.bytes) } else { 0 })
 }
 
+// What `spent` has to return, in arithmetic that can't overflow.
+pub spec fn Account.counted(self, period: Period) -> Int {
+  @history.sum(entry => if entry.period_end <= period.start { 0 } else { entry.bytes })
+}
+
+// True if nothing that `earlier` counts against any period has been given back.
+pub spec fn Account.keeps_spending_of(self, earlier: Account) -> Bool {
+  every period: Period { @counted(period) >= earlier.counted(period) }
+}
+
 pub fn Account.left(self, period: Period) -> Size {
-  claim result == max(period.allowance - @spent(period), 0)
+  claim result == max(period.allowance - @counted(period), 0)
 
   Size(max(period.allowance - @spent(period), 0))
 }
 
 pub fn Account.pay(edit self, period: Period, bytes: Size) {
   require period.start < period.end
-  claim succeeds == ((old self).spent(period) + bytes <= period.allowance)
+  claim succeeds == ((old self).counted(period) + bytes <= period.allowance)
   claim if fails { self == old self }
-  claim if succeeds { @spent(period) == (old self).spent(period) + bytes }
+  claim if succeeds { @counted(period) == (old self).counted(period) + bytes }
 
   // No allowance is ever given back, and the bytes count however the periods are redrawn later.
-  claim every other: Period { @spent(other) >= (old self).spent(other) }
+  claim @keeps_spending_of(old self)
   claim every other: Period {
-    if succeeds and other.start < period.end { @spent(other) == (old self).spent(other) + bytes }
+    if succeeds and other.start < period.end {
+      @counted(other) == (old self).counted(other) + bytes
+    }
   }
 
   if bytes > period.allowance - @spent(period) { fail OverAllowance {} }
@@ -56,7 +70,13 @@ pub fn Account.is_ahead_of(self, next_period: Period) -> Bool {
 // counting when this period ends. Only the operator can say that those dates were wrong.
 pub fn Account.trust_clock(edit self, period: Period) {
   require period.start < period.end
-  claim @spent(period) == (old self).spent(period)
+  claim every other: Period {
+    if other.start < period.end { @counted(other) == (old self).counted(other) }
+  }
+
+  claim every later: Period {
+    if later.start >= period.end { @counted(later) == 0 }
+  }
 
   @history =
     @history.map(entry => Spending { ..entry, period_end: min(entry.period_end, period.end) })

@@ -35,6 +35,10 @@ pub fn Depot.load(self) -> State {
     }
   }
 
+  claim before State.new(_) {
+    any io.Folder.exists(_, name) returned false { name == "state" }
+  }
+
   if not @folder.exists("state") {
     if @folder.exists("ledger.txt") { fail Refusal.state_missing }
     @save(State.new(Clock.now()))
@@ -82,6 +86,8 @@ pub fn Depot.sync_staged(self, parcels: [Packed]) {
 // Finishes the state's batch, and returns the parcels that were released. Those that missed the run
 // or the period that paid for them are withdrawn. After a failure, call it again.
 pub fn Depot.deliver(self, edit state: State) -> List<Packed> {
+  claim state.account == old state.account
+
   // A parcel only moves once its batch is saved, and while the period that paid for it lasts.
   claim before Depot.move_to_outbox(_, number) {
     last Depot.save(_, saved) returned _

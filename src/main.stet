@@ -5,10 +5,12 @@ import settings
 import sockets
 import system
 import zone
+import ./account { Account }
 import ./config { Config, Written }
 import ./daemon
 import ./depot { Depot, Refusal }
 import ./follow { Changes }
+import ./state { State }
 import ./watcher { Watcher }
 
 // Watches the office folders, and puts changed files in an outbox when they're worth sending.
@@ -23,6 +25,13 @@ Options is cli.Cli { config as "--config FILE", depot as "--depot FOLDER" }
 
 // Nothing is renamed into the outbox but by `deliver`, whose claim says when it may be.
 claim never uses io.Folder.rename except [Depot.deliver]
+
+// The account only starts afresh in a new depot, and is only redated at the operator's word.
+claim never uses State.new except [Depot.load]
+
+claim before Account.trust_clock(_, _) {
+  any cli.read<Options> returned options { options.clock_is_right }
+}
 
 data Overlap { first: Text, second: Text }
 

@@ -45,6 +45,8 @@ pub type State {
   pub readonly batch: Batch? = none,
   last_look: Moment,
 }
+  // Only a payment, or the operator's word on the clock, touches what has been spent.
+  claim every method except [open_batch, trust_clock] { @account == old @account }
 
 pub State is Bytes { is_saved = true }
 
@@ -103,7 +105,13 @@ pub fn State.finish_look(edit self, now: Moment) {
   @last_look = now
 }
 
-pub fn State.trust_clock(edit self, period: Period) { @account.trust_clock(period) }
+pub fn State.trust_clock(edit self, period: Period) {
+  claim every other: Period {
+    if other.start < period.end { @account.counted(other) == (old @account).counted(other) }
+  }
+
+  @account.trust_clock(period)
+}
 
 // Notes that a file turned out to hold just what was already released.
 pub fn State.see_unchanged(edit self, name: Str) { @files[name].waiting_since = none }
@@ -118,9 +126,10 @@ pub fn State.open_batch(edit self, period: Period, take parcels: List<Packed>) {
     @batch is some(batch) and batch.paid_in == period and batch.parcels == old parcels
   }
 
-  claim if succeeds { @account.spent(period) <= period.allowance }
+  claim if succeeds { @account.counted(period) <= period.allowance }
+  claim @account.keeps_spending_of(old @account)
   claim if succeeds and total_cost(old parcels) returns cost {
-    @account.spent(period) == (old @account).spent(period) + cost
+    @account.counted(period) == (old @account).counted(period) + cost
   }
 
   @account.pay(period, total_cost(parcels))

@@ -26,8 +26,14 @@ pub type Watcher {
   // at each full scan.
   unreadable: Map<Text, Text> = Map(),
 }
+  // No round gives back anything that was spent, even if it fails.
+  claim every method except [trust_clock] { @state.account.keeps_spending_of(old @state.account) }
 
 pub fn Watcher.start(take config: Config, take depot: Depot) -> Watcher {
+  claim if succeeds {
+    any Depot.load returned loaded { result.state.account == loaded.account }
+  }
+
   state = depot.load()
   Watcher { config, depot, state }
 }
