@@ -41,6 +41,8 @@
 - A kill may lose the last ten minutes of learning, and add as much to a file's delay.
 - Parcels that were paid for, but missed their period or were cut off by the end of the run, aren't
   refunded. Their files wait again.
+- If the clocks skip the time at which a night starts or ends, it does so as they jump. If they show
+  that time twice, the first counts.
 - After a change of hours or time zone, what any overlapping period spent counts against this one.
   So does what was spent at later dates, if the clock has gone back. If it was those dates that were
   wrong, one start with `--clock-is-right` makes them stop counting when this period ends.

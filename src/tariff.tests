@@ -47,3 +47,31 @@ test "a year has one day and one night for each date, even if daylight saving me
 
   expect period.start == first.start + 24h * 365
 }
+
+// True if a clock that shows this time has passed the night's start more lately than its end.
+fn shows_night(tariff: Tariff, shown: TimeOfDay) -> Bool {
+  ms_since(tariff.night_starts, shown) < ms_since(tariff.night_ends, shown)
+}
+
+fn ms_since(earlier: TimeOfDay, shown: TimeOfDay) -> Int {
+  (shown.ms_since_midnight() - earlier.ms_since_midnight()).floor_mod(24h.ms())
+}
+
+// On 3 October 2027, Adelaide's clocks go from 02:00 to 03:00.
+test "when the clocks skip an hour, the night's allowance is still only for the night's hours" {
+  hours = ["01:30", "02:00", "02:15", "02:45", "03:00", "03:15"]
+  (starts, ends) = (each(hours), each(hours))
+  if starts == ends { return }
+  tariff = adelaide(starts, ends)
+  jump = time.parse("2027-10-02T16:30:00Z") else panic("it's a valid time")
+  var starts_of_periods = Set<Moment>()
+  for quarter in -24..72 {
+    now = jump + 15m * quarter
+    period = tariff.period_at(now)
+    expect period.is_night == shows_night(tariff, tariff.zone.to_local(now).time)
+    starts_of_periods.add(period.start)
+  }
+
+  // That's the period that these 24 hours begin in, and no more than one new day and one new night.
+  expect starts_of_periods.size <= 3
+}
