@@ -1,6 +1,6 @@
 // What has been spent of the allowances. Every byte is paid for here before it's released.
 import bytes { Bytes }
-import ./tariff { Period }
+import ./tariff { Period, Tariff }
 
 data Spending { period_end: Moment, bytes: Size }
 
@@ -80,4 +80,24 @@ pub fn Account.trust_clock(edit self, period: Period) {
 
   @history =
     @history.map(entry => Spending { ..entry, period_end: min(entry.period_end, period.end) })
+}
+
+// Only here for its claim, which puts the periods and the account together. However the clock jumps
+// about, the payments that are accepted at the moments of one period add up to within its
+// allowance.
+pub fn never_overspends(tariff: Tariff, moment: Moment, attempts: [(Moment, Size)]) -> Bool {
+  claim result
+
+  watched = tariff.period_at(moment)
+  var account = Account.new(), paid = 0
+  for (now, bytes) in attempts {
+    invariant paid <= account.counted(watched) and paid <= watched.allowance
+
+    period = tariff.period_at(now)
+    proof tariff.periods_are_fixed(moment, now)
+    account.pay(period, bytes) catch _ { continue }
+    if watched.has(now) { paid += bytes }
+  }
+
+  paid <= watched.allowance
 }

@@ -1,6 +1,6 @@
 // The satellite plan. Time is cut into day periods and overnight periods by the local clock, and
 // each period has its own allowance.
-import time { Date, TimeOfDay }
+import time { Date, DayNumber, TimeOfDay }
 import zone { LocalTime, Zone }
 
 pub data Tariff {
@@ -16,16 +16,66 @@ pub data Period { start: Moment, end: Moment, is_night: Bool, allowance: Size }
 
 pub fn Period.has(self, moment: Moment) -> Bool { @start <= moment < @end }
 
+// True if a night starts or ends at this moment.
+spec fn Tariff.is_boundary(self, moment: Moment) -> Bool {
+  any day: DayNumber {
+    moment == @moment_of(day, @night_starts) or moment == @moment_of(day, @night_ends)
+  }
+}
+
+// A Zone may be a little over a week from UTC. So a date that's this many days away is sure to be
+// on its own side of now, and one that's three times as far can't have the nearest boundary.
+const sure_days = 9
+
+// The bounds of a local date in any zone, in microseconds.
+spec fn earliest_on(day: Int) -> Int { (day - (sure_days - 1)) * 24h.micros() }
+spec fn latest_on(day: Int) -> Int { (day + sure_days) * 24h.micros() }
+
 pub fn Tariff.period_at(self, now: Moment) -> Period {
   claim result.start <= now < result.end
   claim result.allowance == if result.is_night { @night_allowance } else { @day_allowance }
+  claim result.is_night == @is_night_at(@zone.to_local(result.start).time)
 
-  boundaries = @boundaries_around(now)
-  start = boundaries.filter(at => at <= now).max() else panic("the date is too early")
-  end = boundaries.filter(at => at > now).min() else panic("the date is too late")
+  // It runs from one boundary to the very next.
+  claim @is_boundary(result.start) and @is_boundary(result.end)
+  claim every moment: Moment {
+    if result.start < moment < result.end { not @is_boundary(moment) }
+  }
+
+  today = now.seconds().floor_div(24h.seconds())
+  var start = @moment_of(today - sure_days, @night_starts)
+  var end = @moment_of(today + sure_days, @night_starts)
+  for day in today - 3 * sure_days..today + 3 * sure_days {
+    invariant earliest_on(today - sure_days) <= start.micros() and start <= now
+    invariant now < end and end.micros() <= latest_on(today + sure_days)
+    invariant @is_boundary(start) and @is_boundary(end)
+    invariant every earlier: DayNumber {
+      if earlier < day {
+        not (start < @moment_of(earlier, @night_starts) < end)
+          and not (start < @moment_of(earlier, @night_ends) < end)
+      }
+    }
+
+    (night, morning) = (@moment_of(day, @night_starts), @moment_of(day, @night_ends))
+    if night <= now { start = max(start, night) } else { end = min(end, night) }
+    if morning <= now { start = max(start, morning) } else { end = min(end, morning) }
+  }
+
   is_night = @is_night_at(@zone.to_local(start).time)
   allowance = if is_night { @night_allowance } else { @day_allowance }
   Period { start, end, is_night, allowance }
+}
+
+// Every moment of a period gets that same period, so asking again never gives a fresh allowance.
+// Any other moment's period doesn't overlap it.
+pub proof fn Tariff.periods_are_fixed(self, first: Moment, second: Moment) {
+  claim if @period_at(first) returns period and @period_at(second) returns other {
+    if period.has(second) {
+      other == period
+    } else {
+      other.end <= period.start or other.start >= period.end
+    }
+  }
 }
 
 fn Tariff.is_night_at(self, shown: TimeOfDay) -> Bool {
@@ -36,26 +86,22 @@ fn Tariff.is_night_at(self, shown: TimeOfDay) -> Bool {
   }
 }
 
-// Returns the moments at which a night starts or ends, from two days before `now` to two after it.
-fn Tariff.boundaries_around(self, now: Moment) -> List<Moment> {
-  today = @zone.to_local(now).date
-  var boundaries = List<Moment>()
-  for days in -2..=2 {
-    date = today.plus_days(days) else panic("the clock is within years 1 to 9998")
-    boundaries.push(@moment_of(date, @night_starts))
-    boundaries.push(@moment_of(date, @night_ends))
-  }
-
-  boundaries
-}
-
 // Gives each date exactly one moment for a time of day, so that daylight saving never makes an
 // extra period. That's the first if the clocks show it twice, and their jump if they skip it.
-fn Tariff.moment_of(self, date: Date, time_of_day: TimeOfDay) -> Moment {
-  match @zone.to_moment(LocalTime { date, time: time_of_day }) {
+fn Tariff.moment_of(self, day: DayNumber, time_of_day: TimeOfDay) -> Moment {
+  claim earliest_on(day) <= result.micros() <= latest_on(day)
+  claim every moment: Moment {
+    wall = LocalTime { date: Date.from_day_number(day), time: time_of_day }
+    if 0 < wall.date.year < 9999 and @zone.shows(moment, wall) {
+      @zone.shows(result, wall) and result <= moment
+    }
+  }
+
+  proof time.date_round_trip_from_day(day)
+  match @zone.to_moment(LocalTime { date: Date.from_day_number(day), time: time_of_day }) {
     :unique(moment) | :ambiguous(moment, _) => moment
     :skipped(before_jump, after_jump) => {
-      jump = @zone.next_change(before_jump) else panic("clocks only skip a time at a change")
+      jump = @zone.next_change(before_jump) else after_jump
       min(jump, after_jump)
     }
   }
