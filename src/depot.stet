@@ -98,6 +98,11 @@ pub fn Depot.deliver(self, edit state: State) -> List<Packed> {
       and period.start <= now < period.end
   }
 
+  // The sender may take a parcel at once, so none may overtake an earlier one.
+  claim before Depot.move_to_outbox(_, number) {
+    every Depot.move_to_outbox(_, earlier) returned _ { earlier < number }
+  }
+
   batch = copy state.batch else return []
   @save(state)
 

@@ -48,17 +48,24 @@ pub spec fn bytes_sent(decisions: [Decision]) -> Int {
   decisions.sum(decision => if decision.verdict is :send { decision.file.cost } else { 0 })
 }
 
+// True if no overdue file comes after one that can still wait, or after a less important one.
+pub spec fn has_overdue_first(decisions: [Decision], terms: Terms) -> Bool {
+  every at, later in decisions {
+    every earlier in decisions[..at] {
+      if later.file.deadline <= terms.now {
+        earlier.file.deadline <= terms.now
+          and earlier.file.importance.weight >= later.file.importance.weight
+      }
+    }
+  }
+}
+
 // Returns a decision for each file, in the order that they should go.
 pub fn decide(files: [Candidate], terms: Terms) -> List<Decision> {
   claim is_permutation(result.map(decision => decision.file), files)
   claim bytes_sent(result) <= terms.left
 
-  // No file that can still wait comes before an overdue one.
-  claim every later in 0..result.size {
-    every earlier in 0..later {
-      if result[later].file.deadline <= terms.now { result[earlier].file.deadline <= terms.now }
-    }
-  }
+  claim has_overdue_first(result, terms)
 
   // An overdue file goes whenever it fits in what the files before it have left.
   claim every at, decision in result {

@@ -19,6 +19,8 @@ pub data Tracked {
 }
 
 pub fn Tracked.timing(self, longest_delay: Duration) -> Timing {
+  claim @waiting_since is some(since) and result.deadline == since + longest_delay
+
   waiting_since = @waiting_since else panic("only a waiting file has a deadline")
   Timing {
     waiting_since,
@@ -45,6 +47,10 @@ pub type State {
   pub readonly batch: Batch? = none,
   last_look: Moment,
 }
+  claim if @batch is some(open) {
+    every at, packed in open.parcels { packed.number == @next_number - open.parcels.size + at }
+  }
+
   // Only a payment, or the operator's word on the clock, touches what has been spent.
   claim every method except [open_batch, trust_clock] { @account == old @account }
 
@@ -52,8 +58,40 @@ pub State is Bytes { is_saved = true }
 
 pub fn State.new(now: Moment) -> State { State { account: Account.new(), last_look: now } }
 
+pub spec fn State.waits_since(self, name: Str) -> Moment? { @files.get(name)?.waiting_since }
+
+pub spec fn State.record_of(self, name: Str) -> Released? { @files.get(name)?.released }
+
+// True if nothing differs from `earlier`, except perhaps whether this one file is waiting.
+pub spec fn State.differs_only_in_wait(self, earlier: State, name: Str) -> Bool {
+  @account == earlier.account
+    and @next_number == earlier.next_number
+    and @batch == earlier.batch
+    and every other: Text {
+      @record_of(other) == earlier.record_of(other)
+        and (other == name or @waits_since(other) == earlier.waits_since(other))
+    }
+}
+
+// True if the parcel is of a waiting file, and only leaves out what's recorded as released.
+pub spec fn State.can_release(self, packed: Packed) -> Bool {
+  made = packed.parcel
+  @waits_since(made.name) == packed.waiting_since
+    and (made.follows is none or made.follows == @record_of(made.name)?.contents)
+}
+
+// True if each parcel can be released, no two are of one file, and they're numbered in order.
+pub spec fn State.can_release_all(self, parcels: [Packed]) -> Bool {
+  parcels.all_distinct(packed => packed.parcel.name)
+    and every at, packed in parcels { @can_release(packed) and packed.number == @next_number + at }
+}
+
 // Returns each file that has a change that isn't known to be in the outbox, and since when.
 pub fn State.waiting(self) -> Map<Text, Moment> {
+  claim every name: Text {
+    if @waits_since(name) is not none { result.has(name) }
+  }
+
   var waiting = Map<Text, Moment>()
   for name, file in @files {
     if file.waiting_since is some(since) { waiting[name] = since }
@@ -114,13 +152,18 @@ pub fn State.trust_clock(edit self, period: Period) {
 }
 
 // Notes that a file turned out to hold just what was already released.
-pub fn State.see_unchanged(edit self, name: Str) { @files[name].waiting_since = none }
+pub fn State.see_unchanged(edit self, name: Str) {
+  claim @differs_only_in_wait(old self, name) and @waits_since(name) is none
+
+  @files[name].waiting_since = none
+}
 
 fn total_cost(parcels: [Packed]) -> Size { Size(parcels.sum(packed => packed.parcel.cost())) }
 
 // Pays for the parcels, and counts them as released unless `close_batch` says otherwise.
 pub fn State.open_batch(edit self, period: Period, take parcels: List<Packed>) {
   require @batch is none and period.start < period.end
+  proved require @can_release_all(parcels)
   claim if fails { identical(self, old self) }
   claim if succeeds {
     @batch is some(batch) and batch.paid_in == period and batch.parcels == old parcels

@@ -1,4 +1,6 @@
 // One round of the work: look at the files, release what's worth sending, and write the ledger.
+part watcher_rules
+
 import io
 import tasks
 import ./config { Config }
@@ -134,6 +136,19 @@ fn Watcher.see(edit self, name: Str, stamp: Stamp?, was_written: Bool) {
 
 // Fails if the depot can't be written. Trouble with an office file only holds up that file.
 fn Watcher.release(edit self) {
+  // In a batch, no file that can still wait comes before an overdue one.
+  claim before State.open_batch(_, period, parcels) {
+    last Watcher.terms returned terms
+      and period == terms.period
+      and every later in 0..parcels.size {
+        every earlier in 0..later {
+          if (old self).is_overdue(parcels[later], terms) {
+            (old self).is_overdue(parcels[earlier], terms)
+          }
+        }
+      }
+  }
+
   @deliver()
   loop {
     terms = @terms()
@@ -151,8 +166,30 @@ fn Watcher.release(edit self) {
 }
 
 fn Watcher.pack_chosen(edit self, decisions: [Decision], terms: Terms) -> List<Packed> {
+  proved require decisions.all_distinct(decision => decision.file.name)
+  proved require every decision in decisions { @describes(decision.file) }
+  proved require @leaves_out_nothing_overdue(decisions.map(decision => decision.file), terms)
+  proved require plan.has_overdue_first(decisions, terms)
+  claim @state.account == old @state.account and @state.next_number == old @state.next_number
+  claim if succeeds { @state.can_release_all(result) }
+
+  claim if succeeds {
+    @carries_out(decisions, result, terms) and keeps_order(decisions, result)
+  }
+
+  claim if succeeds { @has_tried_what_fits(decisions, result, terms) }
+
   var parcels = List<Packed>(), left = terms.left
-  for decision in decisions {
+  for at, decision in decisions {
+    invariant @state.account == old @state.account and @state.next_number == old @state.next_number
+    invariant @state.can_release_all(parcels) and keeps_order(decisions, parcels)
+    invariant @carries_out(decisions[..at], parcels, terms)
+    invariant @has_tried_what_fits(decisions[..at], parcels, terms)
+    invariant every later in at..decisions.size { @describes(decisions[later].file) }
+    invariant if at < decisions.size and decisions[at].file.deadline <= terms.now {
+      Watcher.pack returned :changed or left == terms.left - @overdue_bytes(parcels, terms)
+    }
+
     file = decision.file
     verdict = decision.verdict_with(left, terms)
     @reasons[file.name] = :decided(verdict)
@@ -186,6 +223,10 @@ fn Watcher.deliver(edit self) {
 }
 
 fn Watcher.terms(self) -> Terms {
+  claim last Clock.now returned now and result.now == now
+  claim result.period == @config.tariff.period_at(result.now)
+  claim result.left == max(result.period.allowance - @state.account.counted(result.period), 0)
+
   now = Clock.now()
   period = @config.tariff.period_at(now)
   next_period = @config.tariff.period_at(period.end)
@@ -193,8 +234,25 @@ fn Watcher.terms(self) -> Terms {
 }
 
 fn Watcher.ready_files(edit self, terms: Terms) -> List<Candidate> {
+  claim if succeeds { result.all_distinct(file => file.name) }
+
+  claim if succeeds {
+    every file in result { @describes(file) }
+  }
+
+  claim if succeeds { @leaves_out_nothing_overdue(result, terms) }
+
   var ready = List<Candidate>()
-  for name, _ in @state.waiting() {
+  waiting = @state.waiting()
+  for name, _ in waiting {
+    invariant ready.all_distinct(file => file.name)
+    invariant every file in ready { @describes(file) and not _rest.has(file.name) }
+    invariant every other: Text {
+      if @state.waits_since(other) is some(since) and @deadline(other, since) <= terms.now {
+        _rest.has(other) or ready.any(file => file.name == other) or @is_in_trouble(other)
+      }
+    }
+
     priority = @config.priority_of(name)
     timing = @state.files[name].timing(priority.longest_delay)
     if @unreadable.get(name) is some(why) {
@@ -216,6 +274,13 @@ fn Watcher.ready_files(edit self, terms: Terms) -> List<Candidate> {
 
 // Returns none if the file has nothing new after all, or can't be read.
 fn Watcher.cost_of(edit self, name: Str) -> Size? {
+  claim @state.differs_only_in_wait(old @state, name)
+  claim if succeeds and result is not none { identical(@state, old @state) }
+  claim if succeeds and result is none { @state.waits_since(name) is none or @is_in_trouble(name) }
+  claim every other: Text {
+    other == name or @reasons.get(other) == (old @reasons).get(other)
+  }
+
   if @costs.get(name) is some(known) { return known }
   cost = @measure(name) catch e {
     @hold(name, e)
@@ -227,6 +292,13 @@ fn Watcher.cost_of(edit self, name: Str) -> Size? {
 }
 
 fn Watcher.measure(edit self, name: Str) -> Size? {
+  claim @state.differs_only_in_wait(old @state, name)
+  claim if succeeds and result is none {
+    @state.waits_since(name) is none
+  } else {
+    identical(@state, old @state)
+  }
+
   file = office.open(@config, name)
   size = file.size()
 
@@ -251,6 +323,13 @@ fn whole_cost(name: Str, file: io.File) -> Size {
 
 // Reads the file. If it holds just what was released, it stops waiting and this returns none.
 fn Watcher.parcel_for(edit self, name: Str, file: io.File) -> Parcel? {
+  claim @state.differs_only_in_wait(old @state, name)
+  claim if not (succeeds and result is none) { identical(@state, old @state) }
+  claim if succeeds and result is none { @state.waits_since(name) is none }
+  claim if succeeds and result is some(made) {
+    made.name == name and (made.follows is none or made.follows == @state.record_of(name)?.contents)
+  }
+
   released = @state.files[name].released
   made = parcel.needed(name, released, contents.read(file, released?.contents.size else 0))
   if made is none {
@@ -268,6 +347,15 @@ type Packing =
 
 // Stages the file's parcel, if that costs no more than `most`.
 fn Watcher.pack(edit self, name: Str, number: Int, most: Size) -> Packing {
+  claim @state.differs_only_in_wait(old @state, name)
+  claim if succeeds and result is :staged(packed) {
+    packed.number == number
+      and packed.parcel.name == name
+      and packed.parcel.cost() <= most
+      and @state.can_release(packed)
+      and identical(@state, old @state)
+  }
+
   @costs.swap_remove(name)
   file = office.open(@config, name) catch e {
     @hold(name, e)

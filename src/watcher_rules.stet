@@ -1,0 +1,80 @@
+// The terms that the watcher's claims are written in. None of this is run.
+part of watcher
+
+spec fn Watcher.deadline(self, name: Str, waiting_since: Moment) -> Moment {
+  waiting_since + @config.priority_of(name).longest_delay
+}
+
+spec fn Watcher.is_overdue(self, packed: Packed, terms: Terms) -> Bool {
+  @deadline(packed.parcel.name, packed.waiting_since) <= terms.now
+}
+
+// True if the file is waiting, and has the deadline and the importance that the config gives it.
+spec fn Watcher.describes(self, file: Candidate) -> Bool {
+  @state.waits_since(file.name) is some(since)
+    and file.deadline == @deadline(file.name, since)
+    and file.importance == @config.priority_of(file.name).importance
+}
+
+spec fn Watcher.is_in_trouble(self, name: Str) -> Bool {
+  @reasons.get(name) is some(:unreadable(_) | :changed_while_copied)
+}
+
+// True if `files` has every overdue file that could be read.
+spec fn Watcher.leaves_out_nothing_overdue(self, files: [Candidate], terms: Terms) -> Bool {
+  every name: Text {
+    if @state.waits_since(name) is some(since) and @deadline(name, since) <= terms.now {
+      files.any(file => file.name == name) or @is_in_trouble(name)
+    }
+  }
+}
+
+// True if each parcel is of a file in the plan. One that can wait has to have been chosen, and to
+// cost no more than it was weighed at.
+spec fn Watcher.carries_out(self, decisions: [Decision], parcels: [Packed], terms: Terms) -> Bool {
+  every packed in parcels {
+    any decision in decisions {
+      file = decision.file
+      file.name == packed.parcel.name
+        and file.deadline == @deadline(file.name, packed.waiting_since)
+        and (file.deadline <= terms.now
+          or (decision.verdict is :send and packed.parcel.cost() <= file.cost))
+    }
+  }
+}
+
+// True if, of any two parcels, the one whose file is earlier in the plan comes first.
+spec fn keeps_order(decisions: [Decision], parcels: [Packed]) -> Bool {
+  every i in 0..decisions.size {
+    every j in i + 1..decisions.size {
+      every a, first in parcels {
+        every b, second in parcels {
+          if first.parcel.name == decisions[i].file.name
+              and second.parcel.name == decisions[j].file.name {
+            a < b
+          }
+        }
+      }
+    }
+  }
+}
+
+spec fn Watcher.overdue_bytes(self, parcels: [Packed], terms: Terms) -> Int {
+  parcels.sum(packed => if @is_overdue(packed, terms) { packed.parcel.cost() } else { 0 })
+}
+
+// True if every overdue file has been tried, unless it doesn't fit beside the overdue parcels. That
+// says nothing once room has been kept for a file that changed while it was read.
+spec fn Watcher.has_tried_what_fits(
+  self,
+  decisions: [Decision],
+  parcels: [Packed],
+  terms: Terms,
+) -> Bool {
+  Watcher.pack returned :changed or every decision in decisions {
+    file = decision.file
+    if file.deadline <= terms.now and file.cost <= terms.left - @overdue_bytes(parcels, terms) {
+      Watcher.pack(name: file.name) called
+    }
+  }
+}
