@@ -103,12 +103,27 @@ pub fn Depot.deliver(self, edit state: State) -> List<Packed> {
     every Depot.move_to_outbox(_, earlier) returned _ { earlier < number }
   }
 
+  // The batch only closes once the moves are on the disk. A parcel then counts as released just if
+  // it was moved, or had already left staging/.
+  claim before State.close_batch(_, withdrawn) {
+    (old state).batch is some(open)
+      and (every packed in withdrawn { open.parcels.has(packed) and not has_left(packed) })
+      and (every packed in open.parcels { withdrawn.has(packed) or has_left(packed) })
+      and after Depot.move_to_outbox returned _ { io.Folder.sync_all returned _ }
+  }
+
+  claim if succeeds { state.batch is none }
+
   batch = copy state.batch else return []
   @save(state)
 
   var released = List<Packed>(), withdrawn = List<Packed>()
-  for packed in batch.parcels {
-    if not @folder.exists(staged_name(packed.number)) {
+  for at, packed in batch.parcels {
+    invariant every done in withdrawn { batch.parcels[..at].has(done) and not has_left(done) }
+    invariant every done in batch.parcels[..at] { withdrawn.has(done) or has_left(done) }
+    invariant every later in at..batch.parcels.size { not has_left(batch.parcels[later]) }
+
+    if not @is_staged(packed.number) {
       released.push(packed)
     } else if batch.paid_in is some(period) and period.has(Clock.now()) {
       @move_to_outbox(packed.number)
@@ -123,6 +138,13 @@ pub fn Depot.deliver(self, edit state: State) -> List<Packed> {
   @save(state)
   released
 }
+
+spec fn has_left(packed: Packed) -> Bool {
+  Depot.move_to_outbox(number: packed.number) returned _
+    or Depot.is_staged(number: packed.number) returned false
+}
+
+fn Depot.is_staged(self, number: Int) -> Bool { @folder.exists(staged_name(number)) }
 
 fn Depot.move_to_outbox(self, number: Int) {
   @folder.rename(staged_name(number), "outbox/{parcel_name(number)}", durable: false)

@@ -23,8 +23,9 @@ data Options {
 
 Options is cli.Cli { config as "--config FILE", depot as "--depot FOLDER" }
 
-// Nothing is renamed into the outbox but by `deliver`, whose claim says when it may be.
+// Only `deliver` renames a parcel into the outbox or ends a batch, and its claims say when it may.
 claim never uses io.Folder.rename except [Depot.deliver]
+claim never uses State.close_batch except [Depot.deliver]
 
 // The account only starts afresh in a new depot, and is only redated at the operator's word.
 claim never uses State.new except [Depot.load]

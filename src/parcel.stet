@@ -22,6 +22,11 @@ pub data Parcel { name: Text, contents: Fingerprint, follows: Fingerprint? }
 pub Parcel is Bytes
 pub Released is Bytes
 
+// True if this record is right for a far end whose latest parcel of the file was `latest`.
+pub spec fn Released.is_true_after(self, latest: Parcel) -> Bool {
+  latest.contents == @contents or (@may_have_more and latest.follows == @contents)
+}
+
 // Returns the parcel that brings the far end up to date, or none if it already is.
 pub fn needed(name: Str, released: Released?, reading: Reading) -> Parcel? {
   claim if result is some(made) { made.name == name and made.contents == reading.whole }

@@ -54,6 +54,13 @@ pub type State {
   // Only a payment, or the operator's word on the clock, touches what has been spent.
   claim every method except [open_batch, trust_clock] { @account == old @account }
 
+  // Only a batch changes the record of what was released.
+  claim every method except [open_batch, close_batch] {
+    @batch == old @batch
+      and @next_number == old @next_number
+      and every name: Text { @record_of(name) == (old self).record_of(name) }
+  }
+
 pub State is Bytes { is_saved = true }
 
 pub fn State.new(now: Moment) -> State { State { account: Account.new(), last_look: now } }
@@ -158,6 +165,10 @@ pub fn State.see_unchanged(edit self, name: Str) {
   @files[name].waiting_since = none
 }
 
+pub spec fn is_among(name: Str, parcels: [Packed]) -> Bool {
+  any packed in parcels { packed.parcel.name == name }
+}
+
 fn total_cost(parcels: [Packed]) -> Size { Size(parcels.sum(packed => packed.parcel.cost())) }
 
 // Pays for the parcels, and counts them as released unless `close_batch` says otherwise.
@@ -175,8 +186,27 @@ pub fn State.open_batch(edit self, period: Period, take parcels: List<Packed>) {
     @account.counted(period) == (old @account).counted(period) + cost
   }
 
+  // Each parcel's file is recorded as just what the parcel stands for, and no other file changes.
+  claim if succeeds {
+    every packed in old parcels {
+      @record_of(packed.parcel.name) == Released { contents: packed.parcel.contents }
+    }
+  }
+
+  claim every name: Text {
+    is_among(name, old parcels) or @files.get(name) == (old @files).get(name)
+  }
+
   @account.pay(period, total_cost(parcels))
-  for packed in parcels {
+  for at, packed in parcels {
+    invariant every done in parcels[..at] {
+      @record_of(done.parcel.name) == Released { contents: done.parcel.contents }
+    }
+
+    invariant every name: Text {
+      is_among(name, parcels) or @files.get(name) == (old @files).get(name)
+    }
+
     edit file = @files[packed.parcel.name]
     file.waiting_since = none
     file.released = Released { contents: packed.parcel.contents }
@@ -186,12 +216,40 @@ pub fn State.open_batch(edit self, period: Period, take parcels: List<Packed>) {
   @batch = Batch { paid_in: period, parcels }
 }
 
+// True if the parcel's file waits as it did, unless it's missing, and its record only has what the
+// far end holds with or without the parcel.
+spec fn State.has_withdrawn(self, packed: Packed) -> Bool {
+  @files.get(packed.parcel.name) is some(file)
+    and (file.stamp is none or file.waiting_since == packed.waiting_since)
+    and file.released?.contents == packed.parcel.follows
+    and file.released?.may_have_more != false
+}
+
 // Ends the batch. The files of the `withdrawn` parcels wait again, with their old deadlines.
 //
 // A withdrawn parcel may have been sent just before a power cut. So it isn't refunded, and nothing
 // that's sent later relies on whether it arrived.
 pub fn State.close_batch(edit self, withdrawn: [Packed]) {
-  for packed in withdrawn {
+  claim @batch is none and @next_number == old @next_number
+  claim every name: Text {
+    is_among(name, withdrawn) or @files.get(name) == (old @files).get(name)
+  }
+
+  claim every name: Text {
+    if is_among(name, withdrawn) {
+      any packed in withdrawn { packed.parcel.name == name and @has_withdrawn(packed) }
+    }
+  }
+
+  for at, packed in withdrawn {
+    invariant every name: Text {
+      if is_among(name, withdrawn[..at]) {
+        any done in withdrawn[..at] { done.parcel.name == name and @has_withdrawn(done) }
+      } else {
+        @files.get(name) == (old @files).get(name)
+      }
+    }
+
     edit file = @files[packed.parcel.name]
     if file.stamp is not none { file.waiting_since = packed.waiting_since }
     file.released =
@@ -199,4 +257,35 @@ pub fn State.close_batch(edit self, withdrawn: [Packed]) {
   }
 
   @batch = none
+}
+
+// Only here for its claim. Say that a file's record was true of the `earlier` parcel that the far
+// end had last. Then it's true after a batch, whether or not each withdrawn parcel got out.
+pub fn keeps_record_true(
+  before: State,
+  period: Period,
+  parcels: [Packed],
+  withdrawn: [Packed],
+  earlier: Parcel,
+) -> ProofOnly<Bool> {
+  require before.batch is none and period.start < period.end
+  proved require before.can_release_all(parcels)
+  proved require every packed in withdrawn { parcels.has(packed) }
+  proved require if before.record_of(earlier.name) is some(record) { record.is_true_after(earlier) }
+  claim if succeeds { result }
+
+  var after = copy before
+  after.open_batch(period, parcels)
+  after.close_batch(withdrawn)
+  proof_only(
+    if after.record_of(earlier.name) is some(record) {
+      (every packed in parcels {
+        if packed.parcel.name == earlier.name { record.is_true_after(packed.parcel) }
+      })
+        and (record.is_true_after(earlier)
+          or (is_among(earlier.name, parcels) and not is_among(earlier.name, withdrawn)))
+    } else {
+      true
+    }
+  )
 }

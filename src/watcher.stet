@@ -149,6 +149,11 @@ fn Watcher.release(edit self) {
       }
   }
 
+  // Nothing is paid for until it's on the disk.
+  claim before State.open_batch(_, _, parcels) {
+    last Depot.sync_staged(_, synced) returned _ and synced == parcels
+  }
+
   @deliver()
   loop {
     terms = @terms()
@@ -354,6 +359,10 @@ fn Watcher.pack(edit self, name: Str, number: Int, most: Size) -> Packing {
       and packed.parcel.cost() <= most
       and @state.can_release(packed)
       and identical(@state, old @state)
+  }
+
+  claim if succeeds and result is :staged(packed) {
+    Depot.stage(number: number) returned _ and contents.pack(parcel: packed.parcel) returned _
   }
 
   @costs.swap_remove(name)
