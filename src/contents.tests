@@ -12,7 +12,7 @@ fn parcel_for(earlier: [u8]?, now: [u8]) -> Parcel? {
 
 fn packed(made: Parcel) -> List<u8> {
   var bytes = List<u8>()
-  pack(io.open("log"), made, chunk => bytes.extend(chunk))
+  _ = pack(io.open("log"), made, chunk => bytes.extend(chunk))
   bytes
 }
 

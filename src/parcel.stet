@@ -3,9 +3,14 @@
 import bytes { Bytes }
 import codec
 import json { Json }
+import sha256
 
 // Stands for some bytes, without keeping them.
 pub data Fingerprint { size: Size, sha256: [u8; 32] }
+
+pub spec fn Fingerprint.is_of(self, bytes: [u8]) -> Bool {
+  @size == bytes.size and @sha256 == sha256.sha256_of(bytes)
+}
 
 // What has been released of a file. `may_have_more` means that an ending may have gone out after
 // these bytes, so the far end has at least them.
@@ -50,13 +55,29 @@ pub fn needed(name: Str, released: Released?, reading: Reading) -> Parcel? {
 }
 
 // The offset in the file of the first byte that the parcel carries.
-pub fn Parcel.from(self) -> Size { @follows?.size else 0 }
+pub fn Parcel.from(self) -> Size {
+  claim result == if @follows is some(earlier) { earlier.size } else { 0 }
+
+  @follows?.size else 0
+}
 
 data Header { file: Text, size: Int, sha256: Text, from: Int?, from_sha256: Text? }
 
 Header is Json
 
 pub fn Parcel.header(self) -> Text {
+  // It's one line, so the bytes start just after the first newline.
+  claim result.bytes.find('\n') == result.size - 1
+  claim json.try_decode<Header>(result) is some(said)
+    and said.file == @name
+    and said.size == @contents.size
+    and said.sha256 == codec.hex(@contents.sha256)
+    and if @follows is some(earlier) {
+      said.from == earlier.size and said.from_sha256 == codec.hex(earlier.sha256)
+    } else {
+      said.from is none and said.from_sha256 is none
+    }
+
   header = Header {
     file: @name,
     size: @contents.size,

@@ -378,7 +378,7 @@ fn Watcher.pack(edit self, name: Str, number: Int, most: Size) -> Packing {
       return :left_out
     }
 
-    @depot.stage(number, add => contents.pack(file, made, add))
+    @depot.stage(number, add => { _ = contents.pack(file, made, add) })
     waiting_since = @state.files[name].waiting_since else panic("only a waiting file is packed")
     :staged(Packed { number, parcel: made, waiting_since })
   } catch e {
