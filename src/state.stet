@@ -220,12 +220,13 @@ pub fn State.open_batch(edit self, period: Period, take parcels: List<Packed>) {
 // far end holds with or without the parcel.
 spec fn State.has_withdrawn(self, packed: Packed) -> Bool {
   @files.get(packed.parcel.name) is some(file)
-    and (file.stamp is none or file.waiting_since == packed.waiting_since)
+    and (file.stamp is none or file.waiting_since == min(packed.waiting_since, @last_look))
     and file.released?.contents == packed.parcel.follows
     and file.released?.may_have_more != false
 }
 
-// Ends the batch. The files of the `withdrawn` parcels wait again, with their old deadlines.
+// Ends the batch. The files of the `withdrawn` parcels wait again, with their old deadlines, or
+// earlier ones if the clock has gone back.
 //
 // A withdrawn parcel may have been sent just before a power cut. So it isn't refunded, and nothing
 // that's sent later relies on whether it arrived.
@@ -251,7 +252,7 @@ pub fn State.close_batch(edit self, withdrawn: [Packed]) {
     }
 
     edit file = @files[packed.parcel.name]
-    if file.stamp is not none { file.waiting_since = packed.waiting_since }
+    if file.stamp is not none { file.waiting_since = min(packed.waiting_since, @last_look) }
     file.released =
       packed.parcel.follows.map(contents => Released { contents, may_have_more: true })
   }

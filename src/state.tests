@@ -62,6 +62,14 @@ test "a clock that goes back doesn't add to a file's wait" {
   expect state.files["a"].rhythm.last_edit == noon - 900h
 }
 
+test "a clock that goes back doesn't add to the wait of a file whose parcel is then withdrawn" {
+  var state = edited_at_noon()
+  packed = state.release("one")
+  state.finish_look(noon - 900h)
+  state.close_batch([packed])
+  expect state.files["a"].waiting_since == noon - 900h
+}
+
 test "a missing file is forgotten, unless some of it was released" {
   var state = edited_at_noon()
   state.see_missing("a")
