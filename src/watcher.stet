@@ -98,6 +98,8 @@ fn next_decision(waiting: [Entry], terms: Terms) -> Moment {
   moments.filter(moment => terms.now < moment < terms.period.end).min() else terms.period.end
 }
 
+const longest_tick = 10ms
+
 fn Watcher.look(edit self, changes: Changes) {
   if changes.everywhere {
     scan = office.scan(@config)
@@ -120,6 +122,10 @@ fn Watcher.look(edit self, changes: Changes) {
   }
 
   @state.finish_look(Clock.now())
+
+  // Before Linux 6.13, writes in one tick share a stamp. So a file that was read in its stamp's
+  // tick could change again unnoticed, if there's no inotify to say so.
+  _ = tasks.sleep(longest_tick * 2)
 }
 
 fn Watcher.see(edit self, name: Str, stamp: Stamp?, was_written: Bool) {

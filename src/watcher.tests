@@ -137,3 +137,13 @@ test "an overdue file that changes while it's weighed still goes before one that
   watcher.look_everywhere()
   expect outbox() == ["a", "a"]
 }
+
+// The fake disk's stamps are exact, so this can only check the wait that a coarse one needs.
+test "a file isn't read in the same tick of the disk's clock as its stamp was taken" {
+  io.make_folders("office")
+  var watcher = impatient_watcher()
+  write_costing("a", 200)
+  watcher.look(Changes { everywhere: true })
+  stamp = watcher.state.files["office/a"].stamp else panic("it was found")
+  expect Clock.now() - stamp.changed.moment() > 10ms
+}
