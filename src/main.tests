@@ -105,6 +105,17 @@ test "a file goes as an ending, whole or not at all, by what was released" with 
   })
 }
 
+test "an edit that keeps the size isn't missed, even straight after a release" with scenarios {
+  at_station(() => {
+    for contents in ["one", "two"] {
+      write_file("office/now", contents)
+      look_once()
+    }
+
+    expect bodies() == ["one", "two"]
+  })
+}
+
 test "a restart doesn't renew the allowance, and the next period does" with scenarios {
   at_station(() => {
     for name in ["a", "b"] {
@@ -468,6 +479,26 @@ type Step =
 
 type Steps = List<Step> where it.size <= 16
 
+fn office_files() -> List<(Text, List<u8>)> {
+  scenarios.main_host().edit_disk(disk => {
+    disk.files.filter_map((path, contents) => if path.starts_with("office/") {
+      (path, contents)
+    } else {
+      none
+    })
+  })
+}
+
+// True if the far end has the file as it is, or else the ledger has it, with a reason that's true
+// of a healthy disk. A file that's gone mustn't be in the ledger.
+fn Link.accounts_for(self, name: Str) -> Bool {
+  contents = scenarios.read_file_bytes("office/{name}") else return not ledger_says(name, "")
+  @far_end.files.get("office/{name}") == contents
+    or ["likely to change again", "can wait", "is kept for", "not enough is left"].any(
+      reason => ledger_says(name, reason)
+    )
+}
+
 test "through any edits and restarts, the far end catches up within the allowances" (steps: Steps)
     with scenarios {
   set_time_limit(120s)
@@ -488,8 +519,11 @@ test "through any edits and restarts, the far end catches up within the allowanc
           set_back += 1m * minutes
         }
         :look => {
+          before = office_files()
           _ = run_command(once)
           link.send()
+          expect office_files() == before
+          for document in Document.all { expect link.accounts_for(document.file) }
         }
       }
 
