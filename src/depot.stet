@@ -89,18 +89,18 @@ pub fn Depot.deliver(self, edit state: State) -> List<Packed> {
   claim state.account == old state.account
 
   // A parcel only moves once its batch is saved, and while the period that paid for it lasts.
-  claim before Depot.move_to_outbox(_, number) {
+  claim before Depot.move_to_outbox(_, packed) {
     last Depot.save(_, saved) returned _
       and saved.batch is some(paid)
-      and paid.parcels.any(packed => packed.number == number)
+      and paid.parcels.has(packed)
       and paid.paid_in is some(period)
       and last Clock.now returned now
       and period.start <= now < period.end
   }
 
   // The sender may take a parcel at once, so none may overtake an earlier one.
-  claim before Depot.move_to_outbox(_, number) {
-    every Depot.move_to_outbox(_, earlier) returned _ { earlier < number }
+  claim before Depot.move_to_outbox(_, packed) {
+    every Depot.move_to_outbox(_, earlier) returned _ { earlier.number < packed.number }
   }
 
   // The batch only closes once the moves are on the disk. A parcel then counts as released just if
@@ -113,6 +113,10 @@ pub fn Depot.deliver(self, edit state: State) -> List<Packed> {
   }
 
   claim if succeeds { state.batch is none }
+  claim every name: Text { state.stamp_of(name) == (old state).stamp_of(name) }
+  claim every name: Text {
+    if (old state).owes(name) { state.owes(name) or has_released(name) }
+  }
 
   batch = copy state.batch else return []
   @save(state)
@@ -123,10 +127,10 @@ pub fn Depot.deliver(self, edit state: State) -> List<Packed> {
     invariant every done in batch.parcels[..at] { withdrawn.has(done) or has_left(done) }
     invariant every later in at..batch.parcels.size { not has_left(batch.parcels[later]) }
 
-    if not @is_staged(packed.number) {
+    if not @is_staged(packed) {
       released.push(packed)
     } else if batch.paid_in is some(period) and period.has(Clock.now()) {
-      @move_to_outbox(packed.number)
+      @move_to_outbox(packed)
       released.push(packed)
     } else {
       withdrawn.push(packed)
@@ -139,14 +143,20 @@ pub fn Depot.deliver(self, edit state: State) -> List<Packed> {
   released
 }
 
-spec fn has_left(packed: Packed) -> Bool {
-  Depot.move_to_outbox(number: packed.number) returned _
-    or Depot.is_staged(number: packed.number) returned false
+// True if this call has moved a parcel of the file to the outbox, or found that one had been.
+pub spec fn has_released(name: Str) -> Bool {
+  (any Depot.move_to_outbox(_, packed) returned _ { packed.parcel.name == name })
+    or any Depot.is_staged(_, packed) returned false { packed.parcel.name == name }
 }
 
-fn Depot.is_staged(self, number: Int) -> Bool { @folder.exists(staged_name(number)) }
+spec fn has_left(packed: Packed) -> Bool {
+  Depot.move_to_outbox(packed: packed) returned _ or Depot.is_staged(packed: packed) returned false
+}
 
-fn Depot.move_to_outbox(self, number: Int) {
+fn Depot.is_staged(self, packed: Packed) -> Bool { @folder.exists(staged_name(packed.number)) }
+
+fn Depot.move_to_outbox(self, packed: Packed) {
+  number = packed.number
   @folder.rename(staged_name(number), "outbox/{parcel_name(number)}", durable: false)
 }
 

@@ -48,7 +48,7 @@ test "nothing reaches the outbox unless its payment is saved" {
 fn interrupt(depot: Depot) -> State {
   state = pay_for_two(depot)
   depot.save(state)
-  depot.move_to_outbox(1)
+  depot.move_to_outbox(state.batch?.parcels.first() else panic("it has just paid for two"))
   io.remove("depot/outbox/0000000001.parcel")
   state
 }

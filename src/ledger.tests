@@ -36,3 +36,11 @@ test "waiting files are listed by when they're due" {
 test "no name can add a line to the ledger" (name: Text, reason: Reason) {
   expect page_of([entry("\n{name}", noon, reason)], ["\n{name}"]).lines().size == 6
 }
+
+test "every waiting file has a line of its own, whatever its reason" (reasons: List<Reason>) {
+  waiting = List.filled_by(reasons.size, at => entry("file-{at}", noon, reasons[at]))
+  lines = page_of(waiting).lines().map(line => copy line)
+  for each in waiting {
+    expect lines.count(line => line.starts_with("{each.name} ")) == 1
+  }
+}

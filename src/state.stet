@@ -54,6 +54,16 @@ pub type State {
   // Only a payment, or the operator's word on the clock, touches what has been spent.
   claim every method except [open_batch, trust_clock] { @account == old @account }
 
+  // A new stamp is never noted without its change, which would hide that from every later look.
+  claim every method { @notes_stamps_as_changes(old self) }
+
+  // A change is only dropped if its file is gone, has nothing new, or was in a batch that's closed.
+  claim every method except [see_missing, see_unchanged, close_batch] {
+    every name: Text {
+      if (old self).owes(name) { @owes(name) }
+    }
+  }
+
   // Only a batch changes the record of what was released.
   claim every method except [open_batch, close_batch] {
     @batch == old @batch
@@ -67,6 +77,25 @@ pub fn State.new(now: Moment) -> State { State { account: Account.new(), last_lo
 
 pub spec fn State.waits_since(self, name: Str) -> Moment? { @files.get(name)?.waiting_since }
 
+pub spec fn State.stamp_of(self, name: Str) -> Stamp? { @files.get(name)?.stamp }
+
+pub spec fn State.is_in_batch(self, name: Str) -> Bool {
+  @batch is some(open) and is_among(name, open.parcels)
+}
+
+// True if the file is there, and has a change that isn't known to be in the outbox.
+pub spec fn State.owes(self, name: Str) -> Bool {
+  @stamp_of(name) is not none and (@waits_since(name) is not none or @is_in_batch(name))
+}
+
+spec fn State.notes_stamps_as_changes(self, earlier: State) -> Bool {
+  every name: Text {
+    if @stamp_of(name) is not none and @stamp_of(name) != earlier.stamp_of(name) {
+      @waits_since(name) is not none
+    }
+  }
+}
+
 pub spec fn State.record_of(self, name: Str) -> Released? { @files.get(name)?.released }
 
 // True if nothing differs from `earlier`, except perhaps whether this one file is waiting.
@@ -76,6 +105,7 @@ pub spec fn State.differs_only_in_wait(self, earlier: State, name: Str) -> Bool 
     and @batch == earlier.batch
     and every other: Text {
       @record_of(other) == earlier.record_of(other)
+        and @stamp_of(other) == earlier.stamp_of(other)
         and (other == name or @waits_since(other) == earlier.waits_since(other))
     }
 }
@@ -96,7 +126,7 @@ pub spec fn State.can_release_all(self, parcels: [Packed]) -> Bool {
 // Returns each file that has a change that isn't known to be in the outbox, and since when.
 pub fn State.waiting(self) -> Map<Text, Moment> {
   claim every name: Text {
-    if @waits_since(name) is not none { result.has(name) }
+    result.has(name) == (@waits_since(name) is not none or @is_in_batch(name))
   }
 
   var waiting = Map<Text, Moment>()
@@ -114,6 +144,19 @@ pub fn State.waiting(self) -> Map<Text, Moment> {
 // Notes a file that was found, and returns whether it counts as edited. `was_written` is the
 // system's word that it was, since two writes in one tick of the disk's clock have the same stamp.
 pub fn State.see(edit self, name: Str, stamp: Stamp, was_written: Bool, now: Moment) -> Bool {
+  claim result == ((old self).stamp_of(name) != stamp or was_written)
+  claim @stamp_of(name) == stamp and if result { @owes(name) }
+  claim every other: Text {
+    other == name or @files.get(other) == (old @files).get(other)
+  }
+
+  // The delay runs from the first change, however many follow it.
+  claim if (old self).waits_since(name) is some(since) {
+    @waits_since(name) == since
+  } else if @waits_since(name) is some(since) {
+    since <= now
+  }
+
   // A file that's found with an old time, as on the first run, has only just become our business.
   edited_at = min(max(stamp.changed.moment(), @last_look), now)
   edit file = @files.get(name) else {
@@ -130,6 +173,11 @@ pub fn State.see(edit self, name: Str, stamp: Stamp, was_written: Bool, now: Mom
 
 // What was released of a missing file is remembered, in case it comes back.
 pub fn State.see_missing(edit self, name: Str) {
+  claim @stamp_of(name) is none
+  claim every other: Text {
+    other == name or @files.get(other) == (old @files).get(other)
+  }
+
   edit file = @files.get(name) else return
   if file.released is none {
     @files.swap_remove(name)
@@ -140,6 +188,13 @@ pub fn State.see_missing(edit self, name: Str) {
 
 // Ends a look at the files. If the clock has gone back, no file is left waiting for it to catch up.
 pub fn State.finish_look(edit self, now: Moment) {
+  claim every name: Text { @stamp_of(name) == (old self).stamp_of(name) }
+  claim every name: Text {
+    if (old self).waits_since(name) is some(since) {
+      @waits_since(name) is some(new) and new <= since
+    }
+  }
+
   if now < @last_look {
     for _, edit file in @files {
       file.waiting_since = file.waiting_since.map(since => min(since, now))

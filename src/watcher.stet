@@ -30,6 +30,7 @@ pub type Watcher {
 }
   // No round gives back anything that was spent, even if it fails.
   claim every method except [trust_clock] { @state.account.keeps_spending_of(old @state.account) }
+  claim every method { @has_forgotten_nothing(old @state) }
 
 pub fn Watcher.start(take config: Config, take depot: Depot) -> Watcher {
   claim if succeeds {
@@ -48,6 +49,14 @@ pub data Outcome { problems: List<Text>, next_decision: Moment }
 
 // Returns none if the task is canceled.
 pub fn Watcher.run_round(edit self, changes: Changes) -> Outcome? {
+  claim never uses State.see_unchanged except [Watcher.parcel_for]
+  claim never uses State.see_missing except [Watcher.look]
+  claim if result is not none {
+    any Watcher.ledger returned news {
+      @lists_all_owed(news) and Watcher.write_ledger(news: news) called
+    }
+  }
+
   @reasons.clear()
   terms_before = @terms()
   var problems = List<Text>()
@@ -101,16 +110,44 @@ fn next_decision(waiting: [Entry], terms: Terms) -> Moment {
 const longest_tick = 10ms
 
 fn Watcher.look(edit self, changes: Changes) {
+  claim if succeeds and changes.everywhere {
+    last office.scan returned scan
+      and every name, stamp in scan.files { @has_noted(name, stamp, old @state) }
+  }
+
+  claim before State.see_missing(_, name) {
+    office.Scan.shows_missing(name: name) returned true or office.stamp_of(name: name) returned none
+  }
+
   if changes.everywhere {
     scan = office.scan(@config)
     for name in @state.files.keys() {
+      invariant @has_forgotten_nothing(old @state)
+      invariant every other: Text {
+        @state.stamp_of(other) is none or @state.stamp_of(other) == (old @state).stamp_of(other)
+      }
+
       if scan.shows_missing(name) { @see(name, none, false) }
     }
 
-    for name, stamp in scan.files { @see(name, stamp, changes.files.get(name) else false) }
+    for name, stamp in scan.files {
+      invariant @has_forgotten_nothing(old @state)
+      invariant every other, found in scan.files {
+        if _rest.has(other) {
+          @state.stamp_of(other) is none or @state.stamp_of(other) == (old @state).stamp_of(other)
+        } else {
+          @has_noted(other, found, old @state)
+        }
+      }
+
+      @see(name, stamp, changes.files.get(name) else false)
+    }
+
     @unreadable = scan.unreadable
   } else {
     for name, was_written in changes.files {
+      invariant @has_forgotten_nothing(old @state)
+
       stamp = office.stamp_of(@config, name) catch e {
         @unreadable[name] = "{e.reason}"
         continue
@@ -129,6 +166,15 @@ fn Watcher.look(edit self, changes: Changes) {
 }
 
 fn Watcher.see(edit self, name: Str, stamp: Stamp?, was_written: Bool) {
+  claim @state.stamp_of(name) == stamp
+  claim if stamp is not none and (was_written or (old @state).stamp_of(name) != stamp) {
+    @state.owes(name)
+  }
+
+  claim every other: Text {
+    other == name or @state.files.get(other) == (old @state).files.get(other)
+  }
+
   if stamp is some(found) {
     if not @state.see(name, found, was_written, Clock.now()) { return }
   } else {
@@ -341,6 +387,13 @@ fn Watcher.parcel_for(edit self, name: Str, file: io.File) -> Parcel? {
     made.name == name and (made.follows is none or made.follows == @state.record_of(name)?.contents)
   }
 
+  // A file only stops waiting if a fresh reading of it is just what was released.
+  claim before State.see_unchanged(_, unchanged) {
+    unchanged == name
+      and last contents.read returned reading
+      and (old @state).record_of(name) == parcel.Released { contents: reading.whole }
+  }
+
   released = @state.files[name].released
   made = parcel.needed(name, released, contents.read(file, released?.contents.size else 0))
   if made is none {
@@ -406,9 +459,16 @@ fn Watcher.hold(edit self, name: Str, failure: io.Error) {
 }
 
 fn Watcher.ledger(self, problems: List<Text>) -> Ledger {
+  claim @lists_all_owed(result)
+
   terms = @terms()
   var waiting = List<Entry>()
-  for name, since in @state.waiting() {
+  owed = @state.waiting()
+  for name, since in owed {
+    invariant every other, _ in owed {
+      _rest.has(other) or waiting.any(entry => entry.name == other)
+    }
+
     priority = @config.priority_of(name)
     waiting.push(Entry {
       name,

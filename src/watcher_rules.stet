@@ -78,3 +78,27 @@ spec fn Watcher.has_tried_what_fits(
     }
   }
 }
+
+// True if every change that `earlier` owed is still owed, unless this call has released it, or
+// found that its file is gone or has nothing new.
+spec fn Watcher.has_forgotten_nothing(self, earlier: State) -> Bool {
+  every name: Text {
+    if earlier.owes(name) {
+      @state.owes(name)
+        or depot.has_released(name)
+        or State.see_missing(name: name) called
+        or State.see_unchanged(name: name) called
+    }
+  }
+}
+
+// True if the file has this stamp now, and is owed unless it already had that one.
+spec fn Watcher.has_noted(self, name: Str, stamp: Stamp, earlier: State) -> Bool {
+  @state.stamp_of(name) == stamp and (earlier.stamp_of(name) == stamp or @state.owes(name))
+}
+
+spec fn Watcher.lists_all_owed(self, news: Ledger) -> Bool {
+  every name: Text {
+    if @state.owes(name) { news.waiting.any(entry => entry.name == name) }
+  }
+}
