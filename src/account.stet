@@ -94,6 +94,8 @@ pub fn never_overspends(tariff: Tariff, moment: Moment, attempts: [(Moment, Size
     invariant paid <= account.counted(watched) and paid <= watched.allowance
 
     period = tariff.period_at(now)
+
+    // A payment at a moment of `watched` is made against `watched` itself.
     proof tariff.periods_are_fixed(moment, now)
     account.pay(period, bytes) catch _ { continue }
     if watched.has(now) { paid += bytes }

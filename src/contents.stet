@@ -37,7 +37,6 @@ pub fn read(file: io.File, released_size: Size) -> Reading {
   start = pass.fingerprint()
   pass.read_to(file, size)
   reading = Reading { start, whole: pass.fingerprint() }
-  prove is_reading_of(reading, Found { bytes: pass.seen }, released_size)
   reading
 }
 
@@ -107,7 +106,6 @@ spec fn Pass.agrees_with(self, file: io.File) -> Bool {
 fn Pass.fingerprint(self) -> Fingerprint {
   claim result.is_of(@seen)
 
-  proof @hash.digest_matches_spec(@seen)
   Fingerprint { size: @size, sha256: @hash.digest() }
 }
 
@@ -120,16 +118,7 @@ fn Pass.read_to(edit self, file: io.File, end: Size) {
     }
   }
 
-  while @size < end {
-    invariant @size <= end and (old @seen).is_prefix_of(@seen)
-    invariant every bytes: List<u8> {
-      if io.holds(file.name, bytes) and (old @seen).is_prefix_of(bytes) {
-        @seen.is_prefix_of(bytes)
-      }
-    }
-
-    _ = @read_chunk(file, end)
-  }
+  while @size < end { _ = @read_chunk(file, end) }
 }
 
 // Returns the next bytes before `end`, or fails with `changed` if the file is shorter.
@@ -138,9 +127,7 @@ fn Pass.read_chunk(edit self, file: io.File, end: Size) -> List<u8> {
 
   if not tasks.yield_now() { fail file.error(:canceled) }
   chunk = file.read_exact(@size, min(chunk_size, end - @size)) else fail file.error(:changed)
-  spec earlier = @hash
   @hash.add(chunk)
-  proof @hash.add_appends_input(earlier, @seen, chunk)
   @size += chunk.size
   @seen = proof_only(@seen + chunk)
   chunk

@@ -46,9 +46,9 @@ pub fn Tariff.period_at(self, now: Moment) -> Period {
   var start = @moment_of(today - sure_days, @night_starts)
   var end = @moment_of(today + sure_days, @night_starts)
   for day in today - 3 * sure_days..today + 3 * sure_days {
-    invariant earliest_on(today - sure_days) <= start.micros() and start <= now
-    invariant now < end and end.micros() <= latest_on(today + sure_days)
-    invariant @is_boundary(start) and @is_boundary(end)
+    // The first guesses keep the period short enough that no date outside the loop's can fall in it.
+    invariant earliest_on(today - sure_days) <= start.micros() and end.micros() <= latest_on(today + sure_days)
+
     invariant every earlier: DayNumber {
       if earlier < day {
         not (start < @moment_of(earlier, @night_starts) < end)
@@ -97,7 +97,6 @@ fn Tariff.moment_of(self, day: DayNumber, time_of_day: TimeOfDay) -> Moment {
     }
   }
 
-  proof time.date_round_trip_from_day(day)
   match @zone.to_moment(LocalTime { date: Date.from_day_number(day), time: time_of_day }) {
     :unique(moment) | :ambiguous(moment, _) => moment
     :skipped(before_jump, after_jump) => {

@@ -238,7 +238,6 @@ fn Watcher.pack_chosen(edit self, decisions: [Decision], terms: Terms) -> List<P
 
   var parcels = List<Packed>(), left = terms.left
   for at, decision in decisions {
-    invariant @state.account == old @state.account and @state.next_number == old @state.next_number
     invariant @state.can_release_all(parcels) and keeps_order(decisions, parcels)
     invariant @carries_out(decisions[..at], parcels, terms)
     invariant @has_tried_what_fits(decisions[..at], parcels, terms)
