@@ -13,8 +13,13 @@ pub spec fn seals(saved: [u8], body: [u8]) -> Bool { saved == mark + sha256.sha2
 pub fn encode(state: State) -> List<u8> {
   claim seals(result, bytes.encode(state))
 
-  body = bytes.encode(state)
-  concat([mark, sha256.sha256(body), body])
+  // It's built in place, since a large office's state is tens of megabytes.
+  var saved = bytes.encode(state)
+  head = concat([mark, sha256.sha256(saved)])
+  saved.grow_by(body_start, 0)
+  saved.copy_items(0, body_start, saved.size - body_start)
+  saved[..body_start].copy_from(head)
+  saved
 }
 
 // Returns none if the file is damaged.

@@ -46,8 +46,10 @@ pub fn Tariff.period_at(self, now: Moment) -> Period {
   var start = @moment_of(today - sure_days, @night_starts)
   var end = @moment_of(today + sure_days, @night_starts)
   for day in today - 3 * sure_days..today + 3 * sure_days {
-    // The first guesses keep the period short enough that no date outside the loop's can fall in it.
-    invariant earliest_on(today - sure_days) <= start.micros() and end.micros() <= latest_on(today + sure_days)
+    // The first guesses keep the period short enough that no date outside the loop's can fall in
+    // it.
+    invariant earliest_on(today - sure_days) <= start.micros()
+      and end.micros() <= latest_on(today + sure_days)
 
     invariant every earlier: DayNumber {
       if earlier < day {
