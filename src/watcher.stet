@@ -386,6 +386,15 @@ fn Watcher.parcel_for(edit self, name: Str, file: io.File) -> Parcel? {
     made.name == name and (made.follows is none or made.follows == @state.record_of(name)?.contents)
   }
 
+  // The parcel comes from a reading of this file, whose start is as long as what was released.
+  claim if succeeds {
+    record = (old @state).record_of(name)
+    last contents.read(source, start_size) returned reading
+      and source.name == file.name
+      and start_size == (record?.contents.size else 0)
+      and result == parcel.needed(name, record, reading)
+  }
+
   // A file only stops waiting if a fresh reading of it is just what was released.
   claim before State.see_unchanged(_, unchanged) {
     unchanged == name
