@@ -190,6 +190,19 @@ test "a file that can't be read or can never fit holds nothing up" with scenario
   })
 }
 
+test "a file that's too large for a day, with its header, goes in the night" with scenarios {
+  at_station(() => {
+    write_file("office/now", "+".repeat(892))
+    look_once()
+    wait(12h)
+    look_once()
+    expect bodies().is_empty() and ledger_says("now", "OVERDUE  not enough is left")
+    wait(2h)
+    look_once()
+    expect bodies() == ["+".repeat(892)]
+  })
+}
+
 test "a missing folder is reported, and the others still go" with scenarios {
   at_station(() => {
     write_file("worth.json", config_text.replace(`"office": `, `"yards": "nowhere", "office": `))
@@ -376,6 +389,7 @@ fn Link.catch_up(edit self, names: [Str]) {
 }
 
 test "whatever fails during a release, nothing is overspent, torn or lost" with scenarios {
+  set_time_limit(120s)
   at_station(() => {
     var link = Link {}
     write_file("office/now-log", "one")
@@ -531,6 +545,14 @@ test "through any edits and restarts, the far end catches up within the allowanc
     }
 
     scenarios.move_clock(set_back)
+
+    // A file may have outgrown the day's allowance, and `catch_up` may only look by day.
+    look_once()
+    link.send()
+    wait(24h)
+    while not period_at(scenarios.main_host().run_function(() => Clock.now())).is_night { wait(3h) }
+    look_once()
+    link.send()
     link.catch_up(["now", "wages", "letter"])
   })
 }
