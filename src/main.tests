@@ -147,6 +147,19 @@ test "it won't start on a damaged state, and leaves that as it is" with scenario
   })
 }
 
+test "removing the depot's files doesn't renew the allowance" with scenarios {
+  at_station(() => {
+    write_file("office/now", "a".repeat(800))
+    look_once()
+    expect bodies().size == 1
+    for name in ["state", "ledger.txt"] { scenarios.remove_file("depot/{name}") }
+    expect run_command(once) == CommandResult {
+      exit_code: 2,
+      stderr: "worth: can't use depot: it has been used before, but its state file is missing\n",
+    }
+  })
+}
+
 test "a state from before the checksum keeps what was spent, and is given one" with scenarios {
   at_station(() => {
     write_file("office/now-a", "a".repeat(500))
