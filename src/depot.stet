@@ -35,9 +35,8 @@ pub fn Depot.load(self) -> State {
     }
   }
 
-  claim before State.new(_) {
-    any io.Folder.exists(_, name) returned false { name == "state" }
-  }
+  // It only starts afresh if nothing is left of an earlier run. The operator may make outbox/.
+  claim before State.new(_) { lacks("state") and lacks("ledger.txt") and lacks("staging") }
 
   if not @folder.exists("state") {
     if @folder.exists("ledger.txt") { fail Refusal.state_missing }
@@ -53,6 +52,8 @@ pub fn Depot.load(self) -> State {
 
   loaded
 }
+
+spec fn lacks(name: Str) -> Bool { io.Folder.exists(path: name) returned false }
 
 pub fn Depot.save(self, state: State) {
   claim if succeeds {
