@@ -39,7 +39,7 @@ pub fn Depot.load(self) -> State {
   claim before State.new(_) { lacks("state") and lacks("ledger.txt") and lacks("staging") }
 
   if not @folder.exists("state") {
-    if @folder.exists("ledger.txt") { fail Refusal.state_missing }
+    if @folder.exists("ledger.txt") or @folder.exists("staging") { fail Refusal.state_missing }
     @save(State.new(Clock.now()))
   }
 
