@@ -337,6 +337,20 @@ test "a change that inotify doesn't report is found within ten minutes" with sce
   }))
 }
 
+test "a write through a mapping, which leaves the times alone, is found when the file is closed"
+    with scenarios {
+  at_station(() => while_watching(() => {
+    save("now", "one")
+    wait(1m)
+    scenarios.main_host().edit_disk(disk => disk.files["office/now"][0] = 'O')
+    wait(10m)
+    expect bodies() == ["one"]  // So the stamp really is the same.
+    scenarios.main_host().run_function(() => { _ = io.open_to_write("office/now") })
+    wait(2s)
+    expect bodies() == ["One"]
+  }))
+}
+
 test "a folder that goes away is followed again when it's back" with scenarios {
   at_station(() => while_watching(() => {
     scenarios.main_host().run_function(() => io.rename("office", "away"))
