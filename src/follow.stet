@@ -25,6 +25,11 @@ pub fn Gathered.new(arrived: tasks.Notify) -> Gathered {
 }
 
 fn Gathered.add(edit self, folder_name: Str, change: unix.Change) {
+  // Whatever is said of a file, it may have been written to.
+  claim change.is_folder
+    or @changes.everywhere
+    or @changes.files.get(full_name(folder_name, change.name)) == true
+
   if change.kind is :events_lost | :watch_ended | :unreadable {
     @changes.everywhere = true
   } else if change.is_folder {

@@ -115,6 +115,11 @@ fn Watcher.look(edit self, changes: Changes) {
       and every name, stamp in scan.files { @has_noted(name, stamp, old @state) }
   }
 
+  // A report is believed, even if the file's stamp is as it was.
+  claim every name, was_written in changes.files {
+    if succeeds and was_written and not changes.everywhere { @has_followed_up(name) }
+  }
+
   claim before State.see_missing(_, name) {
     office.Scan.shows_missing(name: name) returned true or office.stamp_of(name: name) returned none
   }
@@ -147,6 +152,9 @@ fn Watcher.look(edit self, changes: Changes) {
   } else {
     for name, was_written in changes.files {
       invariant @has_forgotten_nothing(old @state)
+      invariant every other, written in changes.files {
+        _rest.has(other) or not written or @has_followed_up(other)
+      }
 
       stamp = office.stamp_of(@config, name) catch e {
         @unreadable[name] = "{e.reason}"

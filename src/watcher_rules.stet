@@ -97,6 +97,11 @@ spec fn Watcher.has_noted(self, name: Str, stamp: Stamp, earlier: State) -> Bool
   @state.stamp_of(name) == stamp and (earlier.stamp_of(name) == stamp or @state.owes(name))
 }
 
+// True if the file is owed, unless it's gone or couldn't be looked at.
+spec fn Watcher.has_followed_up(self, name: Str) -> Bool {
+  @state.owes(name) or @state.stamp_of(name) is none or @unreadable.has(name)
+}
+
 spec fn Watcher.lists_all_owed(self, news: Ledger) -> Bool {
   every name: Text {
     if @state.owes(name) { news.waiting.any(entry => entry.name == name) }
