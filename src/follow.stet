@@ -12,7 +12,7 @@ const retry_every = 1m
 
 pub data Changes {
   everywhere: Bool = false,            // Any file may have changed.
-  files: Map<Text, Bool> = Map(),      // the files to look at, and whether each was written to
+  files: Set<Text> = Set(),            // These may have, even if their stamps haven't.
   unwatched: Map<Text, Text> = Map(),  // the folders that can't be watched, and why
 }
 
@@ -25,10 +25,10 @@ pub fn Gathered.new(arrived: tasks.Notify) -> Gathered {
 }
 
 fn Gathered.add(edit self, folder_name: Str, change: unix.Change) {
-  // Whatever is said of a file, it may have been written to.
+  // Every kind of report counts, since a close is the only sign of a write through a mapping.
   claim change.is_folder
     or @changes.everywhere
-    or @changes.files.get(full_name(folder_name, change.name)) == true
+    or @changes.files.has(full_name(folder_name, change.name))
 
   if change.kind is :events_lost | :watch_ended | :unreadable {
     @changes.everywhere = true
@@ -36,9 +36,7 @@ fn Gathered.add(edit self, folder_name: Str, change: unix.Change) {
     // What's in a new folder is reported file by file, but what was in an old one isn't.
     if change.kind is not :created | :moved_here { @changes.everywhere = true }
   } else {
-    name = full_name(folder_name, change.name)
-    edit was_written = @changes.files.get_or_insert(name, false)
-    if change.kind is :written { was_written = true }
+    @changes.files.add(full_name(folder_name, change.name))
   }
 
   @arrived.wake_all()

@@ -345,7 +345,7 @@ test "a write through a mapping, which leaves the times alone, is found when the
     scenarios.main_host().edit_disk(disk => disk.files["office/now"][0] = 'O')
     wait(10m)
     expect bodies() == ["one"]  // So the stamp really is the same.
-    scenarios.main_host().run_function(() => { _ = io.open_to_write("office/now") })
+    scenarios.main_host().run_function(() => io.open_to_write("office/now").close())
     wait(2s)
     expect bodies() == ["One"]
   }))

@@ -141,10 +141,11 @@ pub fn State.waiting(self) -> Map<Text, Moment> {
   waiting
 }
 
-// Notes a file that was found, and returns whether it counts as edited. `was_written` is the
-// system's word that it was, since two writes in one tick of the disk's clock have the same stamp.
-pub fn State.see(edit self, name: Str, stamp: Stamp, was_written: Bool, now: Moment) -> Bool {
-  claim result == ((old self).stamp_of(name) != stamp or was_written)
+// Notes a file that was found, and returns whether it counts as edited. `was_reported` is the
+// system's word that it may have been. Two writes can have the same stamp, if they're in one tick
+// of the disk's clock or through a mapping.
+pub fn State.see(edit self, name: Str, stamp: Stamp, was_reported: Bool, now: Moment) -> Bool {
+  claim result == ((old self).stamp_of(name) != stamp or was_reported)
   claim @stamp_of(name) == stamp and if result { @owes(name) }
   claim every other: Text {
     other == name or @files.get(other) == (old @files).get(other)
@@ -164,9 +165,11 @@ pub fn State.see(edit self, name: Str, stamp: Stamp, was_written: Bool, now: Mom
     return true
   }
 
-  if file.stamp == stamp and not was_written { return false }
+  if file.stamp == stamp and not was_reported { return false }
+
+  // A program that only keeps opening and closing a file mustn't stop it from settling.
+  if file.stamp != stamp { file.rhythm.add_edit(edited_at) }
   file.stamp = stamp
-  file.rhythm.add_edit(edited_at)
   file.waiting_since = file.waiting_since else edited_at
   true
 }

@@ -42,10 +42,11 @@ test "the delay runs from the first change that hasn't been released" {
   expect state.files["a"].waiting_since == noon + 2h
 }
 
-test "the same stamp is only an edit if the system reported a write" {
+test "the same stamp is only a change if the system reported one, and teaches nothing" {
   var state = edited_at_noon()
   expect not state.see("a", stamp_at(noon), false, noon + 1h)
   expect state.see("a", stamp_at(noon), true, noon + 1h)
+  expect state.files["a"].rhythm == Rhythm.new(noon)
 }
 
 test "a file's own time counts, if it's between the last look and now" {

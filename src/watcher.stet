@@ -116,8 +116,8 @@ fn Watcher.look(edit self, changes: Changes) {
   }
 
   // A report is believed, even if the file's stamp is as it was.
-  claim every name, was_written in changes.files {
-    if succeeds and was_written and not changes.everywhere { @has_followed_up(name) }
+  claim every name in changes.files {
+    if succeeds and not changes.everywhere { @has_followed_up(name) }
   }
 
   claim before State.see_missing(_, name) {
@@ -145,16 +145,14 @@ fn Watcher.look(edit self, changes: Changes) {
         }
       }
 
-      @see(name, stamp, changes.files.get(name) else false)
+      @see(name, stamp, changes.files.has(name))
     }
 
     @unreadable = scan.unreadable
   } else {
-    for name, was_written in changes.files {
+    for name in changes.files {
       invariant @has_forgotten_nothing(old @state)
-      invariant every other, written in changes.files {
-        _rest.has(other) or not written or @has_followed_up(other)
-      }
+      invariant every other in changes.files { _rest.has(other) or @has_followed_up(other) }
 
       stamp = office.stamp_of(@config, name) catch e {
         @unreadable[name] = "{e.reason}"
@@ -162,7 +160,7 @@ fn Watcher.look(edit self, changes: Changes) {
       }
 
       @unreadable.swap_remove(name)
-      @see(name, stamp, was_written)
+      @see(name, stamp, true)
     }
   }
 
@@ -173,9 +171,9 @@ fn Watcher.look(edit self, changes: Changes) {
   _ = tasks.sleep(longest_tick * 2)
 }
 
-fn Watcher.see(edit self, name: Str, stamp: Stamp?, was_written: Bool) {
+fn Watcher.see(edit self, name: Str, stamp: Stamp?, was_reported: Bool) {
   claim @state.stamp_of(name) == stamp
-  claim if stamp is not none and (was_written or (old @state).stamp_of(name) != stamp) {
+  claim if stamp is not none and (was_reported or (old @state).stamp_of(name) != stamp) {
     @state.owes(name)
   }
 
@@ -184,7 +182,7 @@ fn Watcher.see(edit self, name: Str, stamp: Stamp?, was_written: Bool) {
   }
 
   if stamp is some(found) {
-    if not @state.see(name, found, was_written, Clock.now()) { return }
+    if not @state.see(name, found, was_reported, Clock.now()) { return }
   } else {
     if @state.files.get(name)?.stamp is none { return }
     @state.see_missing(name)
