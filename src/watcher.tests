@@ -127,6 +127,17 @@ test "an overdue file that changes during its copy keeps its room, though anothe
   expect outbox() == ["b", "a.high"]
 }
 
+test "a file that can wait doesn't go while an overdue one is in the middle of a save" {
+  // Either the save leaves room for another overdue file, or it needs more room itself.
+  (new_cost, sent): (Int, List<Text>) = each((200, ["a.high", "b"]), (800, ["a.high"]))
+  var watcher = settled_watcher([("a.high", 600), ("b", 700), ("waits/c", 350)])
+  cut_next_reading_short()
+  watcher.look_everywhere()
+  write_costing("a.high", new_cost)
+  watcher.look_everywhere()
+  expect outbox() == sent
+}
+
 test "an overdue file that changes while it's weighed still goes before one that can wait" {
   var watcher = settled_watcher([("a", 200), ("waits/b", 700)])
   io.rename("office/waits", "away")
