@@ -240,13 +240,16 @@ fn Watcher.pack_chosen(edit self, decisions: [Decision], terms: Terms) -> List<P
     @carries_out(decisions, result, terms) and keeps_order(decisions, result)
   }
 
-  claim if succeeds { @has_tried_what_fits(decisions, result, terms) }
+  // An overdue file that fits is only put off by a change, and then none that can wait goes.
+  claim if succeeds and not @has_what_fits(decisions, result, terms) {
+    Watcher.pack returned :changed and every packed in result { @is_overdue(packed, terms) }
+  }
 
   var parcels = List<Packed>(), left = terms.left
   for at, decision in decisions {
     invariant @state.can_release_all(parcels) and keeps_order(decisions, parcels)
     invariant @carries_out(decisions[..at], parcels, terms)
-    invariant @has_tried_what_fits(decisions[..at], parcels, terms)
+    invariant Watcher.pack returned :changed or @has_what_fits(decisions[..at], parcels, terms)
     invariant every later in at..decisions.size { @describes(decisions[later].file) }
     invariant if at < decisions.size and decisions[at].file.deadline <= terms.now {
       Watcher.pack returned :changed or left == terms.left - @overdue_bytes(parcels, terms)

@@ -63,18 +63,18 @@ spec fn Watcher.overdue_bytes(self, parcels: [Packed], terms: Terms) -> Int {
   parcels.sum(packed => if @is_overdue(packed, terms) { packed.parcel.cost() } else { 0 })
 }
 
-// True if every overdue file has been tried, unless it doesn't fit beside the overdue parcels. That
-// says nothing once room has been kept for a file that changed while it was read.
-spec fn Watcher.has_tried_what_fits(
+// True if every overdue file that fits beside the overdue parcels is among them, unless it was
+// tried and can't be read, has nothing new or has outgrown its room.
+spec fn Watcher.has_what_fits(
   self,
   decisions: [Decision],
   parcels: [Packed],
   terms: Terms,
 ) -> Bool {
-  Watcher.pack returned :changed or every decision in decisions {
+  every decision in decisions {
     file = decision.file
     if file.deadline <= terms.now and file.cost <= terms.left - @overdue_bytes(parcels, terms) {
-      Watcher.pack(name: file.name) called
+      state.is_among(file.name, parcels) or Watcher.pack(name: file.name) returned :left_out
     }
   }
 }
