@@ -32,9 +32,9 @@
 - A file that's too large for the night's allowance doesn't wait for night.
 - Files that can wait leave a tenth of the night's allowance until its last half hour. In that half
   hour, a file that's still changing may go once, if it would otherwise fall due the next day.
-- An overdue file that changes while it's copied is tried again. Its room is kept for it, and other
-  files may go meanwhile. A file that can't be read, has shrunk or no longer fits gives up the room
-  that it doesn't use, and the other overdue files have the first call on that.
+- An overdue file that changes while it's copied is tried again. Its room is kept for it, and only
+  other overdue files go meanwhile. A file that can't be read, has shrunk or no longer fits gives up
+  the room that it doesn't use, and the other overdue files have the first call on that.
 - A file that can wait doesn't go if it has grown since it was weighed. It's weighed again.
 - Changes are noticed in about a second, or up to half a minute after heavy work. Those that inotify
   misses are found within ten minutes.

@@ -245,14 +245,19 @@ fn Watcher.pack_chosen(edit self, decisions: [Decision], terms: Terms) -> List<P
     Watcher.pack returned :changed and every packed in result { @is_overdue(packed, terms) }
   }
 
-  var parcels = List<Packed>(), left = terms.left
+  var parcels = List<Packed>(), left = terms.left, has_put_off_overdue = false
   for at, decision in decisions {
     invariant @state.can_release_all(parcels) and keeps_order(decisions, parcels)
     invariant @carries_out(decisions[..at], parcels, terms)
-    invariant Watcher.pack returned :changed or @has_what_fits(decisions[..at], parcels, terms)
+    invariant if has_put_off_overdue {
+      Watcher.pack returned :changed and every packed in parcels { @is_overdue(packed, terms) }
+    } else {
+      @has_what_fits(decisions[..at], parcels, terms)
+    }
+
     invariant every later in at..decisions.size { @describes(decisions[later].file) }
     invariant if at < decisions.size and decisions[at].file.deadline <= terms.now {
-      Watcher.pack returned :changed or left == terms.left - @overdue_bytes(parcels, terms)
+      has_put_off_overdue or left == terms.left - @overdue_bytes(parcels, terms)
     }
 
     file = decision.file
@@ -260,14 +265,23 @@ fn Watcher.pack_chosen(edit self, decisions: [Decision], terms: Terms) -> List<P
     @reasons[file.name] = :decided(verdict)
     if verdict is not :send { continue }
 
+    is_overdue = file.deadline <= terms.now
+    if has_put_off_overdue and not is_overdue {
+      @reasons[file.name] = :behind_overdue
+      continue
+    }
+
     // Only an overdue file may go if it has grown since it was weighed.
-    most = if file.deadline <= terms.now { left } else { file.cost }
+    most = if is_overdue { left } else { file.cost }
     match @pack(file.name, @state.next_number + parcels.size, most) {
       :staged(packed) => {
         left -= packed.parcel.cost()
         parcels.push(packed)
       }
-      :changed => left -= file.cost  // It'll be tried again, so it keeps its room.
+      :changed => {
+        left -= file.cost  // It'll be tried again, so it keeps its room.
+        if is_overdue { has_put_off_overdue = true }
+      }
       :left_out => {}
     }
   }

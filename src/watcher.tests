@@ -133,6 +133,7 @@ test "a file that can wait doesn't go while an overdue one is in the middle of a
   var watcher = settled_watcher([("a.high", 600), ("b", 700), ("waits/c", 350)])
   cut_next_reading_short()
   watcher.look_everywhere()
+  expect watcher.reasons["office/waits/c"] is :behind_overdue
   write_costing("a.high", new_cost)
   watcher.look_everywhere()
   expect outbox() == sent
