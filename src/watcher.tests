@@ -150,6 +150,18 @@ test "an overdue file that changes while it's weighed still goes before one that
   expect outbox() == ["a", "a"]
 }
 
+test "an overdue file that can be read again goes before one that can wait, without a full scan" {
+  io.make_folders("office")
+  write_costing("a", 600)
+  write_costing("waits/b", 600)
+  var watcher = impatient_watcher()
+  Disk.read_at.answer_next(:failed(:busy))
+  watcher.look_everywhere()
+  _ = tasks.sleep(5m)
+  _ = watcher.run_round(Changes {})
+  expect outbox() == ["a"]
+}
+
 // The fake disk's stamps are exact, so this can only check the wait that a coarse one needs.
 test "a file isn't read in the same tick of the disk's clock as its stamp was taken" {
   io.make_folders("office")
