@@ -162,6 +162,45 @@ test "an overdue file that can be read again goes before one that can wait, with
   expect outbox() == ["a"]
 }
 
+type Cost = Int where 130 <= it <= 1000
+type Mishap = denied | fails_to_read | cut_short
+
+test "whatever went wrong in the last round, no overdue file that fits is overtaken" (
+  mishap: Mishap,
+  drawn: [Cost; 4],
+) {
+  // A header grows with the digits of the size, so a few costs can't be made.
+  costs = drawn.map(cost => cost.round_up(50))
+  names = ["a", "b", "waits/c", "waits/d"]
+  io.make_folders("office")
+  for at, name in names { write_costing(name, costs[at]) }
+  var watcher = impatient_watcher()
+  watcher.look(Changes { everywhere: true })
+  match mishap {
+    :denied => Fs.denied = ["office/a"]
+    :fails_to_read => Disk.read_at.answer_next(:failed(:other))
+    :cut_short => cut_next_reading_short()
+  }
+
+  _ = watcher.run_round(Changes {})
+  expect not outbox().has("a")
+  Fs.denied = []
+  _ = tasks.sleep(5m)
+  _ = watcher.run_round(Changes {})
+
+  sent = outbox()
+  var left = 1000
+  for place, name in sent {
+    if name.starts_with("waits/") {
+      for overdue in 0..2 {
+        expect sent[..place].has(names[overdue]) or costs[overdue] > left
+      }
+    }
+
+    left -= costs[names.find(name) else panic("there are no other files")]
+  }
+}
+
 // The fake disk's stamps are exact, so this can only check the wait that a coarse one needs.
 test "a file isn't read in the same tick of the disk's clock as its stamp was taken" {
   io.make_folders("office")
