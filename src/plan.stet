@@ -87,6 +87,10 @@ pub fn decide(files: [Candidate], terms: Terms) -> List<Decision> {
   decisions
 }
 
+pub fn sends_what_can_wait(decisions: [Decision], terms: Terms) -> Bool {
+  decisions.any(decision => decision.verdict is :send and decision.file.deadline > terms.now)
+}
+
 // Returns the verdict when the file's turn comes, and `left` is what really remains. That isn't
 // what was planned if a file before it has changed since it was weighed.
 pub fn Decision.verdict_with(self, left: Size, terms: Terms) -> Verdict {

@@ -25,7 +25,7 @@ pub type Watcher {
   // Why each of these files is waiting, as of the latest round.
   reasons: Map<Text, Reason> = Map(),
   // The folders and files that couldn't be read, and why. Each is tried again when it changes, and
-  // at each full scan.
+  // at each full scan. An overdue file is also tried before any that can wait goes.
   unreadable: Map<Text, Text> = Map(),
 }
   // No round gives back anything that was spent, even if it fails.
@@ -213,9 +213,15 @@ fn Watcher.release(edit self) {
   }
 
   @deliver()
+  var has_retried = false
   loop {
     terms = @terms()
     decisions = plan.decide(@ready_files(terms), terms)
+    if not has_retried and plan.sends_what_can_wait(decisions, terms) {
+      has_retried = true
+      if @forget_trouble_with_overdue(terms) { continue }
+    }
+
     unreadable_before = @unreadable.size
     parcels = @pack_chosen(decisions, terms)
 
@@ -226,6 +232,17 @@ fn Watcher.release(edit self) {
     @state.open_batch(terms.period, parcels) catch _ { panic("the parcels fit in what was left") }
     return @deliver()
   }
+}
+
+// Lets the overdue files that couldn't be read be tried again. Returns false if there are none.
+fn Watcher.forget_trouble_with_overdue(edit self, terms: Terms) -> Bool {
+  overdue = @unreadable.keys().filter(name => {
+    @state.files.get(name)?.waiting_since is some(since)
+      and since + @config.priority_of(name).longest_delay <= terms.now
+  })
+
+  for name in overdue { @unreadable.swap_remove(name) }
+  not overdue.is_empty()
 }
 
 fn Watcher.pack_chosen(edit self, decisions: [Decision], terms: Terms) -> List<Packed> {
