@@ -102,6 +102,11 @@ test "a file that can wait doesn't go if it has grown since it was weighed" {
   expect outbox() == ["waits/b"] and watcher.reasons["office/waits/a"] is :changed_while_copied
 }
 
+test "a settled file doesn't go half saved, if a save begins as its turn comes" {
+  watcher = release_after_change([("waits/a", 600)], "waits/a", 130)
+  expect outbox().is_empty() and watcher.reasons["office/waits/a"] is :changed_while_copied
+}
+
 test "an overdue file that has grown goes if it fits, even in the room of one that can wait" {
   (new_cost, sent): (Int, List<Text>) =
     each((700, ["a", "waits/b"]), (701, ["a"]), (1000, ["a"]), (1001, ["waits/b"]))
