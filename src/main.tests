@@ -501,6 +501,31 @@ test "a file that's saved at any point of a release isn't torn, or forgotten" wi
   })
 }
 
+test "whenever a file that can wait is saved during a release, only its settled contents go"
+    with scenarios {
+  set_time_limit(120s)
+  at_station(() => {
+    write_file("office/wages", "one two")
+    look_once()
+    wait(5m)
+    (operation, latest) = (each(1..=150), each("one two three", "ONE TWO", "on"))
+    (_, saved) = sim.pause_at_file_operation(
+      operation,
+      1m,
+      () => run_command(once),
+      _ => { write_file("office/wages", latest) },
+    )
+
+    sent = bodies()
+    expect sent.all(body => body == "one two")
+    if operation == 150 { expect saved is none and sent.size == 1 }
+    if saved is none { return }
+    wait(1h)
+    look_once()
+    expect bodies().size == 1 and ledger_text().contains("Nothing is waiting")
+  })
+}
+
 table Document | file: Str {
   urgent       | "now"
   wages        | "wages"
