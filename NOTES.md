@@ -37,7 +37,7 @@
   the room that it doesn't use, and the other overdue files have the first call on that.
 - A file that can't be read is tried again when it changes, and every ten minutes. An overdue one is
   also tried before any file that can wait goes.
-- A file that can wait doesn't go if it has grown since it was weighed. It's weighed again.
+- A file that can wait doesn't go if it has changed since it settled, or grown since it was weighed.
 - Changes are noticed in about a second, or up to half a minute after heavy work. Those that inotify
   misses are found within ten minutes.
 - A kill may lose the last ten minutes of learning, and add as much to a file's delay.

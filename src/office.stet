@@ -3,6 +3,7 @@
 import file_details
 import io
 import system
+import unix
 import ./config { Config }
 import ./state { Stamp }
 
@@ -64,6 +65,8 @@ pub fn open(config: Config, name: Str) -> io.File {
   folder.open(below)
 }
 
+pub fn stamp_of_open(file: io.File) -> Stamp? { stamp_from(file_details.metadata_of(file)) }
+
 // The folder is opened each time, since a disk may have been mounted there meanwhile.
 fn locate(config: Config, name: Str) -> (io.Folder, Text) {
   (folder_name, some(below)) = name.cut('/') else panic("a name begins with its folder's")
@@ -72,7 +75,10 @@ fn locate(config: Config, name: Str) -> (io.Folder, Text) {
 }
 
 fn stamp_in(folder: io.Folder, below: Str) -> Stamp? {
-  found = try file_details.metadata_in(folder, below)
+  stamp_from(try file_details.metadata_in(folder, below))
+}
+
+fn stamp_from(found: unix.Metadata) -> Stamp? {
   if found.kind is not :file { return none }
   Stamp { inode: found.inode, size: found.size, modified: found.modified, changed: found.changed }
 }

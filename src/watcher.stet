@@ -290,7 +290,8 @@ fn Watcher.pack_chosen(edit self, decisions: [Decision], terms: Terms) -> List<P
 
     // Only an overdue file may go if it has grown since it was weighed.
     most = if is_overdue { left } else { file.cost }
-    match @pack(file.name, @state.next_number + parcels.size, most) {
+    is_settled = not is_overdue and @settles_at(file.name) <= terms.now
+    match @pack(file.name, @state.next_number + parcels.size, most, is_settled) {
       :staged(packed) => {
         left -= packed.parcel.cost()
         parcels.push(packed)
@@ -304,6 +305,10 @@ fn Watcher.pack_chosen(edit self, decisions: [Decision], terms: Terms) -> List<P
   }
 
   parcels
+}
+
+fn Watcher.settles_at(self, name: Str) -> Moment {
+  @state.files[name].timing(@config.priority_of(name).longest_delay).settles_at
 }
 
 fn Watcher.deliver(edit self) {
@@ -457,8 +462,9 @@ type Packing =
   | changed   // It changed while it was being read.
   | left_out  // It can't be read, has nothing new, or has outgrown its room.
 
-// Stages the file's parcel, if that costs no more than `most`.
-fn Watcher.pack(edit self, name: Str, number: Int, most: Size) -> Packing {
+// Stages the file's parcel, if that costs no more than `most`. A file that was chosen because it
+// `is_settled` has to be as it was at the last look.
+fn Watcher.pack(edit self, name: Str, number: Int, most: Size, is_settled: Bool) -> Packing {
   claim @state.differs_only_in_wait(old @state, name)
   claim if succeeds and result is :staged(packed) {
     packed.number == number
@@ -480,6 +486,10 @@ fn Watcher.pack(edit self, name: Str, number: Int, most: Size) -> Packing {
 
   {
     made = @parcel_for(name, file) else return :left_out
+    if is_settled and office.stamp_of_open(file) != @state.files[name].stamp {
+      fail file.error(:changed)
+    }
+
     if made.cost() > most {
       @reasons[name] = :changed_while_copied
       return :left_out
