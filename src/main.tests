@@ -478,6 +478,22 @@ test "a watcher waits out an outbox that it can't write, and only pays once" wit
   }))
 }
 
+test "a parcel that the disk has no room for doesn't hold up a more urgent one" with scenarios {
+  at_station(() => {
+    write_file("worth.json", config_text.replace("1000", "1000000"))
+    write_file("office/wages", "w".repeat(500_000))
+    look_once()
+    wait(5m)
+    write_file("office/now", "order")
+    scenarios.main_host().edit_disk(disk => disk.free_bytes = 400_000)
+    expect run_command(once).exit_code == 1 and bodies() == ["order"]
+    expect ledger_says("wages", "disk") and ledger_text().contains("Problem")
+    scenarios.main_host().edit_disk(disk => disk.free_bytes = 600_000)
+    look_once()
+    expect bodies().size == 1
+  })
+}
+
 test "a file that's saved at any point of a release isn't torn, or forgotten" with scenarios {
   set_time_limit(120s)
   at_station(() => {
