@@ -8,10 +8,11 @@ with Fs, Disk, FileInfo, FileControl = FakeDisk.new(), Log = FakeLog.new()
 
 // The day allows 1,000 bytes. A file is overdue at once, unless it's in office/waits/, and then
 // it's ready after five minutes and falls due later that day. Its ending can give its importance.
-fn impatient_watcher() -> Watcher {
+fn impatient_watcher(day_allowance: Int = 1000) -> Watcher {
   io.save(
     "worth.json",
-    `{"folders": {"office": "office"}, "longest_delay": "0s", "day_allowance": 1000,`
+    `{"folders": {"office": "office"}, "longest_delay": "0s", "day_allowance": `
+      + "{day_allowance},"
       + `"night_allowance": 1000, "night_starts": "23:00", "night_ends": "06:00", "rules": [`
       + `{"files": "office/waits/*.high", "longest_delay": "2h", "importance": "high"},`
       + `{"files": "office/waits/*.low", "longest_delay": "2h", "importance": "low"},`
@@ -204,6 +205,34 @@ test "whatever went wrong in the last round, no overdue file that fits is overta
 
     left -= costs[names.find(name) else panic("there are no other files")]
   }
+}
+
+type Kilobytes = Int where 0 <= it <= 200
+
+test "a small disk passes on every parcel that it can hold, as the sender makes room" (
+  sizes: [Kilobytes; 5],
+  room: Kilobytes,
+  limits_each_file: Bool,
+) {
+  io.make_folders("office")
+  for at, size in sizes {
+    Fs.write_file("office/{at}", List.filled(size * 1000, u8(0)))
+  }
+
+  var watcher = impatient_watcher(day_allowance: 2_000_000)
+
+  // That's enough for `room`, and for the watcher's own files.
+  bytes = room * 1000 + 100_000
+  if limits_each_file { Fs.max_file_size = bytes } else { Fs.free_bytes = bytes }
+  var sent = List<Text>()
+  for _ in sizes {
+    _ = watcher.run_round(Changes { everywhere: true })
+    expect io.list_names("depot/staging").is_empty()
+    sent += outbox()
+    for name in io.list_names("depot/outbox") { io.remove("depot/outbox/{name}") }
+  }
+
+  for at, size in sizes { expect sent.has("{at}") or size > room }
 }
 
 // The fake disk's stamps are exact, so this can only check the wait that a coarse one needs.
