@@ -35,6 +35,8 @@
 - An overdue file that changes while it's copied is tried again. Its room is kept for it, and only
   other overdue files go meanwhile. A file that can't be read, has shrunk or no longer fits gives up
   the room that it doesn't use, and the other overdue files have the first call on that.
+- A parcel waits if it would leave the depot's disk with less than 64 kB, and 1 kB for each file
+  that's known. It's then treated like one that changed while it was copied.
 - A file that can't be read is tried again when it changes, and every ten minutes. An overdue one is
   also tried before any file that can wait goes.
 - A file that can wait doesn't go if it has changed since it settled, or grown since it was weighed.

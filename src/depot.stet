@@ -46,7 +46,7 @@ pub fn Depot.load(self) -> State {
   loaded = state_file.decode(@folder.read("state")) else fail Refusal.damaged
   @make_folders()
   for name in @folder.list_names("outbox") {
-    number = name.strip_suffix(".parcel")?.to_int() else continue
+    number = parcel_number(name) else continue
     if number >= loaded.next_number { fail Refusal.state_behind }
   }
 
@@ -72,6 +72,27 @@ pub fn Depot.save(self, state: State) {
 }
 
 pub fn Depot.write_ledger(self, page: Str) { @folder.save("ledger.txt", page) }
+
+// A batch can't be delivered without room for the ledger and two copies of the state. These are
+// generous guesses at that.
+const least_free_bytes = 64_000
+const free_bytes_per_file = 1000
+
+// Returns true if the disk doesn't say, since `stage` will find out.
+pub fn Depot.has_room_for(self, cost: Size, state: State) -> Bool {
+  :ok(free) = Disk.free_space(@folder.handle) else return true
+  free - cost >= least_free_bytes + free_bytes_per_file * state.files.size
+}
+
+// Frees the room of any parcels that were staged, but never made it into a batch.
+pub fn Depot.discard_unpaid(self, state: State) {
+  @make_folders()
+  for name in @folder.list_names("staging") {
+    if parcel_number(name) is some(number) and number >= state.next_number {
+      @folder.remove(staged_name(number), durable: false)
+    }
+  }
+}
 
 // Writes a parcel where the sender doesn't look. Call `sync_staged` before paying for it.
 pub fn Depot.stage<E>(self, number: Int, fill: fn(fn([u8]) fails io.Error) fails E | io.Error) {
@@ -169,5 +190,7 @@ fn Depot.make_folders(self) {
 
 // The names sort in the order that the parcels have to be applied.
 pub fn parcel_name(number: Int) -> Text { "{number.zero_pad(10)}.parcel" }
+
+fn parcel_number(name: Str) -> Int? { name.strip_suffix(".parcel")?.to_int() }
 
 fn staged_name(number: Int) -> Text { "staging/{parcel_name(number)}" }

@@ -8,6 +8,7 @@ pub type Reason =
   | being_edited(until: Moment)
   | decided(Verdict)
   | changed_while_copied
+  | disk_full
   | behind_overdue
   | unreadable(Text)
   | depot_failed
@@ -60,6 +61,7 @@ fn explain(reason: Reason, tariff: Tariff) -> Text {
     :decided(:no_room) => "not enough is left of this period's allowance"
     :decided(:too_large) => "larger than any period's allowance, so it can't be sent"
     :changed_while_copied => "it changed while it was being copied"
+    :disk_full => "the depot's disk has no room for its parcel"
     :behind_overdue => "an overdue file has to go first, and couldn't be copied yet"
     :unreadable(why) => "it can't be read: {why}"
     :depot_failed => "the depot can't be written"

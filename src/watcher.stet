@@ -78,6 +78,10 @@ pub fn Watcher.run_round(edit self, changes: Changes) -> Outcome? {
     )
   }
 
+  if @reasons.any((_, reason) => reason is :disk_full) {
+    problems.push("the depot's disk is short of room")
+  }
+
   for name, why in @unreadable {
     if not @reasons.has(name) { problems.push("{name}: {why}") }
   }
@@ -222,6 +226,7 @@ fn Watcher.release(edit self) {
       if @forget_trouble_with_overdue(terms) { continue }
     }
 
+    @depot.discard_unpaid(@state)
     unreadable_before = @unreadable.size
     parcels = @pack_chosen(decisions, terms)
 
@@ -257,9 +262,10 @@ fn Watcher.pack_chosen(edit self, decisions: [Decision], terms: Terms) -> List<P
     @carries_out(decisions, result, terms) and keeps_order(decisions, result)
   }
 
-  // An overdue file that fits is only put off by a change, and then none that can wait goes.
+  // An overdue file that fits is only put off by a change or a full disk, and then none that
+  // can wait goes.
   claim if succeeds and not @has_what_fits(decisions, result, terms) {
-    Watcher.pack returned :changed and every packed in result { @is_overdue(packed, terms) }
+    has_put_off_a_file() and every packed in result { @is_overdue(packed, terms) }
   }
 
   var parcels = List<Packed>(), left = terms.left, has_put_off_overdue = false
@@ -267,7 +273,7 @@ fn Watcher.pack_chosen(edit self, decisions: [Decision], terms: Terms) -> List<P
     invariant @state.can_release_all(parcels) and keeps_order(decisions, parcels)
     invariant @carries_out(decisions[..at], parcels, terms)
     invariant if has_put_off_overdue {
-      Watcher.pack returned :changed and every packed in parcels { @is_overdue(packed, terms) }
+      has_put_off_a_file() and every packed in parcels { @is_overdue(packed, terms) }
     } else {
       @has_what_fits(decisions[..at], parcels, terms)
     }
@@ -291,12 +297,19 @@ fn Watcher.pack_chosen(edit self, decisions: [Decision], terms: Terms) -> List<P
     // Only an overdue file may go if it has grown since it was weighed.
     most = if is_overdue { left } else { file.cost }
     is_settled = not is_overdue and @settles_at(file.name) <= terms.now
-    match @pack(file.name, @state.next_number + parcels.size, most, is_settled) {
+    packing: Packing = if @depot.has_room_for(file.cost, @state) {
+      @pack(file.name, @state.next_number + parcels.size, most, is_settled)
+    } else {
+      @reasons[file.name] = :disk_full
+      :put_off
+    }
+
+    match packing {
       :staged(packed) => {
         left -= packed.parcel.cost()
         parcels.push(packed)
       }
-      :changed => {
+      :put_off => {
         left -= file.cost  // It'll be tried again, so it keeps its room.
         if is_overdue { has_put_off_overdue = true }
       }
@@ -459,7 +472,7 @@ fn Watcher.parcel_for(edit self, name: Str, file: io.File) -> Parcel? {
 
 type Packing =
   | staged(Packed)
-  | changed   // It changed while it was being read.
+  | put_off   // It changed while it was being read, or the depot's disk has no room for it.
   | left_out  // It can't be read, has nothing new, or has outgrown its room.
 
 // Stages the file's parcel, if that costs no more than `most`. A file that was chosen because it
@@ -499,9 +512,14 @@ fn Watcher.pack(edit self, name: Str, number: Int, most: Size, is_settled: Bool)
     waiting_since = @state.files[name].waiting_since else panic("only a waiting file is packed")
     :staged(Packed { number, parcel: made, waiting_since })
   } catch e {
-    if e.path != file.name { fail e }
+    if e.path != file.name {
+      if e.reason is not :full | :too_large { fail e }
+      @reasons[name] = :disk_full
+      return :put_off
+    }
+
     @hold(name, e)
-    if e.reason is :changed { :changed } else { :left_out }
+    if e.reason is :changed { :put_off } else { :left_out }
   }
 }
 

@@ -79,6 +79,10 @@ spec fn Watcher.has_what_fits(
   }
 }
 
+spec fn has_put_off_a_file() -> Bool {
+  Watcher.pack returned :put_off or Depot.has_room_for returned false
+}
+
 // True if every change that `earlier` owed is still owed, unless this call has released it, or
 // found that its file is gone or has nothing new.
 spec fn Watcher.has_forgotten_nothing(self, earlier: State) -> Bool {
