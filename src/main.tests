@@ -478,6 +478,17 @@ test "a watcher waits out an outbox that it can't write, and only pays once" wit
   }))
 }
 
+test "a watcher carries on if an outbox that it couldn't write is removed" with scenarios {
+  at_station(() => while_watching(() => {
+    scenarios.main_host().run_function(() => file_details.chmod("depot/outbox", 0o500))
+    save("now", "x".repeat(500))
+    wait(5m)
+    scenarios.main_host().run_function(() => io.remove("depot/outbox"))
+    wait(2m)
+    expect bodies() == ["x".repeat(500)]
+  }))
+}
+
 test "a parcel that the disk has no room for doesn't hold up a more urgent one" with scenarios {
   at_station(() => {
     write_file("worth.json", config_text.replace("1000", "1000000"))
