@@ -489,6 +489,26 @@ test "a watcher carries on if an outbox that it couldn't write is removed" with 
   }))
 }
 
+test "the sender may remove an empty outbox at any point of a release" with scenarios {
+  set_time_limit(120s)
+  at_station(() => while_watching(() => {
+    save("now", "x".repeat(500))
+    operation = each(1..=150)
+    (_, removed) = sim.pause_at_file_operation(
+      operation,
+      1m,
+      () => wait(5s),
+      _ => {
+        scenarios.main_host().run_function(() => { _ = io.remove_folder_if_empty("depot/outbox") })
+      },
+    )
+
+    if operation == 150 { expect removed is none }
+    wait(2m)
+    expect bodies() == ["x".repeat(500)] and not ledger_text().contains("Problem")
+  }))
+}
+
 test "a parcel that the disk has no room for doesn't hold up a more urgent one" with scenarios {
   at_station(() => {
     write_file("worth.json", config_text.replace("1000", "1000000"))
