@@ -142,6 +142,7 @@ pub fn Depot.deliver(self, edit state: State) -> List<Packed> {
 
   batch = copy state.batch else return []
   @save(state)
+  @make_folder("outbox")
 
   var released = List<Packed>(), withdrawn = List<Packed>()
   for at, packed in batch.parcels {
@@ -183,9 +184,11 @@ fn Depot.move_to_outbox(self, packed: Packed) {
 }
 
 fn Depot.make_folders(self) {
-  for name in ["staging", "outbox"] {
-    if not @folder.exists(name) { @folder.make_folders(name) }
-  }
+  for name in ["staging", "outbox"] { @make_folder(name) }
+}
+
+fn Depot.make_folder(self, name: Str) {
+  if not @folder.exists(name) { @folder.make_folders(name) }
 }
 
 // The names sort in the order that the parcels have to be applied.
