@@ -292,6 +292,17 @@ test "a burst is learned, remembered over a restart, and then costs one parcel" 
   })
 }
 
+test "a folder that's added after a quiet spell isn't overdue at once" with scenarios {
+  at_station(() => {
+    write_file("yards/tally", "40 head")
+    wait(1h)
+    while_watching(() => wait(25h))
+    write_file("worth.json", config_text.replace(`"office": `, `"yards": "yards", "office": `))
+    look_once()
+    expect bodies().is_empty() and ledger_text().contains("Wed 03 Mar 11:00")
+  })
+}
+
 test "a file that never settles goes when it's due, and not before" with scenarios {
   at_station(() => while_watching(() => {
     for minute in 0..120 {
