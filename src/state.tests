@@ -56,6 +56,22 @@ test "a file's own time counts, if it's between the last look and now" {
   expect state.files["a"].waiting_since == since
 }
 
+type Hours = Int where -100 <= it <= 100
+
+test "a file that comes into view waits from when it changed or was found, and no other time" (
+  changed: Hours,
+  found: Hours,
+  was_here_before: Bool,
+) {
+  var state = edited_at_noon()
+  if was_here_before { _ = state.release("one") }
+  state.close_batch([])
+  state.see_missing("a")
+  (changed_at, now) = (noon + 1h * changed, noon + 1h * found)
+  _ = state.see("a", stamp_at(changed_at), false, now)
+  expect state.files["a"].waiting_since is some(since) and (since == changed_at or since == now)
+}
+
 test "a clock that goes back doesn't add to a file's wait" {
   var state = edited_at_noon()
   state.finish_look(noon - 900h)
