@@ -21,7 +21,8 @@
 6. The office's own files are never changed.
 
 ## Other rules
-- Everything that's in the folders at the first run counts as changed then.
+- Everything that's in the folders at the first run counts as changed then. An old file that comes
+  into view later, as when a folder is added, counts as changed when it's found.
 - Only regular files are sent. Links below a watched folder aren't followed.
 - These are ignored unless `ignore` brings them back with a `!`: `*~`, `~$*`, `.~lock.*#`, `.*.sw?`,
   `*.tmp`, `*.part` and `*.crdownload`.

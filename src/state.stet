@@ -159,7 +159,9 @@ pub fn State.see(edit self, name: Str, stamp: Stamp, was_reported: Bool, now: Mo
   }
 
   // A file that's found with an old time, as on the first run, has only just become our business.
-  edited_at = min(max(stamp.changed.moment(), @last_look), now)
+  changed = stamp.changed.moment()
+  is_old_find = changed < @last_look and @files.get(name)?.stamp is none
+  edited_at = if is_old_find { now } else { min(max(changed, @last_look), now) }
   edit file = @files.get(name) else {
     @files[name] = Tracked { stamp, rhythm: Rhythm.new(edited_at), waiting_since: edited_at }
     return true

@@ -50,7 +50,7 @@ test "the same stamp is only a change if the system reported one, and teaches no
 }
 
 test "a file's own time counts, if it's between the last look and now" {
-  (changed, since) = each((noon - 9h, noon), (noon + 1h, noon + 1h), (noon + 9h, noon + 2h))
+  (changed, since) = each((noon - 9h, noon + 2h), (noon + 1h, noon + 1h), (noon + 9h, noon + 2h))
   var state = State.new(noon)
   _ = state.see("a", stamp_at(changed), false, noon + 2h)
   expect state.files["a"].waiting_since == since

@@ -130,13 +130,14 @@ fn Watcher.look(edit self, changes: Changes) {
 
   if changes.everywhere {
     scan = office.scan(@config)
+    now = Clock.now()  // Old files that are found together fall due together.
     for name in @state.files.keys() {
       invariant @has_forgotten_nothing(old @state)
       invariant every other: Text {
         @state.stamp_of(other) is none or @state.stamp_of(other) == (old @state).stamp_of(other)
       }
 
-      if scan.shows_missing(name) { @see(name, none, false) }
+      if scan.shows_missing(name) { @see(name, none, false, now) }
     }
 
     for name, stamp in scan.files {
@@ -149,7 +150,7 @@ fn Watcher.look(edit self, changes: Changes) {
         }
       }
 
-      @see(name, stamp, changes.files.has(name))
+      @see(name, stamp, changes.files.has(name), now)
     }
 
     @unreadable = scan.unreadable
@@ -164,7 +165,7 @@ fn Watcher.look(edit self, changes: Changes) {
       }
 
       @unreadable.swap_remove(name)
-      @see(name, stamp, true)
+      @see(name, stamp, true, Clock.now())
     }
   }
 
@@ -175,7 +176,7 @@ fn Watcher.look(edit self, changes: Changes) {
   _ = tasks.sleep(longest_tick * 2)
 }
 
-fn Watcher.see(edit self, name: Str, stamp: Stamp?, was_reported: Bool) {
+fn Watcher.see(edit self, name: Str, stamp: Stamp?, was_reported: Bool, now: Moment) {
   claim @state.stamp_of(name) == stamp
   claim if stamp is not none and (was_reported or (old @state).stamp_of(name) != stamp) {
     @state.owes(name)
@@ -186,7 +187,7 @@ fn Watcher.see(edit self, name: Str, stamp: Stamp?, was_reported: Bool) {
   }
 
   if stamp is some(found) {
-    if not @state.see(name, found, was_reported, Clock.now()) { return }
+    if not @state.see(name, found, was_reported, now) { return }
   } else {
     if @state.files.get(name)?.stamp is none { return }
     @state.see_missing(name)
