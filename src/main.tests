@@ -225,6 +225,19 @@ test "a missing folder is reported, and the others still go" with scenarios {
   })
 }
 
+test "a waiting file isn't sent once it's ignored, even if its folder can't be listed"
+    with scenarios {
+  at_station(() => {
+    write_file("office/home/diary", "private")
+    look_once()
+    write_file("worth.json", config_text.replace(`"rules"`, `"ignore": ["diary"], "rules"`))
+    scenarios.main_host().run_function(() => file_details.chmod("office/home", 0o300))
+    wait(24h)
+    expect run_command(once).exit_code == 1 and bodies().is_empty()
+    expect ledger_text().contains("Nothing is waiting")
+  })
+}
+
 test "the depot and the folders have to be apart" with scenarios {
   at_station(() => {
     (folders, depot) = each(
