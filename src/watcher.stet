@@ -119,6 +119,11 @@ fn Watcher.look(edit self, changes: Changes) {
       and every name, stamp in scan.files { @has_noted(name, stamp, old @state) }
   }
 
+  // Nothing that's ignored is carried over from an earlier look, or an earlier config.
+  claim if succeeds and changes.everywhere {
+    last office.scan returned scan and every name: Text { not @keeps_ignored(name, scan) }
+  }
+
   // A report is believed, even if the file's stamp is as it was.
   claim every name in changes.files {
     if succeeds and not changes.everywhere { @has_followed_up(name) }

@@ -101,6 +101,10 @@ spec fn Watcher.has_noted(self, name: Str, stamp: Stamp, earlier: State) -> Bool
   @state.stamp_of(name) == stamp and (earlier.stamp_of(name) == stamp or @state.owes(name))
 }
 
+spec fn Watcher.keeps_ignored(self, name: Str, scan: office.Scan) -> Bool {
+  @state.stamp_of(name) is not none and not scan.files.has(name) and @config.ignores(name, false)
+}
+
 // True if the file is owed, unless it's gone or couldn't be looked at.
 spec fn Watcher.has_followed_up(self, name: Str) -> Bool {
   @state.owes(name) or @state.stamp_of(name) is none or @unreadable.has(name)
