@@ -130,19 +130,24 @@ fn Watcher.look(edit self, changes: Changes) {
   }
 
   claim before State.see_missing(_, name) {
-    office.Scan.shows_missing(name: name) returned true or office.stamp_of(name: name) returned none
+    (old @config).ignores(name, false)
+      or office.Scan.shows_missing(name: name) returned true
+      or office.stamp_of(name: name) returned none
   }
 
   if changes.everywhere {
     scan = office.scan(@config)
     now = Clock.now()  // Old files that are found together fall due together.
-    for name in @state.files.keys() {
+    known = @state.files.keys()
+    for at, name in known {
+      invariant every done in known[..at] { not @keeps_ignored(done, scan) }
       invariant @has_forgotten_nothing(old @state)
       invariant every other: Text {
         @state.stamp_of(other) is none or @state.stamp_of(other) == (old @state).stamp_of(other)
       }
 
-      if scan.shows_missing(name) { @see(name, none, false, now) }
+      if scan.files.has(name) { continue }
+      if scan.shows_missing(name) or @config.ignores(name, false) { @see(name, none, false, now) }
     }
 
     for name, stamp in scan.files {
