@@ -57,16 +57,17 @@ test "--help says how to run it" with scenarios {
   at_station(() => { expect run_command("--help").stdout.contains("usage") })
 }
 
-table Mistake   | right: Str           | wrong: Str | message: Str {
-  size          | `"10kB"`             | `"lots"`   | "must be a size"
-  negative_size | "1000"               | "-1"       | "must be a size"
-  hours         | "06:00"              | "23:00"    | "the night can't start and end at the same time"
-  delay         | "2h"                 | "-2h"      | "must be a length of time"
-  importance    | "high"               | "huge"     | "importance"
-  pattern       | "now*"               | ""         | "must be one pattern"
-  folder_name   | `"office":`          | `"a/b":`   | "must be a plain name"
-  no_folder     | `"office": "office"` | ""         | "must name a folder"
-  misspelling   | "rules"              | "rulez"    | "rulez"
+table Mistake   | right: Str           | wrong: Str                         | message: Str {
+  size          | `"10kB"`             | `"lots"`                           | "must be a size"
+  negative_size | "1000"               | "-1"                               | "must be a size"
+  hours         | "06:00"              | "23:00"                            | "the night can't start and end at the same time"
+  delay         | "2h"                 | "-2h"                              | "must be a length of time"
+  importance    | "high"               | "huge"                             | "importance"
+  pattern       | "now*"               | ""                                 | "must be one pattern"
+  ignored       | `"rules"`            | `"ignore": ["#recycle/"], "rules"` | "must be one pattern"
+  folder_name   | `"office":`          | `"a/b":`                           | "must be a plain name"
+  no_folder     | `"office": "office"` | ""                                 | "must name a folder"
+  misspelling   | "rules"              | "rulez"                            | "rulez"
 }
 
 test "a mistake in the config is refused, with the reason" (mistake: Mistake) with scenarios {
