@@ -37,3 +37,21 @@ test "temporary files are ignored, unless the operator says otherwise" {
   expect config.ignores(each("office/~$a.docx", "office/.~lock.a.ods#", "office/private/a"), false)
   expect not config.ignores(each("office/a.docx", "office/pump.part"), false)
 }
+
+test "a pattern that's a file's name is either refused or applies to it" {
+  name = each("", "#", " ", "[", "-") + each("a", "a#", "a[", "a\nb")
+  (pattern, path, is_rule) = (json.encode(name), "office/{name}", each(false, true))
+  more = if is_rule {
+    `"rules": [{"importance": "high", "files": ` + pattern + "}]"
+  } else {
+    `"ignore": [` + pattern + "]"
+  }
+
+  config = config_with(more) catch _ {
+    expect name is not "a" | "a#" | "-a" | " a"
+    return
+  }
+
+  expect (config.priority_of(path).importance is :high) == is_rule
+  expect config.ignores(path, false) != is_rule
+}
