@@ -31,9 +31,15 @@ pub Delay is Shown, FromText {
   }
 }
 
-type Pattern = Text
-  where glob.GitPattern.parse(it) is not none and not it.contains("\n"),
-    "must be one pattern, as in a .gitignore file"
+type Pattern = Text where is_pattern(it), "must be one pattern, as in a .gitignore file"
+
+type IgnorePattern = Text
+  where is_pattern(it.trim_prefix("!")), "must be one pattern, as in a .gitignore file"
+
+// A .gitignore file would take a line that starts with # for a comment.
+fn is_pattern(text: Str) -> Bool {
+  glob.GitPattern.parse(text) is not none and not text.contains("\n") and not text.starts_with("#")
+}
 
 // A folder's name begins the names of its files, in the rules and in the parcels.
 pub type FolderName = Text
@@ -51,7 +57,7 @@ pub data Written {
   night_ends: TimeOfDay,
   longest_delay: Delay = Delay { length: 24h },
   rules: List<WrittenRule> = [],
-  ignore: List<Text> = [],
+  ignore: List<IgnorePattern> = [],
 } where night_starts != night_ends, "the night can't start and end at the same time"
 
 pub Written is Json

@@ -33,7 +33,8 @@ test "the first rule that matches a file or a folder above it decides" {
 }
 
 test "temporary files are ignored, unless the operator says otherwise" {
-  config = config_with(`"ignore": ["office/private/", "!*.part"]`)
+  config = config_with(`"ignore": ["office/private/", "!*.part", "\\#recycle/"]`)
+  expect config.ignores("office/#recycle/a", false)
   expect config.ignores(each("office/~$a.docx", "office/.~lock.a.ods#", "office/private/a"), false)
   expect not config.ignores(each("office/a.docx", "office/pump.part"), false)
 }
