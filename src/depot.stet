@@ -62,9 +62,10 @@ pub fn Depot.save(self, state: State) {
     }
   }
 
-  @folder.save("state", state_file.encode(state))
+  // Until a batch's end is saved, removing one of its parcels would make that look released.
+  claim before io.Folder.remove { state.batch is none and io.Folder.save returned _ }
 
-  // Until the batch's end was saved, removing a parcel would have made it look released.
+  @folder.save("state", state_file.encode(state))
   if state.batch is none {
     @make_folders()
     for name in @folder.list_names("staging") { @folder.remove("staging/{name}", durable: false) }
@@ -86,6 +87,10 @@ pub fn Depot.has_room_for(self, cost: Size, state: State) -> Bool {
 
 // Frees the room of any parcels that were staged, but never made it into a batch.
 pub fn Depot.discard_unpaid(self, state: State) {
+  claim before io.Folder.remove(_, name, _) {
+    any number: Int { number >= state.next_number and name == staged_name(number) }
+  }
+
   @make_folders()
   for name in @folder.list_names("staging") {
     if parcel_number(name) is some(number) and number >= state.next_number {

@@ -27,6 +27,9 @@ Options is cli.Cli { config as "--config FILE", depot as "--depot FOLDER" }
 claim never uses io.Folder.rename except [Depot.deliver]
 claim never uses State.close_batch except [Depot.deliver]
 
+// A paid parcel that was removed from staging/ would count as released.
+claim never uses io.Folder.remove except [Depot.save, Depot.discard_unpaid]
+
 // The account only starts afresh in a new depot, and is only redated at the operator's word.
 claim never uses State.new except [Depot.load]
 

@@ -34,7 +34,12 @@ pub data Timing { waiting_since: Moment, settles_at: Moment, deadline: Moment }
 
 // Returns false for a file that's held back because it's likely to change again.
 pub fn Timing.is_ready(self, terms: Terms) -> Bool {
-  claim if @deadline <= terms.now { result }
+  claim if @deadline <= terms.now or @settles_at <= terms.now { result }
+
+  // A file that may change again, and can wait, only goes as a night's allowance is about to lapse.
+  claim if result and terms.now < min(@settles_at, @deadline) {
+    terms.period.is_night and terms.now >= terms.period.end - 30m
+  }
 
   if @deadline <= terms.now or @settles_at <= terms.now { return true }
 

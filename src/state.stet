@@ -215,6 +215,10 @@ pub fn State.trust_clock(edit self, period: Period) {
     if other.start < period.end { @account.counted(other) == (old @account).counted(other) }
   }
 
+  claim every later: Period {
+    if later.start >= period.end { @account.counted(later) == 0 }
+  }
+
   @account.trust_clock(period)
 }
 
