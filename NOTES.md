@@ -11,6 +11,24 @@
   carry it in a later period, which the watcher can't see.
 - **What if a file falls due while it's still being written?** It goes as far as it has got, as a
   growing log has to, and the rest follows as its next change.
+- **How long should an overdue file that can't be copied hold up the rest?** For as long as it fits
+  the allowance. So one that's rewritten during every try, or that the depot's disk can never hold,
+  keeps other files back until they're overdue too, and a night may go unused. A time limit would
+  bend rule 3.
+- **Should a night favor files that fall due the next day?** It doesn't. A smaller file with a week
+  to spare can take their room, and they then go by day, or late.
+- **Should deadlines come back when a slow clock is put right?** They don't. If the watcher runs with
+  a clock that's years behind, as after a flat battery, every waiting file is overdue afterward. It
+  can't tell that from a fast clock being corrected. It could wait for the operator instead.
+- **Should a parcel that couldn't be moved be refunded?** It isn't. With `--once` and an outbox that
+  can't be written, each run pays again, until the period's allowance is gone with nothing sent.
+- **Must it survive someone changing its own files?** It doesn't. A paid parcel that's removed from
+  staging/ counts as released, so a later ending follows bytes that never went. Sending again when in
+  doubt would cost allowance after a crash. An older state that's put back can renew the allowance,
+  and noticing that would take a second record outside the depot.
+- **Should it reread files whose size and times are unchanged?** Only if inotify reports them. So
+  `--once` can miss a write through a mapping until the file's next edit. Rereading everything
+  nightly would find it.
 
 ## Rules that must always hold
 1. We never release more bytes in a period than its allowance, even across restarts.
@@ -42,7 +60,11 @@
   also tried before any file that can wait goes.
 - A file that can wait doesn't go if it has changed since it settled, or grown since it was weighed.
 - Changes are noticed in about a second, or up to half a minute after heavy work. Those that inotify
-  misses are found within ten minutes.
+  misses are found within ten minutes, if the file's size or times have changed.
+- Which files are overdue is judged as a release is planned, from the changes noticed by then.
+- Touching a file, or changing its mode, is learned as an edit, though nothing is sent for it.
+- A missing folder is a problem in the ledger. One whose path can't be followed for any other reason
+  stops the watcher from starting.
 - A kill may lose the last ten minutes of learning, and add as much to a file's delay.
 - Parcels that were paid for, but missed their period or were cut off by the end of the run, aren't
   refunded. Their files wait again.
