@@ -4,7 +4,7 @@ import file_details
 import io
 import sim
 import server/scenarios { CommandResult, read_file, run_command, start_command, wait, write_file }
-import ./helpers { FarEnd, period_at }
+import ./helpers { FarEnd, march, period_at }
 import ./state_file
 
 const watch = "--config worth.json --depot depot"
@@ -414,7 +414,7 @@ data Link { far_end: FarEnd = FarEnd {}, bytes_by_period: Map<Moment, Int> = Map
 
 // Empties the outbox. Call it before the period ends.
 fn Link.send(edit self) {
-  period = period_at(scenarios.main_host().run_function(() => Clock.now()))
+  period = period_at(station_time())
   edit total = @bytes_by_period.get_or_insert(period.start, 0)
   for sent in collect() {
     _ = @far_end.receive(sent)
@@ -674,9 +674,116 @@ test "through any edits and restarts, the far end catches up within the allowanc
     look_once()
     link.send()
     wait(24h)
-    while not period_at(scenarios.main_host().run_function(() => Clock.now())).is_night { wait(3h) }
+    while not period_at(station_time()).is_night { wait(3h) }
     look_once()
     link.send()
     link.catch_up(["now", "wages", "letter"])
+  })
+}
+
+const prompt_config_text = """
+  \{
+    "folders": \{"office": "office"},
+    "day_allowance": 1000, "night_allowance": "10kB", "night_starts": "23:00", "night_ends": "06:00",
+    "longest_delay": "0s",
+    "rules": [
+      \{"files": "*.xlsx", "longest_delay": "16h"},
+      \{"files": "*.jpg", "longest_delay": "7d"},
+      \{"files": "*.pdf", "longest_delay": "7d"}
+    ]
+  }
+  """
+
+// Here a file is overdue at once, unless its ending gives it longer.
+fn at_prompt_station(scene: fn()) {
+  at_station(() => {
+    write_file("worth.json", prompt_config_text)
+    scene()
+  })
+}
+
+fn write_sized(name: Str, size: Size) { write_file("office/{name}", "x".repeat(size)) }
+
+// Empties the outbox, and returns what each parcel cost.
+fn costs() -> List<Int> { collect().map(sent => sent.size) }
+
+fn station_time() -> Moment { scenarios.main_host().run_function(() => Clock.now()) }
+
+fn wait_until(moment: Moment) { wait(moment - station_time()) }
+
+fn has_problem(words: Str) -> Bool {
+  ledger_text().lines().any(line => line.starts_with("Problem: ") and line.contains(words))
+}
+
+const ten_years = 24h * 3653
+
+test "nothing goes while the clock is years behind, so the day isn't overspent" with scenarios {
+  at_prompt_station(() => {
+    write_sized("a", 100)
+    look_once()
+    expect costs() == [207]
+    scenarios.move_clock(-ten_years)
+    write_sized("b", 600)
+    for _ in 0..2 {
+      expect run_command(once).exit_code == 1 and costs().is_empty()
+      expect has_problem("Mon 01 Mar 09:00 2027") and has_problem("--clock-is-right")
+      expect ledger_says("b", "Mon 01 Mar 09:00 OVERDUE  the clock")
+    }
+
+    scenarios.move_clock(ten_years)
+    wait_until(march(1, "11:00"))
+    look_once()
+    expect costs() == [707] and not has_problem("")
+    wait(5m)
+    write_sized("c", 600)
+    look_once()
+    expect costs().is_empty() and ledger_says("c", "not enough is left")
+    expect ledger_text().contains(": 914 B of")
+  })
+}
+
+test "a waiting file keeps its deadline through a clock that's years behind" with scenarios {
+  at_prompt_station(() => {
+    wait_until(march(2, "08:00"))
+    look_once()
+    wait_until(march(2, "09:00"))
+    write_sized("photo.jpg", 700)
+    wait(1h)
+    look_once()
+    scenarios.move_clock(-ten_years)
+    _ = run_command(once)
+    scenarios.move_clock(ten_years)
+    wait(1h)
+    look_once()
+    expect costs().is_empty() and ledger_says("photo.jpg", "Tue 09 Mar 09:00  it can wait")
+  })
+}
+
+test "one start with --clock-is-right ends the hold, if the recorded time was wrong"
+    with scenarios {
+  at_prompt_station(() => {
+    scenarios.move_clock(ten_years)
+    look_once()
+    scenarios.move_clock(-ten_years)
+    wait_until(march(1, "11:00"))
+    write_sized("order.txt", 200)
+    expect run_command(once).exit_code == 1 and costs().is_empty()
+    expect run_command("{once} --clock-is-right").exit_code == 0 and costs() == [315]
+    wait(5m)
+    write_sized("a", 100)
+    look_once()
+    expect costs() == [207]
+  })
+}
+
+test "a clock that's set back by half an hour holds nothing" with scenarios {
+  at_prompt_station(() => {
+    write_sized("a", 100)
+    look_once()
+    expect costs() == [207]
+    scenarios.move_clock(-30m)
+    write_sized("b", 600)
+    look_once()
+    expect costs() == [707] and ledger_text().contains(": 914 B of")
   })
 }
