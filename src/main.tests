@@ -787,3 +787,106 @@ test "a clock that's set back by half an hour holds nothing" with scenarios {
     expect costs() == [707] and ledger_text().contains(": 914 B of")
   })
 }
+
+fn saved_state() -> State {
+  saved = scenarios.read_file_bytes("depot/state") else panic("there has been a run")
+  state_file.decode(saved) else panic("it's sound")
+}
+
+// From a minute to 16 years.
+type Doublings = Int where 0 <= it <= 23
+
+// An edit, and later a run. A `slip` has its clock that much more than an hour before the last run
+// that had the right time.
+data Visit { document: Document, length: Length, after: Minutes, slip: Doublings? }
+
+type Visits = List<Visit> where it.size <= 8
+
+test "a slow clock that's put right overspends no true period, and moves no deadline" (
+  visits: Visits,
+) with scenarios {
+  set_time_limit(120s)
+  at_station(() => {
+    var link = Link {}, last_right = station_time()
+    look_once()
+    for at, visit in visits {
+      write_file("office/{visit.document.file}", "{at}".repeat(visit.length + 400))
+      wait(1m * visit.after)
+      if visit.slip is some(doublings) {
+        before = saved_state().waiting()
+        error = station_time() - last_right + 1h + 1m * (1 << doublings)
+        scenarios.move_clock(-error)
+        exit_code = run_command(once).exit_code
+        scenarios.move_clock(error)
+        for name, since in saved_state().waiting() {
+          expect 0s <= since - (before.get(name) else last_right) < 1s
+        }
+
+        expect costs().is_empty() and exit_code == 1 and ledger_says(visit.document.file, "clock")
+      } else {
+        last_right = station_time()
+        look_once()
+        link.send()
+      }
+    }
+
+    link.catch_up(["now", "wages", "letter"])
+  })
+}
+
+type Restart = never_stops | stops_first | loses_power_first | loses_power_meanwhile
+
+test "a watcher that has been idle is held by a slow clock, and carries on when it's right" (
+  restart: Restart,
+) with scenarios {
+  set_time_limit(120s)
+  at_station(() => {
+    process = start_command(watch)
+    wait(3h + 5m)
+    if restart is :stops_first {
+      process.signal(:term)
+      expect process.wait_for_exit(10s) == 0
+    }
+
+    if restart is :loses_power_first { scenarios.power_loss() }
+
+    // Only a power cut may lose the latest time, and then only some minutes of it.
+    error = if restart is :loses_power_first { 75m } else { 65m }
+    scenarios.move_clock(-error)
+    wait(1m)
+    if restart is :loses_power_meanwhile { scenarios.power_loss() }
+    if restart is not :never_stops { _ = start_command(watch) }
+    wait(5s)
+    save("now", "one")
+    wait(1m)
+    expect bodies().is_empty() and ledger_says("now", "clock")
+    scenarios.move_clock(error)
+    wait(1m)
+    expect bodies() == ["one"] and not has_problem("")
+  })
+}
+
+test "nothing is released if the clock goes back at any point before the payment is saved"
+    with scenarios {
+  set_time_limit(120s)
+  at_station(() => {
+    look_once()
+    write_file("office/now", "one")
+    operation = each(1..=200)
+    (_, was_paid) = sim.pause_at_file_operation(
+      operation,
+      1m,
+      () => run_command(once),
+      _ => {
+        scenarios.move_clock(-2h)
+        saved_state().next_number > 1
+      },
+    )
+
+    if operation == 200 { expect was_paid is none }
+    if was_paid == false { expect bodies().is_empty() }
+    scenarios.move_clock(2h)
+    look_once()
+    expect bodies() == ["one"]
+  })
+}
