@@ -17,9 +17,6 @@
   bend rule 3.
 - **Should a night favor files that fall due the next day?** It doesn't. A smaller file with a week
   to spare can take their room, and they then go by day, or late.
-- **Should deadlines come back when a slow clock is put right?** They don't. If the watcher runs with
-  a clock that's years behind, as after a flat battery, every waiting file is overdue afterward. It
-  can't tell that from a fast clock being corrected. It could wait for the operator instead.
 - **Should a parcel that couldn't be moved be refunded?** It isn't. With `--once` and an outbox that
   can't be written, each run pays again, until the period's allowance is gone with nothing sent.
 - **Must it survive someone changing its own files?** It doesn't. A paid parcel that's removed from
@@ -37,6 +34,7 @@
 4. What's in the outbox is a fixed copy of the file as it stood, whatever happens to the original afterward.
 5. No change is forgotten. A changed file is either released, or in the ledger with the reason why not.
 6. The office's own files are never changed.
+7. No period's allowance is exceeded because the clock went back by more than an hour and was then put right.
 
 ## Other rules
 - Everything that's in the folders at the first run counts as changed then. An old file that comes
@@ -65,9 +63,13 @@
 - Touching a file, or changing its mode, is learned as an edit, though nothing is sent for it.
 - A missing folder is a problem in the ledger. One whose path can't be followed for any other reason
   stops the watcher from starting.
-- A kill may lose the last ten minutes of learning, and add as much to a file's delay.
-- Parcels that were paid for, but missed their period or were cut off by the end of the run, aren't
-  refunded. Their files wait again.
+- A kill may lose the last ten minutes of learning and of the time on record, and add as much to a
+  file's delay.
+- The latest time on record is that of the latest look at the files, so small steps back add up.
+  While the clock holds everything, the ledger shows the period and what's overdue as of that time.
+- A step back of an hour or less, or `--clock-is-right`, dates any later change at the time now.
+- Parcels that were paid for, but missed their period or were cut off by the end of the run or by
+  the clock going back, aren't refunded. Their files wait again.
 - If the clocks skip the time at which a night starts or ends, it does so as they jump. If they show
   that time twice, the first counts.
 - After a change of hours or time zone, what any overlapping period spent counts against this one.

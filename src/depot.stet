@@ -7,7 +7,7 @@
 //    happened is that it's gone from staging/.
 import io
 import system
-import ./state { Packed, State }
+import ./state { Batch, Packed, State }
 import ./state_file
 
 pub type Depot { folder: io.Folder, lock: io.Lock }
@@ -125,6 +125,10 @@ pub fn Depot.deliver(self, edit state: State) -> List<Packed> {
       and period.start <= now < period.end
   }
 
+  claim before Depot.move_to_outbox {
+    last Clock.now returned now and not (old state).doubts_clock(now)
+  }
+
   // The sender may take a parcel at once, so none may overtake an earlier one.
   claim before Depot.move_to_outbox(_, packed) {
     every Depot.move_to_outbox(_, earlier) returned _ { earlier.number < packed.number }
@@ -157,7 +161,7 @@ pub fn Depot.deliver(self, edit state: State) -> List<Packed> {
 
     if not @is_staged(packed) {
       released.push(packed)
-    } else if batch.paid_in is some(period) and period.has(Clock.now()) {
+    } else if is_in_time(batch, state, Clock.now()) {
       @move_to_outbox(packed)
       released.push(packed)
     } else {
@@ -169,6 +173,10 @@ pub fn Depot.deliver(self, edit state: State) -> List<Packed> {
   state.close_batch(withdrawn)
   @save(state)
   released
+}
+
+fn is_in_time(batch: Batch, state: State, now: Moment) -> Bool {
+  batch.paid_in is some(period) and period.has(now) and not state.doubts_clock(now)
 }
 
 // True if this call has moved a parcel of the file to the outbox, or found that one had been.

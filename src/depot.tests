@@ -1,5 +1,7 @@
+import codec
 import system { FakeDisk, FileTime }
 import tasks
+import time
 import ./helpers { fingerprint, period_at }
 import ./parcel { Parcel }
 import ./state { Stamp }
@@ -117,6 +119,22 @@ test "a state is refused if it's cut short, added to, or zeroed from any point o
       expect depot.load() fails Refusal.damaged
     }
   }
+}
+
+// The program saved this before it kept `latest_look`, having released office/a but not office/b.
+const older_state =
+  "d29ydGggc3RhdGUKGrdvmQR1d945skXuU2avv0yjfJMRgFD6rN3/NgBU5BqFnVp3fvjFX+kT7h4hi11OhWQGZEhv"
+    + "ZmZpY2UvYYTGDQoV+rLJyIQFB7Kud978+hqBQJhiGwBDQGsbefZgGmIbAENAaxt59mAaA+CC7YJwo4Iuqfz6WCB2"
+    + "ksOtNUC7gDwCCzruZs2IhxIyNOoMbnFDwK3XP/Qx7QMAgp4iaDVAHhyLXU6FZAZIb2ZmaWNlL2KExg0KFfqyyciE"
+    + "BQeyrnfe/Poai0CYYhsAQ0BrG3n2YBpiGwBDQGsbefZgGgMeHItdToVkBuCCniJoNUAeHItdToVkBuACga7LoQKC"
+    + "iLW1HgCYjaqIZAYYbA=="
+
+test "an older state opens, and its last look is the latest time on record" {
+  Fs.files["depot/state"] = codec.from_base64(older_state) else panic("it's base64")
+  state = Depot.open("depot").load()
+  saved_at = time.parse("2027-01-08T01:59:28Z") else panic("it's a valid time")
+  expect state.latest_time().seconds() == saved_at.seconds()
+  expect state.account.spent(period_at(saved_at)) == 108 and state.waiting().keys() == ["office/b"]
 }
 
 type Number = Int where 0 <= it < 10_000_000_000

@@ -11,6 +11,7 @@ pub type Reason =
   | disk_full
   | behind_overdue
   | unreadable(Text)
+  | clock_behind
   | depot_failed
 
 // `size` is the parcel's if that's known, and otherwise the file's.
@@ -64,8 +65,15 @@ fn explain(reason: Reason, tariff: Tariff) -> Text {
     :disk_full => "the depot's disk has no room for its parcel"
     :behind_overdue => "an overdue file has to go first, and couldn't be copied yet"
     :unreadable(why) => "it can't be read: {why}"
+    :clock_behind => "the clock has gone back, so nothing is being released"
     :depot_failed => "the depot can't be written"
   }
+}
+
+pub fn clock_problem(latest_time: Moment, tariff: Tariff) -> Text {
+  "the clock is more than an hour before {local_time(latest_time, tariff)} "
+    + "{tariff.zone.format("%Y", latest_time)}, the latest time on record. "
+    + "Put it right, or if it's right, restart with --clock-is-right"
 }
 
 fn title(period: Period) -> Str {

@@ -709,7 +709,8 @@ fn costs() -> List<Int> { collect().map(sent => sent.size) }
 
 fn station_time() -> Moment { scenarios.main_host().run_function(() => Clock.now()) }
 
-fn wait_until(moment: Moment) { wait(moment - station_time()) }
+// A wait can end a little short and the disk's stamps lag the clock, so this goes just past.
+fn wait_until(moment: Moment) { wait(moment - station_time() + 1s) }
 
 fn has_problem(words: Str) -> Bool {
   ledger_text().lines().any(line => line.starts_with("Problem: ") and line.contains(words))

@@ -46,6 +46,8 @@ pub type State {
   pub readonly next_number: Int = 1,
   pub readonly batch: Batch? = none,
   last_look: Moment,
+  // It stays when the clock goes back, so that small steps add up. An older state doesn't have it.
+  latest_look: Moment? = none,
 }
   claim if @batch is some(open) {
     every at, packed in open.parcels { packed.number == @next_number - open.parcels.size + at }
@@ -53,6 +55,9 @@ pub type State {
 
   // Only a payment, or the operator's word on the clock, touches what has been spent.
   claim every method except [open_batch, trust_clock] { @account == old @account }
+
+  // Only the operator's word takes back the latest time on record.
+  claim every method except [trust_clock] { @latest_time() >= (old self).latest_time() }
 
   // A new stamp is never noted without its change, which would hide that from every later look.
   claim every method { @notes_stamps_as_changes(old self) }
@@ -74,6 +79,15 @@ pub type State {
 pub State is Bytes { is_saved = true }
 
 pub fn State.new(now: Moment) -> State { State { account: Account.new(), last_look: now } }
+
+pub fn State.latest_time(self) -> Moment { @latest_look else @last_look }
+
+// Returns true if a clock that reads `now` has gone back too far to be believed.
+pub fn State.doubts_clock(self, now: Moment) -> Bool {
+  claim result == (@latest_time().micros() - now.micros() > 1h.micros())
+
+  @latest_time() - now > 1h
+}
 
 pub spec fn State.waits_since(self, name: Str) -> Moment? { @files.get(name)?.waiting_since }
 
@@ -155,13 +169,20 @@ pub fn State.see(edit self, name: Str, stamp: Stamp, was_reported: Bool, now: Mo
   claim if (old self).waits_since(name) is some(since) {
     @waits_since(name) == since
   } else if @waits_since(name) is some(since) {
-    since <= now
+    if @doubts_clock(now) { since == @latest_time() } else { since <= now }
   }
 
   // A file that's found with an old time, as on the first run, has only just become our business.
   changed = stamp.changed.moment()
   is_old_find = changed < @last_look and @files.get(name)?.stamp is none
-  edited_at = if is_old_find { now } else { min(max(changed, @last_look), now) }
+  edited_at = if @doubts_clock(now) {
+    @latest_time()
+  } else if is_old_find {
+    now
+  } else {
+    min(max(changed, @last_look), now)
+  }
+
   edit file = @files.get(name) else {
     @files[name] = Tracked { stamp, rhythm: Rhythm.new(edited_at), waiting_since: edited_at }
     return true
@@ -191,7 +212,8 @@ pub fn State.see_missing(edit self, name: Str) {
   }
 }
 
-// Ends a look at the files. If the clock has gone back, no file is left waiting for it to catch up.
+// Ends a look at the files. If the clock has gone back and is believed, no file is left waiting for
+// it to catch up.
 pub fn State.finish_look(edit self, now: Moment) {
   claim every name: Text { @stamp_of(name) == (old self).stamp_of(name) }
   claim every name: Text {
@@ -200,6 +222,10 @@ pub fn State.finish_look(edit self, now: Moment) {
     }
   }
 
+  claim @latest_time() == max((old self).latest_time(), now)
+  claim if @doubts_clock(now) { identical(self, old self) }
+
+  if @doubts_clock(now) { return }
   if now < @last_look {
     for _, edit file in @files {
       file.waiting_since = file.waiting_since.map(since => min(since, now))
@@ -207,10 +233,12 @@ pub fn State.finish_look(edit self, now: Moment) {
     }
   }
 
+  @latest_look = max(@latest_time(), now)
   @last_look = now
 }
 
-pub fn State.trust_clock(edit self, period: Period) {
+pub fn State.trust_clock(edit self, now: Moment, period: Period) {
+  claim @latest_time() == now
   claim every other: Period {
     if other.start < period.end { @account.counted(other) == (old @account).counted(other) }
   }
@@ -220,6 +248,7 @@ pub fn State.trust_clock(edit self, period: Period) {
   }
 
   @account.trust_clock(period)
+  @latest_look = now
 }
 
 // Notes that a file turned out to hold just what was already released.

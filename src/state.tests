@@ -69,22 +69,39 @@ test "a file that comes into view waits from when it changed or was found, and n
   state.see_missing("a")
   (changed_at, now) = (noon + 1h * changed, noon + 1h * found)
   _ = state.see("a", stamp_at(changed_at), false, now)
-  expect state.files["a"].waiting_since is some(since) and (since == changed_at or since == now)
+  since = state.files["a"].waiting_since
+
+  // A clock that's over an hour behind gives way to the time on record.
+  expect if found < -1 { since == noon } else { since == changed_at or since == now }
+}
+
+// Looks at an earlier time that's believed, as it's only an hour back or the operator has vouched.
+fn State.go_back(edit self) -> Moment {
+  (now, is_vouched_for) = each((noon - 1h, false), (noon - 900h, true))
+  if is_vouched_for { @trust_clock(now, period_at(now)) }
+  @finish_look(now)
+  now
 }
 
 test "a clock that goes back doesn't add to a file's wait" {
   var state = edited_at_noon()
-  state.finish_look(noon - 900h)
-  expect state.files["a"].waiting_since == noon - 900h
-  expect state.files["a"].rhythm.last_edit == noon - 900h
+  now = state.go_back()
+  expect state.files["a"].waiting_since == now
+  expect state.files["a"].rhythm.last_edit == now
 }
 
 test "a clock that goes back doesn't add to the wait of a file whose parcel is then withdrawn" {
   var state = edited_at_noon()
   packed = state.release("one")
-  state.finish_look(noon - 900h)
+  now = state.go_back()
   state.close_batch([packed])
-  expect state.files["a"].waiting_since == noon - 900h
+  expect state.files["a"].waiting_since == now
+}
+
+test "small steps back add up, and put the clock in doubt once they pass an hour" {
+  var state = edited_at_noon()
+  state.finish_look(noon - 40m)
+  expect not state.doubts_clock(noon - 1h) and state.doubts_clock(noon - 1h - 1ms)
 }
 
 test "a missing file is forgotten, unless some of it was released" {

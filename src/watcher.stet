@@ -19,6 +19,8 @@ pub type Watcher {
   state: State,
   // It starts out true, since the last run may have ended before its save reached the disk.
   has_unsaved_edits: Bool = true,
+  // The state on the disk has at least this time on record.
+  saved_time: Moment,
   ledger_page: Text = "",
   // What each waiting file's parcel would cost, so that it isn't read again until it changes.
   costs: Map<Text, Size> = Map(),
@@ -38,10 +40,13 @@ pub fn Watcher.start(take config: Config, take depot: Depot) -> Watcher {
   }
 
   state = depot.load()
-  Watcher { config, depot, state }
+  Watcher { config, depot, saved_time: state.latest_time(), state }
 }
 
-pub fn Watcher.trust_clock(edit self) { @state.trust_clock(@terms().period) }
+pub fn Watcher.trust_clock(edit self) {
+  terms = @terms()
+  @state.trust_clock(terms.now, terms.period)
+}
 
 // `problems` are in the ledger too, if that can be written. `next_decision` is the first moment at
 // which a round could do something new, if no file changes.
@@ -63,15 +68,15 @@ pub fn Watcher.run_round(edit self, changes: Changes) -> Outcome? {
   {
     @look(changes)
     @release()
-
-    // A release saves the state itself. Edits are only saved now and then, to spare the disk.
-    if changes.everywhere { @save() }
+    if @is_save_due(changes) { @save() }
   } catch e {
     problems.push(e.unquoted())
   }
 
   if tasks.is_canceled() { return none }
-  if @state.account.is_ahead_of(@terms().next_period) {
+  if @hold_for_clock(Clock.now()) {
+    problems.push(ledger.clock_problem(@state.latest_time(), @config.tariff))
+  } else if @state.account.is_ahead_of(@terms().next_period) {
     problems.push(
       "releases with later dates are counted against this period. "
         + "Check the clock, and if it's right, restart with --clock-is-right"
@@ -97,9 +102,21 @@ pub fn Watcher.run_round(edit self, changes: Changes) -> Outcome? {
   Outcome { problems, next_decision: next_decision(news.waiting, terms_before) }
 }
 
+const save_time_every = 10m
+
+// A release saves the state itself. Edits and the time are only saved now and then, to spare the
+// disk. But a time that puts the clock in doubt is saved at once, so that a restart doubts it too.
+fn Watcher.is_save_due(self, changes: Changes) -> Bool {
+  unsaved_time = @state.latest_time() - @saved_time
+  (changes.everywhere and @has_unsaved_edits)
+    or unsaved_time >= save_time_every
+    or (unsaved_time > 0s and @state.doubts_clock(Clock.now()))
+}
+
 pub fn Watcher.save(edit self) {
-  if @has_unsaved_edits { @depot.save(@state) }
+  if @has_unsaved_edits or @saved_time != @state.latest_time() { @depot.save(@state) }
   @has_unsaved_edits = false
+  @saved_time = @state.latest_time()
 }
 
 fn next_decision(waiting: [Entry], terms: Terms) -> Moment {
@@ -227,10 +244,12 @@ fn Watcher.release(edit self) {
     last Depot.sync_staged(_, synced) returned _ and synced == parcels
   }
 
+  if @hold_for_clock(Clock.now()) { return }
   @deliver()
   var has_retried = false
   loop {
     terms = @terms()
+    if @hold_for_clock(terms.now) { return }
     decisions = plan.decide(@ready_files(terms), terms)
     if not has_retried and plan.sends_what_can_wait(decisions, terms) {
       has_retried = true
@@ -248,6 +267,13 @@ fn Watcher.release(edit self) {
     @state.open_batch(terms.period, parcels) catch _ { panic("the parcels fit in what was left") }
     return @deliver()
   }
+}
+
+// Returns true if nothing may go while the clock reads `now`, and gives that as each file's reason.
+fn Watcher.hold_for_clock(edit self, now: Moment) -> Bool {
+  if not @state.doubts_clock(now) { return false }
+  for name, _ in @state.waiting() { @reasons[name] = :clock_behind }
+  true
 }
 
 // Lets the overdue files that couldn't be read be tried again. Returns false if there are none.
@@ -548,7 +574,6 @@ fn Watcher.hold(edit self, name: Str, failure: io.Error) {
 fn Watcher.ledger(self, problems: List<Text>) -> Ledger {
   claim @lists_all_owed(result)
 
-  terms = @terms()
   var waiting = List<Entry>()
   owed = @state.waiting()
   for name, since in owed {
@@ -566,8 +591,11 @@ fn Watcher.ledger(self, problems: List<Text>) -> Ledger {
     })
   }
 
-  spent = @state.account.spent(terms.period)
-  Ledger { now: terms.now, period: terms.period, spent, problems, waiting }
+  // By a clock that's years behind, all that was ever released would seem to be this period's.
+  clock = Clock.now()
+  now = if @state.doubts_clock(clock) { @state.latest_time() } else { clock }
+  period = @config.tariff.period_at(now)
+  Ledger { now, period, spent: @state.account.spent(period), problems, waiting }
 }
 
 fn Watcher.write_ledger(edit self, news: Ledger, even_if_same: Bool) {
