@@ -493,11 +493,11 @@ test "a running watcher that meets a fault still overspends and loses nothing" w
 
 test "a watcher waits out an outbox that it can't write, and only pays once" with scenarios {
   at_station(() => while_watching(() => {
-    scenarios.main_host().run_function(() => file_details.chmod("depot/outbox", 0o500))
+    set_outbox_mode(0o500)
     save("now", "x".repeat(500))
     wait(5m)
     expect ledger_says("now", "the depot can't be written") and ledger_text().contains("Problem")
-    scenarios.main_host().run_function(() => file_details.chmod("depot/outbox", 0o700))
+    set_outbox_mode(0o700)
     wait(1m)
     expect bodies() == ["x".repeat(500)]
   }))
@@ -505,7 +505,7 @@ test "a watcher waits out an outbox that it can't write, and only pays once" wit
 
 test "a watcher carries on if an outbox that it couldn't write is removed" with scenarios {
   at_station(() => while_watching(() => {
-    scenarios.main_host().run_function(() => file_details.chmod("depot/outbox", 0o500))
+    set_outbox_mode(0o500)
     save("now", "x".repeat(500))
     wait(5m)
     scenarios.main_host().run_function(() => io.remove("depot/outbox"))
@@ -889,5 +889,25 @@ test "nothing is released if the clock goes back at any point before the payment
     scenarios.move_clock(2h)
     look_once()
     expect bodies() == ["one"]
+  })
+}
+
+fn set_outbox_mode(mode: Int) {
+  scenarios.main_host().run_function(() => file_details.chmod("depot/outbox", mode))
+}
+
+test "nothing is charged while the outbox is read-only" with scenarios {
+  at_prompt_station(() => {
+    look_once()
+    set_outbox_mode(0o500)
+    write_sized("order.txt", 200)
+    for _ in 0..4 {
+      expect run_command(once).exit_code == 1 and ledger_text().contains(": 0 B of")
+      expect has_problem("outbox") and ledger_says("order.txt", "outbox")
+    }
+
+    set_outbox_mode(0o700)
+    look_once()
+    expect costs() == [315] and ledger_text().contains(": 315 B of")
   })
 }
