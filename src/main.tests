@@ -911,3 +911,79 @@ test "nothing is charged while the outbox is read-only" with scenarios {
     expect costs() == [315] and ledger_text().contains(": 315 B of")
   })
 }
+
+table Lockout  | mode: Int {
+  read_only    | 0o500
+  write_only   | 0o300
+  no_entry     | 0o600
+  no_access    | 0
+  not_a_folder | 0o700
+  another_disk | 0o700
+}
+
+test "however the outbox is locked, it costs nothing, and the ledger says what it holds up" (
+  lockout: Lockout,
+) with scenarios {
+  at_prompt_station(() => {
+    look_once()
+    set_outbox_mode(lockout.mode)
+    host = scenarios.main_host()
+    if lockout is :another_disk { host.edit_disk(disk => disk.mount("depot/outbox")) }
+    if lockout is :not_a_folder {
+      host.run_function(() => io.remove("depot/outbox"))
+      write_file("depot/outbox", "")
+    }
+
+    write_sized("photo.jpg", 700)
+    look_once()  // With nothing to release, there's no problem.
+    for name in ["a", "b"] { write_sized(name, 600) }
+    for _ in 0..3 {
+      wait(5m)
+      expect run_command(once).exit_code == 1 and ledger_text().contains(": 0 B of")
+      expect has_problem("outbox") and ledger_says("a", "outbox") and ledger_says("b", "outbox")
+      expect ledger_says("photo.jpg", "it can wait") and costs().is_empty()
+    }
+
+    if lockout is :another_disk { return }  // The fake disk can't be unmounted.
+    if lockout is :not_a_folder {
+      scenarios.remove_file("depot/outbox")
+    } else {
+      set_outbox_mode(0o700)
+    }
+
+    look_once()
+    expect costs() == [707]
+  })
+}
+
+test "an outbox that's locked at any point costs one batch at most, and only ever has parcels"
+    with scenarios {
+  set_time_limit(120s)
+  at_prompt_station(() => {
+    look_once()
+    for name in ["a", "b"] { write_sized(name, 100) }
+    (operation, mode) = (each(1..=250), each(0o500, 0))
+    (_, locked) = sim.pause_at_file_operation(
+      operation,
+      1m,
+      () => run_command(once),
+      _ => {
+        names = scenarios.main_host().run_function(() => io.list_names("depot/outbox"))
+        expect names.all(name => name.ends_with(".parcel"))
+        set_outbox_mode(mode)
+      },
+    )
+
+    if operation == 250 { expect locked is none }
+    for delay in [1m, 1m, 24h] {
+      wait(delay)
+      _ = run_command(once)
+    }
+
+    // The first day is charged with what's spent on the later ones too.
+    expect saved_state().account.spent(period_at(march(1, "09:00"))) <= 414
+    set_outbox_mode(0o700)
+    look_once()
+    expect costs() == [207, 207]
+  })
+}

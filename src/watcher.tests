@@ -244,3 +244,24 @@ test "a file isn't read in the same tick of the disk's clock as its stamp was ta
   stamp = watcher.state.files["office/a"].stamp else panic("it was found")
   expect Clock.now() - stamp.changed.moment() > 10ms
 }
+
+// Starts a watcher on an outbox that seems writable but refuses a parcel, as under a quota.
+fn run_refused() -> Watcher {
+  var watcher = impatient_watcher()
+  Fs.rename.answer_next(:failed(each(:denied, :full, :other)))
+  expect watcher.run_round(Changes { everywhere: true })?.problems.size == 1
+  watcher
+}
+
+test "an outbox that gives no warning of its lock is only paid for once, over any restarts" {
+  io.make_folders("office")
+  write_costing("a", 300)
+  for _ in 0..3 {
+    watcher = run_refused()
+    expect watcher.terms().left == 700
+  }
+
+  var mended = impatient_watcher()
+  mended.look_everywhere()
+  expect outbox() == ["a"] and mended.terms().left == 700
+}
