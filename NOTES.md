@@ -17,8 +17,6 @@
   bend rule 3.
 - **Should a night favor files that fall due the next day?** It doesn't. A smaller file with a week
   to spare can take their room, and they then go by day, or late.
-- **Should a parcel that couldn't be moved be refunded?** It isn't. With `--once` and an outbox that
-  can't be written, each run pays again, until the period's allowance is gone with nothing sent.
 - **Must it survive someone changing its own files?** It doesn't. A paid parcel that's removed from
   staging/ counts as released, so a later ending follows bytes that never went. Sending again when in
   doubt would cost allowance after a crash. An older state that's put back can renew the allowance,
@@ -35,6 +33,8 @@
 5. No change is forgotten. A changed file is either released, or in the ledger with the reason why not.
 6. The office's own files are never changed.
 7. No period's allowance is exceeded because the clock went back by more than an hour and was then put right.
+8. An outbox that stays locked costs one batch at most, however often the program runs.
+9. The sender never finds anything but parcels in the outbox.
 
 ## Other rules
 - Everything that's in the folders at the first run counts as changed then. An old file that comes
@@ -70,6 +70,10 @@
 - A step back of an hour or less, or `--clock-is-right`, dates any later change at the time now.
 - Parcels that were paid for, but missed their period or were cut off by the end of the run or by
   the clock going back, aren't refunded. Their files wait again.
+- A batch that the outbox refuses partway keeps its payment, across restarts too, and goes as it was
+  packed if the outbox is mended in that period. A file that's since removed or ignored is left out.
+- An outbox that can't be opened, isn't a folder or is on another disk counts as one that can't be
+  written. That's only a problem in the ledger when there's something to release.
 - If the clocks skip the time at which a night starts or ends, it does so as they jump. If they show
   that time twice, the first counts.
 - After a change of hours or time zone, what any overlapping period spent counts against this one.

@@ -5,8 +5,10 @@
 // 2. The state is saved, with the payment and the batch.
 // 3. Each parcel is renamed into outbox/. The sender may take it at once, so the sign that this has
 //    happened is that it's gone from staging/.
+import file_details
 import io
 import system
+import unix
 import ./state { Batch, Packed, State }
 import ./state_file
 
@@ -19,6 +21,9 @@ pub table Refusal | message: Str {
   state_missing   | "it has been used before, but its state file is missing"
   state_behind    | "its outbox has parcels that are newer than its state file"
 }
+
+// The outbox can't be written.
+pub data Locked { cause: io.Error }
 
 // A new depot is private, since it will hold copies of files that may be.
 pub fn Depot.open(path: Path) -> Depot {
@@ -45,7 +50,16 @@ pub fn Depot.load(self) -> State {
 
   loaded = state_file.decode(@folder.read("state")) else fail Refusal.damaged
   @make_folders()
-  for name in @folder.list_names("outbox") {
+
+  // A locked outbox is for the ledger to report, once there's something to put in it.
+  names = @folder.list_names("outbox") catch io.Error {
+    reason: :denied | :not_folder | :link,
+    ..,
+  } {
+    return loaded
+  }
+
+  for name in names {
     number = parcel_number(name) else continue
     if number >= loaded.next_number { fail Refusal.state_behind }
   }
@@ -85,6 +99,24 @@ pub fn Depot.has_room_for(self, cost: Size, state: State) -> Bool {
   free - cost >= least_free_bytes + free_bytes_per_file * state.files.size
 }
 
+// Fails if the system says that a parcel couldn't be moved to the outbox. It only asks, since the
+// sender might take a file that was put there as a trial.
+pub fn Depot.check_outbox(self) {
+  {
+    @make_folder("outbox")
+    outbox = @folder.subfolder("outbox")
+    if FileControl.check_write_access_in(outbox.handle, "", false) is :failed(reason) {
+      fail @folder.error("outbox", reason)
+    }
+
+    if file_details.metadata_of(outbox).device != file_details.metadata_of(@folder).device {
+      fail @folder.error("outbox", :cross_device)
+    }
+  } catch cause {
+    fail Locked { cause }
+  }
+}
+
 // Frees the room of any parcels that were staged, but never made it into a batch.
 pub fn Depot.discard_unpaid(self, state: State) {
   claim before io.Folder.remove(_, name, _) {
@@ -111,8 +143,9 @@ pub fn Depot.sync_staged(self, parcels: [Packed]) {
 }
 
 // Finishes the state's batch, and returns the parcels that were released. Those that missed the run
-// or the period that paid for them are withdrawn. After a failure, call it again.
+// or the period that paid for them are withdrawn. After a failure, resume it and call this again.
 pub fn Depot.deliver(self, edit state: State) -> List<Packed> {
+  proved require state.batch?.stalled_in is none
   claim state.account == old state.account
 
   // A parcel only moves once its batch is saved, and while the period that paid for it lasts.
@@ -120,6 +153,7 @@ pub fn Depot.deliver(self, edit state: State) -> List<Packed> {
     last Depot.save(_, saved) returned _
       and saved.batch is some(paid)
       and paid.parcels.has(packed)
+      and paid.stalled_in is none
       and paid.paid_in is some(period)
       and last Clock.now returned now
       and period.start <= now < period.end
@@ -143,6 +177,11 @@ pub fn Depot.deliver(self, edit state: State) -> List<Packed> {
       and after Depot.move_to_outbox returned _ { io.Folder.sync_all returned _ }
   }
 
+  claim before State.stall_batch {
+    Depot.move_to_outbox failed _
+      and after Depot.move_to_outbox failed _ { io.Folder.sync_all returned _ }
+  }
+
   claim if succeeds { state.batch is none }
   claim every name: Text { state.stamp_of(name) == (old state).stamp_of(name) }
   claim every name: Text {
@@ -161,8 +200,14 @@ pub fn Depot.deliver(self, edit state: State) -> List<Packed> {
 
     if not @is_staged(packed) {
       released.push(packed)
-    } else if is_in_time(batch, state, Clock.now()) {
-      @move_to_outbox(packed)
+    } else if may_move(packed, batch, state, Clock.now()) {
+      @move_to_outbox(packed) catch e {
+        @folder.sync_all(["outbox", "staging"]) catch cause { fail Locked { cause } }
+        state.stall_batch()
+        @save(state)
+        fail Locked { cause: @folder.error("outbox", e.reason) }
+      }
+
       released.push(packed)
     } else {
       withdrawn.push(packed)
@@ -175,8 +220,12 @@ pub fn Depot.deliver(self, edit state: State) -> List<Packed> {
   released
 }
 
-fn is_in_time(batch: Batch, state: State, now: Moment) -> Bool {
-  batch.paid_in is some(period) and period.has(now) and not state.doubts_clock(now)
+// While its batch was stalled, a file may have been removed or ignored.
+fn may_move(packed: Packed, batch: Batch, state: State, now: Moment) -> Bool {
+  batch.paid_in is some(period)
+    and period.has(now)
+    and not state.doubts_clock(now)
+    and state.files[packed.parcel.name].stamp is not none
 }
 
 // True if this call has moved a parcel of the file to the outbox, or found that one had been.

@@ -12,6 +12,7 @@ pub type Reason =
   | behind_overdue
   | unreadable(Text)
   | clock_behind
+  | outbox_locked
   | depot_failed
 
 // `size` is the parcel's if that's known, and otherwise the file's.
@@ -66,6 +67,7 @@ fn explain(reason: Reason, tariff: Tariff) -> Text {
     :behind_overdue => "an overdue file has to go first, and couldn't be copied yet"
     :unreadable(why) => "it can't be read: {why}"
     :clock_behind => "the clock has gone back, so nothing is being released"
+    :outbox_locked => "the outbox can't be written"
     :depot_failed => "the depot can't be written"
   }
 }

@@ -23,9 +23,10 @@ data Options {
 
 Options is cli.Cli { config as "--config FILE", depot as "--depot FOLDER" }
 
-// Only `deliver` renames a parcel into the outbox or ends a batch, and its claims say when it may.
+// Only `deliver` moves a parcel to the outbox, or ends or stalls a batch. Its claims say when.
 claim never uses io.Folder.rename except [Depot.deliver]
 claim never uses State.close_batch except [Depot.deliver]
+claim never uses State.stall_batch except [Depot.deliver]
 
 // A paid parcel that was removed from staging/ would count as released.
 claim never uses io.Folder.remove except [Depot.save, Depot.discard_unpaid]

@@ -4,7 +4,9 @@ import file_details
 import io
 import sim
 import server/scenarios { CommandResult, read_file, run_command, start_command, wait, write_file }
-import ./helpers { FarEnd, march, period_at }
+import ./helpers { FarEnd, fingerprint, march, period_at }
+import ./parcel { Parcel }
+import ./state { Packed }
 import ./state_file
 
 const watch = "--config worth.json --depot depot"
@@ -496,7 +498,7 @@ test "a watcher waits out an outbox that it can't write, and only pays once" wit
     set_outbox_mode(0o500)
     save("now", "x".repeat(500))
     wait(5m)
-    expect ledger_says("now", "the depot can't be written") and ledger_text().contains("Problem")
+    expect ledger_says("now", "the outbox can't be written") and ledger_text().contains("Problem")
     set_outbox_mode(0o700)
     wait(1m)
     expect bodies() == ["x".repeat(500)]
@@ -985,5 +987,52 @@ test "an outbox that's locked at any point costs one batch at most, and only eve
     set_outbox_mode(0o700)
     look_once()
     expect costs() == [207, 207]
+  })
+}
+
+// Pays for office/a, and has the outbox refuse it.
+fn stall_a_batch(body: Str) {
+  look_once()
+  set_outbox_mode(0o500)
+  write_file("office/a", body)
+  _ = run_command(once)
+  scenarios.main_host().run_function(() => {
+    io.sync_tree("office")
+    opened = Depot.open("depot")
+    var saved = opened.load()
+    made = Parcel { name: "office/a", contents: fingerprint(body), follows: none }
+    parcels: List<Packed> = [
+      Packed { number: 1, parcel: made, waiting_since: saved.waiting()["office/a"] },
+    ]
+    opened.stage(1, add => add(made.header() + body))
+    opened.sync_staged(parcels)
+    saved.open_batch(period_at(Clock.now()), parcels)
+    expect opened.deliver(edit saved) fails depot.Locked { .. }
+    file_details.chmod("depot/outbox", 0o700)
+    io.sync_tree("depot")
+  })
+}
+
+test "whatever fails as a stalled batch is resumed, it isn't released twice" with scenarios {
+  set_time_limit(120s)
+  at_prompt_station(() => {
+    stall_a_batch("x".repeat(600))
+    var link = Link {}
+    simulate(() => { _ = run_command(once) })
+    link.send()
+    look_once()
+    link.send()
+    link.catch_up(["a"])
+  })
+}
+
+test "a stalled batch only goes as it is under the terms that paid for it" with scenarios {
+  at_prompt_station(() => {
+    stall_a_batch("x".repeat(600))
+    (before, after, sent): (Str, Str, List<Int>) =
+      each(("7d", "8d", [707]), ("1000", "700", []), (`"rules"`, `"ignore": ["a"], "rules"`, []))
+    write_file("worth.json", prompt_config_text.replace(before, after))
+    look_once()
+    expect costs() == sent and ledger_text().contains(": 707 B of")
   })
 }

@@ -119,7 +119,7 @@ fn rank(file: Candidate, terms: Terms) -> (Int, Int, Moment) {
   (if file.deadline < terms.period.end { 1 } else { 2 }, weighted_cost, file.deadline)
 }
 
-fn verdict_for(file: Candidate, left: Size, terms: Terms) -> Verdict {
+pub fn verdict_for(file: Candidate, left: Size, terms: Terms) -> Verdict {
   period = terms.period
   fits_next_period = file.cost <= terms.next_period.allowance
   if file.cost > left {

@@ -34,9 +34,12 @@ pub data Packed { number: Int, parcel: Parcel, waiting_since: Moment }
 
 // Parcels that have been paid for, and may not have reached the outbox yet.
 //
-// The period isn't saved, so a later run can't use this payment. A power cut can undo a move to the
+// `paid_in` isn't saved, so a later run can't use this payment. A power cut can undo a move to the
 // outbox after the sender has taken the parcel, and moving it again would release it twice.
-pub data Batch { paid_in: Period?, parcels: List<Packed> }
+//
+// `stalled_in` is that period too, and is saved. It's only set once the outbox has refused a parcel
+// and the moves before that are on the disk, so what's still staged has never been out.
+pub data Batch { paid_in: Period?, parcels: List<Packed>, stalled_in: Period? = none }
 
 pub Batch is Bytes { skip paid_in }
 
@@ -71,9 +74,13 @@ pub type State {
 
   // Only a batch changes the record of what was released.
   claim every method except [open_batch, close_batch] {
-    @batch == old @batch
+    @batch?.parcels == (old @batch)?.parcels
       and @next_number == old @next_number
       and every name: Text { @record_of(name) == (old self).record_of(name) }
+  }
+
+  claim every method except [open_batch, stall_batch, resume_batch, close_batch] {
+    @batch == old @batch
   }
 
 pub State is Bytes { is_saved = true }
@@ -307,6 +314,21 @@ pub fn State.open_batch(edit self, period: Period, take parcels: List<Packed>) {
 
   @next_number += parcels.size
   @batch = Batch { paid_in: period, parcels }
+}
+
+pub fn State.stall_batch(edit self) {
+  edit batch = @batch else panic("only a batch can stall")
+  batch.stalled_in = batch.paid_in
+}
+
+// Lets a batch that stalled in this very `period` use its payment, even after a restart.
+pub fn State.resume_batch(edit self, period: Period) {
+  claim @batch?.stalled_in is none
+  claim @batch?.paid_in == (old @batch)?.paid_in
+    or (@batch?.paid_in == period and (old @batch)?.stalled_in == period)
+
+  edit batch = @batch else return
+  if batch.stalled_in.take() == period { batch.paid_in = period }
 }
 
 // True if the parcel's file waits as it did, unless it's missing, and its record only has what the

@@ -67,7 +67,11 @@ pub fn Watcher.run_round(edit self, changes: Changes) -> Outcome? {
   var problems = List<Text>()
   {
     @look(changes)
-    @release()
+    @release() catch depot.Locked(locked) {
+      problems.push("the outbox can't be written: {locked.cause.unquoted()}")
+      @blame_outbox()
+    }
+
     if @is_save_due(changes) { @save() }
   } catch e {
     problems.push(e.unquoted())
@@ -244,7 +248,10 @@ fn Watcher.release(edit self) {
     last Depot.sync_staged(_, synced) returned _ and synced == parcels
   }
 
+  claim before State.open_batch { last Depot.check_outbox returned _ }
+
   if @hold_for_clock(Clock.now()) { return }
+  if @state.batch is not none { @depot.check_outbox() }
   @deliver()
   var has_retried = false
   loop {
@@ -257,6 +264,7 @@ fn Watcher.release(edit self) {
     }
 
     @depot.discard_unpaid(@state)
+    if decisions.any(decision => decision.verdict is :send) { @check_outbox(decisions, terms) }
     unreadable_before = @unreadable.size
     parcels = @pack_chosen(decisions, terms)
 
@@ -264,6 +272,7 @@ fn Watcher.release(edit self) {
     if @unreadable.size > unreadable_before { continue }
     if parcels.is_empty() { return }
     @depot.sync_staged(parcels)
+    @check_outbox(decisions, terms)  // The packing may have taken minutes.
     @state.open_batch(terms.period, parcels) catch _ { panic("the parcels fit in what was left") }
     return @deliver()
   }
@@ -274,6 +283,27 @@ fn Watcher.hold_for_clock(edit self, now: Moment) -> Bool {
   if not @state.doubts_clock(now) { return false }
   for name, _ in @state.waiting() { @reasons[name] = :clock_behind }
   true
+}
+
+// If the outbox is locked, no file takes another's room, so each gets the verdict that it has
+// alone.
+fn Watcher.check_outbox(edit self, decisions: [Decision], terms: Terms) {
+  claim if succeeds { identical(self, old self) }
+
+  @depot.check_outbox() catch locked {
+    for decision in decisions {
+      @reasons[decision.file.name] = :decided(plan.verdict_for(decision.file, terms.left, terms))
+    }
+
+    fail locked
+  }
+}
+
+// Gives the outbox as the reason for each file that has no other.
+fn Watcher.blame_outbox(edit self) {
+  for name, _ in @state.waiting() {
+    if @reasons.get(name) is none | some(:decided(:send)) { @reasons[name] = :outbox_locked }
+  }
 }
 
 // Lets the overdue files that couldn't be read be tried again. Returns false if there are none.
@@ -362,6 +392,8 @@ fn Watcher.settles_at(self, name: Str) -> Moment {
 }
 
 fn Watcher.deliver(edit self) {
+  @state.resume_batch(@terms().period)
+
   // Stopping halfway would waste what has been paid.
   released = tasks.uncanceled(forever, () => @depot.deliver(edit @state))
   for packed in released {
