@@ -1036,3 +1036,53 @@ test "a stalled batch only goes as it is under the terms that paid for it" with 
     expect costs() == sent and ledger_text().contains(": 707 B of")
   })
 }
+
+// At 17:00, saves a payroll that's due at 09:00 and a map that has a week. Then runs at 23:00.
+fn start_night_with_payroll(size: Size) {
+  wait_until(march(1, "16:00"))
+  look_once()
+  wait_until(march(1, "17:00"))
+  write_sized("pay.xlsx", size)
+  write_sized("map.pdf", 5000)
+  wait_until(march(1, "23:00"))
+  look_once()
+}
+
+test "the night goes to a payroll that's due next morning, and not a smaller map" with scenarios {
+  at_prompt_station(() => {
+    start_night_with_payroll(6000)
+    expect costs() == [6115] and ledger_says("map.pdf", "not enough is left")
+    wait_until(march(2, "23:00"))
+    look_once()
+    expect costs() == [5114]
+  })
+}
+
+test "while a payroll only waits for the night's last half hour, the map waits too" with scenarios {
+  at_prompt_station(() => {
+    start_night_with_payroll(9200)
+    expect costs().is_empty() and ledger_says("pay.xlsx", "is kept for")
+    expect ledger_says("map.pdf", "due before the next night has to go first")
+    wait_until(march(2, "05:30"))
+    look_once()
+    expect costs() == [9315] and ledger_says("map.pdf", "not enough is left")
+  })
+}
+
+test "a payroll that's too large for the night doesn't hold up the map" with scenarios {
+  at_prompt_station(() => {
+    start_night_with_payroll(12_000)
+    expect costs() == [5114]
+  })
+}
+
+test "a payroll that's still being edited doesn't hold up the map" with scenarios {
+  at_prompt_station(() => {
+    write_sized("map.pdf", 5000)
+    look_once()
+    wait_until(march(1, "23:00"))
+    write_sized("pay.xlsx", each(6000, 9200))
+    look_once()
+    expect costs() == [5114] and ledger_says("pay.xlsx", "likely to change again")
+  })
+}
