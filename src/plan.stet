@@ -14,6 +14,7 @@ pub data Candidate { name: Text, cost: Size, importance: Importance, deadline: M
 
 // `left` is what remains of this period's allowance.
 pub data Terms { now: Moment, period: Period, left: Size, next_period: Period }
+  where now < period.end <= next_period.end
 
 pub type Verdict =
   | send
@@ -65,6 +66,19 @@ pub spec fn has_overdue_first(decisions: [Decision], terms: Terms) -> Bool {
   }
 }
 
+// True if it's night, and a file with this deadline would still be on time as the next one starts.
+pub spec fn Terms.can_skip_tonight(self, deadline: Moment) -> Bool {
+  @period.is_night and deadline >= @next_period.end
+}
+
+spec fn sends_all_that_cannot_skip(decisions: [Decision], terms: Terms) -> Bool {
+  every at, decision in decisions {
+    decision.verdict is :send
+      or terms.can_skip_tonight(decision.file.deadline)
+      or decision.file.cost > terms.left - bytes_sent(decisions[..at])
+  }
+}
+
 // Returns a decision for each file, in the order that they should go.
 pub fn decide(files: [Candidate], terms: Terms) -> List<Decision> {
   claim is_permutation(result.map(decision => decision.file), files)
@@ -76,6 +90,22 @@ pub fn decide(files: [Candidate], terms: Terms) -> List<Decision> {
   claim every at, decision in result {
     if decision.file.deadline <= terms.now {
       (decision.verdict is :send) == (decision.file.cost <= terms.left - bytes_sent(result[..at]))
+    }
+  }
+
+  // A file that can wait until the next night comes after all those that can't.
+  claim every at, later in result {
+    every earlier in result[..at] {
+      if terms.can_skip_tonight(earlier.file.deadline) {
+        terms.can_skip_tonight(later.file.deadline)
+      }
+    }
+  }
+
+  // It only goes if each of them goes too, or doesn't fit.
+  claim every sent in result {
+    if sent.verdict is :send and terms.can_skip_tonight(sent.file.deadline) {
+      sends_all_that_cannot_skip(result, terms)
     }
   }
 

@@ -8,6 +8,7 @@ with Fs, Disk, FileInfo, FileControl = FakeDisk.new(), Log = FakeLog.new()
 
 // The day allows 1,000 bytes. A file is overdue at once, unless it's in office/waits/, and then
 // it's ready after five minutes and falls due later that day. Its ending can give its importance.
+// Those in office/tomorrow/ and office/week/ have a day and a week.
 fn impatient_watcher(day_allowance: Int = 1000) -> Watcher {
   io.save(
     "worth.json",
@@ -17,6 +18,8 @@ fn impatient_watcher(day_allowance: Int = 1000) -> Watcher {
       + `{"files": "office/waits/*.high", "longest_delay": "2h", "importance": "high"},`
       + `{"files": "office/waits/*.low", "longest_delay": "2h", "importance": "low"},`
       + `{"files": "office/waits/", "longest_delay": "2h"},`
+      + `{"files": "office/tomorrow/", "longest_delay": "24h"},`
+      + `{"files": "office/week/", "longest_delay": "7d"},`
       + `{"files": "*.high", "importance": "high"}, {"files": "*.low", "importance": "low"}]}`,
   )
 
@@ -264,4 +267,65 @@ test "an outbox that gives no warning of its lock is only paid for once, over an
   var mended = impatient_watcher()
   mended.look_everywhere()
   expect outbox() == ["a"] and mended.terms().left == 700
+}
+
+type Fifties = Int where 3 <= it <= 20
+
+// What happens to the first file in the night's plan.
+type Upset = nothing | resized(Fifties) | cut_short | was_unreadable
+
+test "however a night's plan is upset, a file with a week overtakes none that fits and can't wait" (
+  drawn: [Fifties; 4],
+  has_overdue: Bool,
+  upset: Upset,
+  is_last_call: Bool,
+) {
+  names = [if has_overdue { "a" } else { "tomorrow/a" }, "tomorrow/b", "tomorrow/c", "week/d"]
+  var costs = drawn[..3].sorted().map(count => count * 50) + [drawn[3] * 50]
+  var watcher = settled_watcher(List.filled_by(4, at => (names[at], costs[at])))
+  _ = tasks.sleep(if is_last_call { 20h + 30m } else { 14h })
+  _ = watcher.ready_files(watcher.terms())
+  match upset {
+    :nothing => {}
+    :resized(count) => {
+      costs[0] = count * 50
+      write_costing(names[0], costs[0])
+    }
+    :cut_short => cut_next_reading_short()
+    :was_unreadable => watcher.unreadable["office/{names[0]}"] = "it was busy"
+  }
+
+  watcher.release()
+  sent = outbox()
+  var left = 1000, passed_over = List<Int>()
+  for at, name in names[..3] {
+    if sent.has(name) {
+      left -= costs[at]
+    } else if watcher.reasons["office/{name}"] is not :changed_while_copied
+        and not (at == 0 and upset is :resized(_)) {
+      passed_over.push(costs[at])
+    }
+  }
+
+  if sent.has("week/d") {
+    expect sent.last() == "week/d" and passed_over.all(cost => cost > left)
+  }
+}
+
+test "a file that's due tomorrow holds up nothing if it's being saved as its turn comes" {
+  var watcher = settled_watcher([("tomorrow/a", 600), ("week/b", 700)])
+  _ = tasks.sleep(14h)
+  cut_next_reading_short()
+  watcher.look_everywhere()
+  expect outbox() == ["week/b"] and watcher.reasons["office/tomorrow/a"] is :changed_while_copied
+}
+
+test "a file with a week doesn't overtake one that's due tomorrow and waits for the disk" {
+  var watcher = settled_watcher([("tomorrow/a", 600), ("week/b", 200)])
+  _ = tasks.sleep(14h)
+  Disk.free_space.answer_next(:ok(0))
+  watcher.release()
+  expect outbox().is_empty()
+  watcher.look_everywhere()
+  expect outbox() == ["tomorrow/a", "week/b"]
 }
