@@ -15,8 +15,6 @@
   the allowance. So one that's rewritten during every try, or that the depot's disk can never hold,
   keeps other files back until they're overdue too, and a night may go unused. A time limit would
   bend rule 3.
-- **Should a night favor files that fall due the next day?** It doesn't. A smaller file with a week
-  to spare can take their room, and they then go by day, or late.
 - **Must it survive someone changing its own files?** It doesn't. A paid parcel that's removed from
   staging/ counts as released, so a later ending follows bytes that never went. Sending again when in
   doubt would cost allowance after a crash. An older state that's put back can renew the allowance,
@@ -35,6 +33,7 @@
 7. No period's allowance is exceeded because the clock went back by more than an hour and was then put right.
 8. An outbox that stays locked costs one batch at most, however often the program runs.
 9. The sender never finds anything but parcels in the outbox.
+10. Overnight, a file that can wait until the next night never goes ahead of a settled one that fits and can't wait.
 
 ## Other rules
 - Everything that's in the folders at the first run counts as changed then. An old file that comes
@@ -49,13 +48,16 @@
 - A file that's too large for the night's allowance doesn't wait for night.
 - Files that can wait leave a tenth of the night's allowance until its last half hour. In that half
   hour, a file that's still changing may go once, if it would otherwise fall due the next day.
+- A file that's due in the coming day and waits for that half hour holds up all that are after it in
+  the order, even others that are due that day. If it waits for room on the depot's disk, it only
+  holds up those that can wait until the next night.
 - An overdue file that changes while it's copied is tried again. Its room is kept for it, and only
   other overdue files go meanwhile. A file that can't be read, has shrunk or no longer fits gives up
   the room that it doesn't use, and the other overdue files have the first call on that.
 - A parcel waits if it would leave the depot's disk with less than 64 kB, and 1 kB for each file
   that's known. It's then treated like one that changed while it was copied.
-- A file that can't be read is tried again when it changes, and every ten minutes. An overdue one is
-  also tried before any file that can wait goes.
+- A file that can't be read is tried again when it changes, and every ten minutes. One that's
+  overdue, or at night can't wait until the next, is also tried before any file that can wait goes.
 - A file that can wait doesn't go if it has changed since it settled, or grown since it was weighed.
 - Changes are noticed in about a second, or up to half a minute after heavy work. Those that inotify
   misses are found within ten minutes, if the file's size or times have changed.

@@ -60,6 +60,7 @@ fn explain(reason: Reason, tariff: Tariff) -> Text {
     :decided(:send) => "next to go"
     :decided(:cheaper_overnight) => "it can wait for the overnight period"
     :decided(:keeping_reserve) => "the rest of tonight's allowance is kept for files that fall due"
+    :decided(:behind_urgent) => "a file that's due before the next night has to go first"
     :decided(:no_room) => "not enough is left of this period's allowance"
     :decided(:too_large) => "larger than any period's allowance, so it can't be sent"
     :changed_while_copied => "it changed while it was being copied"

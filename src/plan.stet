@@ -20,6 +20,7 @@ pub type Verdict =
   | send
   | cheaper_overnight
   | keeping_reserve  // It fits, but only in what's kept for files that fall due.
+  | behind_urgent    // It fits, but a file before it needs tonight and hasn't gone yet.
   | no_room
   | too_large  // It's more than any period's whole allowance.
 
@@ -29,6 +30,11 @@ pub data Decision { file: Candidate, verdict: Verdict }
 pub const last_call = 30m
 
 pub fn Terms.is_last_call(self) -> Bool { @period.is_night and @now >= @period.end - last_call }
+
+// Returns true if it's night, and a file with this deadline can't wait until the next one.
+pub fn Terms.needs_tonight(self, deadline: Moment) -> Bool {
+  @period.is_night and deadline < @next_period.end
+}
 
 // `settles_at` is when the file's burst of edits will probably be over, if it's left alone.
 pub data Timing { waiting_since: Moment, settles_at: Moment, deadline: Moment }
@@ -46,7 +52,7 @@ pub fn Timing.is_ready(self, terms: Terms) -> Bool {
 
   // A file that never settles would otherwise fall due by day. It gets this chance only once.
   terms.is_last_call()
-    and @deadline < terms.next_period.end
+    and terms.needs_tonight(@deadline)
     and @waiting_since < terms.period.end - last_call
 }
 
@@ -71,6 +77,17 @@ pub spec fn Terms.can_skip_tonight(self, deadline: Moment) -> Bool {
   @period.is_night and deadline >= @next_period.end
 }
 
+// True if each file that can wait until the next night comes after all those that can't.
+pub spec fn has_urgent_first(decisions: [Decision], terms: Terms) -> Bool {
+  every at, later in decisions {
+    every earlier in decisions[..at] {
+      if terms.can_skip_tonight(earlier.file.deadline) {
+        terms.can_skip_tonight(later.file.deadline)
+      }
+    }
+  }
+}
+
 spec fn sends_all_that_cannot_skip(decisions: [Decision], terms: Terms) -> Bool {
   every at, decision in decisions {
     decision.verdict is :send
@@ -93,16 +110,10 @@ pub fn decide(files: [Candidate], terms: Terms) -> List<Decision> {
     }
   }
 
-  // A file that can wait until the next night comes after all those that can't.
-  claim every at, later in result {
-    every earlier in result[..at] {
-      if terms.can_skip_tonight(earlier.file.deadline) {
-        terms.can_skip_tonight(later.file.deadline)
-      }
-    }
-  }
+  claim has_urgent_first(result, terms)
 
-  // It only goes if each of them goes too, or doesn't fit.
+  // A file that can wait until the next night only goes if each that can't goes too, or doesn't
+  // fit.
   claim every sent in result {
     if sent.verdict is :send and terms.can_skip_tonight(sent.file.deadline) {
       sends_all_that_cannot_skip(result, terms)
@@ -110,12 +121,23 @@ pub fn decide(files: [Candidate], terms: Terms) -> List<Decision> {
   }
 
   queue = files.sorted_by(file => rank(file, terms))
-  var decisions = List<Decision>(), left = terms.left
+  var decisions = List<Decision>(), left = terms.left, is_behind_urgent = false
   for at, file in queue {
     invariant decisions.map(decision => decision.file) == queue[..at]
+    invariant if is_behind_urgent {
+      every sent in decisions {
+        sent.verdict is not :send or not terms.can_skip_tonight(sent.file.deadline)
+      }
+    } else if terms.period.is_night {
+      sends_all_that_cannot_skip(decisions, terms)
+    }
 
-    verdict = verdict_for(file, left, terms)
+    verdict = verdict_for(file, left, terms, is_behind_urgent)
     if verdict is :send { left -= file.cost }
+    if verdict is :keeping_reserve and terms.needs_tonight(file.deadline) {
+      is_behind_urgent = true
+    }
+
     decisions.push(Decision { file, verdict })
   }
 
@@ -142,14 +164,21 @@ pub fn Decision.verdict_with(self, left: Size, terms: Terms) -> Verdict {
 }
 
 // Overdue files come first, by importance and then by how late they are. Next are those that fall
-// due in this period, and then the rest, each by their size for their importance.
+// due in this period, then at night those that fall due in the coming day, and then the rest, each
+// by their size for their importance.
 fn rank(file: Candidate, terms: Terms) -> (Int, Int, Moment) {
   if file.deadline <= terms.now { return (0, -file.importance.weight, file.deadline) }
   weighted_cost = file.cost * (Importance.high.weight / file.importance.weight)
-  (if file.deadline < terms.period.end { 1 } else { 2 }, weighted_cost, file.deadline)
+  if file.deadline < terms.period.end { return (1, weighted_cost, file.deadline) }
+  (if terms.needs_tonight(file.deadline) { 2 } else { 3 }, weighted_cost, file.deadline)
 }
 
-pub fn verdict_for(file: Candidate, left: Size, terms: Terms) -> Verdict {
+pub fn verdict_for(
+  file: Candidate,
+  left: Size,
+  terms: Terms,
+  is_behind_urgent: Bool = false,
+) -> Verdict {
   period = terms.period
   fits_next_period = file.cost <= terms.next_period.allowance
   if file.cost > left {
@@ -161,11 +190,8 @@ pub fn verdict_for(file: Candidate, left: Size, terms: Terms) -> Verdict {
   // This file could wait, so it has to leave something for those that won't be able to.
   spare = left - file.cost
   if period.is_night {
-    return if terms.is_last_call() or spare >= period.allowance / 10 {
-      :send
-    } else {
-      :keeping_reserve
-    }
+    if spare < period.allowance / 10 and not terms.is_last_call() { return :keeping_reserve }
+    return if is_behind_urgent { :behind_urgent } else { :send }
   }
 
   if not fits_next_period { return :send }

@@ -58,6 +58,29 @@ test "other files go by their size for their importance, after any that fall due
     == "order:send letter:send wages:send photo:send"
 }
 
+test "at night, files that fall due in the coming day go after tonight's and before the rest" {
+  files = [
+    file("next-night", 1, march(2, "23:00"), :high),
+    file("morning", 300, march(2, "06:00")),
+    file("evening", 2000, march(2, "22:59"), :high),
+    file("tonight", 4000, march(2, "05:59"), :low),
+  ]
+
+  expect outcome(files, terms_at(midnight, 10_000))
+    == "tonight:send evening:send morning:send next-night:send"
+}
+
+test "by day, a file that falls due in the coming night has no better place" {
+  files = [file("tonight", 10, midnight), file("later", 9, next_week)]
+  expect outcome(files, terms_at(noon, 1000)) == "later:send tonight:send"
+}
+
+test "only a file that needs tonight holds up those after it, as it waits for the last half hour" {
+  (deadline, others) = each((noon + 24h, "behind_urgent"), (next_week, "send"))
+  files = [file("a", 9500, deadline, :high), file("b", 960, deadline), file("c", 970, next_week)]
+  expect outcome(files, terms_at(midnight, 10_000)) == "a:keeping_reserve b:{others} c:{others}"
+}
+
 test "by day, a file that can wait for night only goes if it's small for its importance" {
   (importance, largest) = each((Importance.low, 0), (Importance.normal, 10), (Importance.high, 100))
   terms = terms_at(noon, 1000)

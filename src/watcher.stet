@@ -27,7 +27,7 @@ pub type Watcher {
   // Why each of these files is waiting, as of the latest round.
   reasons: Map<Text, Reason> = Map(),
   // The folders and files that couldn't be read, and why. Each is tried again when it changes, and
-  // at each full scan. An overdue file is also tried before any that can wait goes.
+  // at each full scan. One that's overdue or needs tonight is also tried before any that can wait.
   unreadable: Map<Text, Text> = Map(),
 }
   // No round gives back anything that was spent, even if it fails.
@@ -260,7 +260,7 @@ fn Watcher.release(edit self) {
     decisions = plan.decide(@ready_files(terms), terms)
     if not has_retried and plan.sends_what_can_wait(decisions, terms) {
       has_retried = true
-      if @forget_trouble_with_overdue(terms) { continue }
+      if @forget_trouble_with_urgent(terms) { continue }
     }
 
     @depot.discard_unpaid(@state)
@@ -270,6 +270,10 @@ fn Watcher.release(edit self) {
 
     // A file that fails partway, as on a bad sector, mustn't keep its room from the others.
     if @unreadable.size > unreadable_before { continue }
+    if decisions.any(each => @has_lost_its_turn(each.file.name, each.file.deadline, terms)) {
+      continue
+    }
+
     if parcels.is_empty() { return }
     @depot.sync_staged(parcels)
     @check_outbox(decisions, terms)  // The packing may have taken minutes.
@@ -306,15 +310,25 @@ fn Watcher.blame_outbox(edit self) {
   }
 }
 
-// Lets the overdue files that couldn't be read be tried again. Returns false if there are none.
-fn Watcher.forget_trouble_with_overdue(edit self, terms: Terms) -> Bool {
-  overdue = @unreadable.keys().filter(name => {
-    @state.files.get(name)?.waiting_since is some(since)
-      and since + @config.priority_of(name).longest_delay <= terms.now
+// Lets the files that couldn't be read be tried again, if they're overdue or need tonight. Returns
+// false if there are none.
+fn Watcher.forget_trouble_with_urgent(edit self, terms: Terms) -> Bool {
+  urgent = @unreadable.keys().filter(name => {
+    since = @state.files.get(name)?.waiting_since else return false
+    deadline = since + @config.priority_of(name).longest_delay
+    deadline <= terms.now or terms.needs_tonight(deadline)
   })
 
-  for name in overdue { @unreadable.swap_remove(name) }
-  not overdue.is_empty()
+  for name in urgent { @unreadable.swap_remove(name) }
+  not urgent.is_empty()
+}
+
+// If this round finds a file being edited after all, the night is planned again without it, so that
+// it holds up nothing. An overdue file keeps its turn.
+fn Watcher.has_lost_its_turn(self, name: Str, deadline: Moment, terms: Terms) -> Bool {
+  deadline > terms.now
+    and terms.needs_tonight(deadline)
+    and @reasons.get(name) is some(:changed_while_copied)
 }
 
 fn Watcher.pack_chosen(edit self, decisions: [Decision], terms: Terms) -> List<Packed> {
@@ -322,6 +336,7 @@ fn Watcher.pack_chosen(edit self, decisions: [Decision], terms: Terms) -> List<P
   proved require every decision in decisions { @describes(decision.file) }
   proved require @leaves_out_nothing_overdue(decisions.map(decision => decision.file), terms)
   proved require plan.has_overdue_first(decisions, terms)
+  proved require plan.has_urgent_first(decisions, terms)
   claim @state.account == old @state.account and @state.next_number == old @state.next_number
   claim if succeeds { @state.can_release_all(result) }
 
@@ -335,7 +350,12 @@ fn Watcher.pack_chosen(edit self, decisions: [Decision], terms: Terms) -> List<P
     has_put_off_a_file() and every packed in result { @is_overdue(packed, terms) }
   }
 
-  var parcels = List<Packed>(), left = terms.left, has_put_off_overdue = false
+  claim if succeeds and not @has_what_is_urgent(decisions, result, terms) {
+    every packed in result { not @can_skip_tonight(packed, terms) }
+  }
+
+  var parcels = List<Packed>(), left = terms.left
+  var has_put_off_overdue = false, has_put_off_urgent = false
   for at, decision in decisions {
     invariant @state.can_release_all(parcels) and keeps_order(decisions, parcels)
     invariant @carries_out(decisions[..at], parcels, terms)
@@ -350,14 +370,39 @@ fn Watcher.pack_chosen(edit self, decisions: [Decision], terms: Terms) -> List<P
       has_put_off_overdue or left == terms.left - @overdue_bytes(parcels, terms)
     }
 
+    invariant if has_put_off_urgent {
+      terms.period.is_night and every packed in parcels { not @can_skip_tonight(packed, terms) }
+    } else if terms.period.is_night {
+      not has_put_off_overdue and @has_what_is_urgent(decisions[..at], parcels, terms)
+    }
+
+    invariant if at < decisions.size and terms.needs_tonight(decisions[at].file.deadline) {
+      (every packed in parcels { not @can_skip_tonight(packed, terms) })
+        and (has_put_off_urgent or left == terms.left - @urgent_bytes(parcels, terms))
+    }
+
     file = decision.file
+    is_urgent = terms.needs_tonight(file.deadline)
     verdict = decision.verdict_with(left, terms)
     @reasons[file.name] = :decided(verdict)
-    if verdict is not :send { continue }
+    if verdict is not :send {
+      // One that fits will go in the last half hour or in the next round, so it keeps its room.
+      if is_urgent and file.cost <= left {
+        left -= file.cost
+        has_put_off_urgent = true
+      }
+
+      continue
+    }
 
     is_overdue = file.deadline <= terms.now
     if has_put_off_overdue and not is_overdue {
       @reasons[file.name] = :behind_overdue
+      continue
+    }
+
+    if has_put_off_urgent and not is_urgent {
+      @reasons[file.name] = :decided(:behind_urgent)
       continue
     }
 
@@ -379,6 +424,7 @@ fn Watcher.pack_chosen(edit self, decisions: [Decision], terms: Terms) -> List<P
       :put_off => {
         left -= file.cost  // It'll be tried again, so it keeps its room.
         if is_overdue { has_put_off_overdue = true }
+        if is_urgent { has_put_off_urgent = true }
       }
       :left_out => {}
     }
@@ -438,6 +484,7 @@ fn Watcher.ready_files(edit self, terms: Terms) -> List<Candidate> {
 
     priority = @config.priority_of(name)
     timing = @state.files[name].timing(priority.longest_delay)
+    if @has_lost_its_turn(name, timing.deadline, terms) { continue }
     if @unreadable.get(name) is some(why) {
       @reasons[name] = :unreadable(why)
     } else if not timing.is_ready(terms) {

@@ -301,8 +301,7 @@ test "however a night's plan is upset, a file with a week overtakes none that fi
   for at, name in names[..3] {
     if sent.has(name) {
       left -= costs[at]
-    } else if watcher.reasons["office/{name}"] is not :changed_while_copied
-        and not (at == 0 and upset is :resized(_)) {
+    } else if watcher.reasons["office/{name}"] is not :changed_while_copied {
       passed_over.push(costs[at])
     }
   }

@@ -79,6 +79,30 @@ spec fn Watcher.has_what_fits(
   }
 }
 
+spec fn Watcher.can_skip_tonight(self, packed: Packed, terms: Terms) -> Bool {
+  terms.can_skip_tonight(@deadline(packed.parcel.name, packed.waiting_since))
+}
+
+spec fn Watcher.urgent_bytes(self, parcels: [Packed], terms: Terms) -> Int {
+  parcels.sum(packed => if @can_skip_tonight(packed, terms) { 0 } else { packed.parcel.cost() })
+}
+
+// The same as `has_what_fits`, for the files that can't wait until the next night.
+spec fn Watcher.has_what_is_urgent(
+  self,
+  decisions: [Decision],
+  parcels: [Packed],
+  terms: Terms,
+) -> Bool {
+  every decision in decisions {
+    file = decision.file
+    terms.can_skip_tonight(file.deadline)
+      or file.cost > terms.left - @urgent_bytes(parcels, terms)
+      or state.is_among(file.name, parcels)
+      or Watcher.pack(name: file.name) returned :left_out
+  }
+}
+
 spec fn has_put_off_a_file() -> Bool {
   Watcher.pack returned :put_off or Depot.has_room_for returned false
 }
