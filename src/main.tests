@@ -1,5 +1,4 @@
 // These tests run the real main on a simulated machine.
-import bytes
 import file_details
 import io
 import sim
@@ -163,16 +162,16 @@ test "removing the depot's files doesn't renew the allowance" with scenarios {
   })
 }
 
-test "a state from before the checksum keeps what was spent, and is given one" with scenarios {
-  at_station(() => {
-    write_file("office/now-a", "a".repeat(500))
+test "a state that has lost its mark and checksum is refused as damaged" with scenarios {
+  at_prompt_station(() => {
+    write_sized("a", 100)
     look_once()
+    expect costs() == [207]
     saved = scenarios.read_file_bytes("depot/state") else panic("it was just saved")
-    write_file("depot/state", bytes.encode(state_file.decode(saved) else panic("it's sound")))
-    write_file("office/now-b", "b".repeat(500))
-    look_once()
-    expect bodies() == ["a".repeat(500)] and ledger_says("now-b", "not enough is left")
-    expect scenarios.read_file_bytes("depot/state")?.starts_with("worth state\n") == true
+    write_file("depot/state", saved[44..])
+    write_sized("b", 100)
+    result = run_command(once)
+    expect result.exit_code == 2 and result.stderr.contains("damaged") and costs().is_empty()
   })
 }
 
