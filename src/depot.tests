@@ -108,12 +108,17 @@ test "a state is refused if any one of its bits is flipped" {
   }
 }
 
-test "a state is refused if it's cut short, added to, or zeroed from any point on" {
+test "a state is refused if it's cut at either end, added to, or zeroed from any point on" {
   depot = Depot.open("depot")
   saved = used_state(depot)
   for at in 0..saved.size {
     zeros = List.filled(saved.size - at, u8(0))
-    for damaged in [copy saved[..at], saved + zeros, concat([saved[..at], zeros])] {
+    for damaged in [
+      copy saved[..at],
+      copy saved[at..],
+      saved + zeros,
+      concat([saved[..at], zeros]),
+    ] {
       if damaged == saved { continue }
       Fs.files["depot/state"] = damaged
       expect depot.load() fails Refusal.damaged

@@ -24,7 +24,7 @@ pub fn encode(state: State) -> List<u8> {
 
 // Returns none if the file is damaged.
 pub fn decode(saved: [u8]) -> State? {
-  claim if saved.starts_with(mark) and result is not none {
+  claim if result is not none {
     saved.size >= body_start and seals(saved, saved[body_start..])
   }
 
