@@ -83,5 +83,3 @@
   wrong, one start with `--clock-is-right` makes them stop counting when this period ends.
 - It won't start if its state is damaged, or missing from a depot that has been used, since it
   couldn't tell what has been spent. A new depot sends everything again, with a fresh allowance.
-- A state that was saved before states had a checksum is still read, so damage to it may go unseen.
-  The first round saves it with one, and the earlier program then refuses it as damaged.

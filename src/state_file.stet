@@ -32,10 +32,7 @@ pub fn decode(saved: [u8]) -> State? {
     if seals(saved, body) { identical(result, bytes.try_decode<State>(body)) }
   }
 
-  // The first version saved the bare state, which never starts as the mark does. Refusing one would
-  // force a new depot, with a fresh allowance.
-  if not saved.starts_with(mark) { return bytes.try_decode<State>(saved) }
-
+  if not saved.starts_with(mark) { return none }
   body = try saved.slice(body_start, saved.size)
   if saved[mark.size..body_start] != sha256.sha256(body) { return none }
   bytes.try_decode<State>(body)
