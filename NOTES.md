@@ -1,27 +1,13 @@
 # Notes
 
 ## Open questions about the spec
-- **Is the overnight period part of the daily allowance, or an allowance of its own?** It's taken to
-  be its own, as on most satellite plans. Nothing that's unused carries over.
-- **What should happen to a file that's larger than both allowances?** It waits, and the ledger says
-  why. It isn't split across periods, since the far end would hold part of a file as if it were whole.
-- **Should the far end hear that a file was deleted or renamed?** It doesn't. A renamed file is sent
-  as a new one.
-- **When does a byte count as released?** When it enters the outbox. A sender that falls behind may
-  carry it in a later period, which the watcher can't see.
-- **What if a file falls due while it's still being written?** It goes as far as it has got, as a
-  growing log has to, and the rest follows as its next change.
-- **How long should an overdue file that can't be copied hold up the rest?** For as long as it fits
-  the allowance. So one that's rewritten during every try, or that the depot's disk can never hold,
-  keeps other files back until they're overdue too, and a night may go unused. A time limit would
-  bend rule 3.
-- **Must it survive someone changing its own files?** It doesn't. A paid parcel that's removed from
-  staging/ counts as released, so a later ending follows bytes that never went. Sending again when in
-  doubt would cost allowance after a crash. An older state that's put back can renew the allowance,
-  and noticing that would take a second record outside the depot.
-- **Should it reread files whose size and times are unchanged?** Only if inotify reports them. So
-  `--once` can miss a write through a mapping until the file's next edit. Rereading everything
-  nightly would find it.
+- **Should the hold outlast a slow clock that's left to run?** It ends once the clock reads within an
+  hour of the recorded time, as the ticket says. So a clock that's three hours slow is believed after
+  two, and can spend a night's allowance by day, against rule 7. A run can't tell that from a clock
+  that was put right. The cure would be to wait for `--clock-is-right` after every hold.
+- **Should an outbox that passes for writable, but refuses every parcel, be tried again in a new
+  period?** It is, since only a paid parcel can show that it's mended. So there rule 8 holds for each
+  period: the ledger shows one batch charged, and that batch goes if the outbox is mended in time.
 
 ## Rules that must always hold
 1. We never release more bytes in a period than its allowance, even across restarts.
@@ -36,6 +22,9 @@
 10. Overnight, a file that can wait until the next night never goes ahead of a settled one that fits and can't wait.
 
 ## Other rules
+- The overnight period has an allowance of its own. Nothing that's unused carries over.
+- A file that falls due while it's being written goes as far as it has got, and the rest follows as
+  its next change.
 - Everything that's in the folders at the first run counts as changed then. An old file that comes
   into view later, as when a folder is added, counts as changed when it's found.
 - Only regular files are sent. Links below a watched folder aren't followed.
@@ -55,7 +44,7 @@
   other overdue files go meanwhile. A file that can't be read, has shrunk or no longer fits gives up
   the room that it doesn't use, and the other overdue files have the first call on that.
 - A parcel waits if it would leave the depot's disk with less than 64 kB, and 1 kB for each file
-  that's known. It's then treated like one that changed while it was copied.
+  that's known. It keeps its room, and if it's overdue, only other overdue files go meanwhile.
 - A file that can't be read is tried again when it changes, and every ten minutes. One that's
   overdue, or at night can't wait until the next, is also tried before any file that can wait goes.
 - A file that can wait doesn't go if it has changed since it settled, or grown since it was weighed.
@@ -69,11 +58,14 @@
   file's delay.
 - The latest time on record is that of the latest look at the files, so small steps back add up.
   While the clock holds everything, the ledger shows the period and what's overdue as of that time.
-- A step back of an hour or less, or `--clock-is-right`, dates any later change at the time now.
-- Parcels that were paid for, but missed their period or were cut off by the end of the run or by
-  the clock going back, aren't refunded. Their files wait again.
+- After a step back of an hour or less, or `--clock-is-right`, a waiting change that's dated in the
+  future counts as made now.
+- Parcels that were paid for, but missed their period or were cut off by a crash or by the clock
+  going back, aren't refunded. Their files wait again.
 - A batch that the outbox refuses partway keeps its payment, across restarts too, and goes as it was
   packed if the outbox is mended in that period. A file that's since removed or ignored is left out.
+  A restart does cut it off if the period's hours or allowance have changed, or if the outbox couldn't
+  even be opened as it failed.
 - An outbox that can't be opened, isn't a folder or is on another disk counts as one that can't be
   written. That's only a problem in the ledger when there's something to release.
 - If the clocks skip the time at which a night starts or ends, it does so as they jump. If they show

@@ -18,7 +18,7 @@ data Options {
   config: cli.File,      // the folders, the allowances and the rules, as JSON
   depot: cli.File,       // where to keep outbox/, ledger.txt and the saved state
   once: Bool,            // look once, release what's worth sending, and exit
-  clock_is_right: Bool,  // count releases that are dated in the future as this period's
+  clock_is_right: Bool,  // believe the clock, and count later releases as this period's
 }
 
 Options is cli.Cli { config as "--config FILE", depot as "--depot FOLDER" }

@@ -264,7 +264,10 @@ fn Watcher.release(edit self) {
     }
 
     @depot.discard_unpaid(@state)
+
+    // This saves copying the files for nothing.
     if decisions.any(decision => decision.verdict is :send) { @check_outbox(decisions, terms) }
+
     unreadable_before = @unreadable.size
     parcels = @pack_chosen(decisions, terms)
 
