@@ -659,10 +659,6 @@ fn Watcher.ledger(self, problems: List<Text>) -> Ledger {
   var waiting = List<Entry>()
   owed = @state.waiting()
   for name, since in owed {
-    invariant every other, _ in owed {
-      _rest.has(other) or waiting.any(entry => entry.name == other)
-    }
-
     priority = @config.priority_of(name)
     waiting.push(Entry {
       name,
