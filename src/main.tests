@@ -425,6 +425,14 @@ fn Link.send(edit self) {
   expect total <= period.allowance
 }
 
+// The files may have outgrown the day's allowance, and `catch_up` may only look by day.
+fn Link.use_a_night(edit self) {
+  wait(24h)
+  while not period_at(station_time()).is_night { wait(3h) }
+  look_once()
+  @send()
+}
+
 // Gives the watcher time to catch up, and checks that the far end then has each of these files.
 fn Link.catch_up(edit self, names: [Str]) {
   for _ in 0..4 {
@@ -630,19 +638,19 @@ fn office_files() -> List<(Text, List<u8>)> {
 
 // True if the far end has the file as it is, or else the ledger has it, with a reason that's true
 // of a healthy disk. A file that's gone mustn't be in the ledger.
-fn Link.accounts_for(self, name: Str) -> Bool {
+fn Link.accounts_for(self, name: Str, is_clock_behind: Bool) -> Bool {
   contents = scenarios.read_file_bytes("office/{name}") else return not ledger_says(name, "")
-  @far_end.files.get("office/{name}") == contents
-    or ["likely to change again", "can wait", "is kept for", "not enough is left"].any(
-      reason => ledger_says(name, reason)
-    )
+  if @far_end.files.get("office/{name}") == contents { return true }
+  if is_clock_behind { return ledger_says(name, "the clock has gone back") }
+  reasons = ["likely to change again", "can wait", "is kept for", "not enough is left"]
+  reasons.any(reason => ledger_says(name, reason))
 }
 
 test "through any edits and restarts, the far end catches up within the allowances" (steps: Steps)
     with scenarios {
   set_time_limit(120s)
   at_station(() => {
-    var link = Link {}, set_back = 0s
+    var link = Link {}, set_back = 0s, latest_look = Moment.epoch()
     for at, step in steps {
       match step {
         :append(document, length) => {
@@ -659,10 +667,12 @@ test "through any edits and restarts, the far end catches up within the allowanc
         }
         :look => {
           before = office_files()
+          latest_look = max(latest_look, station_time())
+          is_clock_behind = latest_look - station_time() > 1h
           _ = run_command(once)
           link.send()
           expect office_files() == before
-          for document in Document.all { expect link.accounts_for(document.file) }
+          for document in Document.all { expect link.accounts_for(document.file, is_clock_behind) }
         }
       }
 
@@ -671,13 +681,9 @@ test "through any edits and restarts, the far end catches up within the allowanc
 
     scenarios.move_clock(set_back)
 
-    // A file may have outgrown the day's allowance, and `catch_up` may only look by day.
     look_once()
     link.send()
-    wait(24h)
-    while not period_at(station_time()).is_night { wait(3h) }
-    look_once()
-    link.send()
+    link.use_a_night()
     link.catch_up(["now", "wages", "letter"])
   })
 }
@@ -832,6 +838,7 @@ test "a slow clock that's put right overspends no true period, and moves no dead
       }
     }
 
+    link.use_a_night()
     link.catch_up(["now", "wages", "letter"])
   })
 }
