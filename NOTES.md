@@ -1,25 +1,26 @@
 # Notes
 
 ## Open questions about the spec
-- **Should the hold outlast a slow clock that's left to run?** It ends once the clock reads within an
-  hour of the recorded time, as the ticket says. So a clock that's three hours slow is believed after
-  two, and can spend a night's allowance by day, against rule 7. A run can't tell that from a clock
-  that was put right. The cure would be to wait for `--clock-is-right` after every hold.
-- **Should an outbox that passes for writable, but refuses every parcel, be tried again in a new
-  period?** It is, since only a paid parcel can show that it's mended. So there rule 8 holds for each
-  period: the ledger shows one batch charged, and that batch goes if the outbox is mended in time.
+None.
 
 ## Rules that must always hold
 1. We never release more bytes in a period than its allowance, even across restarts.
 2. An ending is sent alone only when the earlier bytes match what was already released.
-3. Overdue files that fit go before files that can still wait.
+3. Overdue files that fit go before files that can still wait. A split file fits only if all that remains of it does.
 4. What's in the outbox is a fixed copy of the file as it stood, whatever happens to the original afterward.
 5. No change is forgotten. A changed file is either released, or in the ledger with the reason why not.
 6. The office's own files are never changed.
-7. No period's allowance is exceeded because the clock went back by more than an hour and was then put right.
-8. An outbox that stays locked costs one batch at most, however often the program runs.
+7. No period's allowance is exceeded because the clock went back by more than an hour, if it's put right
+   before it has run on to within an hour of the latest time on record.
+8. An outbox that stays locked costs one batch at most, however often the program runs, if the system
+   reports the lock. If it doesn't, another is only paid for once that batch has been cut off or left
+   out, as it is when its period ends.
 9. The sender never finds anything but parcels in the outbox.
 10. Overnight, a file that can wait until the next night never goes ahead of a settled one that fits and can't wait.
+11. A finished file's pieces make exactly the file as it stood when it was copied, whatever edits, restarts
+    or crashes come between.
+12. An ending never relies on bytes that the far end has only in an unfinished or abandoned set of pieces.
+13. A cut piece never goes ahead of a settled file that fits and can't wait until the next night.
 
 ## Other rules
 - The overnight period has an allowance of its own. Nothing that's unused carries over.
@@ -63,9 +64,9 @@
 - Parcels that were paid for, but missed their period or were cut off by a crash or by the clock
   going back, aren't refunded. Their files wait again.
 - A batch that the outbox refuses partway keeps its payment, across restarts too, and goes as it was
-  packed if the outbox is mended in that period. A file that's since removed or ignored is left out.
-  A restart does cut it off if the period's hours or allowance have changed, or if the outbox couldn't
-  even be opened as it failed.
+  packed if the outbox is mended in that period. A file that's since removed or ignored is left out,
+  and so is a piece if `smallest_piece` has been removed. A restart does cut it off if the period's
+  hours or allowance have changed, or if the outbox couldn't even be opened as it failed.
 - An outbox that can't be opened, isn't a folder or is on another disk counts as one that can't be
   written. That's only a problem in the ledger when there's something to release.
 - If the clocks skip the time at which a night starts or ends, it does so as they jump. If they show
@@ -75,3 +76,13 @@
   wrong, one start with `--clock-is-right` makes them stop counting when this period ends.
 - It won't start if its state is damaged, or missing from a depot that has been used, since it
   couldn't tell what has been spent. A new depot sends everything again, with a fresh allowance.
+- The depot's copy of a split file is of all of it, even for an ending. It's only taken if the disk also
+  has room for a night's allowance, so that it doesn't crowd out its own pieces.
+- A copy that's lost or damaged is abandoned when its next piece would go, and the file starts again. One
+  that can't be read for another reason is kept and tried again, and holds up nothing.
+- A started file that's gone or ignored stays in the ledger and the depot until its next piece would go.
+  If it's back by then, its pieces carry on. So they do while the original or its folder can't be read.
+- Removing `smallest_piece` abandons every started file at the next start, by day too.
+- What remains of a started file may be less than `smallest_piece`. If it fits, it's never cut, even while
+  it waits for the night's last half hour.
+- A change that waited behind a file's pieces is weighed as soon as the last has gone, in the same run.
