@@ -58,7 +58,11 @@ pub data Written {
   longest_delay: Delay = Delay { length: 24h },
   rules: List<WrittenRule> = [],
   ignore: List<IgnorePattern> = [],
-} where night_starts != night_ends, "the night can't start and end at the same time"
+  smallest_piece: ByteCount?,
+}
+  where night_starts != night_ends, "the night can't start and end at the same time",
+    if smallest_piece is some(piece) { 1 <= piece.bytes <= night_allowance.bytes / 2 },
+    "smallest_piece must be from 1 byte to half of night_allowance"
 
 pub Written is Json
 
@@ -72,6 +76,7 @@ data Rule { files: glob.Gitignore, priority: Priority }
 pub type Config {
   pub readonly folders: Folders,
   pub readonly tariff: Tariff,
+  pub readonly smallest_piece: Size?,  // Without it, no file is split.
   usual: Priority,
   rules: List<Rule>,
   ignored: glob.Gitignore,
@@ -89,6 +94,7 @@ pub fn Config.new(written: Written, local: Zone) -> Config {
       night_ends,
       zone: local,
     },
+    smallest_piece: written.smallest_piece?.bytes,
     usual,
     rules: written.rules.map(rule => Rule {
       files: glob.parse_gitignore(rule.files),

@@ -1092,3 +1092,27 @@ test "a payroll that's still being edited doesn't hold up the map" with scenario
     expect costs() == [5114] and ledger_says("pay.xlsx", "likely to change again")
   })
 }
+
+const split_config_text = """
+  \{
+    "folders": \{"office": "office"},
+    "day_allowance": 1000, "night_allowance": "10kB", "night_starts": "23:00", "night_ends": "06:00",
+    "smallest_piece": 500,
+    "longest_delay": "7d",
+    "rules": [
+      \{"files": "*.xlsx", "longest_delay": "16h"},
+      \{"files": "*.csv", "longest_delay": "0s"},
+      \{"files": "*.db", "importance": "high"}
+    ]
+  }
+  """
+
+test "smallest_piece is from 1 byte to half the night's allowance" with scenarios {
+  at_station(() => {
+    (size, exit_code) = each(("0", 2), ("1", 0), (`"5kB"`, 0), ("5001", 2), (`"lots"`, 2))
+    write_file("worth.json", split_config_text.replace("500", size))
+    result = run_command(once)
+    expect result.exit_code == exit_code
+    expect result.stderr.contains("smallest_piece") == (exit_code == 2)
+  })
+}
