@@ -13,7 +13,8 @@ spec fn is_reading_of(reading: Reading, found: Found, released_size: Size) -> Bo
 }
 
 spec fn is_parcel_of(added: [u8], found: Found, parcel: Parcel) -> Bool {
-  parcel.contents.is_of(found.bytes) and added == parcel.header() + found.bytes[parcel.from()..]
+  parcel.contents.is_of(found.bytes)
+    and added == parcel.header() + found.bytes[parcel.from()..parcel.end()]
 }
 
 // Reads the file as far as the size that it has now, so that one that keeps growing is no trouble.
@@ -52,7 +53,7 @@ pub fn pack<E>(
   claim never uses files except [files.read, add]
   claim if succeeds { result.size == parcel.cost() }
 
-  // Even if the file changes meanwhile, the bytes are the rest of what the header describes.
+  // Even if the file changes meanwhile, the bytes are part of what the header describes.
   claim if succeeds {
     any found: Found { is_parcel_of(result, found, parcel) }
   }
@@ -60,7 +61,7 @@ pub fn pack<E>(
   claim every bytes: List<u8> {
     if succeeds and io.holds(file.name, bytes) {
       parcel.contents.size <= bytes.size
-        and result == parcel.header() + bytes[parcel.from()..parcel.contents.size]
+        and result == parcel.header() + bytes[parcel.from()..parcel.end()]
     }
   }
 
@@ -68,13 +69,14 @@ pub fn pack<E>(
   header = parcel.header()
   put(header, edit added, add)
   pass.read_to(file, parcel.from())
-  while pass.size < parcel.contents.size {
-    invariant parcel.from() <= pass.size <= parcel.contents.size and pass.agrees_with(file)
+  while pass.size < parcel.end() {
+    invariant parcel.from() <= pass.size <= parcel.end() and pass.agrees_with(file)
     invariant added == header + pass.seen[parcel.from()..]
 
-    put(pass.read_chunk(file, parcel.contents.size), edit added, add)
+    put(pass.read_chunk(file, parcel.end()), edit added, add)
   }
 
+  pass.read_to(file, parcel.contents.size)
   if pass.fingerprint() != parcel.contents { fail file.error(:changed) }
   prove is_parcel_of(added, Found { bytes: pass.seen }, parcel)
   added

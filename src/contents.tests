@@ -1,6 +1,6 @@
 import system { FakeDisk }
 import ./helpers { FarEnd, fingerprint }
-import ./parcel { Released }
+import ./parcel { Piece, Released }
 
 with Fs, Disk, FileInfo, FileControl = FakeDisk.new()
 
@@ -69,4 +69,37 @@ test "the far end gets exactly the file, for exactly the cost" (
   }
 
   expect far_end.files["log"] == now
+}
+
+test "a piece has its parcel's header, and then its offset in the file" {
+  (earlier, tail): ([u8]?, Text) =
+    each((none, `,"at":0}` + "\non"), ("one ".bytes, `,"at":4}` + "\ntw"))
+  made = parcel_for(earlier, "one two") else panic("it's new")
+  expect packed(made.cut(2)).utf8_lossy() == made.header().trim_suffix("}\n") + tail
+}
+
+test "a piece is refused if any of its file has changed, even after its own bytes" {
+  made = parcel_for(none, "abc") else panic("it's new")
+  io.save("log", each("Abc", "abC", "ab"))
+  expect packed(made.cut(1)) fails io.Error { reason: :changed, .. }
+}
+
+test "however pieces are cut and repeated, the far end keeps its file until it has the new one" (
+  earlier: List<u8>,
+  added: List<u8>,
+  cuts: List<(u8, Bool)>,
+) {
+  now = concat([earlier, added])
+  made = parcel_for(earlier, now) else return
+  var far_end = FarEnd { files: Map.of_pairs([("log", earlier)]) }, at = earlier.size
+  var has_had_all = false
+  for (size, is_repeated) in cuts + [(255, false)] {
+    end = min(at + size, now.size)
+    piece = Parcel { ..made, piece: Piece { at, end } }
+    expect packed(piece).size == piece.cost()
+    _ = far_end.receive(packed(piece))
+    if end == now.size { has_had_all = true }
+    expect far_end.files["log"] == if has_had_all { now } else { earlier }
+    if not is_repeated { at = end }
+  }
 }

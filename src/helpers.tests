@@ -32,22 +32,41 @@ pub fn fingerprint(contents: [u8]) -> Fingerprint {
   Fingerprint { size: contents.size, sha256: sha256.sha256(contents) }
 }
 
-// Plays the far end, as README.md describes it.
-pub data FarEnd { files: Map<Text, List<u8>> = Map() }
+// Plays the far end, as README.md describes it. `aside` has each file's unfinished pieces.
+pub data FarEnd { files: Map<Text, List<u8>> = Map(), aside: Map<Text, List<u8>> = Map() }
 
-// Applies a parcel and returns its file's name. The test fails if any checksum is wrong.
+fn checksum(contents: [u8]) -> Text { codec.hex(sha256.sha256(contents)) }
+
+// Applies a parcel and returns its file's name. The test fails if any checksum is wrong, or if a
+// piece skips any bytes.
 pub fn FarEnd.receive(edit self, parcel: [u8]) -> Text {
   (first_line, some(body)) = parcel.cut('\n') else panic("a parcel has a header")
   header = json.parse(first_line)
   name = header.at("file").text()
-  edit contents = @files.get_or_insert(name, [])
-  contents.truncate(Size(header.at("from").opt_int() else 0))
-  if header.at("from_sha256").opt_text() is some(earlier) {
-    expect codec.hex(sha256.sha256(contents)) == earlier
+  (from, at) = (Size(header.at("from").opt_int() else 0), header.at("at").opt_int())
+  collected = @aside.swap_remove(name)
+  if at is not none and @files.get(name) is some(had) {
+    if checksum(had) == header.at("sha256").text() { return copy name }
+  }
+
+  var contents = List<u8>()
+  if at is some(offset) and offset != from {
+    contents = collected else panic("a later piece follows a first")
+    expect offset <= contents.size
+    contents.truncate(Size(offset))
+  } else if header.at("from_sha256").opt_text() is some(earlier) {
+    contents.extend(@files[name][..from])
+    expect checksum(contents) == earlier
   }
 
   contents.extend(body)
-  expect contents.size == header.at("size").int()
-  expect codec.hex(sha256.sha256(contents)) == header.at("sha256").text()
+  if at is not none and contents.size < header.at("size").int() {
+    @aside[name] = contents
+  } else {
+    expect contents.size == header.at("size").int()
+    expect checksum(contents) == header.at("sha256").text()
+    @files[name] = contents
+  }
+
   copy name
 }

@@ -1,5 +1,5 @@
-// A parcel is one file in the outbox: a line of JSON, and then either a whole file or its new
-// ending.
+// A parcel is one file in the outbox: a line of JSON, and then a whole file, its new ending, or a
+// piece of either.
 import bytes { Bytes }
 import codec
 import json { Json }
@@ -19,10 +19,16 @@ pub data Released { contents: Fingerprint, may_have_more: Bool = false }
 // One pass over a file. `start` covers as many bytes as were released, or all of a shorter file.
 pub data Reading { start: Fingerprint, whole: Fingerprint } where start.size <= whole.size
 
-// `contents` is what the far end will have. If the parcel is an ending, `follows` is the part of
-// that which it leaves out.
-pub data Parcel { name: Text, contents: Fingerprint, follows: Fingerprint? }
-  where (follows?.size else 0) <= contents.size
+// The offsets in the file of a piece's first byte, and of the byte after its last.
+pub data Piece { at: Size, end: Size }
+
+// `contents` is what the far end will have, once it has any other pieces too. If the parcel is an
+// ending, `follows` is the part of that which it leaves out.
+pub data Parcel { name: Text, contents: Fingerprint, follows: Fingerprint?, piece: Piece? = none }
+  where (follows?.size else 0) <= contents.size,
+    if piece is some(part) {
+      (follows?.size else 0) <= part.at <= part.end <= contents.size
+    }
 
 pub Parcel is Bytes
 pub Released is Bytes
@@ -34,7 +40,9 @@ pub spec fn Released.is_true_after(self, latest: Parcel) -> Bool {
 
 // Returns the parcel that brings the far end up to date, or none if it already is.
 pub fn needed(name: Str, released: Released?, reading: Reading) -> Parcel? {
-  claim if result is some(made) { made.name == name and made.contents == reading.whole }
+  claim if result is some(made) {
+    made.name == name and made.contents == reading.whole and made.piece is none
+  }
 
   // An ending only follows bytes that were released, and that the file still starts with.
   claim if result?.follows is some(earlier) {
@@ -56,12 +64,33 @@ pub fn needed(name: Str, released: Released?, reading: Reading) -> Parcel? {
 
 // The offset in the file of the first byte that the parcel carries.
 pub fn Parcel.from(self) -> Size {
-  claim result == if @follows is some(earlier) { earlier.size } else { 0 }
+  claim result
+    == if @piece is some(part) {
+      part.at
+    } else if @follows is some(earlier) {
+      earlier.size
+    } else {
+      0
+    }
 
-  @follows?.size else 0
+  @piece?.at else @follows?.size else 0
 }
 
-data Header { file: Text, size: Int, sha256: Text, from: Int?, from_sha256: Text? }
+// The offset in the file of the byte after the last that the parcel carries.
+pub fn Parcel.end(self) -> Size {
+  claim result == if @piece is some(part) { part.end } else { @contents.size }
+
+  @piece?.end else @contents.size
+}
+
+// Returns a piece that starts where this parcel does, and carries `size` of its bytes.
+pub fn Parcel.cut(self, size: Size) -> Parcel {
+  require size <= @end() - @from()
+
+  Parcel { ..self, piece: Piece { at: @from(), end: @from() + size } }
+}
+
+data Header { file: Text, size: Int, sha256: Text, from: Int?, from_sha256: Text?, at: Int? }
 
 Header is Json
 
@@ -72,6 +101,7 @@ pub fn Parcel.header(self) -> Text {
     and said.file == @name
     and said.size == @contents.size
     and said.sha256 == codec.hex(@contents.sha256)
+    and if @piece is some(part) { said.at == part.at } else { said.at is none }
     and if @follows is some(earlier) {
       said.from == earlier.size and said.from_sha256 == codec.hex(earlier.sha256)
     } else {
@@ -84,13 +114,14 @@ pub fn Parcel.header(self) -> Text {
     sha256: codec.hex(@contents.sha256),
     from: @follows?.size,
     from_sha256: @follows.map(earlier => codec.hex(earlier.sha256)),
+    at: @piece?.at,
   }
 
   "{json.encode(header)}\n"
 }
 
 // The header crosses the link too, so it counts against the allowance.
-pub fn Parcel.cost(self) -> Int { @header().size + @contents.size - @from() }
+pub fn Parcel.cost(self) -> Int { @header().size + @end() - @from() }
 
 // Returns what a whole file will cost, which doesn't depend on what's in it.
 pub fn cost_of_whole(name: Str, size: Size) -> Int {
