@@ -83,6 +83,13 @@ pub fn Parcel.end(self) -> Size {
   @piece?.end else @contents.size
 }
 
+// Returns true if the far end replaces its file on getting this parcel.
+pub fn Parcel.is_last(self) -> Bool {
+  claim result == (@piece is none or @piece?.end == @contents.size)
+
+  @end() == @contents.size
+}
+
 // Returns a piece that starts where this parcel does, and carries `size` of its bytes.
 pub fn Parcel.cut(self, size: Size) -> Parcel {
   require size <= @end() - @from()

@@ -2,7 +2,7 @@
 import bytes { Bytes }
 import system { FileTime }
 import ./account { Account }
-import ./parcel { Parcel, Released }
+import ./parcel { Fingerprint, Parcel, Piece, Released }
 import ./plan { Timing }
 import ./rhythm { Rhythm }
 import ./tariff { Period }
@@ -11,12 +11,28 @@ import ./tariff { Period }
 // no program can put back.
 pub data Stamp { inode: Int, size: Int, modified: FileTime, changed: FileTime }
 
+// A parcel whose pieces have started to go, from the depot's copy of `contents`. `at` is where the
+// next piece starts, and `waiting_since` is the first change that the copy has.
+pub data Split { contents: Fingerprint, follows: Fingerprint?, at: Size, waiting_since: Moment }
+  where (follows?.size else 0) <= at <= contents.size
+
+fn Split.of(made: Parcel, at: Size, waiting_since: Moment) -> Split {
+  Split { contents: made.contents, follows: made.follows, at, waiting_since }
+}
+
+// Returns all that remains, as one piece.
+pub fn Split.rest(self, name: Str) -> Parcel {
+  piece = Piece { at: @at, end: @contents.size }
+  Parcel { name, contents: @contents, follows: @follows, piece }
+}
+
 pub data Tracked {
   stamp: Stamp?,  // It's none while the file is missing.
   rhythm: Rhythm,
-  waiting_since: Moment?,  // the first change that hasn't been released
-  released: Released? = none,
-}
+  waiting_since: Moment?,      // the first change that hasn't been released, or copied for `split`
+  released: Released? = none,  // Pieces only count once the last has gone.
+  split: Split? = none,
+} where split?.follows is none or split?.follows == released?.contents
 
 pub fn Tracked.timing(self, longest_delay: Duration) -> Timing {
   claim @waiting_since is some(since) and result.deadline == since + longest_delay
@@ -96,7 +112,14 @@ pub fn State.doubts_clock(self, now: Moment) -> Bool {
   @latest_time() - now > 1h
 }
 
-pub spec fn State.waits_since(self, name: Str) -> Moment? { @files.get(name)?.waiting_since }
+pub spec fn State.split_of(self, name: Str) -> Split? { @files.get(name)?.split }
+
+pub spec fn State.changed_since(self, name: Str) -> Moment? { @files.get(name)?.waiting_since }
+
+// A later change waits behind a file's pieces.
+pub spec fn State.waits_since(self, name: Str) -> Moment? {
+  @split_of(name)?.waiting_since else @changed_since(name)
+}
 
 pub spec fn State.stamp_of(self, name: Str) -> Stamp? { @files.get(name)?.stamp }
 
@@ -152,7 +175,7 @@ pub fn State.waiting(self) -> Map<Text, Moment> {
 
   var waiting = Map<Text, Moment>()
   for name, file in @files {
-    if file.waiting_since is some(since) { waiting[name] = since }
+    if (file.split?.waiting_since else file.waiting_since) is some(since) { waiting[name] = since }
   }
 
   if @batch is some(batch) {
@@ -204,7 +227,7 @@ pub fn State.see(edit self, name: Str, stamp: Stamp, was_reported: Bool, now: Mo
   true
 }
 
-// What was released of a missing file is remembered, in case it comes back.
+// What was released of a missing file is remembered, in case it comes back. So are its pieces.
 pub fn State.see_missing(edit self, name: Str) {
   claim @stamp_of(name) is none
   claim every other: Text {
@@ -212,7 +235,7 @@ pub fn State.see_missing(edit self, name: Str) {
   }
 
   edit file = @files.get(name) else return
-  if file.released is none {
+  if file.released is none and file.split is none {
     @files.swap_remove(name)
   } else {
     (file.stamp, file.waiting_since) = (none, none)
@@ -236,6 +259,7 @@ pub fn State.finish_look(edit self, now: Moment) {
   if now < @last_look {
     for _, edit file in @files {
       file.waiting_since = file.waiting_since.map(since => min(since, now))
+      if edit file.split is some(split) { split.waiting_since = min(split.waiting_since, now) }
       if file.rhythm.last_edit > now { file.rhythm.add_edit(now) }
     }
   }
@@ -263,6 +287,15 @@ pub fn State.see_unchanged(edit self, name: Str) {
   claim @differs_only_in_wait(old self, name) and @waits_since(name) is none
 
   @files[name].waiting_since = none
+}
+
+// Gives up the rest of a file's pieces. Unless it's missing, it waits with their deadline.
+pub fn State.abandon(edit self, name: Str) {
+  require @batch is none
+
+  edit file = @files[name]
+  split = file.split.take() else panic("only a started file is abandoned")
+  if file.stamp is none { @see_missing(name) } else { file.waiting_since = split.waiting_since }
 }
 
 pub spec fn is_among(name: Str, parcels: [Packed]) -> Bool {
@@ -307,9 +340,15 @@ pub fn State.open_batch(edit self, period: Period, take parcels: List<Packed>) {
       is_among(name, parcels) or @files.get(name) == (old @files).get(name)
     }
 
-    edit file = @files[packed.parcel.name]
-    file.waiting_since = none
-    file.released = Released { contents: packed.parcel.contents }
+    made = packed.parcel
+    edit file = @files[made.name]
+    if file.split is none { file.waiting_since = none }
+    if made.is_last() {
+      file.split = none
+      file.released = Released { contents: made.contents }
+    } else {
+      file.split = Split.of(made, made.end(), packed.waiting_since)
+    }
   }
 
   @next_number += parcels.size
@@ -341,7 +380,7 @@ spec fn State.has_withdrawn(self, packed: Packed) -> Bool {
 }
 
 // Ends the batch. The files of the `withdrawn` parcels wait again, with their old deadlines, or
-// earlier ones if the clock has gone back.
+// earlier ones if the clock has gone back. After a withdrawn piece, the next starts where it did.
 //
 // A withdrawn parcel may have been sent just before a power cut. So it isn't refunded, and nothing
 // that's sent later relies on whether it arrived.
@@ -366,10 +405,17 @@ pub fn State.close_batch(edit self, withdrawn: [Packed]) {
       }
     }
 
-    edit file = @files[packed.parcel.name]
-    if file.stamp is not none { file.waiting_since = min(packed.waiting_since, @last_look) }
-    file.released =
-      packed.parcel.follows.map(contents => Released { contents, may_have_more: true })
+    (made, since) = (packed.parcel, min(packed.waiting_since, @last_look))
+    edit file = @files[made.name]
+    if made.is_last() {
+      file.released = made.follows.map(contents => Released { contents, may_have_more: true })
+    }
+
+    if made.piece is not none {
+      file.split = Split.of(made, made.from(), since)
+    } else if file.stamp is not none {
+      file.waiting_since = since
+    }
   }
 
   @batch = none

@@ -136,3 +136,72 @@ test "a batch that's over the allowance changes nothing" {
   expect state.release("x".repeat(1000)) fails account.OverAllowance {}
   expect state == edited_at_noon()
 }
+
+// Pays for a piece of "one two six", which is the file's first piece or else its next.
+fn State.release_piece(edit self, size: Size) -> Packed {
+  file = @files["a"]
+  rest = file.split.map(split => split.rest("a")) else Parcel {
+    name: "a",
+    contents: fingerprint("one two six"),
+    follows: file.released?.contents,
+  }
+
+  packed = Packed { number: @next_number, parcel: rest.cut(size), waiting_since: @waiting()["a"] }
+  @open_batch(period_at(noon), [packed])
+  packed
+}
+
+// "one" has been released, and then " two" as the first piece of an ending that was saved at 13:00.
+fn started_at_one() -> State {
+  var state = edited_at_noon()
+  _ = state.release("one")
+  state.close_batch([])
+  state.edit_at(noon + 1h)
+  _ = state.release_piece(4)
+  state.close_batch([])
+  state
+}
+
+test "pieces only count as released with the last, and a later edit then has its own deadline" {
+  var state = started_at_one()
+  state.edit_at(noon + 2h)
+  expect state.files["a"].released?.contents == fingerprint("one")
+  expect state.waiting()["a"] == noon + 1h and state.files["a"].split?.at == 7
+  _ = state.release_piece(4)
+  state.close_batch([])
+  expect state.files["a"].released?.contents == fingerprint("one two six")
+  expect state.waiting()["a"] == noon + 2h and state.files["a"].split is none
+}
+
+test "a withdrawn piece goes again, and only the last casts doubt on what the far end has" {
+  var state = started_at_one()
+  (size, may_have_more) = each((3, false), (4, true))
+  state.close_batch([state.release_piece(Size(size))])
+  expect state.files["a"].split == started_at_one().files["a"].split
+  expect state.files["a"].released == Released { contents: fingerprint("one"), may_have_more }
+}
+
+test "an abandoned file waits with its first deadline, and its pieces count for nothing" {
+  var state = started_at_one()
+  if each(true, false) { state.edit_at(noon + 2h) }
+  state.abandon("a")
+  expect state.waiting()["a"] == noon + 1h and state.files["a"].split is none
+  expect state.files["a"].released == Released { contents: fingerprint("one") }
+}
+
+test "a started file that goes missing is kept until it's abandoned" {
+  var state = edited_at_noon()
+  _ = state.release_piece(4)
+  state.close_batch([])
+  state.see_missing("a")
+  expect state.waiting()["a"] == noon
+  state.abandon("a")
+  expect state.files.is_empty()
+}
+
+test "a clock that goes back doesn't add to a started file's wait" {
+  var state = started_at_one()
+  state.trust_clock(noon, period_at(noon))
+  state.finish_look(noon)
+  expect state.waiting()["a"] == noon
+}
