@@ -82,6 +82,15 @@ pub fn pack<E>(
   added
 }
 
+// Passes the file's bytes to `add`. Fails with `changed` unless it still starts with `contents`.
+pub fn duplicate<E>(file: io.File, contents: Fingerprint, add: fn([u8]) fails E | io.Error) {
+  claim never uses files except [files.read, add]
+
+  var pass = Pass {}
+  while pass.size < contents.size { add(pass.read_chunk(file, contents.size)) }
+  if pass.fingerprint() != contents { fail file.error(:changed) }
+}
+
 // `pack` has to add all its bytes through here, or its claims won't see them.
 fn put<E>(bytes: [u8], edit added: ProofOnly<List<u8>>, add: fn([u8]) fails E | io.Error) {
   add(bytes)

@@ -103,3 +103,13 @@ test "however pieces are cut and repeated, the far end keeps its file until it h
     if not is_repeated { at = end }
   }
 }
+
+test "a file is duplicated as it was read, or not at all" {
+  made = parcel_for("a".bytes, "ab") else panic("it grew")
+  var bytes = List<u8>()
+  io.save("log", "abc")
+  duplicate(io.open("log"), made.contents, chunk => bytes.extend(chunk))
+  expect bytes == "ab".bytes
+  io.save("log", each("Ab", "a"))
+  expect duplicate(io.open("log"), made.contents, _ => {}) fails io.Error { reason: :changed, .. }
+}

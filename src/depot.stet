@@ -5,10 +5,14 @@
 // 2. The state is saved, with the payment and the batch.
 // 3. Each parcel is renamed into outbox/. The sender may take it at once, so the sign that this has
 //    happened is that it's gone from staging/.
+//
+// staging/ also has a copy of each file that's going in pieces, which is saved before step 1.
+import codec
 import file_details
 import io
 import system
 import unix
+import ./parcel { Fingerprint }
 import ./state { Batch, Packed, State }
 import ./state_file
 
@@ -82,7 +86,11 @@ pub fn Depot.save(self, state: State) {
   @folder.save("state", state_file.encode(state))
   if state.batch is none {
     @make_folders()
-    for name in @folder.list_names("staging") { @folder.remove("staging/{name}", durable: false) }
+    needed = copies_needed(state)
+    for name in @folder.list_names("staging") {
+      path = "staging/{name}"
+      if not needed.has(path) { @folder.remove(path, durable: false) }
+    }
   }
 }
 
@@ -117,7 +125,7 @@ pub fn Depot.check_outbox(self) {
   }
 }
 
-// Frees the room of any parcels that were staged, but never made it into a batch.
+// Frees the room of any parcels and copies that were staged, but never made it into a batch.
 pub fn Depot.discard_unpaid(self, state: State) {
   claim before io.Folder.remove(_, name, _) {
     any number: Int { number >= state.next_number and name == staged_name(number) }
@@ -125,8 +133,11 @@ pub fn Depot.discard_unpaid(self, state: State) {
 
   @make_folders()
   for name in @folder.list_names("staging") {
+    path = "staging/{name}"
     if parcel_number(name) is some(number) and number >= state.next_number {
       @folder.remove(staged_name(number), durable: false)
+    } else if path.ends_with(".copy") and not copies_needed(state).has(path) {
+      @folder.remove(path, durable: false)
     }
   }
 }
@@ -135,6 +146,21 @@ pub fn Depot.discard_unpaid(self, state: State) {
 pub fn Depot.stage<E>(self, number: Int, fill: fn(fn([u8]) fails io.Error) fails E | io.Error) {
   @make_folders()
   @folder.save_with(staged_name(number), durable: false, fill)
+}
+
+pub fn Depot.save_copy<E>(
+  self,
+  contents: Fingerprint,
+  fill: fn(fn([u8]) fails io.Error) fails E | io.Error,
+) {
+  @make_folders()
+  @folder.save_with(copy_name(contents), fill)
+}
+
+pub fn Depot.open_copy(self, contents: Fingerprint) -> io.File { @folder.open(copy_name(contents)) }
+
+fn copies_needed(state: State) -> List<Text> {
+  state.splits().map((_, split) => copy_name(split.contents))
 }
 
 pub fn Depot.sync_staged(self, parcels: [Packed]) {
@@ -259,3 +285,6 @@ pub fn parcel_name(number: Int) -> Text { "{number.zero_pad(10)}.parcel" }
 fn parcel_number(name: Str) -> Int? { name.strip_suffix(".parcel")?.to_int() }
 
 fn staged_name(number: Int) -> Text { "staging/{parcel_name(number)}" }
+
+// Files that have the same contents share a copy.
+fn copy_name(contents: Fingerprint) -> Text { "staging/{codec.hex(contents.sha256)}.copy" }

@@ -72,6 +72,57 @@ test "what's left of a batch is withdrawn after a restart, or once its period is
   expect state.files["a"].waiting_since is none and state.files["b"].waiting_since is not none
 }
 
+// Pays for one byte of a file that holds "ab", and copies it if that's its first piece.
+fn pay_for_piece(depot: Depot, edit state: State, name: Str) {
+  now = Clock.now()
+  var rest = Parcel { name, contents: fingerprint("ab"), follows: none }
+  if state.splits().get(name) is some(split) {
+    rest = split.rest(name)
+  } else {
+    stamp = Stamp { inode: 1, size: 2, modified: FileTime.of(now), changed: FileTime.of(now) }
+    _ = state.see(name, stamp, false, now)
+    depot.save_copy(rest.contents, add => add("ab"))
+  }
+
+  number = state.next_number
+  depot.stage(number, add => add("piece"))
+  packed = Packed { number, parcel: rest.cut(1), waiting_since: state.waiting()[name] }
+  state.open_batch(period_at(now), [packed])
+}
+
+fn has_copy(depot: Depot) -> Bool { depot.folder.exists(copy_name(fingerprint("ab"))) }
+
+test "a copy is kept until the last piece of the last file that shares it has gone" {
+  depot = Depot.open("depot")
+  var state = depot.load()
+  for (name, is_kept) in [("a", true), ("b", true), ("a", true), ("b", false)] {
+    pay_for_piece(depot, edit state, name)
+    _ = depot.deliver(edit state)
+    depot.discard_unpaid(state)
+    expect has_copy(depot) == is_kept
+  }
+}
+
+test "a copy outlasts a last piece that's withdrawn" {
+  depot = Depot.open("depot")
+  var state = depot.load()
+  pay_for_piece(depot, edit state, "a")
+  _ = depot.deliver(edit state)
+  pay_for_piece(depot, edit state, "a")
+  depot.save(state)
+  state = depot.load()
+  expect depot.deliver(edit state).is_empty()
+  expect depot.open_copy(fingerprint("ab")).read_all() == "ab".bytes
+}
+
+test "a copy whose first piece was never paid for is discarded" {
+  depot = Depot.open("depot")
+  state = depot.load()
+  depot.save_copy(fingerprint("ab"), add => add("ab"))
+  if each(true, false) { depot.discard_unpaid(state) } else { depot.save(state) }
+  expect names_in("staging") == ""
+}
+
 test "a depot is refused if another watcher has it" {
   _first = Depot.open("depot")
   expect Depot.open("depot") fails Refusal.in_use

@@ -185,6 +185,18 @@ pub fn State.waiting(self) -> Map<Text, Moment> {
   waiting
 }
 
+// Returns the files whose pieces have started to go.
+pub fn State.splits(self) -> Map<Text, Split> {
+  claim every name: Text { result.get(name) == @split_of(name) }
+
+  var splits = Map<Text, Split>()
+  for name, file in @files {
+    if file.split is some(split) { splits[name] = split }
+  }
+
+  splits
+}
+
 // Notes a file that was found, and returns whether it counts as edited. `was_reported` is the
 // system's word that it may have been. Two writes can have the same stamp, if they're in one tick
 // of the disk's clock or through a mapping.
