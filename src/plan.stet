@@ -9,12 +9,27 @@ pub table Importance | weight: Int | daytime_percent: Int {
   high               | 100         | 10
 }
 
-// A file that's overdue, or that seems to have stopped changing. `cost` is its parcel's size.
-pub data Candidate { name: Text, cost: Size, importance: Importance, deadline: Moment }
+// How far a split file has got, counting only its own bytes that the pieces have to carry.
+pub data Progress { released: Size, remaining: Size, is_started: Bool }
+
+// A file that's overdue, or that seems to have stopped changing. `cost` is its parcel's size, and
+// for a split file that's all that remains, as one piece.
+pub data Candidate {
+  name: Text,
+  cost: Size,
+  importance: Importance,
+  deadline: Moment,
+  split: Progress? = none,
+}
 
 // `left` is what remains of this period's allowance.
-pub data Terms { now: Moment, period: Period, left: Size, next_period: Period }
-  where now < period.end <= next_period.end
+pub data Terms {
+  now: Moment,
+  period: Period,
+  left: Size,
+  next_period: Period,
+  smallest_piece: Size? = none,
+} where now < period.end <= next_period.end
 
 pub type Verdict =
   | send
@@ -132,6 +147,12 @@ pub fn decide(files: [Candidate], terms: Terms) -> List<Decision> {
       sends_all_that_cannot_skip(decisions, terms)
     }
 
+    // The rest wait for a piece of a file that needs tonight.
+    is_first_of_rest = at > 0
+      and terms.needs_tonight(queue[at - 1].deadline)
+      and not terms.needs_tonight(file.deadline)
+    if is_first_of_rest and awaits_piece(decisions, left, terms) { is_behind_urgent = true }
+
     verdict = verdict_for(file, left, terms, is_behind_urgent)
     if verdict is :send { left -= file.cost }
     if verdict is :keeping_reserve and terms.needs_tonight(file.deadline) {
@@ -142,6 +163,46 @@ pub fn decide(files: [Candidate], terms: Terms) -> List<Decision> {
   }
 
   decisions
+}
+
+fn awaits_piece(decisions: [Decision], left: Size, terms: Terms) -> Bool {
+  decisions.any(
+    each => each.verdict is not :send and piece_size(each.file, left, terms) is not none
+  )
+}
+
+// Returns how many of a split file's bytes go in a piece that's cut from what's `left`, or none if
+// no piece is cut.
+pub fn piece_size(file: Candidate, left: Size, terms: Terms) -> Size? {
+  (split, smallest) = (try file.split, try terms.smallest_piece)
+  if not terms.period.is_night or file.cost <= left { return none }
+  room = if terms.is_last_call() { left } else { left - terms.period.allowance / 10 }
+  header_size = file.cost - split.remaining
+  if room - header_size >= smallest { Size(room - header_size) } else { none }
+}
+
+// Returns the files that may have a piece cut now, before anything else goes. The piece is for the
+// first of them that can be copied.
+//
+// A file ahead of the piece that fits has yet to go, or waits for the last tenth. Either way, no
+// piece is cut until it has gone or no longer fits.
+pub fn cuts(files: [Candidate], terms: Terms) -> List<Candidate> {
+  if files.any(file => file.cost <= terms.left and terms.needs_tonight(file.deadline)) { return [] }
+  any_fits = files.any(file => file.cost <= terms.left)
+  files
+    .filter(file => {
+      piece_size(file, terms.left, terms) is not none
+        and (terms.needs_tonight(file.deadline) or not any_fits)
+    })
+    .sorted_by(
+      file => (
+        not terms.needs_tonight(file.deadline),
+        -file.importance.weight,
+        file.split?.is_started != true,
+        file.deadline,
+        file.name[..],
+      )
+    )
 }
 
 pub fn sends_what_can_wait(decisions: [Decision], terms: Terms) -> Bool {

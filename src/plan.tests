@@ -6,7 +6,7 @@ const next_week = march(8, "12:00")
 
 fn terms_at(now: Moment, left: Size) -> Terms {
   period = period_at(now)
-  Terms { now, period, left, next_period: period_at(period.end) }
+  Terms { now, period, left, next_period: period_at(period.end), smallest_piece: 500 }
 }
 
 fn file(name: Str, cost: Size, deadline: Moment, importance: Importance = :normal) -> Candidate {
@@ -132,4 +132,66 @@ test "files that can wait never change what happens to the overdue ones" (
     drawn.map(((cost, importance, hours)) => file("", cost, terms.now + 1h * hours, importance))
   alone = decide(files.filter(each => each.deadline <= terms.now), terms)
   expect decide(files, terms).first_items(alone.size) == alone
+}
+
+// A split file that has 20,000 bytes to go, and a header of 100.
+fn split(
+  name: Str,
+  deadline: Moment,
+  importance: Importance = :normal,
+  is_started: Bool = false,
+) -> Candidate {
+  progress = Progress { released: 0, remaining: 20_000, is_started }
+  Candidate { name, cost: 20_100, importance, deadline, split: progress }
+}
+
+fn cut_order(files: [Candidate], left: Size = 10_000) -> Text {
+  cuts(files, terms_at(midnight, left)).map(each => each.name).join(" ")
+}
+
+test "a piece is cut overnight, and leaves the last tenth until the last half hour" {
+  film = split("film", each(noon, next_week))
+  (now, left, size): (Moment, Size, Size?) = each(
+    (noon, 1000, none),
+    (midnight, 10_000, 8900),
+    (march(2, "05:29"), 1600, 500),
+    (march(2, "05:29"), 1599, none),
+    (march(2, "05:30"), 600, 500),
+    (march(2, "05:30"), 599, none),
+  )
+
+  expect piece_size(film, left, terms_at(now, left)) == size
+}
+
+test "what remains of a file isn't cut if it fits, even if only in the last tenth" {
+  progress = Progress { released: 9000, remaining: 9400, is_started: true }
+  files = [Candidate { ..file("film", 9500, next_week), split: progress }]
+  expect outcome(files, terms_at(midnight, 10_000)) == "film:keeping_reserve"
+  expect cut_order(files, 9500) == "" and cut_order(files, 9499) == "film"
+}
+
+test "a piece waits for each file ahead of it that fits, even if only in the last tenth" {
+  splits = [split("late", noon), split("idle", next_week)]
+  (deadline, order) = each((march(2, "22:59"), ""), (march(2, "23:00"), "late"))
+  expect cut_order([file("a", each(200, 10_000), deadline)] + splits) == order
+  expect cut_order([file("a", 10_001, deadline)] + splits) == "late idle"
+}
+
+test "the rest wait for the piece of a file that needs tonight, unless it's too small to cut" {
+  (cost, verdict) = each((8400, "behind_urgent"), (8401, "send"))
+  files = [split("film", noon), file("pay", Size(cost), noon + 24h), file("map", 200, next_week)]
+  expect outcome(files, terms_at(midnight, 10_000)) == "film:too_large pay:send map:{verdict}"
+}
+
+test "a piece goes by its place, then importance, having started, deadline and name" {
+  files = [
+    split("f", next_week, :high),
+    split("e", noon + 1h),
+    split("d", noon + 1h),
+    split("g", noon),
+    split("c", noon + 2h, is_started: true),
+    split("b", noon + 24h, :high),
+  ]
+
+  expect cut_order(files) == "b c g d e f"
 }
