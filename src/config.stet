@@ -112,6 +112,15 @@ pub fn Config.priority_of(self, name: Str) -> Priority {
   @rules.first_where(rule => rule.files.ignores(name, false))?.priority else @usual
 }
 
+pub fn Config.largest_allowance(self) -> Size {
+  max(@tariff.day_allowance, @tariff.night_allowance)
+}
+
+// Returns true if a parcel of this cost goes in pieces.
+pub fn Config.splits(self, cost: Int) -> Bool {
+  @smallest_piece is not none and cost > @largest_allowance()
+}
+
 pub fn Config.ignores(self, name: Str, is_folder: Bool) -> Bool {
   @ignored.ignores(name, is_folder)
 }

@@ -41,6 +41,13 @@ pub fn read(file: io.File, released_size: Size) -> Reading {
   reading
 }
 
+// Only reads as far as `start` goes. A file that's shorter doesn't start with it.
+pub fn starts_with(file: io.File, start: Fingerprint) -> Bool {
+  var pass = Pass {}
+  pass.read_to(file, start.size) catch io.Error { reason: :changed, .. } { return false }
+  pass.fingerprint() == start
+}
+
 // Passes the parcel's bytes to `add`. Fails with `changed` unless the file still starts with all
 // that the parcel stands for, and then what was added has to be thrown away.
 //

@@ -25,7 +25,7 @@ test "a whole file is a line of JSON and then its bytes" {
   made = parcel_for(none, "abc") else panic("it's new")
   sum = "ba7816bf8f01cfea414140de5dae2223b00361a396177a9cb410ff61f20015ad"
   expect packed(made).utf8_lossy() == `{"file":"log","size":3,"sha256":"` + sum + "\"}\nabc"
-  expect made.cost() == parcel.cost_of_whole("log", 3)
+  expect made.cost() == parcel.outline("log", 3).cost()
 }
 
 test "only a file that has just grown is sent as an ending" {

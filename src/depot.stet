@@ -102,7 +102,7 @@ const least_free_bytes = 64_000
 const free_bytes_per_file = 1000
 
 // Returns true if the disk doesn't say, since `stage` will find out.
-pub fn Depot.has_room_for(self, cost: Size, state: State) -> Bool {
+pub fn Depot.has_room_for(self, cost: Int, state: State) -> Bool {
   :ok(free) = Disk.free_space(@folder.handle) else return true
   free - cost >= least_free_bytes + free_bytes_per_file * state.files.size
 }

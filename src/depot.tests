@@ -60,7 +60,7 @@ test "an interrupted batch is finished by the same run, and isn't paid for again
   var state = interrupt(depot)
   expect names_of(depot.deliver(edit state)) == "a b"
   expect names_in("outbox") == "0000000002.parcel"
-  expect state.account.spent(period_at(Clock.now())) == 2 * parcel.cost_of_whole("a", 1)
+  expect state.account.spent(period_at(Clock.now())) == 2 * parcel.outline("a", 1).cost()
 }
 
 test "what's left of a batch is withdrawn after a restart, or once its period is over" {

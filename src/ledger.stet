@@ -1,21 +1,25 @@
 // The ledger: a page of text that says what's left of the allowance, what's waiting, and why.
 import printf
 import unicode
-import ./plan { Importance, Verdict }
+import ./plan { Importance, Progress, Verdict }
 import ./tariff { Period, Tariff }
 
 pub type Reason =
   | being_edited(until: Moment)
   | decided(Verdict)
+  | in_pieces(Progress)
   | changed_while_copied
   | disk_full
+  | no_room_for_copy
+  | copy_failed(Text)
   | behind_overdue
   | unreadable(Text)
   | clock_behind
   | outbox_locked
   | depot_failed
 
-// `size` is the parcel's if that's known, and otherwise the file's.
+// `size` is the parcel's if that's known, and otherwise the file's. For a split file, it's the cost
+// of what remains.
 pub data Entry { name: Text, size: Int, importance: Importance, deadline: Moment, reason: Reason }
 
 pub data Ledger {
@@ -63,8 +67,12 @@ fn explain(reason: Reason, tariff: Tariff) -> Text {
     :decided(:behind_urgent) => "a file that's due before the next night has to go first"
     :decided(:no_room) => "not enough is left of this period's allowance"
     :decided(:too_large) => "larger than any period's allowance, so it can't be sent"
+    :in_pieces(progress) => "going in pieces, {size_text(progress.released)} of "
+      + "{size_text(progress.released + progress.remaining)} released"
     :changed_while_copied => "it changed while it was being copied"
     :disk_full => "the depot's disk has no room for its parcel"
+    :no_room_for_copy => "the depot's disk has no room for a copy of it"
+    :copy_failed(why) => "its copy in the depot can't be written or read: {why}"
     :behind_overdue => "an overdue file has to go first, and couldn't be copied yet"
     :unreadable(why) => "it can't be read: {why}"
     :clock_behind => "the clock has gone back, so nothing is being released"

@@ -1,6 +1,8 @@
 // These tests run the real main on a simulated machine.
 import file_details
 import io
+import json
+import random
 import sim
 import server/scenarios { CommandResult, read_file, run_command, start_command, wait, write_file }
 import ./helpers { FarEnd, fingerprint, march, period_at }
@@ -413,17 +415,21 @@ test "a second watcher is refused" with scenarios {
 // The sender and the far end. It keeps its own count of the bytes that it finds in each period.
 data Link { far_end: FarEnd = FarEnd {}, bytes_by_period: Map<Moment, Int> = Map() }
 
-// Empties the outbox. Call it before the period ends.
-fn Link.send(edit self) {
+// Empties the outbox, and returns its parcels. Call it before the period ends.
+fn Link.take_parcels(edit self) -> List<List<u8>> {
   period = period_at(station_time())
   edit total = @bytes_by_period.get_or_insert(period.start, 0)
-  for sent in collect() {
+  parcels = collect()
+  for sent in parcels {
     _ = @far_end.receive(sent)
     total += sent.size
   }
 
   expect total <= period.allowance
+  parcels
 }
+
+fn Link.send(edit self) { _ = @take_parcels() }
 
 // The files may have outgrown the day's allowance, and `catch_up` may only look by day.
 fn Link.use_a_night(edit self) {
@@ -1114,5 +1120,155 @@ test "smallest_piece is from 1 byte to half the night's allowance" with scenario
     result = run_command(once)
     expect result.exit_code == exit_code
     expect result.stderr.contains("smallest_piece") == (exit_code == 2)
+  })
+}
+
+// No run of these bytes is like another, so a piece that's out of place can't go unnoticed.
+fn footage(size: Size, seed: Int = 0) -> List<u8> {
+  var rng = random.new(seed)
+  List.filled_by(size, _ => u8(rng.below(256)))
+}
+
+fn write_footage(name: Str, size: Size, seed: Int = 0) {
+  write_file("office/{name}", footage(size, seed))
+}
+
+// Has a first run at 16:00, and starts the scene at 17:00. A film's longest delay is `film_delay`.
+fn at_splitting_station(film_delay: Str, scene: fn(edit Link)) {
+  at_station(() => {
+    rule = `{"files": "*.mp4", "longest_delay": "` + film_delay + `"},`
+    write_file("worth.json", split_config_text.replace("[", "[{rule}"))
+    wait_until(march(1, "16:00"))
+    look_once()
+    wait_until(march(1, "17:00"))
+    var link = Link {}
+    scene(edit link)
+  })
+}
+
+// Runs at this time in March, and sends what's released. Returns each parcel's file, any `from` and
+// `at`, and its cost.
+fn Link.run_at(edit self, day: Int, clock_time: Str, exit_code: Int = 0) -> List<Text> {
+  wait_until(march(day, clock_time))
+  expect run_command(once).exit_code == exit_code
+  @take_parcels().map(sent => {
+    header = json.parse(sent.cut('\n').0)
+    var summary = header.at("file").text().replace("office/", "")
+    for field in ["from", "at"] {
+      if header.at(field).opt_int() is some(offset) { summary.add(" {field} {offset}") }
+    }
+
+    "{summary} for {sent.size}"
+  })
+}
+
+fn Link.has(self, name: Str, contents: [u8]) -> Bool {
+  @far_end.files.get("office/{name}") == contents
+}
+
+// Returns the files in the depot, other than its state and its ledger.
+fn depot_extras() -> List<Text> {
+  paths = scenarios.main_host().edit_disk(disk => disk.files.keys())
+  paths.filter(
+    path => path.starts_with("depot/") and path is not "depot/state" | "depot/ledger.txt"
+  )
+}
+
+fn is_all_done() -> Bool {
+  ledger_text().contains("Nothing is waiting") and depot_extras().is_empty()
+}
+
+test "a film goes in five pieces, over three nights" with scenarios {
+  at_splitting_station("7d", link => {
+    write_footage("film.mp4", 25_000)
+    expect link.run_at(1, "18:00").is_empty()
+    expect ledger_says("film.mp4", "  going in pieces, 0 B of 25.0 kB released")
+    expect ledger_says("film.mp4", " 25.1 kB  normal") and depot_extras().is_empty()
+    expect link.run_at(1, "23:00") == ["film.mp4 at 0 for 9000"]
+    expect ledger_says("film.mp4", "  going in pieces, 8.9 kB of 25.0 kB released")
+    expect ledger_says("film.mp4", " 16.2 kB  normal")
+    expect link.run_at(2, "05:30") == ["film.mp4 at 8877 for 1000"]
+    expect link.run_at(2, "12:00").is_empty()
+    expect link.run_at(2, "23:00") == ["film.mp4 at 9751 for 9000"]
+    expect link.run_at(3, "05:30") == ["film.mp4 at 18625 for 1000"]
+    expect link.far_end.files.is_empty()
+    expect link.run_at(3, "23:00") == ["film.mp4 at 19498 for 5629"]
+    expect link.has("film.mp4", footage(25_000)) and is_all_done()
+  })
+}
+
+test "pieces come from one copy, and a later edit goes after the last" with scenarios {
+  at_splitting_station("7d", link => {
+    write_footage("film.mp4", 12_000)
+    expect link.run_at(1, "23:00") == ["film.mp4 at 0 for 9000"]
+    wait_until(march(2, "00:00"))
+    (edited, next) = each(
+      (footage(12_300), "film.mp4 from 12000 for 510"),
+      (footage(5000, seed: 1), "film.mp4 for 5115"),
+    )
+
+    write_file("office/film.mp4", edited)
+    expect link.run_at(2, "05:30") == ["film.mp4 at 8877 for 1000"]
+    expect ledger_text().count("film.mp4") == 1 and ledger_says("film.mp4", "Mon 08 Mar 17:00")
+    expect link.run_at(2, "23:00") == ["film.mp4 at 9751 for 2375", next]
+    expect link.has("film.mp4", edited) and is_all_done()
+  })
+}
+
+test "a piece goes after a payroll, and before a map only if the film can't wait" with scenarios {
+  (film_delay, sent): (Str, List<Text>) = each(
+    ("7d", ["pay.xlsx for 3115", "map.pdf for 2114", "film.mp4 at 0 for 3771"]),
+    ("1h", ["pay.xlsx for 3115", "film.mp4 at 0 for 5885"]),
+  )
+
+  at_splitting_station(film_delay, link => {
+    write_footage("film.mp4", 25_000)
+    write_footage("pay.xlsx", 3000)
+    write_footage("map.pdf", 2000)
+    expect link.run_at(1, "23:00") == sent
+    expect ledger_says("map.pdf", "not enough is left") == (film_delay == "1h")
+  })
+}
+
+test "no piece is cut while a payroll waits for the last tenth, or if it would be too small"
+    with scenarios {
+  (payroll_size, sent): (Size, List<Text>) =
+    each((9200, ["pay.xlsx for 9315", "film.mp4 at 0 for 685"]), (9300, ["pay.xlsx for 9415"]))
+  at_splitting_station("1h", link => {
+    write_footage("film.mp4", 25_000)
+    write_footage("pay.xlsx", payroll_size)
+    expect link.run_at(1, "23:00").is_empty()
+    expect link.run_at(2, "05:30") == sent
+  })
+}
+
+test "the last of an overdue film goes by day" with scenarios {
+  at_splitting_station("1h", link => {
+    write_footage("film.mp4", 10_300)
+    expect link.run_at(1, "18:00").is_empty()
+    expect link.run_at(1, "23:00") == ["film.mp4 at 0 for 9000"]
+    expect link.run_at(2, "05:30") == ["film.mp4 at 8877 for 1000"]
+    expect link.run_at(2, "06:00") == ["film.mp4 at 9751 for 675"]
+    expect link.has("film.mp4", footage(10_300)) and is_all_done()
+  })
+}
+
+test "a file is only split if the setting is there, and it costs more than both allowances"
+    with scenarios {
+  at_splitting_station("7d", link => {
+    (before, after, size, reason): (Str, Str, Size, Str) = each(
+      (
+        `"smallest_piece": 500,`,
+        "",
+        25_000,
+        "larger than any period's allowance, so it can't be sent",
+      ),
+      ("7d", "7d", 9885, "is kept for files that fall due"),
+      ("1000", "26000", 25_000, "not enough is left"),
+    )
+
+    write_file("worth.json", split_config_text.replace(before, after))
+    write_footage("film.mp4", size)
+    expect link.run_at(1, "23:00").is_empty() and ledger_says("film.mp4", reason)
   })
 }

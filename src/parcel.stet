@@ -130,7 +130,8 @@ pub fn Parcel.header(self) -> Text {
 // The header crosses the link too, so it counts against the allowance.
 pub fn Parcel.cost(self) -> Int { @header().size + @end() - @from() }
 
-// Returns what a whole file will cost, which doesn't depend on what's in it.
-pub fn cost_of_whole(name: Str, size: Size) -> Int {
-  Parcel { name, contents: Fingerprint { size, sha256: [0; 32] }, follows: none }.cost()
+// Returns a parcel that's only good for weighing, since a cost doesn't depend on what's in the
+// file.
+pub fn outline(name: Str, size: Size, follows: Fingerprint? = none) -> Parcel {
+  Parcel { name, contents: Fingerprint { size, sha256: [0; 32] }, follows }
 }

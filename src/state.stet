@@ -197,6 +197,22 @@ pub fn State.splits(self) -> Map<Text, Split> {
   splits
 }
 
+// Returns all that remains of each started file, counting a piece that may not be in the outbox
+// yet.
+pub fn State.rests(self) -> Map<Text, Parcel> {
+  var rests = Map<Text, Parcel>()
+  for name, split in @splits() { rests[name] = split.rest(name) }
+  if @batch is some(batch) {
+    for packed in batch.parcels {
+      made = packed.parcel
+      if made.piece is none { continue }
+      rests[made.name] = Split.of(made, made.from(), packed.waiting_since).rest(made.name)
+    }
+  }
+
+  rests
+}
+
 // Notes a file that was found, and returns whether it counts as edited. `was_reported` is the
 // system's word that it may have been. Two writes can have the same stamp, if they're in one tick
 // of the disk's clock or through a mapping.

@@ -1,16 +1,16 @@
 // One round of the work: look at the files, release what's worth sending, and write the ledger.
-part watcher_rules
+part watcher_pieces, watcher_rules
 
 import io
 import tasks
-import ./config { Config }
+import ./config { Config, Priority }
 import ./contents
 import ./depot { Depot }
 import ./follow { Changes }
 import ./ledger { Entry, Ledger, Reason }
 import ./office
 import ./parcel { Parcel }
-import ./plan { Candidate, Decision, Terms, Timing }
+import ./plan { Candidate, Decision, Progress, Terms, Timing }
 import ./state { Packed, Stamp, State }
 
 pub type Watcher {
@@ -23,12 +23,14 @@ pub type Watcher {
   saved_time: Moment,
   ledger_page: Text = "",
   // What each waiting file's parcel would cost, so that it isn't read again until it changes.
-  costs: Map<Text, Size> = Map(),
+  costs: Map<Text, Weight> = Map(),
   // Why each of these files is waiting, as of the latest round.
   reasons: Map<Text, Reason> = Map(),
   // The folders and files that couldn't be read, and why. Each is tried again when it changes, and
   // at each full scan. One that's overdue or needs tonight is also tried before any that can wait.
   unreadable: Map<Text, Text> = Map(),
+  // The split files whose piece couldn't be made in this round, which goes on without them.
+  passed_over: Set<Text> = Set(),
 }
   // No round gives back anything that was spent, even if it fails.
   claim every method except [trust_clock] { @state.account.keeps_spending_of(old @state.account) }
@@ -63,6 +65,7 @@ pub fn Watcher.run_round(edit self, changes: Changes) -> Outcome? {
   }
 
   @reasons.clear()
+  @passed_over.clear()
   terms_before = @terms()
   var problems = List<Text>()
   {
@@ -87,8 +90,12 @@ pub fn Watcher.run_round(edit self, changes: Changes) -> Outcome? {
     )
   }
 
-  if @reasons.any((_, reason) => reason is :disk_full) {
+  if @reasons.any((_, reason) => reason is :disk_full | :no_room_for_copy) {
     problems.push("the depot's disk is short of room")
+  }
+
+  if @reasons.any((_, reason) => reason is :copy_failed(_)) {
+    problems.push("a split file's copy in the depot can't be written or read")
   }
 
   for name, why in @unreadable {
@@ -257,8 +264,10 @@ fn Watcher.release(edit self) {
   loop {
     terms = @terms()
     if @hold_for_clock(terms.now) { return }
-    decisions = plan.decide(@ready_files(terms), terms)
-    if not has_retried and plan.sends_what_can_wait(decisions, terms) {
+    files = @ready_files(terms)
+    (decisions, cuts) = (plan.decide(files, terms), plan.cuts(files, terms))
+    is_cutting = not cuts.is_empty()
+    if not has_retried and (is_cutting or plan.sends_what_can_wait(decisions, terms)) {
       has_retried = true
       if @forget_trouble_with_urgent(terms) { continue }
     }
@@ -266,13 +275,15 @@ fn Watcher.release(edit self) {
     @depot.discard_unpaid(@state)
 
     // This saves copying the files for nothing.
-    if decisions.any(decision => decision.verdict is :send) { @check_outbox(decisions, terms) }
+    if is_cutting or decisions.any(decision => decision.verdict is :send) {
+      @check_outbox(decisions, terms)
+    }
 
-    unreadable_before = @unreadable.size
-    parcels = @pack_chosen(decisions, terms)
+    troubles_before = @unreadable.size + @passed_over.size
+    parcels = if is_cutting { @pack_cut(cuts, terms) } else { @pack_chosen(decisions, terms) }
 
     // A file that fails partway, as on a bad sector, mustn't keep its room from the others.
-    if @unreadable.size > unreadable_before { continue }
+    if @unreadable.size + @passed_over.size > troubles_before { continue }
     if decisions.any(each => @has_lost_its_turn(each.file.name, each.file.deadline, terms)) {
       continue
     }
@@ -281,7 +292,10 @@ fn Watcher.release(edit self) {
     @depot.sync_staged(parcels)
     @check_outbox(decisions, terms)  // The packing may have taken minutes.
     @state.open_batch(terms.period, parcels) catch _ { panic("the parcels fit in what was left") }
-    return @deliver()
+    @deliver()
+
+    // A cut piece is a batch of its own, and may come before or after another.
+    if files.all(file => file.split is none) { return }
   }
 }
 
@@ -411,9 +425,8 @@ fn Watcher.pack_chosen(edit self, decisions: [Decision], terms: Terms) -> List<P
 
     // Only an overdue file may go if it has grown since it was weighed.
     most = if is_overdue { left } else { file.cost }
-    is_settled = not is_overdue and @settles_at(file.name) <= terms.now
     packing: Packing = if @depot.has_room_for(file.cost, @state) {
-      @pack(file.name, @state.next_number + parcels.size, most, is_settled)
+      @pack(file.name, @state.next_number + parcels.size, most, @is_settled(file, terms))
     } else {
       @reasons[file.name] = :disk_full
       :put_off
@@ -423,6 +436,9 @@ fn Watcher.pack_chosen(edit self, decisions: [Decision], terms: Terms) -> List<P
       :staged(packed) => {
         left -= packed.parcel.cost()
         parcels.push(packed)
+
+        // The file's next change may have to go before the others, so they're planned again.
+        if file.split is not none { return parcels }
       }
       :put_off => {
         left -= file.cost  // It'll be tried again, so it keeps its room.
@@ -440,6 +456,18 @@ fn Watcher.settles_at(self, name: Str) -> Moment {
   @state.files[name].timing(@config.priority_of(name).longest_delay).settles_at
 }
 
+// Returns true if the file can wait, and is in the plan because it has stopped changing.
+fn Watcher.is_settled(self, file: Candidate, terms: Terms) -> Bool {
+  file.deadline > terms.now
+    and @state.files[file.name].split is none
+    and @settles_at(file.name) <= terms.now
+}
+
+// Fails with `changed` unless the file is as it was at the last look.
+fn Watcher.check_unchanged(self, name: Str, file: io.File) {
+  if office.stamp_of_open(file) != @state.files[name].stamp { fail file.error(:changed) }
+}
+
 fn Watcher.deliver(edit self) {
   @state.resume_batch(@terms().period)
 
@@ -447,7 +475,14 @@ fn Watcher.deliver(edit self) {
   released = tasks.uncanceled(forever, () => @depot.deliver(edit @state))
   for packed in released {
     made = packed.parcel
-    part: LogLine = if made.follows is none { "all" } else { "the ending" }
+    part: LogLine = if made.piece is not none {
+      if made.is_last() { "the last piece" } else { "a piece" }
+    } else if made.follows is none {
+      "all"
+    } else {
+      "the ending"
+    }
+
     Log.line(
       "released {part} of {made.name} as {depot.parcel_name(packed.number)}, {made.cost()} bytes"
     )
@@ -462,7 +497,8 @@ fn Watcher.terms(self) -> Terms {
   now = Clock.now()
   period = @config.tariff.period_at(now)
   next_period = @config.tariff.period_at(period.end)
-  Terms { now, period, left: @state.account.left(period), next_period }
+  left = @state.account.left(period)
+  Terms { now, period, left, next_period, smallest_piece: @config.smallest_piece }
 }
 
 fn Watcher.ready_files(edit self, terms: Terms) -> List<Candidate> {
@@ -485,20 +521,25 @@ fn Watcher.ready_files(edit self, terms: Terms) -> List<Candidate> {
       }
     }
 
-    priority = @config.priority_of(name)
-    timing = @state.files[name].timing(priority.longest_delay)
+    if @passed_over.has(name) { continue }
+    Priority { importance, longest_delay } = @config.priority_of(name)
+
+    // A started file goes from its copy, whatever has become of the original.
+    if @state.files[name].split is some(started) {
+      Weight { cost, split } = weigh_rest(started.rest(name), is_started: true)
+      deadline = started.waiting_since + longest_delay
+      ready.push(Candidate { name, cost, importance, deadline, split })
+      continue
+    }
+
+    timing = @state.files[name].timing(longest_delay)
     if @has_lost_its_turn(name, timing.deadline, terms) { continue }
     if @unreadable.get(name) is some(why) {
       @reasons[name] = :unreadable(why)
     } else if not timing.is_ready(terms) {
       @reasons[name] = :being_edited(min(timing.settles_at, timing.deadline))
-    } else if @cost_of(name) is some(cost) {
-      ready.push(Candidate {
-        name,
-        cost,
-        importance: priority.importance,
-        deadline: timing.deadline,
-      })
+    } else if @cost_of(name) is some(Weight { cost, split }) {
+      ready.push(Candidate { name, cost, importance, deadline: timing.deadline, split })
     }
   }
 
@@ -506,7 +547,7 @@ fn Watcher.ready_files(edit self, terms: Terms) -> List<Candidate> {
 }
 
 // Returns none if the file has nothing new after all, or can't be read.
-fn Watcher.cost_of(edit self, name: Str) -> Size? {
+fn Watcher.cost_of(edit self, name: Str) -> Weight? {
   claim @state.differs_only_in_wait(old @state, name)
   claim if succeeds and result is not none { identical(@state, old @state) }
   claim if succeeds and result is none { @state.waits_since(name) is none or @is_in_trouble(name) }
@@ -524,7 +565,7 @@ fn Watcher.cost_of(edit self, name: Str) -> Size? {
   cost
 }
 
-fn Watcher.measure(edit self, name: Str) -> Size? {
+fn Watcher.measure(edit self, name: Str) -> Weight? {
   claim @state.differs_only_in_wait(old @state, name)
   claim if succeeds and result is none {
     @state.waits_since(name) is none
@@ -536,22 +577,23 @@ fn Watcher.measure(edit self, name: Str) -> Size? {
   size = file.size()
 
   // A file is only read if it may have grown by something that could be sent.
-  largest = max(@config.tariff.day_allowance, @config.tariff.night_allowance)
-  released = @state.files[name].released
-  if released is some(earlier) and 0 <= size - earlier.contents.size <= largest {
-    // One that's cut short meanwhile is weighed whole, so that it isn't left out of the plan.
-    made = @parcel_for(name, file) catch io.Error { reason: :changed, .. } {
-      return whole_cost(name, file)
+  if @state.files[name].released?.contents is some(earlier) and size >= earlier.size {
+    if size - earlier.size <= @config.largest_allowance() {
+      // One that's cut short meanwhile is weighed whole, so that it isn't left out of the plan.
+      made = @parcel_for(name, file) catch io.Error { reason: :changed, .. } {
+        return @weigh(parcel.outline(name, file.size()), file)
+      }
+
+      return @weigh(try made, file)
     }
 
-    Size((try made).cost())
-  } else {
-    whole_cost(name, file)
+    // The rest of a split file isn't read until its first piece goes.
+    if @config.splits(size - earlier.size) and contents.starts_with(file, earlier) {
+      return @weigh(parcel.outline(name, size, follows: earlier), file)
+    }
   }
-}
 
-fn whole_cost(name: Str, file: io.File) -> Size {
-  Size.of(parcel.cost_of_whole(name, file.size())) else fail file.error(:too_large)
+  @weigh(parcel.outline(name, file.size()), file)
 }
 
 // Reads the file. If it holds just what was released, it stops waiting and this returns none.
@@ -610,6 +652,12 @@ fn Watcher.pack(edit self, name: Str, number: Int, most: Size, is_settled: Bool)
     Depot.stage(number: number) returned _ and contents.pack(parcel: packed.parcel) returned _
   }
 
+  if @state.files[name].split is some(split) {
+    rest = split.rest(name)
+    if rest.cost() > most { panic("what remains was weighed from this") }
+    return @pack_piece(rest, number)
+  }
+
   @costs.swap_remove(name)
   file = office.open(@config, name) catch e {
     @hold(name, e)
@@ -618,10 +666,7 @@ fn Watcher.pack(edit self, name: Str, number: Int, most: Size, is_settled: Bool)
 
   {
     made = @parcel_for(name, file) else return :left_out
-    if is_settled and office.stamp_of_open(file) != @state.files[name].stamp {
-      fail file.error(:changed)
-    }
-
+    if is_settled { @check_unchanged(name, file) }
     if made.cost() > most {
       @reasons[name] = :changed_while_copied
       return :left_out
@@ -631,15 +676,17 @@ fn Watcher.pack(edit self, name: Str, number: Int, most: Size, is_settled: Bool)
     waiting_since = @state.files[name].waiting_since else panic("only a waiting file is packed")
     :staged(Packed { number, parcel: made, waiting_since })
   } catch e {
-    if e.path != file.name {
-      if e.reason is not :full | :too_large { fail e }
-      @reasons[name] = :disk_full
-      return :put_off
-    }
-
+    if e.path != file.name { return @put_off_for_disk(name, e) }
     @hold(name, e)
     if e.reason is :changed { :put_off } else { :left_out }
   }
+}
+
+// Fails unless the depot's disk was short of room.
+fn Watcher.put_off_for_disk(edit self, name: Str, failure: io.Error) -> Packing {
+  if failure.reason is not :full | :too_large { fail failure }
+  @reasons[name] = :disk_full
+  :put_off
 }
 
 fn Watcher.hold(edit self, name: Str, failure: io.Error) {
@@ -657,15 +704,21 @@ fn Watcher.ledger(self, problems: List<Text>) -> Ledger {
   claim @lists_all_owed(result)
 
   var waiting = List<Entry>()
-  owed = @state.waiting()
+  (owed, rests) = (@state.waiting(), @state.rests())
   for name, since in owed {
     priority = @config.priority_of(name)
+    weight = rests.get(name).map(rest => weigh_rest(rest, is_started: true)) else @costs.get(name)
+    var reason = @reasons.get(name) else :depot_failed
+    if reason is :decided(:no_room | :too_large) and weight?.split is some(progress) {
+      reason = :in_pieces(progress)
+    }
+
     waiting.push(Entry {
       name,
-      size: @costs.get(name) else @state.files[name].stamp?.size else 0,
+      size: weight?.cost else @state.files[name].stamp?.size else 0,
       importance: priority.importance,
       deadline: since + priority.longest_delay,
-      reason: @reasons.get(name) else :depot_failed,
+      reason,
     })
   }
 

@@ -48,8 +48,8 @@ test "a file that fails as it's read gives up its room, and is tried again later
 fn write_costing(name: Str, cost: Int) {
   path = "office/{name}"
   var size: Size = 0
-  while parcel.cost_of_whole(path, size) < cost { size += 1 }
-  expect parcel.cost_of_whole(path, size) == cost
+  while parcel.outline(path, size).cost() < cost { size += 1 }
+  expect parcel.outline(path, size).cost() == cost
   Fs.write_file(path, List.filled(size, u8(0)))
 }
 

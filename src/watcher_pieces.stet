@@ -1,0 +1,106 @@
+// The watcher's work on a file that's too large for any period, and goes in pieces.
+part of watcher
+
+// What a file's parcel would cost. If it's split, that's all that remains, as one piece.
+data Weight { cost: Size, split: Progress? = none }
+
+// Weighs a parcel of this file, none of which has gone.
+fn Watcher.weigh(self, made: Parcel, file: io.File) -> Weight {
+  cost = Size.of(made.cost()) else fail file.error(:too_large)
+  if not @config.splits(cost) { return Weight { cost } }
+  rest = made.cut(made.end() - made.from())
+  if Size.of(rest.cost()) is none { fail file.error(:too_large) }
+  weigh_rest(rest, is_started: false)
+}
+
+fn weigh_rest(rest: Parcel, is_started: Bool) -> Weight {
+  released = rest.from() - (rest.follows?.size else 0)
+  progress = Progress { released, remaining: rest.end() - rest.from(), is_started }
+  Weight { cost: rest.cost(), split: progress }
+}
+
+// Stages a piece of the first of these files that it can, and passes over those before it.
+fn Watcher.pack_cut(edit self, files: [Candidate], terms: Terms) -> List<Packed> {
+  for file in files {
+    @reasons[file.name] = :decided(:send)
+    if @cut_piece(file, terms) is some(piece) {
+      if @pack_piece(piece, @state.next_number) is :staged(packed) { return [packed] }
+    }
+
+    @passed_over.add(file.name)
+  }
+
+  []
+}
+
+// Returns none if the depot has no room for the piece, or can't take a copy for it.
+fn Watcher.cut_piece(edit self, file: Candidate, terms: Terms) -> Parcel? {
+  split = @state.files[file.name].split else return @take_copy(file, terms)
+  size = plan.piece_size(file, terms.left, terms) else panic("the plan chose it for a piece")
+  piece = split.rest(file.name).cut(size)
+  if @depot.has_room_for(piece.cost(), @state) { return piece }
+  @reasons[file.name] = :disk_full
+  none
+}
+
+// Copies the file into the depot, and returns its first piece.
+fn Watcher.take_copy(edit self, file: Candidate, terms: Terms) -> Parcel? {
+  name = file.name
+  source = office.open(@config, name) catch e {
+    @hold(name, e)
+    return none
+  }
+
+  {
+    // A copy that filled the disk would keep its own pieces from going, and all other parcels.
+    if not @depot.has_room_for(source.size() + terms.period.allowance, @state) {
+      @reasons[name] = :no_room_for_copy
+      return none
+    }
+
+    @costs.swap_remove(name)
+    made = try @parcel_for(name, source)
+    if @is_settled(file, terms) { @check_unchanged(name, source) }
+
+    // It may have changed since it was weighed, and may not even be split now.
+    Weight { cost, split } = @weigh(made, source)
+    size = plan.piece_size(Candidate { ..file, cost, split }, terms.left, terms)
+      else fail source.error(:changed)
+
+    @depot.save_copy(made.contents, add => contents.duplicate(source, made.contents, add))
+    made.cut(size)
+  } catch e {
+    if e.path == source.name or e.reason is :canceled {
+      @hold(name, e)
+    } else {
+      @reasons[name] = if e.reason is :full | :too_large {
+        :no_room_for_copy
+      } else {
+        :copy_failed("{e.reason}")
+      }
+    }
+
+    none
+  }
+}
+
+// Stages a piece from the depot's copy, all of which is checked as that's done.
+fn Watcher.pack_piece(edit self, piece: Parcel, number: Int) -> Packing {
+  name = piece.name
+  source = @depot.open_copy(piece.contents) catch e { return @pass_over_copy(name, e) }
+  @depot.stage(number, add => { _ = contents.pack(source, piece, add) }) catch e {
+    return if e.path == source.name { @pass_over_copy(name, e) } else { @put_off_for_disk(name, e) }
+  }
+
+  file = @state.files[name]
+  waiting_since =
+    file.split?.waiting_since else file.waiting_since else panic("only a waiting file is packed")
+  :staged(Packed { number, parcel: piece, waiting_since })
+}
+
+fn Watcher.pass_over_copy(edit self, name: Str, failure: io.Error) -> Packing {
+  if failure.reason is :canceled { fail failure }
+  @reasons[name] = :copy_failed("{failure.reason}")
+  @passed_over.add(name)
+  :left_out
+}
