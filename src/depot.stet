@@ -170,7 +170,7 @@ pub fn Depot.sync_staged(self, parcels: [Packed]) {
 
 // Finishes the state's batch, and returns the parcels that were released. Those that missed the run
 // or the period that paid for them are withdrawn. After a failure, resume it and call this again.
-pub fn Depot.deliver(self, edit state: State) -> List<Packed> {
+pub fn Depot.deliver(self, edit state: State, allows_pieces: Bool = true) -> List<Packed> {
   proved require state.batch?.stalled_in is none
   claim state.account == old state.account
 
@@ -226,7 +226,7 @@ pub fn Depot.deliver(self, edit state: State) -> List<Packed> {
 
     if not @is_staged(packed) {
       released.push(packed)
-    } else if may_move(packed, batch, state, Clock.now()) {
+    } else if may_move(packed, batch, state, allows_pieces, Clock.now()) {
       @move_to_outbox(packed) catch e {
         @folder.sync_all(["outbox", "staging"]) catch cause { fail Locked { cause } }
         state.stall_batch()
@@ -246,12 +246,13 @@ pub fn Depot.deliver(self, edit state: State) -> List<Packed> {
   released
 }
 
-// While its batch was stalled, a file may have been removed or ignored.
-fn may_move(packed: Packed, batch: Batch, state: State, now: Moment) -> Bool {
+// While its batch was stalled, a file may have been removed or ignored, or splitting turned off.
+fn may_move(packed: Packed, batch: Batch, state: State, allows_pieces: Bool, now: Moment) -> Bool {
   batch.paid_in is some(period)
     and period.has(now)
     and not state.doubts_clock(now)
     and state.files[packed.parcel.name].stamp is not none
+    and (allows_pieces or packed.parcel.piece is none)
 }
 
 // True if this call has moved a parcel of the file to the outbox, or found that one had been.

@@ -45,6 +45,18 @@ pub fn Tracked.timing(self, longest_delay: Duration) -> Timing {
   }
 }
 
+// Returns true if the file has started to go in pieces, and the rest isn't worth sending. An
+// ignored file counts as missing.
+pub fn Tracked.has_useless_split(self, longest_delay: Duration, now: Moment) -> Bool {
+  split = @split else return false
+  stamp = @stamp else return true
+
+  // Until it's seen to change, the stamp may be older than the copy.
+  @waiting_since is not none
+    and stamp.size < split.contents.size - split.at
+    and @timing(longest_delay).settles_at <= now
+}
+
 // A parcel that has been written to the staging folder, under its number.
 pub data Packed { number: Int, parcel: Parcel, waiting_since: Moment }
 
@@ -323,7 +335,11 @@ pub fn State.abandon(edit self, name: Str) {
 
   edit file = @files[name]
   split = file.split.take() else panic("only a started file is abandoned")
-  if file.stamp is none { @see_missing(name) } else { file.waiting_since = split.waiting_since }
+  if file.stamp is not none {
+    file.waiting_since = split.waiting_since
+  } else if file.released is none {
+    @files.swap_remove(name)
+  }
 }
 
 pub spec fn is_among(name: Str, parcels: [Packed]) -> Bool {

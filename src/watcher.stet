@@ -260,6 +260,10 @@ fn Watcher.release(edit self) {
   if @hold_for_clock(Clock.now()) { return }
   if @state.batch is not none { @depot.check_outbox() }
   @deliver()
+  if @config.smallest_piece is none {
+    for name, _ in @state.splits() { @abandon(name) }
+  }
+
   var has_retried = false
   loop {
     terms = @terms()
@@ -280,7 +284,12 @@ fn Watcher.release(edit self) {
     }
 
     troubles_before = @unreadable.size + @passed_over.size
-    parcels = if is_cutting { @pack_cut(cuts, terms) } else { @pack_chosen(decisions, terms) }
+    parcels = {
+      if is_cutting { @pack_cut(cuts, terms) } else { @pack_chosen(decisions, terms) }
+    } catch GiveUp(given_up) {
+      @abandon(given_up.name)
+      continue
+    }
 
     // A file that fails partway, as on a bad sector, mustn't keep its room from the others.
     if @unreadable.size + @passed_over.size > troubles_before { continue }
@@ -423,6 +432,8 @@ fn Watcher.pack_chosen(edit self, decisions: [Decision], terms: Terms) -> List<P
       continue
     }
 
+    if file.split is not none { @check_worth_finishing(file.name, terms) }
+
     // Only an overdue file may go if it has grown since it was weighed.
     most = if is_overdue { left } else { file.cost }
     packing: Packing = if @depot.has_room_for(file.cost, @state) {
@@ -472,7 +483,8 @@ fn Watcher.deliver(edit self) {
   @state.resume_batch(@terms().period)
 
   // Stopping halfway would waste what has been paid.
-  released = tasks.uncanceled(forever, () => @depot.deliver(edit @state))
+  allows_pieces = @config.smallest_piece is not none
+  released = tasks.uncanceled(forever, () => @depot.deliver(edit @state, allows_pieces))
   for packed in released {
     made = packed.parcel
     part: LogLine = if made.piece is not none {

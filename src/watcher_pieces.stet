@@ -19,10 +19,27 @@ fn weigh_rest(rest: Parcel, is_started: Bool) -> Weight {
   Weight { cost: rest.cost(), split: progress }
 }
 
+// A started file's next piece was about to go, and the rest has to be abandoned instead.
+data GiveUp { name: Text }
+
+fn Watcher.check_worth_finishing(self, name: Str, terms: Terms) {
+  longest_delay = @config.priority_of(name).longest_delay
+  if @state.files[name].has_useless_split(longest_delay, terms.now) { fail GiveUp { name } }
+}
+
+// The save frees the room of the depot's copy.
+fn Watcher.abandon(edit self, name: Str) {
+  @state.abandon(name)
+  @has_unsaved_edits = true
+  @save()
+  Log.line("abandoned the rest of the pieces of {name}")
+}
+
 // Stages a piece of the first of these files that it can, and passes over those before it.
 fn Watcher.pack_cut(edit self, files: [Candidate], terms: Terms) -> List<Packed> {
   for file in files {
     @reasons[file.name] = :decided(:send)
+    @check_worth_finishing(file.name, terms)
     if @cut_piece(file, terms) is some(piece) {
       if @pack_piece(piece, @state.next_number) is :staged(packed) { return [packed] }
     }
@@ -100,6 +117,12 @@ fn Watcher.pack_piece(edit self, piece: Parcel, number: Int) -> Packing {
 
 fn Watcher.pass_over_copy(edit self, name: Str, failure: io.Error) -> Packing {
   if failure.reason is :canceled { fail failure }
+
+  // A copy that's lost or damaged won't mend, so the file has to start again.
+  if failure.reason is :missing | :changed and @state.files[name].split is not none {
+    fail GiveUp { name }
+  }
+
   @reasons[name] = :copy_failed("{failure.reason}")
   @passed_over.add(name)
   :left_out
