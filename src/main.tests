@@ -1380,3 +1380,157 @@ test "a file starts again if its copy is lost or damaged" with scenarios {
     expect ledger_says("film.mp4", "Mon 08 Mar 17:00  going in pieces, 8.9 kB of")
   })
 }
+
+test "a change that waited behind the last piece goes before another file's piece, or a map"
+    with scenarios {
+  at_splitting_station("1h", link => {
+    write_footage("film.mp4", 12_000)
+    expect link.run_at(1, "23:00") == ["film.mp4 at 0 for 9000"]
+    write_footage("film.mp4", 5000, seed: 1)
+    (name, size, next): (Str, Size, List<Text>) =
+      each(("herd.db", 15_000, ["herd.db at 0 for 636"]), ("map.pdf", 4000, []))
+    write_footage(name, size)
+    expect link.run_at(2, "23:00") == ["film.mp4 at 8877 for 3249", "film.mp4 for 5115"] + next
+  })
+}
+
+test "a running watcher sends each piece on time, and holds a film that's still changing"
+    with scenarios {
+  set_time_limit(120s)
+  at_splitting_station("7d", link => {
+    wait_until(march(1, "22:58"))
+    write_footage("film.mp4", 10_300)
+    while_watching(() => {
+      for (day, clock_time, sent) in [
+        (1, "23:02", 0),
+        (1, "23:03", 9000),
+        (2, "05:29", 0),
+        (2, "05:30", 1000),
+      ] {
+        wait_until(march(day, clock_time) + 5s)
+        expect link.take_parcels().sum(each => each.size) == sent
+      }
+    })
+  })
+}
+
+table Obstacle | exit_code: Int | reason: Str {
+  small_disk   | 1              | "no room for a copy"
+  size_limit   | 1              | "no room for a copy"
+  unreadable   | 0              | "it can't be read"
+}
+
+test "a film that can't be copied holds up neither a map nor another's piece" (obstacle: Obstacle)
+    with scenarios {
+  at_splitting_station("1h", link => {
+    write_footage("film.mp4", 200_000)
+    write_footage("herd.db", 15_000)
+    write_footage("map.pdf", 2000)
+    host = scenarios.main_host()
+    match obstacle {
+      :small_disk => host.edit_disk(disk => disk.free_bytes = 275_000)
+      :size_limit => host.edit_disk(disk => disk.max_file_size = 100_000)
+      :unreadable => host.run_function(() => file_details.chmod("office/film.mp4", 0))
+    }
+
+    expect link.run_at(1, "23:00", obstacle.exit_code)
+      == ["map.pdf for 2114", "herd.db at 0 for 6886"]
+    expect ledger_says("film.mp4", obstacle.reason) and depot_extras().size == 1
+  })
+}
+
+test "a copy that can't be read is kept for later, and holds nothing up" with scenarios {
+  with_film_started(each(12_000, 25_000), link => {
+    [path] = depot_extras() else panic("there's one copy")
+    write_footage("map.pdf", 7000)
+    scenarios.main_host().edit_disk(disk => disk.denied = [path])
+    expect link.run_at(2, "23:00", exit_code: 1) == ["map.pdf for 7114"]
+    expect ledger_says("film.mp4", "its copy in the depot") and has_problem("copy")
+    scenarios.main_host().edit_disk(disk => disk.denied = [])
+    expect link.run_at(3, "23:00")[0].starts_with("film.mp4 at 8877")
+  })
+}
+
+test "pieces carry on while the original's folder is away" with scenarios {
+  with_film_started(12_000, link => {
+    scenarios.main_host().run_function(() => io.rename("office", "away"))
+    expect link.run_at(2, "23:00", exit_code: 1) == ["film.mp4 at 8877 for 3249"]
+  })
+}
+
+test "nothing is copied or charged for a piece while the outbox is locked" with scenarios {
+  at_splitting_station("7d", link => {
+    write_footage("film.mp4", 25_000)
+    set_outbox_mode(0o500)
+    expect link.run_at(1, "23:00", exit_code: 1).is_empty() and depot_extras().is_empty()
+    expect has_problem("outbox") and ledger_text().contains(": 0 B of 10.0 kB")
+    set_outbox_mode(0o700)
+    expect link.run_at(1, "23:05") == ["film.mp4 at 0 for 9000"]
+  })
+}
+
+// Runs each night until nothing is waiting, and checks that the far end then has the film as it is.
+// Meanwhile it may only have one of these `versions`.
+fn Link.finish_film(edit self, versions: [List<u8>]) {
+  for day in 3..9 {
+    _ = @run_at(day, "23:00")
+    if @far_end.files.get("office/film.mp4") is some(had) { expect versions.has(had) }
+    if is_all_done() { break }
+  }
+
+  expect is_all_done()
+  expect @far_end.files.get("office/film.mp4") == scenarios.read_file_bytes("office/film.mp4")
+}
+
+// The far end has the film's first 300 bytes. Its ending is in three pieces, and this many have
+// gone.
+fn with_ending_split(pieces_gone: Int, scene: fn(edit Link)) {
+  at_splitting_station("0s", link => {
+    write_footage("film.mp4", 300)
+    expect link.run_at(1, "17:00").size == 1
+    write_footage("film.mp4", 12_000)
+    scenarios.main_host().run_function(() => {
+      io.sync_tree("office")
+      io.sync("worth.json")
+    })
+
+    runs = [(1, "23:00"), (2, "05:30"), (2, "23:00")]
+    for (day, clock_time) in runs[..pieces_gone] { expect link.run_at(day, clock_time).size == 1 }
+    (day, clock_time) = runs[pieces_gone]
+    wait_until(march(day, clock_time))
+    scene(edit link)
+  })
+}
+
+test "whatever fails as a piece goes, none is skipped and no later ending relies on it"
+    with scenarios {
+  set_time_limit(120s)
+  with_ending_split(each(0, 1, 2), link => {
+    simulate(() => { _ = run_command(once) })
+    link.send()
+
+    // The film either grows, or is cut back to what the far end had and abandoned.
+    latest = footage(each(12_100, 300))
+    write_file("office/film.mp4", latest)
+    look_once()
+    link.send()
+    link.finish_film([footage(300), footage(12_000), latest])
+  })
+}
+
+test "a film that's saved at any point of its first piece isn't torn, or forgotten" with scenarios {
+  set_time_limit(120s)
+  with_ending_split(0, link => {
+    (operation, latest) = (each(1..=250), footage(each(12_100, 400), seed: each(0, 1)))
+    (_, saved) = sim.pause_at_file_operation(
+      operation,
+      1m,
+      () => run_command(once),
+      _ => { write_file("office/film.mp4", latest) },
+    )
+
+    if operation == 250 { expect saved is none }
+    link.send()
+    link.finish_film([footage(300), footage(12_000), latest])
+  })
+}

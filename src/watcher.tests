@@ -9,11 +9,12 @@ with Fs, Disk, FileInfo, FileControl = FakeDisk.new(), Log = FakeLog.new()
 // The day allows 1,000 bytes. A file is overdue at once, unless it's in office/waits/, and then
 // it's ready after five minutes and falls due later that day. Its ending can give its importance.
 // Those in office/tomorrow/ and office/week/ have a day and a week.
-fn impatient_watcher(day_allowance: Int = 1000) -> Watcher {
+fn impatient_watcher(day_allowance: Int = 1000, splits: Bool = false) -> Watcher {
   io.save(
     "worth.json",
     `{"folders": {"office": "office"}, "longest_delay": "0s", "day_allowance": `
       + "{day_allowance},"
+      + (if splits { `"smallest_piece": 100,` } else { "" })
       + `"night_allowance": 1000, "night_starts": "23:00", "night_ends": "06:00", "rules": [`
       + `{"files": "office/waits/*.high", "longest_delay": "2h", "importance": "high"},`
       + `{"files": "office/waits/*.low", "longest_delay": "2h", "importance": "low"},`
@@ -327,4 +328,67 @@ test "a file with a week doesn't overtake one that's due tomorrow and waits for 
   expect outbox().is_empty()
   watcher.look_everywhere()
   expect outbox() == ["tomorrow/a", "week/b"]
+}
+
+// Returns a watcher that splits, at the start of a night. These files have settled.
+fn splitting_watcher(files: [(Str, Int)]) -> Watcher {
+  io.make_folders("office")
+  for (name, cost) in files { write_costing(name, cost) }
+  var watcher = impatient_watcher(splits: true)
+  watcher.look(Changes { everywhere: true })
+  _ = tasks.sleep(14h)
+  watcher
+}
+
+test "an overdue file that changes while the depot copies it holds nothing up" {
+  var watcher = splitting_watcher([("a", 3000), ("week/b", 500)])
+  cut_next_reading_short()
+  watcher.look_everywhere()
+  expect outbox() == ["week/b"] and watcher.reasons["office/a"] is :changed_while_copied
+}
+
+test "a settled file isn't copied half saved, if a save begins as its piece is due" {
+  var watcher = splitting_watcher([("week/a", 3000)])
+  write_costing("week/a", 2000)
+  watcher.release()
+  expect outbox().is_empty() and watcher.reasons["office/week/a"] is :changed_while_copied
+}
+
+test "a file that has shrunk since it was weighed isn't split" {
+  var watcher = splitting_watcher([("a", 3000)])
+  _ = watcher.ready_files(watcher.terms())
+  write_costing("a", 950)
+  watcher.release()
+  expect outbox().is_empty()
+  watcher.look_everywhere()
+  expect io.read("depot/outbox/0000000001.parcel").size == 950
+}
+
+test "a piece doesn't overtake a file that's due tomorrow, and waits for the disk or was unreadable" {
+  var watcher = splitting_watcher([("a", 3000), ("tomorrow/b", 300)])
+  if each(true, false) {
+    Disk.free_space.answer_next(:ok(0))
+    watcher.release()
+    expect outbox().is_empty()
+  } else {
+    watcher.unreadable["office/tomorrow/b"] = "it was busy"
+  }
+
+  watcher.release()
+  expect outbox() == ["tomorrow/b", "a"]
+}
+
+test "a piece that the outbox refuses is only paid for once, and goes unless splitting is off" {
+  {
+    var refused = splitting_watcher([("a", 3000)])
+    Fs.rename.answer_next(:failed(:denied))
+    _ = refused.run_round(Changes {})
+    expect refused.ledger_page.contains("3.0 kB") and refused.ledger_page.contains("outbox")
+  }
+
+  splits = each(true, false)
+  var mended = impatient_watcher(splits: splits)
+  mended.look_everywhere()
+  expect outbox().size == (if splits { 1 } else { 0 }) and mended.terms().left == 100
+  expect io.list_names("depot/staging").size == outbox().size
 }
