@@ -7,6 +7,7 @@ import sim
 import server/scenarios { CommandResult, read_file, run_command, start_command, wait, write_file }
 import ./helpers { FarEnd, fingerprint, march, period_at }
 import ./parcel { Parcel }
+import ./plan { Importance }
 import ./state { Packed }
 import ./state_file
 
@@ -1472,14 +1473,14 @@ test "nothing is copied or charged for a piece while the outbox is locked" with 
 // Runs each night until nothing is waiting, and checks that the far end then has the film as it is.
 // Meanwhile it may only have one of these `versions`.
 fn Link.finish_film(edit self, versions: [List<u8>]) {
-  for day in 3..9 {
-    _ = @run_at(day, "23:00")
+  for _ in 0..6 {
+    @use_a_night()
     if @far_end.files.get("office/film.mp4") is some(had) { expect versions.has(had) }
     if is_all_done() { break }
   }
 
   expect is_all_done()
-  expect @far_end.files.get("office/film.mp4") == scenarios.read_file_bytes("office/film.mp4")
+  if scenarios.read_file_bytes("office/film.mp4") is some(film) { expect @has("film.mp4", film) }
 }
 
 // The far end has the film's first 300 bytes. Its ending is in three pieces, and this many have
@@ -1532,5 +1533,178 @@ test "a film that's saved at any point of its first piece isn't torn, or forgott
     if operation == 250 { expect saved is none }
     link.send()
     link.finish_film([footage(300), footage(12_000), latest])
+  })
+}
+
+type Hundreds = Int where 0 <= it <= 250
+
+table Patience | hours: Int {
+  hour         | 1
+  small_hours  | 10
+  morning      | 16
+  next_night   | 33
+  week         | 168
+}
+
+data Drawn { hundreds: Hundreds, importance: Importance, patience: Patience }
+
+// A file in a slow model of the order, which is written from README.md and not from the plan.
+data Modeled { name: Text, size: Int, importance: Importance, deadline: Moment, at: Int? = none }
+
+fn Modeled.is_split(self) -> Bool { 104 + "{@size}".size + @size > 10_000 }
+
+fn Modeled.header_size(self) -> Int {
+  104 + "{@size}".size + if @is_split() { `,"at":`.size + "{@at else 0}".size } else { 0 }
+}
+
+fn Modeled.cost(self) -> Int { @header_size() + @size - (@at else 0) }
+
+fn Modeled.summary(self, cost: Int) -> Text {
+  if @is_split() { "{@name} at {@at else 0} for {cost}" } else { "{@name} for {cost}" }
+}
+
+// Returns what a run releases, and takes that from the `waiting` files and from what's `left`.
+fn model_run(edit waiting: List<Modeled>, edit left: Int, now: Moment) -> List<Text> {
+  period = period_at(now)
+  reserve = if period.end - now > 30m { 1000 } else { 0 }
+  next_night = period_at(period.end).end
+  var sent = List<Text>(), is_held = false
+  for is_urgent in [true, false] {
+    place = waiting.filter(file => (not period.is_night or file.deadline < next_night) == is_urgent)
+    queue = place.sorted_by(file => if file.deadline <= now {
+      (0, -file.importance.weight, file.deadline)
+    } else {
+      weighted = file.cost() * 100 / file.importance.weight
+      (if file.deadline < period.end { 1 } else { 2 }, weighted, file.deadline)
+    })
+
+    for file in queue {
+      spare = left - file.cost()
+      is_due = file.deadline < period.end
+      may_go = if period.is_night {
+        spare >= reserve and not is_held
+      } else {
+        spare >= 500 and file.cost() <= 10 * file.importance.daytime_percent
+      }
+
+      if spare >= 0 and (is_due or may_go) {
+        sent.push(file.summary(file.cost()))
+        left = spare
+        waiting.retain(other => other.name != file.name)
+      } else if spare >= 0 and is_urgent {
+        is_held = true
+      }
+    }
+
+    if not period.is_night or is_held { continue }
+    if not is_urgent and waiting.any(file => file.cost() <= left) { continue }
+    for file in place.sorted_by(each => (-each.importance.weight, each.at is none, each.deadline)) {
+      size = left - reserve - file.header_size()
+      edit cut = waiting.first_where(other => other.name == file.name) else continue
+      if not file.is_split() or size < 500 { continue }
+      sent.push(file.summary(left - reserve))
+      cut.at = (file.at else 0) + size
+      left = reserve
+    }
+  }
+
+  sent
+}
+
+test "over three nights, parcels and pieces go just as a slow model says" (drawn: [Drawn; 5])
+    with scenarios {
+  set_time_limit(120s)
+  at_splitting_station("7d", link => {
+    var waiting = List<Modeled>(), left = 0
+    for at, name in ["a", "b", "c", "d", "e"] {
+      Drawn { hundreds, importance, patience } = drawn[at]
+      change_config(
+        "[",
+        `[{"files": "`
+          + name
+          + `", "importance": "`
+          + importance.name
+          + `", "longest_delay": "`
+          + "{patience.hours}"
+          + `h"},`,
+      )
+
+      deadline = march(1, "17:00") + 1h * patience.hours
+      waiting.push(Modeled { name, size: hundreds * 100, importance, deadline })
+    }
+
+    for file in waiting { write_sized(file.name, Size(file.size)) }
+    for day in 1..=3 {
+      for (date, clock_time, fresh) in [
+        (day, "23:00", 10_000),
+        (day + 1, "05:30", 0),
+        (day + 1, "06:00", 1000),
+      ] {
+        if fresh > 0 { left = fresh }
+        expected = model_run(edit waiting, edit left, march(date, clock_time))
+        expect link.run_at(date, clock_time) == expected
+        for file in waiting { expect ledger_says(file.name, "") }
+      }
+    }
+  })
+}
+
+type Operation = Int where 1 <= it <= 250
+
+type FilmStep =
+  | resize(Hundreds)
+  | replace(Hundreds)
+  | delete
+  | switch_splitting
+  | run
+  | run_until_power_cut(Operation)
+
+type FilmSteps = List<FilmStep> where it.size <= 12
+
+test "through any edits, power cuts and changes of setting, the far end only has true versions" (
+  steps: FilmSteps,
+) with scenarios {
+  set_time_limit(120s)
+  with_ending_split(0, link => {
+    var versions: List<List<u8>> = [footage(300), footage(12_000)], seed = 0, splits = true
+    for step in steps {
+      match step {
+        :resize(hundreds) | :replace(hundreds) => {
+          if step is :replace(_) { seed += 1 }
+          versions.push(footage(hundreds * 100, seed))
+          write_footage("film.mp4", hundreds * 100, seed)
+        }
+        :delete => scenarios.remove_file("office/film.mp4")
+        :switch_splitting => {
+          (on, off) = (`"smallest_piece": 500,`, "\t")
+          if splits { change_config(on, off) } else { change_config(off, on) }
+          splits = not splits
+        }
+        :run => look_once()
+        :run_until_power_cut(operation) => {
+          // The sender takes what it can just before the cut, which may undo those moves.
+          (_, taken) = sim.pause_at_file_operation(
+            operation,
+            1m,
+            () => run_command(once),
+            _ => {
+              parcels = collect()
+              scenarios.power_loss()
+              parcels
+            },
+          )
+
+          for sent in taken else [] { _ = link.far_end.receive(sent) }
+        }
+      }
+
+      link.send()
+      expect versions.has(link.far_end.files["office/film.mp4"])
+      scenarios.main_host().run_function(() => io.sync_tree("."))
+      wait(if step is :run | :run_until_power_cut(_) { 24h } else { 1s })
+    }
+
+    write_file("worth.json", split_config_text.replace("7d", "0s"))
+    link.finish_film(versions)
   })
 }
