@@ -82,6 +82,7 @@ pub fn Depot.save(self, state: State) {
 
   // Until a batch's end is saved, removing one of its parcels would make that look released.
   claim before io.Folder.remove { state.batch is none and io.Folder.save returned _ }
+  claim before io.Folder.remove(_, name, _) { not is_needed_copy(name, state) }
 
   @folder.save("state", state_file.encode(state))
   if state.batch is none {
@@ -128,7 +129,8 @@ pub fn Depot.check_outbox(self) {
 // Frees the room of any parcels and copies that were staged, but never made it into a batch.
 pub fn Depot.discard_unpaid(self, state: State) {
   claim before io.Folder.remove(_, name, _) {
-    any number: Int { number >= state.next_number and name == staged_name(number) }
+    (any number: Int { number >= state.next_number and name == staged_name(number) })
+      or (name.ends_with(".copy") and not is_needed_copy(name, state))
   }
 
   @make_folders()
@@ -159,7 +161,17 @@ pub fn Depot.save_copy<E>(
 
 pub fn Depot.open_copy(self, contents: Fingerprint) -> io.File { @folder.open(copy_name(contents)) }
 
+spec fn is_needed_copy(path: Str, state: State) -> Bool {
+  any name: Text {
+    state.split_of(name) is some(split) and path == copy_name(split.contents)
+  }
+}
+
 fn copies_needed(state: State) -> List<Text> {
+  claim every name: Text {
+    if state.split_of(name) is some(split) { result.has(copy_name(split.contents)) }
+  }
+
   state.splits().map((_, split) => copy_name(split.contents))
 }
 

@@ -139,6 +139,7 @@ pub fn decide(files: [Candidate], terms: Terms) -> List<Decision> {
   var decisions = List<Decision>(), left = terms.left, is_behind_urgent = false
   for at, file in queue {
     invariant decisions.map(decision => decision.file) == queue[..at]
+    invariant left == terms.left - bytes_sent(decisions)
     invariant if is_behind_urgent {
       every sent in decisions {
         sent.verdict is not :send or not terms.can_skip_tonight(sent.file.deadline)
@@ -174,6 +175,20 @@ fn awaits_piece(decisions: [Decision], left: Size, terms: Terms) -> Bool {
 // Returns how many of a split file's bytes go in a piece that's cut from what's `left`, or none if
 // no piece is cut.
 pub fn piece_size(file: Candidate, left: Size, terms: Terms) -> Size? {
+  // It's only cut overnight, from a file that doesn't fit. With its header, it fills all that's
+  // left but for the last tenth, or in the last half hour, all of it.
+  claim if file.split is some(split) and terms.smallest_piece is some(smallest) {
+    kept = if terms.now < terms.period.end - 30m { terms.period.allowance / 10 } else { 0 }
+    size = left - kept - (file.cost - split.remaining)
+    if terms.period.is_night and file.cost > left and size >= smallest {
+      result is some(cut) and cut == size and cut < split.remaining
+    } else {
+      result is none
+    }
+  } else {
+    result is none
+  }
+
   (split, smallest) = (try file.split, try terms.smallest_piece)
   if not terms.period.is_night or file.cost <= left { return none }
   room = if terms.is_last_call() { left } else { left - terms.period.allowance / 10 }
@@ -187,6 +202,26 @@ pub fn piece_size(file: Candidate, left: Size, terms: Terms) -> Size? {
 // A file ahead of the piece that fits has yet to go, or waits for the last tenth. Either way, no
 // piece is cut until it has gone or no longer fits.
 pub fn cuts(files: [Candidate], terms: Terms) -> List<Candidate> {
+  claim every cut in result {
+    files.has(cut) and piece_size(cut, terms.left, terms) is not none
+  }
+
+  // No piece goes ahead of a file that fits, unless that can skip tonight and the piece's file
+  // can't.
+  claim every cut in result {
+    every file in files {
+      file.cost > terms.left
+        or (terms.can_skip_tonight(file.deadline) and not terms.can_skip_tonight(cut.deadline))
+    }
+  }
+
+  // If nothing fits, no file that could have a piece is left out.
+  claim if every file in files { file.cost > terms.left } {
+    every file in files {
+      piece_size(file, terms.left, terms) is none or result.has(file)
+    }
+  }
+
   if files.any(file => file.cost <= terms.left and terms.needs_tonight(file.deadline)) { return [] }
   any_fits = files.any(file => file.cost <= terms.left)
   files

@@ -100,6 +100,20 @@ pub type State {
     }
   }
 
+  // A change that waits behind a file's pieces isn't dropped with them.
+  claim every method except [see_missing, see_unchanged, open_batch] {
+    every name: Text {
+      if (old self).changed_since(name) is not none and @stamp_of(name) is not none {
+        @changed_since(name) is not none
+      }
+    }
+  }
+
+  // Nothing that happens to the original changes what its pieces are of, or where the next starts.
+  claim every method except [open_batch, close_batch, abandon] {
+    every name: Text { @place_of(name) == (old self).place_of(name) }
+  }
+
   // Only a batch changes the record of what was released.
   claim every method except [open_batch, close_batch] {
     @batch?.parcels == (old @batch)?.parcels
@@ -126,6 +140,11 @@ pub fn State.doubts_clock(self, now: Moment) -> Bool {
 
 pub spec fn State.split_of(self, name: Str) -> Split? { @files.get(name)?.split }
 
+// What a started file's pieces make, what they leave out, and where the next one starts.
+pub spec fn State.place_of(self, name: Str) -> (Fingerprint, Fingerprint?, Size)? {
+  if @split_of(name) is some(split) { (split.contents, split.follows, split.at) } else { none }
+}
+
 pub spec fn State.changed_since(self, name: Str) -> Moment? { @files.get(name)?.waiting_since }
 
 // A later change waits behind a file's pieces.
@@ -147,7 +166,7 @@ pub spec fn State.owes(self, name: Str) -> Bool {
 spec fn State.notes_stamps_as_changes(self, earlier: State) -> Bool {
   every name: Text {
     if @stamp_of(name) is not none and @stamp_of(name) != earlier.stamp_of(name) {
-      @waits_since(name) is not none
+      @changed_since(name) is not none
     }
   }
 }
@@ -162,15 +181,24 @@ pub spec fn State.differs_only_in_wait(self, earlier: State, name: Str) -> Bool 
     and every other: Text {
       @record_of(other) == earlier.record_of(other)
         and @stamp_of(other) == earlier.stamp_of(other)
-        and (other == name or @waits_since(other) == earlier.waits_since(other))
+        and @split_of(other) == earlier.split_of(other)
+        and (other == name or @changed_since(other) == earlier.changed_since(other))
     }
 }
 
 // True if the parcel is of a waiting file, and only leaves out what's recorded as released.
+// A first piece skips nothing. After that, only the next piece of the same contents can go.
 pub spec fn State.can_release(self, packed: Packed) -> Bool {
   made = packed.parcel
   @waits_since(made.name) == packed.waiting_since
     and (made.follows is none or made.follows == @record_of(made.name)?.contents)
+    and if @split_of(made.name) is some(split) {
+      made.contents == split.contents
+        and made.follows == split.follows
+        and made.piece?.at == split.at
+    } else {
+      made.piece is none or made.piece?.at == (made.follows?.size else 0)
+    }
 }
 
 // True if each parcel can be released, no two are of one file, and they're numbered in order.
@@ -235,10 +263,11 @@ pub fn State.see(edit self, name: Str, stamp: Stamp, was_reported: Bool, now: Mo
     other == name or @files.get(other) == (old @files).get(other)
   }
 
-  // The delay runs from the first change, however many follow it.
-  claim if (old self).waits_since(name) is some(since) {
-    @waits_since(name) == since
-  } else if @waits_since(name) is some(since) {
+  // The delay runs from the first change, however many follow it. One after a copy has its own.
+  claim @split_of(name) == (old self).split_of(name)
+  claim if (old self).changed_since(name) is some(since) {
+    @changed_since(name) == since
+  } else if @changed_since(name) is some(since) {
     if @doubts_clock(now) { since == @latest_time() } else { since <= now }
   }
 
@@ -324,7 +353,7 @@ pub fn State.trust_clock(edit self, now: Moment, period: Period) {
 
 // Notes that a file turned out to hold just what was already released.
 pub fn State.see_unchanged(edit self, name: Str) {
-  claim @differs_only_in_wait(old self, name) and @waits_since(name) is none
+  claim @differs_only_in_wait(old self, name) and @changed_since(name) is none
 
   @files[name].waiting_since = none
 }
@@ -332,6 +361,11 @@ pub fn State.see_unchanged(edit self, name: Str) {
 // Gives up the rest of a file's pieces. Unless it's missing, it waits with their deadline.
 pub fn State.abandon(edit self, name: Str) {
   require @batch is none
+  claim @split_of(name) is none and @stamp_of(name) == (old self).stamp_of(name)
+  claim if @stamp_of(name) is not none { @waits_since(name) == (old self).waits_since(name) }
+  claim every other: Text {
+    other == name or @files.get(other) == (old @files).get(other)
+  }
 
   edit file = @files[name]
   split = file.split.take() else panic("only a started file is abandoned")
@@ -346,7 +380,27 @@ pub spec fn is_among(name: Str, parcels: [Packed]) -> Bool {
   any packed in parcels { packed.parcel.name == name }
 }
 
+// True if one of the parcels has the far end replace this file.
+spec fn has_last_of(name: Str, parcels: [Packed]) -> Bool {
+  any packed in parcels { packed.parcel.name == name and packed.parcel.is_last() }
+}
+
 fn total_cost(parcels: [Packed]) -> Size { Size(parcels.sum(packed => packed.parcel.cost())) }
+
+// True if the parcel's file is recorded as just what the parcel stands for, unless more pieces are
+// to come. Then the record stays, and the next starts where this ends. A change since the copy
+// still waits.
+spec fn State.has_counted(self, packed: Packed, earlier: State) -> Bool {
+  (made, name) = (packed.parcel, packed.parcel.name)
+  (earlier.split_of(name) is none or @changed_since(name) == earlier.changed_since(name))
+    and if made.is_last() {
+      @record_of(name) == Released { contents: made.contents } and @split_of(name) is none
+    } else {
+      @record_of(name) == earlier.record_of(name)
+        and @place_of(name) == (made.contents, made.follows, made.end())
+        and @waits_since(name) == packed.waiting_since
+    }
+}
 
 // Pays for the parcels, and counts them as released unless `close_batch` says otherwise.
 pub fn State.open_batch(edit self, period: Period, take parcels: List<Packed>) {
@@ -363,11 +417,9 @@ pub fn State.open_batch(edit self, period: Period, take parcels: List<Packed>) {
     @account.counted(period) == (old @account).counted(period) + cost
   }
 
-  // Each parcel's file is recorded as just what the parcel stands for, and no other file changes.
+  // Each parcel is counted, and no other file changes.
   claim if succeeds {
-    every packed in old parcels {
-      @record_of(packed.parcel.name) == Released { contents: packed.parcel.contents }
-    }
+    every packed in old parcels { @has_counted(packed, old self) }
   }
 
   claim every name: Text {
@@ -376,12 +428,9 @@ pub fn State.open_batch(edit self, period: Period, take parcels: List<Packed>) {
 
   @account.pay(period, total_cost(parcels))
   for at, packed in parcels {
-    invariant every done in parcels[..at] {
-      @record_of(done.parcel.name) == Released { contents: done.parcel.contents }
-    }
-
+    invariant every done in parcels[..at] { @has_counted(done, old self) }
     invariant every name: Text {
-      is_among(name, parcels) or @files.get(name) == (old @files).get(name)
+      is_among(name, parcels[..at]) or @files.get(name) == (old @files).get(name)
     }
 
     made = packed.parcel
@@ -415,12 +464,18 @@ pub fn State.resume_batch(edit self, period: Period) {
 }
 
 // True if the parcel's file waits as it did, unless it's missing, and its record only has what the
-// far end holds with or without the parcel.
+// far end holds with or without the parcel. If it's a piece, the next starts where it did.
 spec fn State.has_withdrawn(self, packed: Packed) -> Bool {
-  @files.get(packed.parcel.name) is some(file)
-    and (file.stamp is none or file.waiting_since == min(packed.waiting_since, @last_look))
-    and file.released?.contents == packed.parcel.follows
-    and file.released?.may_have_more != false
+  (made, since) = (packed.parcel, min(packed.waiting_since, @last_look))
+  @files.get(made.name) is some(file)
+    and (if made.piece is some(part) {
+      @place_of(made.name) == (made.contents, made.follows, part.at)
+        and @waits_since(made.name) == since
+    } else {
+      file.stamp is none or file.waiting_since == since
+    })
+    and (not made.is_last()
+      or (file.released?.contents == made.follows and file.released?.may_have_more != false))
 }
 
 // Ends the batch. The files of the `withdrawn` parcels wait again, with their old deadlines, or
@@ -440,7 +495,15 @@ pub fn State.close_batch(edit self, withdrawn: [Packed]) {
     }
   }
 
+  claim every name: Text {
+    has_last_of(name, withdrawn) or @record_of(name) == (old self).record_of(name)
+  }
+
   for at, packed in withdrawn {
+    invariant every name: Text {
+      has_last_of(name, withdrawn[..at]) or @record_of(name) == (old self).record_of(name)
+    }
+
     invariant every name: Text {
       if is_among(name, withdrawn[..at]) {
         any done in withdrawn[..at] { done.parcel.name == name and @has_withdrawn(done) }
@@ -466,7 +529,8 @@ pub fn State.close_batch(edit self, withdrawn: [Packed]) {
 }
 
 // Only here for its claim. Say that a file's record was true of the `earlier` parcel that the far
-// end had last. Then it's true after a batch, whether or not each withdrawn parcel got out.
+// end had last. Then it's true after a batch, whether or not each withdrawn parcel got out. Only
+// the last of a file's pieces counts, since the far end keeps the others aside.
 pub fn keeps_record_true(
   before: State,
   period: Period,
@@ -486,10 +550,12 @@ pub fn keeps_record_true(
   proof_only(
     if after.record_of(earlier.name) is some(record) {
       (every packed in parcels {
-        if packed.parcel.name == earlier.name { record.is_true_after(packed.parcel) }
+        if packed.parcel.name == earlier.name and packed.parcel.is_last() {
+          record.is_true_after(packed.parcel)
+        }
       })
         and (record.is_true_after(earlier)
-          or (is_among(earlier.name, parcels) and not is_among(earlier.name, withdrawn)))
+          or (has_last_of(earlier.name, parcels) and not is_among(earlier.name, withdrawn)))
     } else {
       true
     }

@@ -257,6 +257,11 @@ fn Watcher.release(edit self) {
 
   claim before State.open_batch { last Depot.check_outbox returned _ }
 
+  // A piece is only cut if the plan allows it, given all the files that are ready.
+  claim before Watcher.pack_cut(_, cuts, terms) {
+    last Watcher.ready_files returned files and cuts == plan.cuts(files, terms)
+  }
+
   if @hold_for_clock(Clock.now()) { return }
   if @state.batch is not none { @depot.check_outbox() }
   @deliver()
@@ -370,10 +375,11 @@ fn Watcher.pack_chosen(edit self, decisions: [Decision], terms: Terms) -> List<P
     @carries_out(decisions, result, terms) and keeps_order(decisions, result)
   }
 
-  // An overdue file that fits is only put off by a change or a full disk, and then none that
-  // can wait goes.
+  // An overdue file that fits is only put off by a change, a full disk or a last piece that ends
+  // the batch, and then none that can wait goes.
   claim if succeeds and not @has_what_fits(decisions, result, terms) {
-    has_put_off_a_file() and every packed in result { @is_overdue(packed, terms) }
+    (has_put_off_a_file() or result.last()?.parcel.piece is not none)
+      and every packed in result { @is_overdue(packed, terms) }
   }
 
   claim if succeeds and not @has_what_is_urgent(decisions, result, terms) {
@@ -446,10 +452,11 @@ fn Watcher.pack_chosen(edit self, decisions: [Decision], terms: Terms) -> List<P
     match packing {
       :staged(packed) => {
         left -= packed.parcel.cost()
+        is_piece = packed.parcel.piece is not none
         parcels.push(packed)
 
         // The file's next change may have to go before the others, so they're planned again.
-        if file.split is not none { return parcels }
+        if is_piece { return parcels }
       }
       :put_off => {
         left -= file.cost  // It'll be tried again, so it keeps its room.
@@ -562,7 +569,10 @@ fn Watcher.ready_files(edit self, terms: Terms) -> List<Candidate> {
 fn Watcher.cost_of(edit self, name: Str) -> Weight? {
   claim @state.differs_only_in_wait(old @state, name)
   claim if succeeds and result is not none { identical(@state, old @state) }
-  claim if succeeds and result is none { @state.waits_since(name) is none or @is_in_trouble(name) }
+  claim if succeeds and result is none {
+    @state.changed_since(name) is none or @is_in_trouble(name)
+  }
+
   claim every other: Text {
     other == name or @reasons.get(other) == (old @reasons).get(other)
   }
@@ -580,7 +590,7 @@ fn Watcher.cost_of(edit self, name: Str) -> Weight? {
 fn Watcher.measure(edit self, name: Str) -> Weight? {
   claim @state.differs_only_in_wait(old @state, name)
   claim if succeeds and result is none {
-    @state.waits_since(name) is none
+    @state.changed_since(name) is none
   } else {
     identical(@state, old @state)
   }
@@ -612,9 +622,11 @@ fn Watcher.measure(edit self, name: Str) -> Weight? {
 fn Watcher.parcel_for(edit self, name: Str, file: io.File) -> Parcel? {
   claim @state.differs_only_in_wait(old @state, name)
   claim if not (succeeds and result is none) { identical(@state, old @state) }
-  claim if succeeds and result is none { @state.waits_since(name) is none }
+  claim if succeeds and result is none { @state.changed_since(name) is none }
   claim if succeeds and result is some(made) {
-    made.name == name and (made.follows is none or made.follows == @state.record_of(name)?.contents)
+    made.name == name
+      and made.piece is none
+      and (made.follows is none or made.follows == @state.record_of(name)?.contents)
   }
 
   // The parcel comes from a reading of this file, whose start is as long as what was released.

@@ -37,6 +37,15 @@ fn Watcher.abandon(edit self, name: Str) {
 
 // Stages a piece of the first of these files that it can, and passes over those before it.
 fn Watcher.pack_cut(edit self, files: [Candidate], terms: Terms) -> List<Packed> {
+  claim @state.account == old @state.account and @state.next_number == old @state.next_number
+  claim if succeeds { @state.can_release_all(result) and result.size <= 1 }
+  claim if succeeds {
+    every packed in result {
+      files.any(file => file.name == packed.parcel.name)
+        and contents.pack(parcel: packed.parcel) returned _
+    }
+  }
+
   for file in files {
     @reasons[file.name] = :decided(:send)
     @check_worth_finishing(file.name, terms)
@@ -62,6 +71,10 @@ fn Watcher.cut_piece(edit self, file: Candidate, terms: Terms) -> Parcel? {
 
 // Copies the file into the depot, and returns its first piece.
 fn Watcher.take_copy(edit self, file: Candidate, terms: Terms) -> Parcel? {
+  claim if succeeds and result is some(piece) {
+    Depot.save_copy(contents: piece.contents) returned _
+  }
+
   name = file.name
   source = office.open(@config, name) catch e {
     @hold(name, e)
@@ -103,6 +116,15 @@ fn Watcher.take_copy(edit self, file: Candidate, terms: Terms) -> Parcel? {
 
 // Stages a piece from the depot's copy, all of which is checked as that's done.
 fn Watcher.pack_piece(edit self, piece: Parcel, number: Int) -> Packing {
+  claim identical(@state, old @state)
+  claim if succeeds and result is :staged(packed) {
+    packed.number == number
+      and packed.parcel == piece
+      and @state.waits_since(piece.name) == packed.waiting_since
+      and Depot.stage(number: number) returned _
+      and contents.pack(parcel: piece) returned _
+  }
+
   name = piece.name
   source = @depot.open_copy(piece.contents) catch e { return @pass_over_copy(name, e) }
   @depot.stage(number, add => { _ = contents.pack(source, piece, add) }) catch e {

@@ -17,7 +17,7 @@ spec fn Watcher.describes(self, file: Candidate) -> Bool {
 }
 
 spec fn Watcher.is_in_trouble(self, name: Str) -> Bool {
-  @reasons.get(name) is some(:unreadable(_) | :changed_while_copied)
+  @reasons.get(name) is some(:unreadable(_) | :changed_while_copied) or @passed_over.has(name)
 }
 
 // True if `files` has every overdue file that could be read.
