@@ -416,17 +416,21 @@ test "a second watcher is refused" with scenarios {
 // The sender and the far end. It keeps its own count of the bytes that it finds in each period.
 data Link { far_end: FarEnd = FarEnd {}, bytes_by_period: Map<Moment, Int> = Map() }
 
-// Empties the outbox, and returns its parcels. Call it before the period ends.
-fn Link.take_parcels(edit self) -> List<List<u8>> {
+fn Link.receive(edit self, parcels: [List<u8>]) {
   period = period_at(station_time())
   edit total = @bytes_by_period.get_or_insert(period.start, 0)
-  parcels = collect()
   for sent in parcels {
     _ = @far_end.receive(sent)
     total += sent.size
   }
 
   expect total <= period.allowance
+}
+
+// Empties the outbox, and returns its parcels. Call it before the period ends.
+fn Link.take_parcels(edit self) -> List<List<u8>> {
+  parcels = collect()
+  @receive(parcels)
   parcels
 }
 
@@ -1651,6 +1655,40 @@ test "over three nights, parcels and pieces go just as a slow model says" (drawn
 
 type Operation = Int where 1 <= it <= 250
 
+// The sender takes what it can just before the cut, which may undo those moves. Returns false if
+// the run ended first.
+fn Link.run_until_power_cut(edit self, operation: Int) -> Bool {
+  (_, taken) = sim.pause_at_file_operation(
+    operation,
+    1m,
+    () => run_command(once),
+    _ => {
+      parcels = collect()
+      scenarios.power_loss()
+      parcels
+    },
+  )
+
+  @receive(taken else [])
+  taken is not none
+}
+
+test "a piece that was sent just before a power cut is repeated, or else isn't relied on"
+    with scenarios {
+  set_time_limit(120s)
+  with_ending_split(each(0, 1, 2), link => {
+    operation = each(1..=250)
+    was_cut = link.run_until_power_cut(operation)
+    if operation == 250 { expect not was_cut }
+    link.send()
+    latest = footage(each(12_100, 300))
+    write_file("office/film.mp4", latest)
+    look_once()
+    link.send()
+    link.finish_film([footage(300), footage(12_000), latest])
+  })
+}
+
 type FilmStep =
   | resize(Hundreds)
   | replace(Hundreds)
@@ -1681,21 +1719,7 @@ test "through any edits, power cuts and changes of setting, the far end only has
           splits = not splits
         }
         :run => look_once()
-        :run_until_power_cut(operation) => {
-          // The sender takes what it can just before the cut, which may undo those moves.
-          (_, taken) = sim.pause_at_file_operation(
-            operation,
-            1m,
-            () => run_command(once),
-            _ => {
-              parcels = collect()
-              scenarios.power_loss()
-              parcels
-            },
-          )
-
-          for sent in taken else [] { _ = link.far_end.receive(sent) }
-        }
+        :run_until_power_cut(operation) => _ = link.run_until_power_cut(operation)
       }
 
       link.send()
