@@ -49,6 +49,7 @@ None.
 - A file that can't be read is tried again when it changes, and every ten minutes. One that's
   overdue, or at night can't wait until the next, is also tried before any file that can wait goes.
 - A file that can wait doesn't go if it has changed since it settled, or grown since it was weighed.
+  Growth alone doesn't stop a split file's first piece, which costs no more for it.
 - Changes are noticed in about a second, or up to half a minute after heavy work. Those that inotify
   misses are found within ten minutes, if the file's size or times have changed.
 - Which files are overdue is judged as a release is planned, from the changes noticed by then.
