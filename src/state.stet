@@ -353,6 +353,7 @@ pub fn State.trust_clock(edit self, now: Moment, period: Period) {
 
 // Notes that a file turned out to hold just what was already released.
 pub fn State.see_unchanged(edit self, name: Str) {
+  proved require @split_of(name) is none  // Its pieces are about to change what was released.
   claim @differs_only_in_wait(old self, name) and @changed_since(name) is none
 
   @files[name].waiting_since = none

@@ -259,7 +259,10 @@ fn Watcher.release(edit self) {
 
   // A piece is only cut if the plan allows it, given all the files that are ready.
   claim before Watcher.pack_cut(_, cuts, terms) {
-    last Watcher.ready_files returned files and cuts == plan.cuts(files, terms)
+    last Watcher.terms returned latest
+      and terms == latest
+      and last Watcher.ready_files returned files
+      and cuts == plan.cuts(files, terms)
   }
 
   if @hold_for_clock(Clock.now()) { return }
@@ -567,6 +570,7 @@ fn Watcher.ready_files(edit self, terms: Terms) -> List<Candidate> {
 
 // Returns none if the file has nothing new after all, or can't be read.
 fn Watcher.cost_of(edit self, name: Str) -> Weight? {
+  proved require @state.split_of(name) is none
   claim @state.differs_only_in_wait(old @state, name)
   claim if succeeds and result is not none { identical(@state, old @state) }
   claim if succeeds and result is none {
@@ -588,6 +592,7 @@ fn Watcher.cost_of(edit self, name: Str) -> Weight? {
 }
 
 fn Watcher.measure(edit self, name: Str) -> Weight? {
+  proved require @state.split_of(name) is none
   claim @state.differs_only_in_wait(old @state, name)
   claim if succeeds and result is none {
     @state.changed_since(name) is none
@@ -620,6 +625,7 @@ fn Watcher.measure(edit self, name: Str) -> Weight? {
 
 // Reads the file. If it holds just what was released, it stops waiting and this returns none.
 fn Watcher.parcel_for(edit self, name: Str, file: io.File) -> Parcel? {
+  proved require @state.split_of(name) is none
   claim @state.differs_only_in_wait(old @state, name)
   claim if not (succeeds and result is none) { identical(@state, old @state) }
   claim if succeeds and result is none { @state.changed_since(name) is none }
@@ -667,6 +673,7 @@ fn Watcher.pack(edit self, name: Str, number: Int, most: Size, is_settled: Bool)
   claim if succeeds and result is :staged(packed) {
     packed.number == number
       and packed.parcel.name == name
+      and packed.parcel.is_last()
       and packed.parcel.cost() <= most
       and @state.can_release(packed)
       and identical(@state, old @state)

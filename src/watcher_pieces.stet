@@ -71,6 +71,7 @@ fn Watcher.cut_piece(edit self, file: Candidate, terms: Terms) -> Parcel? {
 
 // Copies the file into the depot, and returns its first piece.
 fn Watcher.take_copy(edit self, file: Candidate, terms: Terms) -> Parcel? {
+  proved require @state.split_of(file.name) is none
   claim if succeeds and result is some(piece) {
     Depot.save_copy(contents: piece.contents) returned _
   }
