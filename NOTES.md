@@ -1,7 +1,10 @@
 # Notes
 
 ## Open questions about the spec
-None.
+- Should an ending or a piece remove the earlier parcels that it relies on? The ticket for `newest_only`
+  says that any parcel removes its file's earlier ones, but the far end could then never make the file,
+  against rules 2, 5 and 11. So those stay, and a growing log keeps all its endings. Sending the file
+  whole instead would change its cost, which the ticket rules out.
 
 ## Rules that must always hold
 1. We never release more bytes in a period than its allowance, even across restarts.
@@ -21,6 +24,9 @@ None.
     or crashes come between.
 12. An ending never relies on bytes that the far end has only in an unfinished or abandoned set of pieces.
 13. A cut piece never goes ahead of a settled file that fits and can't wait until the next night.
+14. No parcel is removed until its file's new parcel is safely in the outbox, even if the power fails.
+15. A release never removes the file's newest parcel, another file's parcel, or anything that isn't a parcel.
+16. No removal leaves a parcel in the outbox without one that it relies on, even if it fails or is cut short.
 
 ## Other rules
 - The overnight period has an allowance of its own. Nothing that's unused carries over.
@@ -87,3 +93,12 @@ None.
 - What remains of a started file may be less than `smallest_piece`. If it fits, it's never cut, even while
   it waits for the night's last half hour.
 - A change that waited behind a file's pieces is weighed as soon as the last has gone, in the same run.
+- With `newest_only`, the version before a file's pieces stays until the last piece is in the outbox. They
+  may yet be abandoned, and a later ending would then follow that version.
+- A file's stale parcels are removed newest first, after all of the round's releases. If one can't be, those
+  before it stay too, back to the whole version that it builds on. Each has its own `Problem:` line.
+- A parcel that can't be read might rely on any before it. So it stays, and they do, and that's a problem
+  in the ledger.
+- Only a regular file with a ten-digit parcel's name, a header and just the bytes that that gives is
+  taken for a parcel. Anything else in the outbox is left alone, and nothing is said.
+- The run that finishes a batch after a crash or a locked outbox also removes what that batch made stale.
