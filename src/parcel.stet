@@ -127,6 +127,40 @@ pub fn Parcel.header(self) -> Text {
   "{json.encode(header)}\n"
 }
 
+// Returns the parcel that has this header and this many bytes after it, or none if there isn't one.
+pub fn from_header(header: Str, body_size: Size) -> Parcel? {
+  claim if result is some(found) {
+    found.header() == header and found.end() - found.from() == body_size
+  }
+
+  said = try json.try_decode<Header>(header)
+  contents = try read_fingerprint(said.size, said.sha256)
+  var follows: Fingerprint? = none, piece: Piece? = none
+  if said.from is some(size) { follows = try read_fingerprint(size, try said.from_sha256) }
+
+  from = follows?.size else 0
+  at = said.at else from
+  if not (from <= at <= contents.size - body_size) { return none }
+  if said.at is not none { piece = Piece { at, end: at + body_size } }
+
+  found = Parcel { name: said.file, contents, follows, piece }
+  if found.header() == header and found.end() == at + body_size { found } else { none }
+}
+
+fn read_fingerprint(size: Int, hex: Str) -> Fingerprint? {
+  digest = try codec.from_hex(hex)
+  if digest.size != 32 { return none }
+  var fingerprint = Fingerprint { size: try Size.of(size), sha256: [0; 32] }
+  fingerprint.sha256.copy_from(digest)
+  fingerprint
+}
+
+// No parcel of this file has a longer header.
+pub fn longest_header(name: Str) -> Size {
+  largest = Fingerprint { size: 1 << 56, sha256: [0; 32] }
+  Parcel { name, contents: largest, follows: largest }.cut(0).header().size
+}
+
 // The header crosses the link too, so it counts against the allowance.
 pub fn Parcel.cost(self) -> Int { @header().size + @end() - @from() }
 
