@@ -83,6 +83,13 @@ pub fn Parcel.end(self) -> Size {
   @piece?.end else @contents.size
 }
 
+// Returns true if the far end starts a new draft on getting this parcel.
+pub fn Parcel.is_first(self) -> Bool {
+  claim result == (@piece is none or @piece?.at == (@follows?.size else 0))
+
+  @from() == (@follows?.size else 0)
+}
+
 // Returns true if the far end replaces its file on getting this parcel.
 pub fn Parcel.is_last(self) -> Bool {
   claim result == (@piece is none or @piece?.end == @contents.size)
