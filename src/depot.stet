@@ -7,12 +7,15 @@
 //    happened is that it's gone from staging/.
 //
 // staging/ also has a copy of each file that's going in pieces, which is saved before step 1.
+part depot_pruning
+
 import codec
 import file_details
 import io
 import system
 import unix
-import ./parcel { Fingerprint }
+import ./parcel { Fingerprint, Parcel }
+import ./stale { Chain, Queued }
 import ./state { Batch, Packed, State }
 import ./state_file
 

@@ -198,3 +198,66 @@ type Number = Int where 0 <= it < 10_000_000_000
 test "parcels' names sort as their numbers do" (first: Number, second: Number) {
   expect (parcel_name(first) < parcel_name(second)) == (first < second)
 }
+
+// Puts a parcel in the outbox. It's an ending if it `follows` something.
+fn queue(number: Int, name: Str, body: Str, follows: Str? = none) {
+  contents = fingerprint(((follows else "").bytes) + body)
+  made = Parcel { name, contents, follows: follows.map(earlier => fingerprint(earlier)) }
+  io.make_folders("depot/outbox")
+  io.save("depot/outbox/{parcel_name(number)}", made.header() + body)
+}
+
+fn prune_after(newest: [(Int, Text)]) -> Pruning { Depot.open("depot").prune(Map.of_pairs(newest)) }
+
+fn queued_numbers() -> List<Int> { io.list_names("depot/outbox").filter_map(parcel_number) }
+
+test "only a file whose new parcel is in the outbox loses its older ones" {
+  for at, name in ["a", "b", "c", "a", "b", "c", "a", "a"] { queue(at + 1, name, "{at}") }
+  pruning = prune_after([(7, "a"), (9, "b")])
+  expect pruning.removed.map(queued => queued.number) == [1, 4] and pruning.problems.is_empty()
+  expect queued_numbers() == [2, 3, 5, 6, 7, 8]
+}
+
+test "what isn't a parcel is left alone, even if it has a parcel's name or bytes" {
+  for number in [6, 7] { queue(number, "a", "one") }
+  real = io.read("depot/outbox/0000000006.parcel")
+  for name in ["1.parcel", "0000000001.parcel.sending"] { io.save("depot/outbox/{name}", real) }
+  io.save("depot/outbox/0000000001.parcel", "a note\n")
+  io.save("depot/outbox/0000000002.parcel", "")
+  io.save("depot/outbox/0000000003.parcel", real + real)
+  io.make_folders("depot/outbox/0000000004.parcel")
+  file_details.make_symlink("0000000007.parcel", "depot/outbox/0000000005.parcel")
+  before = names_in("outbox")
+  expect prune_after([(7, "a")]).problems.is_empty()
+  expect names_in("outbox") == before.replace("0000000006.parcel ", "")
+}
+
+test "nothing is said of a parcel that the sender takes just before its removal" {
+  for number in [1, 2] { queue(number, "a", "{number}") }
+  FileControl.remove_in.answer_next(:failed(:missing))
+  expect prune_after([(2, "a")]) == Pruning {}
+}
+
+test "an ending that can't be removed or read keeps what it follows, and both are named" {
+  queue(1, "a", "one")
+  queue(2, "a", " two", follows: "one")
+  for at, name in ["b", "a", "b"] { queue(at + 3, name, "{at}") }
+  if each(true, false) {
+    FileControl.remove_in.answer_next(:failed(:denied))
+  } else {
+    file_details.chmod("depot/outbox/0000000002.parcel", 0)
+  }
+
+  problems = prune_after([(4, "a"), (5, "b")]).problems
+  expect problems.map(problem => problem[..17]).sorted() == [parcel_name(1), parcel_name(2)]
+  expect queued_numbers() == [1, 2, 4, 5]
+}
+
+test "nothing is removed if the outbox can't be synced" {
+  for number in [1, 2] { queue(number, "a", "{number}") }
+  depot = Depot.open("depot")
+  Fs.failing_syncs = 1
+  pruning = depot.prune(Map.of_pairs([(2, "a")]))
+  expect pruning.problems.any(problem => problem.contains(parcel_name(1)))
+  expect queued_numbers() == [1, 2]
+}

@@ -1,0 +1,133 @@
+// Removing stale parcels from the outbox, while the sender may be taking them.
+//
+// The state doesn't say which file a parcel is of, so that's read from its header.
+part of depot
+
+// What was removed, in order of number, and what the ledger has to say about the rest.
+pub data Pruning { removed: List<Queued> = [], problems: List<Text> = [] }
+
+// Removes the parcels that the new ones have made stale. `new_parcels` has the file of each by its
+// number, and any that isn't in the outbox is passed over.
+pub fn Depot.prune(self, new_parcels: Map<Int, Text>) -> Pruning {
+  var pruning = Pruning {}
+  if new_parcels.is_empty() { return pruning }
+  {
+    outbox = @folder.subfolder("outbox")
+    found = survey(outbox, Set.of(new_parcels.values()))
+    for number, why in found.unreadable {
+      pruning.problems.push("{parcel_name(number)} in the outbox can't be read: {why}")
+    }
+
+    pruning.remove_chains(outbox, found.stale_chains(new_parcels), found.unreadable.keys().max())
+  } catch e {
+    // The sender may remove an outbox that it has emptied.
+    if e.reason is not :missing {
+      pruning.problems.push("older parcels may be left in the outbox: {e.unquoted()}")
+    }
+  }
+
+  pruning.removed.sort_by_int(queued => queued.number)
+  pruning
+}
+
+// Some files' parcels in the outbox, oldest first, and the reason for each that couldn't be read.
+data Survey { by_file: Map<Text, List<Queued>> = Map(), unreadable: Map<Int, Text> = Map() }
+
+fn survey(outbox: io.Folder, files: Set<Text>) -> Survey {
+  var found = Survey {}
+  header_limit = files.map(name => parcel.longest_header(name)).max() else return found
+  for name in outbox.list_names() {
+    number = parcel_number(name) else continue
+    if name != parcel_name(number) { continue }
+    made = read_parcel(outbox, name, header_limit) catch e {
+      if e.reason is not :missing | :is_folder | :not_file | :link {
+        found.unreadable[number] = "{e.reason}"
+      }
+
+      continue
+    }
+
+    if made is some(sound) and files.has(sound.name) {
+      found.by_file.get_or_insert(sound.name, []).push(Queued { number, parcel: sound })
+    }
+  }
+
+  found
+}
+
+// Returns none unless the file is a parcel, whose header is no longer than the limit.
+fn read_parcel(outbox: io.Folder, name: Str, header_limit: Size) -> Parcel? {
+  file = outbox.open(name)
+  size = file.size()
+  start = try file.read_exact(0, min(size, header_limit))
+  header_size = (try start.find('\n')) + 1
+  parcel.from_header(try start[..header_size].utf8(), size - header_size)
+}
+
+fn Survey.stale_chains(self, new_parcels: Map<Int, Text>) -> List<Chain> {
+  var chains = List<Chain>()
+  for _, parcels in @by_file {
+    newest = parcels.find_last_where(queued => new_parcels.has(queued.number)) else continue
+    chains.append(stale.chains(parcels[..newest + 1]))
+  }
+
+  chains
+}
+
+// Each pass takes one parcel from the end of every chain. The syncs between them mean that not even
+// a power cut can leave a parcel without one that it relies on.
+fn Pruning.remove_chains(
+  edit self,
+  outbox: io.Folder,
+  take chains: List<Chain>,
+  last_unreadable: Int?,
+) {
+  if chains.is_empty() { return }
+  loop {
+    outbox.sync() catch e {
+      for chain in chains { @leave(chain, "the outbox can't be synced") }
+      fail e
+    }
+
+    if chains.is_empty() { return }
+    var rests = List<Chain>()
+    for chain in take chains {
+      var rest = chain
+      queued = rest.pop() else panic("no chain is empty")
+      if not @remove(outbox, queued, last_unreadable) {
+        @leave(rest, "{parcel_name(queued.number)} may rely on it")
+      } else if not rest.is_empty() {
+        rests.push(rest)
+      }
+    }
+
+    chains = rests
+  }
+}
+
+// Returns true if the parcel is gone.
+fn Pruning.remove(edit self, outbox: io.Folder, queued: Queued, last_unreadable: Int?) -> Bool {
+  if last_unreadable is some(later) and queued.number < later {
+    @leave([queued], "{parcel_name(later)} may rely on it")
+    return false
+  }
+
+  // `Folder.remove` wouldn't say if the sender had been first.
+  match FileControl.remove_in(outbox.handle, parcel_name(queued.number)) {
+    :done => @removed.push(queued)
+    :failed(:missing) => {}
+    :failed(reason) => {
+      @leave([queued], "{reason}")
+      return false
+    }
+  }
+
+  true
+}
+
+fn Pruning.leave(edit self, parcels: [Queued], why: Str) {
+  for queued in parcels {
+    (name, file) = (parcel_name(queued.number), queued.parcel.name)
+    @problems.push("{name}, an older parcel of {file}, can't be removed: {why}")
+  }
+}
