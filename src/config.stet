@@ -59,6 +59,7 @@ pub data Written {
   rules: List<WrittenRule> = [],
   ignore: List<IgnorePattern> = [],
   smallest_piece: ByteCount?,
+  newest_only: Bool = false,
 }
   where night_starts != night_ends, "the night can't start and end at the same time",
     if smallest_piece is some(piece) { 1 <= piece.bytes <= night_allowance.bytes / 2 },
@@ -77,6 +78,7 @@ pub type Config {
   pub readonly folders: Folders,
   pub readonly tariff: Tariff,
   pub readonly smallest_piece: Size?,  // Without it, no file is split.
+  pub readonly newest_only: Bool,
   usual: Priority,
   rules: List<Rule>,
   ignored: glob.Gitignore,
@@ -95,6 +97,7 @@ pub fn Config.new(written: Written, local: Zone) -> Config {
       zone: local,
     },
     smallest_piece: written.smallest_piece?.bytes,
+    newest_only: written.newest_only,
     usual,
     rules: written.rules.map(rule => Rule {
       files: glob.parse_gitignore(rule.files),

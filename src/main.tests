@@ -1732,3 +1732,157 @@ test "through any edits, power cuts and changes of setting, the far end only has
     link.finish_film(versions)
   })
 }
+
+const newest_only = `"newest_only": true,`
+
+// Here every file is overdue at once, and only its newest parcel is kept.
+fn at_pruning_station(scene: fn()) {
+  at_prompt_station(() => {
+    change_config("7d", "0s")
+    change_config(`"rules"`, newest_only + `"rules"`)
+    scene()
+  })
+}
+
+// Saves wholly new bytes at this time in March, runs once, and returns what that logs.
+fn save_at(day: Int, clock_time: Str, name: Str, size: Size = 100) -> Text {
+  wait_until(march(day, clock_time))
+  write_footage(name, size, seed: march(day, clock_time).seconds())
+  result = run_command(once)
+  expect result.exit_code == 0
+  result.stderr
+}
+
+// Returns the numbers of the parcels in the outbox, and leaves them there.
+fn queued() -> List<Int> {
+  paths = scenarios.main_host().edit_disk(disk => disk.files.keys())
+  paths
+    .filter_map(path => path.strip_prefix("depot/outbox/")?.trim_suffix(".parcel").to_int())
+    .sorted()
+}
+
+test "newest_only is either true or false" with scenarios {
+  at_pruning_station(() => {
+    change_config("true", each(`"yes"`, `"true"`, "1", "null", "[]"))
+    result = run_command(once)
+    expect result.exit_code == 2 and result.stderr.contains("newest_only")
+  })
+}
+
+test "after six nights, the outbox has one herd database with the setting, and six without"
+    with scenarios {
+  at_pruning_station(() => {
+    setting = each(newest_only, `"newest_only": false,`, "")
+    change_config(newest_only, setting)
+    for day in 1..=6 { _ = save_at(day, "23:00", "herd.db", 1500) }
+    expect queued() == if setting == newest_only { [6] } else { [1, 2, 3, 4, 5, 6] }
+    var link = Link {}
+    expect link.take_parcels().all(sent => sent.size == 1614)
+    expect link.has("herd.db", footage(1500, seed: march(6, "23:00").seconds()))
+  })
+}
+
+test "a removal is logged, isn't refunded, and leaves another file's parcel" with scenarios {
+  at_pruning_station(() => {
+    _ = save_at(1, "09:00", "herd.db")
+    _ = save_at(1, "10:00", "map.pdf")
+    expect save_at(1, "11:00", "herd.db").lines() == [
+      "released all of office/herd.db as 0000000003.parcel, 213 bytes",
+      "removed 0000000001.parcel, an older parcel of office/herd.db",
+    ]
+
+    expect queued() == [2, 3] and ledger_text().contains("639 B of 1.0 kB released")
+  })
+}
+
+test "a parcel stays while its file's next one waits for room" with scenarios {
+  at_pruning_station(() => {
+    expect save_at(1, "09:00", "herd.db", 500).contains("613 bytes")
+    _ = save_at(1, "10:00", "herd.db", 500)
+    expect queued() == [1] and ledger_says("herd.db", "not enough is left")
+    wait_until(march(1, "23:00"))
+    look_once()
+    expect queued() == [2]
+  })
+}
+
+test "nothing is said of a parcel that the sender has taken" with scenarios {
+  at_pruning_station(() => {
+    _ = save_at(1, "09:00", "herd.db")
+    expect costs() == [213]
+    expect not save_at(1, "10:00", "herd.db").contains("removed") and queued() == [2]
+  })
+}
+
+test "parcels from before the setting was on are removed, but only by their own file's release"
+    with scenarios {
+  at_pruning_station(() => {
+    change_config("true", "false")
+    for hour, name in ["herd.db", "map.pdf", "herd.db", "map.pdf"] {
+      _ = save_at(2, "0{hour}:00", name)
+    }
+
+    change_config("false", "true")
+    wait_until(march(2, "04:00"))
+    look_once()
+    expect queued() == [1, 2, 3, 4]
+    _ = save_at(2, "05:00", "herd.db")
+    expect queued() == [2, 4, 5]
+  })
+}
+
+test "a parcel stays when its file is deleted or ignored, until that's released again"
+    with scenarios {
+  at_pruning_station(() => {
+    _ = save_at(1, "09:00", "herd.db")
+    ignore = `"ignore": ["herd.db"],`
+    if each(true, false) {
+      scenarios.remove_file("office/herd.db")
+    } else {
+      change_config(newest_only, newest_only + ignore)
+    }
+
+    wait_until(march(1, "10:00"))
+    look_once()
+    expect queued() == [1]
+    change_config(ignore, "")
+    _ = save_at(1, "11:00", "herd.db")
+    expect queued() == [2]
+  })
+}
+
+test "a running watcher keeps what an ending follows, until the file goes whole" with scenarios {
+  at_pruning_station(() => while_watching(() => {
+    saves: List<(Str, List<Int>)> = [
+      ("one", [1]),
+      ("one two", [1, 2]),
+      ("one two three", [1, 2, 3]),
+      ("four", [4]),
+    ]
+    for (contents, kept) in saves {
+      save("log", contents)
+      wait(5s)
+      expect queued() == kept and not has_problem("")
+    }
+  }))
+}
+
+test "a film's pieces all stay, and only the last removes the version before" with scenarios {
+  at_pruning_station(() => {
+    change_config(newest_only, newest_only + `"smallest_piece": 500,`)
+    write_footage("film.mp4", 300)
+    look_once()
+    _ = save_at(1, "23:00", "film.mp4", 12_000)
+    expect queued() == [1, 2]
+
+    // If it's cut back, the pieces are abandoned, and it goes as an ending of the first version.
+    is_cut_back = each(false, true)
+    if is_cut_back { write_footage("film.mp4", 400) }
+    wait(24h)
+    look_once()
+    expect queued() == if is_cut_back { [1, 3] } else { [2, 3] }
+    var far_end = FarEnd {}
+    for sent in collect() { _ = far_end.receive(sent) }
+    expect far_end.files["office/film.mp4"] == scenarios.read_file_bytes("office/film.mp4")
+  })
+}

@@ -31,6 +31,8 @@ pub type Watcher {
   unreadable: Map<Text, Text> = Map(),
   // The split files whose piece couldn't be made in this round, which goes on without them.
   passed_over: Set<Text> = Set(),
+  // With `newest_only`, the file of each parcel in this round's batches, by the parcel's number.
+  new_parcels: Map<Int, Text> = Map(),
 }
   // No round gives back anything that was spent, even if it fails.
   claim every method except [trust_clock] { @state.account.keeps_spending_of(old @state.account) }
@@ -80,6 +82,7 @@ pub fn Watcher.run_round(edit self, changes: Changes) -> Outcome? {
     problems.push(e.unquoted())
   }
 
+  problems.append(@prune_outbox())  // Even a release that failed may have delivered some parcels.
   if tasks.is_canceled() { return none }
   if @hold_for_clock(Clock.now()) {
     problems.push(ledger.clock_problem(@state.latest_time(), @config.tariff))
@@ -491,6 +494,9 @@ fn Watcher.check_unchanged(self, name: Str, file: io.File) {
 
 fn Watcher.deliver(edit self) {
   @state.resume_batch(@terms().period)
+  if @config.newest_only and @state.batch is some(batch) {
+    for packed in batch.parcels { @new_parcels[packed.number] = packed.parcel.name }
+  }
 
   // Stopping halfway would waste what has been paid.
   allows_pieces = @config.smallest_piece is not none
@@ -509,6 +515,20 @@ fn Watcher.deliver(edit self) {
       "released {part} of {made.name} as {depot.parcel_name(packed.number)}, {made.cost()} bytes"
     )
   }
+}
+
+// Removes the parcels that this round's have made stale, and returns any problems with that.
+fn Watcher.prune_outbox(edit self) -> List<Text> {
+  if not @config.newest_only { return [] }
+
+  // No later run would finish this.
+  pruning = tasks.uncanceled(forever, () => @depot.prune(@new_parcels))
+  @new_parcels.clear()
+  for queued in pruning.removed {
+    Log.line("removed {depot.parcel_name(queued.number)}, an older parcel of {queued.parcel.name}")
+  }
+
+  pruning.problems
 }
 
 fn Watcher.terms(self) -> Terms {
