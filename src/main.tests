@@ -1867,6 +1867,12 @@ test "a running watcher keeps what an ending follows, until the file goes whole"
   }))
 }
 
+fn far_end_after(parcels: [List<u8>]) -> FarEnd {
+  var far_end = FarEnd {}
+  for sent in parcels { _ = far_end.receive(sent) }
+  far_end
+}
+
 test "a film's pieces all stay, and only the last removes the version before" with scenarios {
   at_pruning_station(() => {
     change_config(newest_only, newest_only + `"smallest_piece": 500,`)
@@ -1881,8 +1887,143 @@ test "a film's pieces all stay, and only the last removes the version before" wi
     wait(24h)
     look_once()
     expect queued() == if is_cut_back { [1, 3] } else { [2, 3] }
-    var far_end = FarEnd {}
-    for sent in collect() { _ = far_end.receive(sent) }
-    expect far_end.files["office/film.mp4"] == scenarios.read_file_bytes("office/film.mp4")
+    expect far_end_after(collect()).files["office/film.mp4"]
+      == scenarios.read_file_bytes("office/film.mp4")
+  })
+}
+
+fn parcel_path(number: Int) -> Text { "depot/outbox/{depot.parcel_name(number)}" }
+
+// Returns the parcels in the outbox, and leaves them there.
+fn queued_parcels() -> List<List<u8>> {
+  queued().map(number => scenarios.read_file_bytes(parcel_path(number)) else panic("it's listed"))
+}
+
+// Plays a sender that only gets through this many parcels.
+fn collect_first(count: Size) -> List<List<u8>> {
+  parcels = queued_parcels()
+  for number in queued().first_items(count) { scenarios.remove_file(parcel_path(number)) }
+  copy parcels.first_items(count)
+}
+
+// The outbox has a log, two endings of it and a map. The log has since been written afresh.
+fn with_stale_log(scene: fn()) {
+  at_pruning_station(() => {
+    for (name, contents) in [("log", "a"), ("log", "ab"), ("log", "abc"), ("map", "roads")] {
+      write_file("office/{name}", contents)
+      look_once()
+    }
+
+    write_file("office/log", "new")
+    scenarios.main_host().run_function(() => io.sync_tree("."))
+    scene()
+  })
+}
+
+// Checks that the outbox gives the far end the map and a log that's no older than it had, and that
+// the log's next release clears up.
+fn check_stale_log_recovers() {
+  files = far_end_after(queued_parcels()).files
+  expect files["office/map"] == "roads" and files["office/log"].utf8_lossy() is "abc" | "new"
+  write_file("office/log", "latest")
+  look_once()
+  expect bodies() == ["roads", "latest"]
+}
+
+test "whatever fails as stale parcels are removed, what's left can be sent" with scenarios {
+  set_time_limit(120s)
+  with_stale_log(() => {
+    simulate(() => { _ = run_command(once) })
+    check_stale_log_recovers()
+  })
+}
+
+test "a power cut at any point loses no version, and leaves no ending without its start"
+    with scenarios {
+  set_time_limit(120s)
+  with_stale_log(() => {
+    operation = each(1..=250)
+    (_, cut) = sim.pause_at_file_operation(
+      operation,
+      1m,
+      () => run_command(once),
+      _ => { scenarios.power_loss() },
+    )
+    if operation == 250 { expect cut is none and queued() == [4, 5] }
+    check_stale_log_recovers()
+  })
+}
+
+test "the sender may take parcels at any point, and only the others are logged as removed"
+    with scenarios {
+  set_time_limit(120s)
+  with_stale_log(() => {
+    (operation, count) = (each(1..=250), each(1, 5))
+    (result, taken) = sim.pause_at_file_operation(
+      operation,
+      1m,
+      () => run_command(once),
+      _ => (queued(), collect_first(count)),
+    )
+
+    if operation == 250 { expect taken is none }
+    (listed, parcels) = taken else ([], [])
+    for number in 1..=5 {
+      is_removed = number <= 3 and not listed.first_items(count).has(number)
+      expect result.stderr.contains("removed {depot.parcel_name(number)}") == is_removed
+    }
+
+    expect result.exit_code == 0 and queued().all(number => number > 3)
+    expect far_end_after(parcels + collect()).files["office/log"] == "new"
+  })
+}
+
+test "a watcher that's stopped during a release still removes what that made stale" with scenarios {
+  set_time_limit(120s)
+  with_stale_log(() => {
+    (process, operation) = (start_command(watch), each(1..=250))
+    (_, stopped) =
+      sim.pause_at_file_operation(operation, 1m, () => wait(5s), _ => { process.signal(:term) })
+    if operation == 250 { expect stopped is none }
+    expect queued() == [1, 2, 3, 4] or queued() == [4, 5]
+  })
+}
+
+// The film is saved at this size, and there's a run that night. Then the sender takes some parcels.
+data PoorNight { hundreds: Hundreds, is_rewritten: Bool, power_cut: Operation?, sent: Few }
+
+type Few = Int where 0 <= it <= 2
+type PoorNights = List<PoorNight> where it.size <= 10
+
+test "over a poor link, through edits and power cuts, the far end can use all that it gets" (
+  nights: PoorNights,
+) with scenarios {
+  set_time_limit(120s)
+  with_ending_split(0, link => {
+    change_config(`"rules"`, newest_only + `"rules"`)
+    var versions: List<List<u8>> = [footage(300)], seed = 0
+    for night in nights {
+      if night.is_rewritten { seed += 1 }
+      versions.push(footage(night.hundreds * 100, seed))
+      write_footage("film.mp4", night.hundreds * 100, seed)
+      scenarios.main_host().run_function(() => io.sync_tree("."))
+      if night.power_cut is some(operation) {
+        _ = sim.pause_at_file_operation(
+          operation,
+          1m,
+          () => run_command(once),
+          _ => { scenarios.power_loss() },
+        )
+      } else {
+        look_once()
+      }
+
+      for sent in collect_first(night.sent) { _ = link.far_end.receive(sent) }
+      expect versions.has(link.far_end.files["office/film.mp4"])
+      wait(24h)
+    }
+
+    for sent in collect() { _ = link.far_end.receive(sent) }
+    link.finish_film(versions + [footage(12_000)])
   })
 }

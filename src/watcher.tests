@@ -9,12 +9,17 @@ with Fs, Disk, FileInfo, FileControl = FakeDisk.new(), Log = FakeLog.new()
 // The day allows 1,000 bytes. A file is overdue at once, unless it's in office/waits/, and then
 // it's ready after five minutes and falls due later that day. Its ending can give its importance.
 // Those in office/tomorrow/ and office/week/ have a day and a week.
-fn impatient_watcher(day_allowance: Int = 1000, splits: Bool = false) -> Watcher {
+fn impatient_watcher(
+  day_allowance: Int = 1000,
+  splits: Bool = false,
+  newest_only: Bool = false,
+) -> Watcher {
   io.save(
     "worth.json",
     `{"folders": {"office": "office"}, "longest_delay": "0s", "day_allowance": `
       + "{day_allowance},"
       + (if splits { `"smallest_piece": 100,` } else { "" })
+      + (if newest_only { `"newest_only": true,` } else { "" })
       + `"night_allowance": 1000, "night_starts": "23:00", "night_ends": "06:00", "rules": [`
       + `{"files": "office/waits/*.high", "longest_delay": "2h", "importance": "high"},`
       + `{"files": "office/waits/*.low", "longest_delay": "2h", "importance": "low"},`
@@ -391,4 +396,46 @@ test "a piece that the outbox refuses is only paid for once, and goes unless spl
   mended.look_everywhere()
   expect outbox().size == (if splits { 1 } else { 0 }) and mended.terms().left == 100
   expect io.list_names("depot/staging").size == outbox().size
+}
+
+// Returns a watcher that has a parcel of a and one of b in the outbox. Both files have changed
+// since.
+fn pruning_watcher() -> Watcher {
+  io.make_folders("office")
+  var watcher = impatient_watcher(newest_only: true)
+  for name in ["a", "b"] { Fs.write_file("office/{name}", "one") }
+  watcher.look_everywhere()
+  for name in ["a", "b"] { Fs.write_file("office/{name}", "second") }
+  watcher
+}
+
+test "a parcel that can't be removed is that round's problem, and goes at its file's next release" {
+  var watcher = pruning_watcher()
+  FileControl.remove_in.answer_next(:failed(:denied))
+  _ = watcher.run_round(Changes { everywhere: true })
+  expect outbox() == ["a", "a", "b"]
+  expect watcher.ledger_page.contains(
+    "Problem: 0000000001.parcel, an older parcel of office/a, can't be removed"
+  )
+
+  Fs.write_file("office/b", "third")
+  watcher.look_everywhere()
+  expect outbox() == ["a", "a", "b"]
+  Fs.write_file("office/a", "third")
+  watcher.look_everywhere()
+  expect outbox() == ["b", "a"]
+}
+
+test "of a batch that the outbox refuses partway, only what got in removes anything" {
+  {
+    var refused = pruning_watcher()
+    io.make_folders("depot/outbox/0000000004.parcel")
+    expect refused.run_round(Changes { everywhere: true })?.problems.size == 1
+    io.remove("depot/outbox/0000000004.parcel")
+    expect outbox() == ["b", "a"]
+  }
+
+  var mended = impatient_watcher(newest_only: true)
+  mended.look_everywhere()
+  expect outbox() == ["a", "b"]
 }
