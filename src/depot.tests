@@ -2,7 +2,7 @@ import codec
 import system { FakeDisk, FileTime }
 import tasks
 import time
-import ./helpers { fingerprint, period_at }
+import ./helpers { FarEnd, fingerprint, period_at }
 import ./parcel { Parcel }
 import ./state { Stamp }
 
@@ -260,4 +260,25 @@ test "nothing is removed if the outbox can't be synced" {
   pruning = depot.prune(Map.of_pairs([(2, "a")]))
   expect pruning.problems.any(problem => problem.contains(parcel_name(1)))
   expect queued_numbers() == [1, 2]
+}
+
+test "whichever changes a power cut undoes, the parcels that are left make the file" {
+  depot = Depot.open("depot")
+  queue(1, "a", "1")
+  queue(2, "a", "2", follows: "1")
+  queue(3, "a", "3", follows: "12")
+  queue(4, "a", "new")
+
+  // The new parcel's move isn't on the disk yet.
+  io.rename("depot/outbox/0000000004.parcel", "depot/new")
+  io.rename("depot/new", "depot/outbox/0000000004.parcel", durable: false)
+  changes = each(0..=8)
+  Disk.power_loss_after = changes
+  _ = depot.prune(Map.of_pairs([(4, "a")]))
+  Disk.restart(each(0..30))
+  if changes == 8 { expect queued_numbers() == [4] }
+
+  var far_end = FarEnd {}
+  for name in io.list_names("depot/outbox") { _ = far_end.receive(io.read("depot/outbox/{name}")) }
+  expect far_end.files["a"].utf8_lossy() is "123" | "new"
 }
