@@ -9,6 +9,18 @@ pub data Pruning { removed: List<Queued> = [], problems: List<Text> = [] }
 // Removes the parcels that the new ones have made stale. `new_parcels` has the file of each by its
 // number, and any that isn't in the outbox is passed over.
 pub fn Depot.prune(self, new_parcels: Map<Int, Text>) -> Pruning {
+  // Only a parcel is removed, and only if a later, new one of its file was found in the outbox.
+  claim before FileControl.remove_in(_, name) {
+    any older: Queued {
+      name == parcel_name(older.number).bytes and has_newer(older, new_parcels)
+    }
+  }
+
+  // All that was found there is on the disk by then.
+  claim before FileControl.remove_in {
+    after survey returned _ { io.Folder.sync returned _ }
+  }
+
   var pruning = Pruning {}
   if new_parcels.is_empty() { return pruning }
   {
@@ -30,16 +42,57 @@ pub fn Depot.prune(self, new_parcels: Map<Int, Text>) -> Pruning {
   pruning
 }
 
+spec fn was_found(queued: Queued) -> Bool {
+  any read_parcel(_, number, _) returned found {
+    number == queued.number and found == queued.parcel
+  }
+}
+
+spec fn has_newer(older: Queued, new_parcels: Map<Int, Text>) -> Bool {
+  was_found(older)
+    and any newer: Queued { was_found(newer) and supersedes(newer, older, new_parcels) }
+}
+
+spec fn supersedes(newer: Queued, older: Queued, new_parcels: Map<Int, Text>) -> Bool {
+  new_parcels.has(newer.number)
+    and newer.number > older.number
+    and newer.parcel.name == older.parcel.name
+}
+
 // Some files' parcels in the outbox, oldest first, and the reason for each that couldn't be read.
 data Survey { by_file: Map<Text, List<Queued>> = Map(), unreadable: Map<Int, Text> = Map() }
 
+spec fn Survey.is_in_order(self) -> Bool {
+  every name, parcels in @by_file {
+    every at, queued in parcels {
+      queued.parcel.name == name
+        and every earlier in 0..at { parcels[earlier].number < queued.number }
+    }
+  }
+}
+
 fn survey(outbox: io.Folder, files: Set<Text>) -> Survey {
+  claim if succeeds { result.is_in_order() }
+  claim if succeeds {
+    every _, parcels in result.by_file {
+      every queued in parcels { was_found(queued) }
+    }
+  }
+
   var found = Survey {}
   header_limit = files.map(name => parcel.longest_header(name)).max() else return found
-  for name in outbox.list_names() {
-    number = parcel_number(name) else continue
-    if name != parcel_name(number) { continue }
-    made = read_parcel(outbox, name, header_limit) catch e {
+
+  // A stray name, such as 1.parcel, may repeat a number.
+  numbers = Set.of(outbox.list_names().filter_map(parcel_number)).keys().sorted()
+  for at, number in numbers {
+    invariant found.is_in_order()
+    invariant every _, parcels in found.by_file {
+      every queued in parcels {
+        was_found(queued) and (at == numbers.size or queued.number < numbers[at])
+      }
+    }
+
+    made = read_parcel(outbox, number, header_limit) catch e {
       if e.reason is not :missing | :is_folder | :not_file | :link {
         found.unreadable[number] = "{e.reason}"
       }
@@ -56,15 +109,26 @@ fn survey(outbox: io.Folder, files: Set<Text>) -> Survey {
 }
 
 // Returns none unless the file is a parcel, whose header is no longer than the limit.
-fn read_parcel(outbox: io.Folder, name: Str, header_limit: Size) -> Parcel? {
-  file = outbox.open(name)
+fn read_parcel(outbox: io.Folder, number: Int, header_limit: Size) -> Parcel? {
+  file = outbox.open(parcel_name(number))
   size = file.size()
   start = try file.read_exact(0, min(size, header_limit))
   header_size = (try start.find('\n')) + 1
   parcel.from_header(try start[..header_size].utf8(), size - header_size)
 }
 
+spec fn Survey.has_newer(self, older: Queued, new_parcels: Map<Int, Text>) -> Bool {
+  @by_file.get(older.parcel.name) is some(parcels)
+    and parcels.has(older)
+    and any newer in parcels { supersedes(newer, older, new_parcels) }
+}
+
 fn Survey.stale_chains(self, new_parcels: Map<Int, Text>) -> List<Chain> {
+  proved require @is_in_order()
+  claim every chain in result {
+    every older in chain { @has_newer(older, new_parcels) }
+  }
+
   var chains = List<Chain>()
   for _, parcels in @by_file {
     newest = parcels.find_last_where(queued => new_parcels.has(queued.number)) else continue
@@ -72,6 +136,14 @@ fn Survey.stale_chains(self, new_parcels: Map<Int, Text>) -> List<Chain> {
   }
 
   chains
+}
+
+spec fn are_all_in(rests: [Chain], chains: [Chain]) -> Bool {
+  every rest in rests {
+    every queued in rest {
+      any chain in chains { chain.has(queued) }
+    }
+  }
 }
 
 // Each pass takes one parcel from the end of every chain. The syncs between them mean that not even
@@ -82,8 +154,16 @@ fn Pruning.remove_chains(
   take chains: List<Chain>,
   last_unreadable: Int?,
 ) {
+  claim before FileControl.remove_in(_, name) {
+    io.Folder.sync returned _ and any chain in old chains {
+      any queued in chain { name == parcel_name(queued.number).bytes }
+    }
+  }
+
   if chains.is_empty() { return }
   loop {
+    invariant are_all_in(chains, old chains)
+
     outbox.sync() catch e {
       for chain in chains { @leave(chain, "the outbox can't be synced") }
       fail e
@@ -92,6 +172,8 @@ fn Pruning.remove_chains(
     if chains.is_empty() { return }
     var rests = List<Chain>()
     for chain in take chains {
+      invariant are_all_in(rests, old chains)
+
       var rest = chain
       queued = rest.pop() else panic("no chain is empty")
       if not @remove(outbox, queued, last_unreadable) {

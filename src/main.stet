@@ -31,6 +31,9 @@ claim never uses State.stall_batch except [Depot.deliver]
 // A paid parcel that was removed from staging/ would count as released.
 claim never uses io.Folder.remove except [Depot.save, Depot.discard_unpaid]
 
+// Parcels are only removed from the outbox if the setting is on.
+claim never uses Depot.prune except [Watcher.prune_outbox]
+
 // The account only starts afresh in a new depot, and is only redated at the operator's word.
 claim never uses State.new except [Depot.load]
 

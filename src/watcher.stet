@@ -519,6 +519,8 @@ fn Watcher.deliver(edit self) {
 
 // Removes the parcels that this round's have made stale, and returns any problems with that.
 fn Watcher.prune_outbox(edit self) -> List<Text> {
+  claim if not @config.newest_only { Depot.prune never called }
+
   if not @config.newest_only { return [] }
 
   // No later run would finish this.
