@@ -60,23 +60,18 @@ spec fn supersedes(newer: Queued, older: Queued, new_parcels: Map<Int, Text>) ->
 }
 
 // Some files' parcels in the outbox, oldest first, and the reason for each that couldn't be read.
-data Survey { by_file: Map<Text, List<Queued>> = Map(), unreadable: Map<Int, Text> = Map() }
+data Survey { parcels: List<Queued> = [], unreadable: Map<Int, Text> = Map() }
 
-spec fn Survey.is_in_order(self) -> Bool {
-  every name, parcels in @by_file {
-    every at, queued in parcels {
-      queued.parcel.name == name
-        and every earlier in 0..at { parcels[earlier].number < queued.number }
-    }
+spec fn are_in_order(parcels: [Queued]) -> Bool {
+  every at, queued in parcels {
+    every earlier in 0..at { parcels[earlier].number < queued.number }
   }
 }
 
 fn survey(outbox: io.Folder, files: Set<Text>) -> Survey {
-  claim if succeeds { result.is_in_order() }
+  claim if succeeds { are_in_order(result.parcels) }
   claim if succeeds {
-    every _, parcels in result.by_file {
-      every queued in parcels { was_found(queued) }
-    }
+    every queued in result.parcels { was_found(queued) }
   }
 
   var found = Survey {}
@@ -85,12 +80,9 @@ fn survey(outbox: io.Folder, files: Set<Text>) -> Survey {
   // A stray name, such as 1.parcel, may repeat a number.
   numbers = Set.of(outbox.list_names().filter_map(parcel_number)).keys().sorted()
   for at, number in numbers {
-    invariant found.is_in_order()
-    invariant every _, parcels in found.by_file {
-      every queued in parcels {
-        was_found(queued) and (at == numbers.size or queued.number < numbers[at])
-      }
-    }
+    invariant are_in_order(found.parcels)
+    invariant every queued in found.parcels { was_found(queued) }
+    invariant every queued in found.parcels { at > 0 and queued.number <= numbers[at - 1] }
 
     made = read_parcel(outbox, number, header_limit) catch e {
       if e.reason is not :missing | :is_folder | :not_file | :link {
@@ -101,7 +93,7 @@ fn survey(outbox: io.Folder, files: Set<Text>) -> Survey {
     }
 
     if made is some(sound) and files.has(sound.name) {
-      found.by_file.get_or_insert(sound.name, []).push(Queued { number, parcel: sound })
+      found.parcels.push(Queued { number, parcel: sound })
     }
   }
 
@@ -118,19 +110,17 @@ fn read_parcel(outbox: io.Folder, number: Int, header_limit: Size) -> Parcel? {
 }
 
 spec fn Survey.has_newer(self, older: Queued, new_parcels: Map<Int, Text>) -> Bool {
-  @by_file.get(older.parcel.name) is some(parcels)
-    and parcels.has(older)
-    and any newer in parcels { supersedes(newer, older, new_parcels) }
+  @parcels.has(older) and any newer in @parcels { supersedes(newer, older, new_parcels) }
 }
 
 fn Survey.stale_chains(self, new_parcels: Map<Int, Text>) -> List<Chain> {
-  proved require @is_in_order()
+  proved require are_in_order(@parcels)
   claim every chain in result {
     every older in chain { @has_newer(older, new_parcels) }
   }
 
   var chains = List<Chain>()
-  for _, parcels in @by_file {
+  for _, parcels in @parcels.group_by(queued => queued.parcel.name) {
     newest = parcels.find_last_where(queued => new_parcels.has(queued.number)) else continue
     chains.append(stale.chains(parcels[..newest + 1]))
   }
