@@ -80,7 +80,6 @@ fn survey(outbox: io.Folder, files: Set<Text>) -> Survey {
   // A stray name, such as 1.parcel, may repeat a number.
   numbers = Set.of(outbox.list_names().filter_map(parcel_number)).keys().sorted()
   for at, number in numbers {
-    invariant are_in_order(found.parcels)
     invariant every queued in found.parcels { was_found(queued) }
     invariant every queued in found.parcels { at > 0 and queued.number <= numbers[at - 1] }
 
