@@ -76,3 +76,81 @@ already settled aren't repeated. The open question in NOTES.md still stands.
    bytes against a day's 1,000. Does the sender keep to the allowance itself?
 6. **With `--once`, an edit through a mapping can be missed.** A mapped file was written, released, written
    again and closed. The next run sent nothing, and said `Nothing is waiting.` Does the herd database write so?
+
+## 2027-01-08, a second review, of 4e0ed12
+The code is as it was for the review above, so its bugs and questions still stand. The numbers here
+carry on from those, and the cases have the same defaults.
+
+### What I tried
+All of it was with the built program. Cases that span days ran under a tracer that gave it the time, and
+for bug 6 the disk's free space. Real power cuts and a really full disk still haven't been tried.
+Besides the cases below, these showed nothing wrong:
+- 1,674 runs in which a read, write, sync, rename, listing or removal failed, once or from then on, as on a
+  full or bad disk. No allowance was exceeded, nothing was left in staging/, and the far end caught up.
+- 96 running watchers, under drawn bursts of writes, links, renames and swaps, into and out of ignored
+  folders. Every file arrived, and nothing went under an ignored name.
+- An overflowing inotify queue, a hard link, a repointed link, and a folder that's late or locked.
+- 1,820 moments around daylight saving in three zones, odd settings, and a log that can't be written.
+- SIGTERM during a watcher's release of up to 150,000 files, and a tree that's 1,500 folders deep.
+- 200,000 waiting files with 100 patterns. A run takes 4 s, and the watcher needs 260 MB.
+
+### Bugs
+**5. Nothing is released for as long as waiting files are being moved, deleted or edited one by one.** Use
+allowances of 200MB and the rule `{"files": "order.txt", "importance": "high"}`, and run:
+
+```sh
+mkdir -p office/photos archive; echo "40 t lick blocks" > office/order.txt
+head -c 100MB /dev/urandom | split -b 5000 -a 4 - office/photos/
+ls office/photos | shuf | head -n 900 | while read f; do mv office/photos/$f archive; sleep 0.2; done &
+time tmp/main --config worth.json --depot depot --once
+```
+
+- *Right:* the order and the untouched photos go in seconds. Without the `mv`, the run takes 4 s. README.md
+  says that overdue files go first if they fit, and the order is overdue, fits and is never touched.
+- *Seen:* the outbox stays empty for 187 s, until the moving has stopped.
+- *In a running watcher:* 3,000 photos of 50 kB, with a day's delay, waited for the night. As it began, a job
+  added a tag to ten of them a second, for three minutes. An order with no delay was saved a second into
+  the night, and went after 205 s, against 6 s without the job. README.md says that a file that's being
+  edited holds up nothing. Meanwhile the watcher used a whole core and wrote 32 GB, for 150 MB of photos.
+  After 175 s its ledger still said `Daytime`, and didn't list the order.
+
+**6. A deleted file's copy can fill the depot's disk for good.** Use allowances of 1MB and 10MB, a
+`smallest_piece` of 500kB, and a depot on a disk of its own with 65 MB free. A 50 MB film.mp4 has its first
+piece at 23:00, and the sender takes that. Other data then leaves the disk with 2 MB free. Delete the film,
+save a 3 MB herd.db at 09:00, and run at 10:00, 23:00 and 05:30 for a week.
+- *Right:* the film is abandoned by the next night, which frees 50 MB, and herd.db goes. The ticket for pieces
+  says that the depot keeps a copy only while it's needed. That's what happens if herd.db is saved a day later.
+- *Seen:* nothing goes in seven nights. herd.db waits as `the depot's disk has no room for its parcel`, and
+  the deleted film as `going in pieces, 9.0 MB of 50.0 MB released`, with its copy still in staging/.
+  NOTES.md allows each wait alone, but here each file waits for the other. There's a `Problem:` line about
+  the disk, but README.md says to leave staging/ alone.
+
+### For the owner to decide
+Each of these follows from README.md or NOTES.md, and I saw each happen.
+
+7. **A large log that grows steadily misses the night.** With allowances of 20MB and 200MB, a 130 MB log had
+   30 MB to send, due the next day, and gained a line ten times a second. A watcher that ran for the night's
+   last three minutes sent nothing, saying `it changed while it was being copied`. The ending is too large for
+   the day. A 1.7 GB log did the same at a line a second. Should growth alone stop an ending?
+8. **A file just under the night's allowance may never go, though a larger one does.** With `smallest_piece`
+   500, a 1,500-byte herd.db was overdue each evening. A 9,000-byte film of low importance was still waiting
+   after 14 nights, each 84% unspent. One of 10,100 bytes arrived in two. Should such a file be split too?
+9. **A file that can't be copied holds up even an overdue file's pieces.** An overdue 10 MB database was
+   rewritten without pause, and an overdue 80 MB film got no piece of a 50MB night. The rules for pieces ask
+   for that, but README.md's limits say that the rest only wait until they're overdue too. Which is meant?
+10. **Without a run in the last half hour, a whole night is lost.** With runs on each hour, a 9,200-byte payroll
+    that was due at 09:00 waited for the last tenth, and held up a map. Nothing went that night, and the payroll
+    was 14 hours late. Should README.md warn those who use `--once`, or switch the computer off?
+11. **An unmounted disk loses a film's pieces, if its mount point stays.** After three nights, 21.5 kB of 40 kB
+    had gone. The watched folder was empty for one run at 23:00, which abandoned the film, and the ledger said
+    `Nothing is waiting.` The film later began again from 0. Should a folder that's suddenly empty be a problem?
+12. **A sender that's another user may be unable to read the parcels.** The depot and a setgid outbox/ were
+    made first with the sender's group, as README.md says. Under `umask 027`, the parcel had mode 640 and the
+    watcher's own group. Should parcels take the outbox's group, or README.md name the umask?
+13. **Changing the hours can cost the day.** After 5.1 kB went at 23:00, `night_ends` was changed to 05:00. At
+    09:00 an order had no room, as `5.1 kB of 1.0 kB released`. Moving `night_starts` to 00:00 at 23:30 instead
+    gave a `Problem:` line that blamed the clock. Should the ledger name the change of hours?
+14. **SIGTERM wastes a paid batch with `--once`,** where a running watcher finishes it. 167 MB of 200MB was
+    charged for 150,000 parcels, of which 42 went. Should `--once` finish its batch too?
+15. **A log that's kept in a watched folder feeds itself.** With `2>> office/worth.log`, a running watcher spent
+    4.9 kB of a day's 5 kB on 18 parcels of its own log, within 25 s. Should it ignore that file?
