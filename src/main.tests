@@ -2027,3 +2027,51 @@ test "over a poor link, through edits and power cuts, the far end can use all th
     link.finish_film(versions + [footage(12_000)])
   })
 }
+
+test "an hourly backup goes each night, whether it's saved in place or deleted and made again"
+    with scenarios {
+  set_time_limit(120s)
+  at_station(() => {
+    change_config("1000", `"20MB"`)
+    change_config("10kB", "200MB")
+    is_deleted = each(true, false)
+    var sent = List<(Moment, Int)>()
+    for hour in 0..120 {
+      for minute in [0, 1, 10, 40] {
+        now = march(1, "09:00") + 1h * hour + 1m * minute
+        wait_until(now)
+        if minute == 0 and is_deleted { scenarios.remove_file("office/backup.zip") }
+        if minute == 1 {
+          write_file("office/backup.zip", List.filled(500_000, u8(hour)))
+        }
+
+        look_once()
+        for cost in costs() { sent.push((now, cost)) }
+      }
+    }
+
+    expect sent == [2, 3, 4, 5, 6].map(day => (march(day, "05:40"), 500_119))
+  })
+}
+
+test "a deleted file keeps its deadline if it's found again within a day, and not if it's later"
+    with scenarios {
+  at_prompt_station(() => {
+    change_config("0s", "2h")
+    var link = Link {}
+    write_footage("a", 2000)
+    expect link.run_at(1, "09:00").is_empty() and ledger_says("a", "Mon 01 Mar 11:00")
+    scenarios.remove_file("office/a")
+    expect link.run_at(1, "10:00").is_empty() and is_all_done()
+
+    (day, clock_time) = each((1, "12:00"), (2, "10:06"))
+    wait_until(march(day, clock_time))
+    write_footage("a", 100, seed: 1)
+    look_once()
+    if day == 1 {
+      expect costs() == [207]
+    } else {
+      expect costs().is_empty() and ledger_says("a", "Tue 02 Mar 12:06")
+    }
+  })
+}
