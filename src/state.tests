@@ -205,3 +205,65 @@ test "a clock that goes back doesn't add to a started file's wait" {
   state.finish_look(noon)
   expect state.waiting()["a"] == noon
 }
+
+type Pause = Int where 0 <= it <= 25
+
+// Nothing here gets the file to the far end.
+type Setback = save | vanish | look_after(hours: Pause) | pay | pay_for_piece | withdraw | abandon
+
+test "until it has gone, a file waits from its first change, unless it's missing for over a day" (
+  setbacks: List<Setback>,
+  was_released: Bool,
+) {
+  var state = edited_at_noon()
+  if was_released {
+    _ = state.release("one")
+    state.close_batch([])
+  }
+
+  var now = noon + 1h, first_change = if was_released { now } else { noon }
+  var missing_since: Moment? = none, payments = 0
+  state.edit_at(now)
+  for setback in setbacks {
+    (is_paid, is_started) = (state.batch is not none, state.splits().has("a"))
+    can_pay = not is_paid and missing_since is none and payments < 4  // That's all the day allows.
+    match setback {
+      :save => {
+        is_late = now - (missing_since.take() else now) > 24h
+        if is_late and not is_paid and not is_started { first_change = now }
+        _ = state.see("a", stamp_at(now), true, now)
+      }
+      :vanish if missing_since is none => {
+        missing_since = now
+        state.see_missing("a")
+      }
+      :look_after(hours) => now += 1h * hours
+      :pay if can_pay and not is_started => _ = state.release("two")
+      :pay_for_piece if can_pay => _ = state.release_piece(4)
+      :withdraw => state.close_batch(copy state.batch?.parcels else [])
+      :abandon if is_started and not is_paid => state.abandon("a")
+      else => {}
+    }
+
+    state.finish_look(now)
+    if state.batch is not none and not is_paid { payments += 1 }
+    is_listed = missing_since is none or state.batch is not none or state.splits().has("a")
+    expect state.waiting().get("a") == if is_listed { some(first_change) } else { none }
+  }
+}
+
+type Minutes = Int where 1 <= it <= 1440
+
+test "a file that's missing before some of its saves ends up as one that was saved in place" (
+  saves: List<(Minutes, Bool)>,
+) {
+  var remade = edited_at_noon(), in_place = edited_at_noon(), now = noon
+  for (minutes, is_deleted) in saves {
+    if is_deleted { remade.see_missing("a") }
+    remade.finish_look(now)
+    now += 1m * minutes
+    remade.edit_at(now)
+    in_place.edit_at(now)
+    expect remade == in_place
+  }
+}
