@@ -27,6 +27,7 @@
 14. No parcel is removed until its file's new parcel is safely in the outbox, even if the power fails.
 15. A release never removes the file's newest parcel, another file's parcel, or anything that isn't a parcel.
 16. No removal leaves a parcel in the outbox without one that it relies on, even if it fails or is cut short.
+17. A waiting file that's found again within 24 hours of being found missing keeps its deadline.
 
 ## Other rules
 - The overnight period has an allowance of its own. Nothing that's unused carries over.
@@ -34,6 +35,8 @@
   its next change.
 - Everything that's in the folders at the first run counts as changed then. An old file that comes
   into view later, as when a folder is added, counts as changed when it's found.
+- A missing file that's back within 24 hours keeps its deadline even if its pieces were abandoned, or its
+  parcel withdrawn, meanwhile. One that was ignored, or whose folder was taken out of the config, doesn't.
 - Only regular files are sent. Links below a watched folder aren't followed.
 - These are ignored unless `ignore` brings them back with a `!`: `*~`, `~$*`, `.~lock.*#`, `.*.sw?`,
   `*.tmp`, `*.part` and `*.crdownload`.

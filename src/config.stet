@@ -127,3 +127,8 @@ pub fn Config.splits(self, cost: Int) -> Bool {
 pub fn Config.ignores(self, name: Str, is_folder: Bool) -> Bool {
   @ignored.ignores(name, is_folder)
 }
+
+// Returns true if a file of this name is in one of the folders, and isn't ignored.
+pub fn Config.watches(self, name: Str) -> Bool {
+  @folders.has(name.cut('/').0) and not @ignores(name, false)
+}

@@ -193,6 +193,23 @@ test "an older state opens, and its last look is the latest time on record" {
   expect state.account.spent(period_at(saved_at)) == 108 and state.waiting().keys() == ["office/b"]
 }
 
+// The program saved this before it kept absences. office/a and a piece of office/film had gone, and
+// both were then deleted.
+const state_without_absences =
+  "d29ydGggc3RhdGUKYM5cRHOcaN30zr429tk4rjvH/0tpjB22lYO/9kE24uSGnVp3fvjFSOFf6RPuHtcFkyaJZAZm"
+    + "SG9mZmljZS9hhcYNChVbqvqyycjg4OCC7YJwo4Iuqfz6WCCHQo/FIoA9MQZee8488D/kdQlmMeXge716D95gxM8l"
+    + "xwIAgp4iaDVAHpSckiaJZAZLb2ZmaWNlL2ZpbG2Fxg0KFVuq+rLJyODghAoVrULtgjmPHpSckiaJZAYZowKCLqn8"
+    + "+lggyByl7aWUfHgmrQRv29wqJahGuDWmw0wjfMizr76exswZuAvg4IKeImg1QB6UnJImiWQGSG9mZmljZS9ihcYN"
+    + "ChVbqvqyyciEBQeyrnfe/PoalkCYYhuAg0BrGw9dVitiG4CDQGsbD11WKwIeKPiSJolkBuDggp4iaDVAHij4kiaJ"
+    + "ZAbgHtcFkyaJZAYDga7LoQKCiLW1HgCQoGaUZAYZhAM="
+
+test "an older state opens with its missing files" {
+  Fs.files["depot/state"] = codec.from_base64(state_without_absences) else panic("it's base64")
+  state = Depot.open("depot").load()
+  expect state.waiting().keys() == ["office/film", "office/b"]
+  expect state.splits()["office/film"].at == 675 and state.files["office/a"].released is not none
+}
+
 type Number = Int where 0 <= it < 10_000_000_000
 
 test "parcels' names sort as their numbers do" (first: Number, second: Number) {

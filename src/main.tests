@@ -2075,3 +2075,27 @@ test "a deleted file keeps its deadline if it's found again within a day, and no
     }
   })
 }
+
+test "a film that's abandoned while it's gone starts again with its old deadline" with scenarios {
+  with_film_started(25_000, link => {
+    scenarios.remove_file("office/film.mp4")
+    expect link.run_at(2, "05:30").is_empty() and is_all_done()
+    write_footage("film.mp4", 25_000)
+    expect link.run_at(2, "12:00").is_empty()
+    expect ledger_says("film.mp4", "Mon 08 Mar 17:00")
+  })
+}
+
+test "a file that the config leaves out for a while is a new change when it's brought back"
+    with scenarios {
+  at_prompt_station(() => {
+    var link = Link {}
+    write_sized("map.pdf", 100)
+    look_once()
+    (before, after) = each((`"rules"`, `"ignore": ["*.pdf"], "rules"`), (`"office":`, `"shed":`))
+    change_config(before, after)
+    expect link.run_at(1, "10:00").is_empty()
+    change_config(after, before)
+    expect link.run_at(1, "11:00").is_empty() and ledger_says("map.pdf", "Mon 08 Mar 11:00")
+  })
+}

@@ -26,13 +26,48 @@ pub fn Split.rest(self, name: Str) -> Parcel {
   Parcel { name, contents: @contents, follows: @follows, piece }
 }
 
+// A file was found missing at `since`. If it's back in time, it has this `waiting_since` again.
+pub data Absence { since: Moment, waiting_since: Moment? }
+
+const longest_absence = 24h
+
 pub data Tracked {
   stamp: Stamp?,  // It's none while the file is missing.
   rhythm: Rhythm,
   waiting_since: Moment?,      // the first change that hasn't been released, or copied for `split`
   released: Released? = none,  // Pieces only count once the last has gone.
   split: Split? = none,
+  absence: Absence? = none,
 } where split?.follows is none or split?.follows == released?.contents
+
+// A missing file only waits if it's back in time.
+fn Tracked.wait_again(edit self, since: Moment) {
+  if @stamp is not none { @waiting_since = since }
+  if edit @absence is some(absence) { absence.waiting_since = since }
+}
+
+fn Tracked.set_clock_back(edit self, now: Moment) {
+  @waiting_since = @waiting_since.map(since => min(since, now))
+  if edit @split is some(split) { split.waiting_since = min(split.waiting_since, now) }
+  if @rhythm.last_edit > now { @rhythm.add_edit(now) }
+  if edit @absence is some(absence) {
+    absence.since = min(absence.since, now)
+    absence.waiting_since = absence.waiting_since.map(since => min(since, now))
+  }
+}
+
+fn Tracked.forget_long_absence(edit self, now: Moment) {
+  if @absence is some(absence) and now - absence.since > longest_absence { @absence = none }
+}
+
+// Returns true if the file is gone, and there's nothing to remember it for.
+fn Tracked.is_forgotten(self) -> Bool {
+  @stamp is none
+    and @waiting_since is none
+    and @released is none
+    and @split is none
+    and @absence is none
+}
 
 pub fn Tracked.timing(self, longest_delay: Duration) -> Timing {
   claim @waiting_since is some(since) and result.deadline == since + longest_delay
@@ -109,6 +144,11 @@ pub type State {
     }
   }
 
+  // A missing file's wait is kept until it's found or a look ends, and those say when it's dropped.
+  claim every method except [see, see_missing, finish_look, abandon, close_batch] {
+    every name: Text { @absence_of(name) == (old self).absence_of(name) }
+  }
+
   // Nothing that happens to the original changes what its pieces are of, or where the next starts.
   claim every method except [open_batch, close_batch, abandon] {
     every name: Text { @place_of(name) == (old self).place_of(name) }
@@ -136,6 +176,22 @@ pub fn State.doubts_clock(self, now: Moment) -> Bool {
   claim result == (@latest_time().micros() - now.micros() > 1h.micros())
 
   @latest_time() - now > 1h
+}
+
+// Returns the time that's believed, if the clock reads `now`.
+pub fn State.believed_time(self, now: Moment) -> Moment {
+  if @doubts_clock(now) { @latest_time() } else { now }
+}
+
+spec fn State.absence_of(self, name: Str) -> Absence? { @files.get(name)?.absence }
+
+// When a missing file would wait from, if it were found again at this time.
+spec fn State.kept_wait(self, name: Str, time: Moment) -> Moment? {
+  if @absence_of(name) is some(absence) and time.micros() - absence.since.micros() <= 24h.micros() {
+    absence.waiting_since
+  } else {
+    none
+  }
 }
 
 pub spec fn State.split_of(self, name: Str) -> Split? { @files.get(name)?.split }
@@ -267,6 +323,8 @@ pub fn State.see(edit self, name: Str, stamp: Stamp, was_reported: Bool, now: Mo
   claim @split_of(name) == (old self).split_of(name)
   claim if (old self).changed_since(name) is some(since) {
     @changed_since(name) == since
+  } else if (old self).kept_wait(name, @believed_time(now)) is some(since) {
+    not result or @changed_since(name) == since
   } else if @changed_since(name) is some(since) {
     if @doubts_clock(now) { since == @latest_time() } else { since <= now }
   }
@@ -282,33 +340,59 @@ pub fn State.see(edit self, name: Str, stamp: Stamp, was_reported: Bool, now: Mo
     min(max(changed, @last_look), now)
   }
 
+  found_at = @believed_time(now)
   edit file = @files.get(name) else {
     @files[name] = Tracked { stamp, rhythm: Rhythm.new(edited_at), waiting_since: edited_at }
     return true
   }
 
   if file.stamp == stamp and not was_reported { return false }
+  file.forget_long_absence(found_at)
+  if file.is_forgotten() { file.rhythm = Rhythm.new(edited_at) }
 
   // A program that only keeps opening and closing a file mustn't stop it from settling.
   if file.stamp != stamp { file.rhythm.add_edit(edited_at) }
   file.stamp = stamp
-  file.waiting_since = file.waiting_since else edited_at
+  file.waiting_since = file.waiting_since else file.absence?.waiting_since else edited_at
+  file.absence = none
   true
 }
 
 // What was released of a missing file is remembered, in case it comes back. So are its pieces.
-pub fn State.see_missing(edit self, name: Str) {
-  claim @stamp_of(name) is none
+// Its wait is set aside too, unless it's only missing because the config leaves it out.
+pub fn State.see_missing(edit self, name: Str, now: Moment, is_watched: Bool = true) {
+  require @files.get(name)?.stamp is not none
+  claim @stamp_of(name) is none and @changed_since(name) is none
+  claim if is_watched {
+    @absence_of(name)
+      == Absence { since: @believed_time(now), waiting_since: (old self).changed_since(name) }
+  }
+
   claim every other: Text {
     other == name or @files.get(other) == (old @files).get(other)
   }
 
-  edit file = @files.get(name) else return
-  if file.released is none and file.split is none {
-    @files.swap_remove(name)
-  } else {
-    (file.stamp, file.waiting_since) = (none, none)
+  since = @believed_time(now)
+  edit file = @files[name]
+  if is_watched {
+    file.absence = Absence { since, waiting_since: file.waiting_since }
   }
+
+  (file.stamp, file.waiting_since) = (none, none)
+}
+
+spec fn is_no_later(since: Moment?, earlier: Moment?) -> Bool {
+  if earlier is some(was) { since is some(new) and new <= was } else { since is none }
+}
+
+// True if the file is as it was, except that a wait may start earlier, or a long absence be over.
+spec fn State.has_only_aged(self, name: Str, earlier: State, now: Moment) -> Bool {
+  @stamp_of(name) == earlier.stamp_of(name)
+    and @record_of(name) == earlier.record_of(name)
+    and @place_of(name) == earlier.place_of(name)
+    and is_no_later(@waits_since(name), earlier.waits_since(name))
+    and is_no_later(@changed_since(name), earlier.changed_since(name))
+    and is_no_later(@kept_wait(name, now), earlier.kept_wait(name, now))
 }
 
 // Ends a look at the files. If the clock has gone back and is believed, no file is left waiting for
@@ -321,18 +405,25 @@ pub fn State.finish_look(edit self, now: Moment) {
     }
   }
 
+  claim every name: Text {
+    if (old self).kept_wait(name, now) is some(since) {
+      @kept_wait(name, now) is some(new) and new <= since
+    }
+  }
+
   claim @latest_time() == max((old self).latest_time(), now)
   claim if @doubts_clock(now) { identical(self, old self) }
 
   if @doubts_clock(now) { return }
-  if now < @last_look {
-    for _, edit file in @files {
-      file.waiting_since = file.waiting_since.map(since => min(since, now))
-      if edit file.split is some(split) { split.waiting_since = min(split.waiting_since, now) }
-      if file.rhythm.last_edit > now { file.rhythm.add_edit(now) }
-    }
+  has_gone_back = now < @last_look
+  for _, edit file in @files {
+    invariant every name: Text { @has_only_aged(name, old self, now) }
+
+    if has_gone_back { file.set_clock_back(now) }
+    file.forget_long_absence(now)
   }
 
+  @files.retain((_, file) => not file.is_forgotten())
   @latest_look = max(@latest_time(), now)
   @last_look = now
 }
@@ -359,22 +450,22 @@ pub fn State.see_unchanged(edit self, name: Str) {
   @files[name].waiting_since = none
 }
 
-// Gives up the rest of a file's pieces. Unless it's missing, it waits with their deadline.
+// Gives up the rest of a file's pieces. It waits with their deadline, or will if it's back in time.
 pub fn State.abandon(edit self, name: Str) {
   require @batch is none
   claim @split_of(name) is none and @stamp_of(name) == (old self).stamp_of(name)
   claim if @stamp_of(name) is not none { @waits_since(name) == (old self).waits_since(name) }
+  claim if (old self).absence_of(name) is some(absence) {
+    @absence_of(name) == Absence { ..absence, waiting_since: (old self).waits_since(name) }
+  }
+
   claim every other: Text {
     other == name or @files.get(other) == (old @files).get(other)
   }
 
   edit file = @files[name]
   split = file.split.take() else panic("only a started file is abandoned")
-  if file.stamp is not none {
-    file.waiting_since = split.waiting_since
-  } else if file.released is none {
-    @files.swap_remove(name)
-  }
+  file.wait_again(split.waiting_since)
 }
 
 pub spec fn is_among(name: Str, parcels: [Packed]) -> Bool {
@@ -464,8 +555,8 @@ pub fn State.resume_batch(edit self, period: Period) {
   if batch.stalled_in.take() == period { batch.paid_in = period }
 }
 
-// True if the parcel's file waits as it did, unless it's missing, and its record only has what the
-// far end holds with or without the parcel. If it's a piece, the next starts where it did.
+// True if the parcel's file waits as it did, or will if it's back in time, and its record only has
+// what the far end holds with or without the parcel. If it's a piece, the next starts where it did.
 spec fn State.has_withdrawn(self, packed: Packed) -> Bool {
   (made, since) = (packed.parcel, min(packed.waiting_since, @last_look))
   @files.get(made.name) is some(file)
@@ -473,7 +564,8 @@ spec fn State.has_withdrawn(self, packed: Packed) -> Bool {
       @place_of(made.name) == (made.contents, made.follows, part.at)
         and @waits_since(made.name) == since
     } else {
-      file.stamp is none or file.waiting_since == since
+      (file.stamp is none or file.waiting_since == since)
+        and (file.absence is none or file.absence?.waiting_since == since)
     })
     and (not made.is_last()
       or (file.released?.contents == made.follows and file.released?.may_have_more != false))
@@ -521,8 +613,8 @@ pub fn State.close_batch(edit self, withdrawn: [Packed]) {
 
     if made.piece is not none {
       file.split = Split.of(made, made.from(), since)
-    } else if file.stamp is not none {
-      file.waiting_since = since
+    } else {
+      file.wait_again(since)
     }
   }
 

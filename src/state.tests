@@ -66,7 +66,7 @@ test "a file that comes into view waits from when it changed or was found, and n
   var state = edited_at_noon()
   if was_here_before { _ = state.release("one") }
   state.close_batch([])
-  state.see_missing("a")
+  state.see_missing("a", noon, is_watched: was_here_before and each(true, false))
   (changed_at, now) = (noon + 1h * changed, noon + 1h * found)
   _ = state.see("a", stamp_at(changed_at), false, now)
   since = state.files["a"].waiting_since
@@ -104,14 +104,16 @@ test "small steps back add up, and put the clock in doubt once they pass an hour
   expect not state.doubts_clock(noon - 1h) and state.doubts_clock(noon - 1h - 1ms)
 }
 
-test "a missing file is forgotten, unless some of it was released" {
+test "a missing file is forgotten after a day, unless some of it was released" {
   var state = edited_at_noon()
-  state.see_missing("a")
+  state.see_missing("a", noon)
+  state.finish_look(noon + 24h + 1ms)
   expect state.files.is_empty()
 
-  state.edit_at(noon)
+  state = edited_at_noon()
   _ = state.release("one")
-  state.see_missing("a")
+  state.see_missing("a", noon)
+  state.finish_look(noon + 24h + 1ms)
   expect state.files["a"].released?.contents == fingerprint("one")
 }
 
@@ -193,9 +195,11 @@ test "a started file that goes missing is kept until it's abandoned" {
   var state = edited_at_noon()
   _ = state.release_piece(4)
   state.close_batch([])
-  state.see_missing("a")
+  state.see_missing("a", noon)
+  state.finish_look(noon + 48h)
   expect state.waiting()["a"] == noon
   state.abandon("a")
+  state.finish_look(noon + 48h)
   expect state.files.is_empty()
 }
 
@@ -235,7 +239,7 @@ test "until it has gone, a file waits from its first change, unless it's missing
       }
       :vanish if missing_since is none => {
         missing_since = now
-        state.see_missing("a")
+        state.see_missing("a", now)
       }
       :look_after(hours) => now += 1h * hours
       :pay if can_pay and not is_started => _ = state.release("two")
@@ -259,11 +263,27 @@ test "a file that's missing before some of its saves ends up as one that was sav
 ) {
   var remade = edited_at_noon(), in_place = edited_at_noon(), now = noon
   for (minutes, is_deleted) in saves {
-    if is_deleted { remade.see_missing("a") }
+    if is_deleted { remade.see_missing("a", now) }
     remade.finish_look(now)
     now += 1m * minutes
     remade.edit_at(now)
     in_place.edit_at(now)
     expect remade == in_place
   }
+}
+
+test "a clock that goes back doesn't add to a missing file's wait" {
+  var state = edited_at_noon()
+  state.see_missing("a", noon)
+  now = state.go_back()
+  state.edit_at(now + 2h)
+  expect state.waiting()["a"] == now
+}
+
+test "a file that's found missing by a clock that's years behind has a day from the time on record" {
+  var state = edited_at_noon()
+  state.see_missing("a", noon - 24h * 3653)
+  (back, since) = each((noon + 24h, noon), (noon + 25h, noon + 25h))
+  state.edit_at(back)
+  expect state.waiting()["a"] == since
 }

@@ -231,7 +231,7 @@ fn Watcher.see(edit self, name: Str, stamp: Stamp?, was_reported: Bool, now: Mom
     if not @state.see(name, found, was_reported, now) { return }
   } else {
     if @state.files.get(name)?.stamp is none { return }
-    @state.see_missing(name)
+    @state.see_missing(name, now, @config.watches(name))
   }
 
   @costs.swap_remove(name)
@@ -776,8 +776,7 @@ fn Watcher.ledger(self, problems: List<Text>) -> Ledger {
   }
 
   // By a clock that's years behind, all that was ever released would seem to be this period's.
-  clock = Clock.now()
-  now = if @state.doubts_clock(clock) { @state.latest_time() } else { clock }
+  now = @state.believed_time(Clock.now())
   period = @config.tariff.period_at(now)
   Ledger { now, period, spent: @state.account.spent(period), problems, waiting }
 }
