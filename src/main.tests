@@ -2099,3 +2099,40 @@ test "a file that the config leaves out for a while is a new change when it's br
     expect link.run_at(1, "11:00").is_empty() and ledger_says("map.pdf", "Mon 08 Mar 11:00")
   })
 }
+
+fn add_folders(folders: [(Str, Str)]) {
+  for (name, path) in folders {
+    change_config(`"office":`, "\"{name}\": \"{path}\", \"office\":")
+  }
+}
+
+fn make_folders(path: Path) {
+  scenarios.main_host().run_function(() => io.make_folders(path))
+}
+
+fn remove_tree(path: Path) {
+  scenarios.main_host().run_function(() => io.remove_tree(path))
+}
+
+test "an unplugged disk is a problem in the ledger, and an order still goes" with scenarios {
+  at_prompt_station(() => {
+    add_folders([("photos", each("media/usb/photos", "/here/media/usb/photos"))])
+    make_folders("media/usb/photos")
+    look_once()
+    remove_tree(if each(true, false) { "media/usb" } else { "media" })
+    write_sized("order.txt", 100)
+    expect run_command(once).exit_code == 1 and costs() == [215] and has_problem("photos")
+  })
+}
+
+test "a watcher starts without a disk, and sends its files once it's plugged in" with scenarios {
+  at_prompt_station(() => {
+    add_folders([("photos", "media/usb/photos")])
+    while_watching(() => {
+      expect has_problem("photos")
+      write_file("media/usb/photos/a.png", footage(50))
+      wait(10m)
+      expect costs().size == 1 and not has_problem("")
+    })
+  })
+}
