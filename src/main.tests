@@ -2136,3 +2136,39 @@ test "a watcher starts without a disk, and sends its files once it's plugged in"
     })
   })
 }
+
+table Spot | path: Str {
+  media    | "media"
+  usb      | "media/usb"
+  photos   | "media/usb/photos"
+  muster   | "media/usb/photos/2027/muster"
+  photos2  | "media/usb/photos2"
+  yards    | "office/yards/north/tally"
+  in_depot | "depot/old/copies"
+}
+
+fn is_below(path: Str, folder: Str) -> Bool { "{path}/".starts_with("{folder}/") }
+
+test "however much of the folders' paths is there, the office's files go unless there's an overlap" (
+  first: Spot,
+  second: Spot,
+) with scenarios {
+  set_time_limit(120s)
+  at_prompt_station(() => {
+    spelled = each(copy second.path, "./{second.path.replace("/", "//")}/")
+    add_folders([("first", first.path), ("second", spelled)])
+    made = each("office", "media", "media/usb", "media/usb/photos")
+    write_file("{made}/scratch.tmp", "ignored")
+    write_sized("order.txt", 100)
+
+    result = run_command(once)
+    places: List<Str> = [first.path, second.path, "office", "depot"]
+    if places.any(path => places.count(folder => is_below(path, folder)) > 1) {
+      expect result.exit_code == 2 and result.stderr.contains("overlap") and costs().is_empty()
+    } else {
+      expect result.exit_code == 1 and costs() == [215]
+      expect has_problem("first") == (first.path != made)
+      expect has_problem("second") == (second.path != made)
+    }
+  })
+}
