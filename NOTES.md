@@ -28,6 +28,7 @@
 15. A release never removes the file's newest parcel, another file's parcel, or anything that isn't a parcel.
 16. No removal leaves a parcel in the outbox without one that it relies on, even if it fails or is cut short.
 17. A waiting file that's found again within 24 hours of being found missing keeps its deadline.
+18. A missing folder never stops the other files from going.
 
 ## Other rules
 - The overnight period has an allowance of its own. Nothing that's unused carries over.
@@ -63,8 +64,8 @@
   misses are found within ten minutes, if the file's size or times have changed.
 - Which files are overdue is judged as a release is planned, from the changes noticed by then.
 - Touching a file, or changing its mode, is learned as an edit, though nothing is sent for it.
-- A missing folder is a problem in the ledger. One whose path can't be followed for any other reason
-  stops the watcher from starting.
+- A missing folder's waiting files stay in the ledger, as ones that can't be read. A folder whose path
+  can't be followed for any other reason stops the watcher from starting.
 - A kill may lose the last ten minutes of learning and of the time on record, and add as much to a
   file's delay.
 - The latest time on record is that of the latest look at the files, so small steps back add up.

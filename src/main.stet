@@ -10,6 +10,7 @@ import ./config { Config, Written }
 import ./daemon
 import ./depot { Depot, Refusal }
 import ./follow { Changes }
+import ./overlap { Overlap }
 import ./state { State }
 import ./watcher { Watcher }
 
@@ -41,37 +42,23 @@ claim before Account.trust_clock(_, _) {
   any cli.read<Options> returned options { options.clock_is_right }
 }
 
-data Overlap { first: Text, second: Text }
-
 fn load_config() -> Config {
   written = settings.load(() => settings.read_json<Written>(cli.given<Options>().config.path()))
   Config.new(written, zone.local(system.time_zone()))
 }
 
-// A file that was in two folders would be paid for twice, and one in the depot over and over.
-fn check_apart(config: Config, depot_path: Path) {
-  for name, path in config.folders {
-    if io.is_within(path, depot_path) or io.is_within(depot_path, path) {
-      fail Overlap { first: name, second: "the depot" }
-    }
-
-    for other_name, other in config.folders {
-      if other_name != name and io.is_within(path, other) {
-        fail Overlap { first: name, second: other_name }
-      }
-    }
-  }
-}
-
-fn start(options: Options) -> Watcher {
+// The Bool is false if an overlap couldn't be ruled out, because of a missing folder.
+fn start(options: Options) -> (Watcher, Bool) {
   config = load_config()
-  check_apart(config, options.depot.path())
-  Watcher.start(config, Depot.open(options.depot.path()))
+  are_apart = overlap.rule_out(config, options.depot.path())
+  (Watcher.start(config, Depot.open(options.depot.path())), are_apart)
 }
 
 fn report(exit_code: u8, message: Str) -> u8 {
   io.report(exit_code, "worth: {system.unquoted_line(message)}")
 }
+
+fn report_overlap(both: Overlap) -> u8 { report(2, "{both.first} and {both.second} overlap") }
 
 fn run_once(edit watcher: Watcher) -> u8 {
   outcome = watcher.run_round(Changes { everywhere: true }) else panic("nothing cancels it")
@@ -79,9 +66,14 @@ fn run_once(edit watcher: Watcher) -> u8 {
   if outcome.problems.is_empty() { 0 } else { 1 }
 }
 
-fn run_until_signal(edit watcher: Watcher) -> u8 {
-  _ = sockets.until_signal([:int, :term, :hup], 10s, () => daemon.run(edit watcher)) catch e {
-    return report(1, e.unquoted())
+fn run_until_signal(edit watcher: Watcher, depot_path: Path, are_apart: Bool) -> u8 {
+  _ = sockets.until_signal([:int, :term, :hup], 10s, () => {
+    daemon.run(edit watcher, depot_path, are_apart)
+  }) catch e {
+    return match e {
+      Overlap(both) => report_overlap(both)
+      io.Error(cause) => report(1, cause.unquoted())
+    }
   }
 
   0
@@ -89,14 +81,18 @@ fn run_until_signal(edit watcher: Watcher) -> u8 {
 
 fn main() -> u8 {
   options = cli.read<Options>("worth") catch e { return cli.report(e) }
-  var watcher = start(options) catch e {
+  var (watcher, are_apart) = start(options) catch e {
     return match e {
-      Overlap(both) => report(2, "{both.first} and {both.second} overlap")
+      Overlap(both) => report_overlap(both)
       Refusal(refusal) => report(2, "can't use {options.depot}: {refusal.message}")
       else => report(2, "{e}")
     }
   }
 
   if options.clock_is_right { watcher.trust_clock() }
-  if options.once { run_once(edit watcher) } else { run_until_signal(edit watcher) }
+  if options.once {
+    run_once(edit watcher)
+  } else {
+    run_until_signal(edit watcher, options.depot.path(), are_apart)
+  }
 }

@@ -2172,3 +2172,54 @@ test "however much of the folders' paths is there, the office's files go unless 
     }
   })
 }
+
+test "a missing folder is refused if a link leads it into another" with scenarios {
+  at_prompt_station(() => {
+    scenarios.main_host().run_function(() => file_details.make_symlink("office", "link"))
+    add_folders([("photos", "link/usb/photos")])
+    result = run_command(once)
+    expect result.exit_code == 2 and result.stderr.contains("overlap")
+  })
+}
+
+test "an overlap that only shows once a disk is back is refused then, before anything goes twice"
+    with scenarios {
+  at_prompt_station(() => {
+    add_folders([("photos", "media/usb/photos"), ("again", "/here/media/usb/photos")])
+    process = start_command(watch)
+    wait(5m)
+    write_file("media/usb/photos/a.png", footage(50))
+    expect process.wait_for_exit(10m) == 2 and costs().is_empty()
+  })
+}
+
+test "a folder whose path is blocked, and not missing, still stops the start" with scenarios {
+  at_prompt_station(() => {
+    add_folders([("photos", "media/usb/photos"), ("tally", "yards/north/tally")])
+    if each(true, false) {
+      make_folders("yards/north/tally")
+      scenarios.main_host().run_function(() => file_details.chmod("yards", 0))
+    } else {
+      write_file("yards", "not a folder")
+    }
+
+    expect run_command(once).exit_code == 2
+  })
+}
+
+test "a payroll stops holding up the map once its disk is unplugged" with scenarios {
+  set_time_limit(120s)
+  at_prompt_station(() => {
+    add_folders([("books", "media/usb/books")])
+    wait_until(march(1, "22:00"))
+    write_file("media/usb/books/pay.xlsx", footage(9200))
+    write_sized("map.pdf", 5000)
+    while_watching(() => {
+      wait_until(march(1, "23:05"))
+      expect ledger_says("map.pdf", "has to go first")
+      scenarios.main_host().run_function(() => io.rename("media/usb", "away"))
+      wait(11m)
+      expect costs() == [5114] and has_problem("books")
+    })
+  })
+}

@@ -195,6 +195,9 @@ fn Watcher.look(edit self, changes: Changes) {
     }
 
     @unreadable = scan.unreadable
+
+    // A file whose folder is missing mustn't keep its room in the plan.
+    @costs.retain((name, _) => scan.files.has(name))
   } else {
     for name in changes.files {
       invariant @has_forgotten_nothing(old @state)
