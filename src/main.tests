@@ -2223,3 +2223,35 @@ test "a payroll stops holding up the map once its disk is unplugged" with scenar
     })
   })
 }
+
+test "at night, an order and the untouched photos go while the others are tagged one by one"
+    with scenarios {
+  set_time_limit(120s)
+  at_station(() => {
+    change_config("1000", `"200MB"`)
+    change_config("10kB", "200MB")
+    change_config(`"now*",`, `"order.txt", "importance": "high",`)
+    wait_until(march(1, "17:00"))
+    var untouched = List.filled_by(200, at => "{at}.jpg"), rng = random.new(1)
+    rng.shuffle(edit untouched)
+    for name in untouched { write_sized(name, 500) }
+    look_once()
+
+    is_watching = each(false, true)
+    wait_until(march(1, "22:58"))
+    if is_watching { _ = start_command(watch) }
+    wait(march(1, "23:00") - station_time() - 500ms)
+    save("order.txt", "40 t lick blocks")
+    wait(500ms)
+    if not is_watching { _ = start_command(once) }
+    for _ in 0..100 {
+      write_sized(untouched.pop() else panic("there are 200"), 503)
+      wait(100ms)
+    }
+
+    var far_end = FarEnd {}
+    sent = collect().map(each => far_end.receive(each))
+    expect sent.first() == "office/order.txt" and untouched.all(name => sent.has("office/{name}"))
+    expect ledger_text().starts_with("Overnight")
+  })
+}
