@@ -439,3 +439,57 @@ test "of a batch that the outbox refuses partway, only what got in removes anyth
   mended.look_everywhere()
   expect outbox() == ["a", "b"]
 }
+
+table Urgency | folder: Str {
+  overdue     | ""
+  tomorrow    | "tomorrow/"
+  week        | "week/"
+}
+
+// Only a file that's due tomorrow loses its turn by being edited, so any other is deleted instead.
+type Fate = untouched | deleted | edited
+
+// A parcel costs 150 bytes for each of these, so the two largest are split.
+type Blocks = Int where 1 <= it <= 8
+
+data Sorted { urgency: Urgency, blocks: Blocks, fate: Fate }
+
+// Releases these files from a new depot, having upset some since they were weighed. Returns each
+// parcel's file and cost, and how many parcels were written.
+fn release_while_sorting(files: [(Text, Sorted)], delay: Duration) -> (List<(Text, Int)>, Int) {
+  io.remove_tree("depot")
+  io.remove_tree("office")
+  io.make_folders("office")
+  _ = tasks.sleep(24h - Duration.from_ms(Clock.now().ms() % 24h.ms()) + 9h)
+  for (name, file) in files { write_costing(name, file.blocks * 150) }
+  var watcher = impatient_watcher(splits: true)
+  watcher.look(Changes { everywhere: true })
+  _ = tasks.sleep(delay)
+  _ = watcher.ready_files(watcher.terms())
+  for (name, file) in files {
+    if file.fate is :edited and file.urgency is :tomorrow {
+      Fs.write_file("office/{name}", "tagged")
+    } else if file.fate is not :untouched {
+      io.Folder.open_to_edit("office").remove(name)
+    }
+  }
+
+  writes_before = Disk.write_at.calls.size
+  watcher.release()
+  written =
+    Disk.write_at.calls[writes_before..].count(call => call.args.data.starts_with(`{"file"`))
+  (names, entries) = (outbox(), io.list("depot/outbox"))
+  (List.filled_by(names.size, at => (names[at], Int(entries[at].stat.size))), written)
+}
+
+test "whichever files drop out of a release, the rest go as they would alone, and are packed once" (
+  drawn: [Sorted; 8],
+) {
+  set_time_limit(120s)
+  delay = each(1h, 14h, 20h + 30m)
+  files = List.filled_by(drawn.size, at => ("{drawn[at].urgency.folder}{at}", drawn[at]))
+  (sent, written) = release_while_sorting(files, delay)
+  expect sent
+    == release_while_sorting(files.filter(((_, file)) => file.fate is :untouched), delay).0
+  expect written == sent.size
+}
