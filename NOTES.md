@@ -54,6 +54,8 @@
 - An overdue file that changes while it's copied is tried again. Its room is kept for it, and only
   other overdue files go meanwhile. A file that can't be read, has shrunk or no longer fits gives up
   the room that it doesn't use, and the other overdue files have the first call on that.
+- A file that drops out of a release gives its room to those after it, and what's already packed still
+  goes. That's one that's gone or can't be read, or is found being edited while it needs tonight but isn't overdue.
 - A parcel waits if it would leave the depot's disk with less than 64 kB, and 1 kB for each file
   that's known. It keeps its room, and if it's overdue, only other overdue files go meanwhile.
 - A file that can't be read is tried again when it changes, and every ten minutes. One that's

@@ -2231,6 +2231,7 @@ test "at night, an order and the untouched photos go while the others are tagged
     change_config("1000", `"200MB"`)
     change_config("10kB", "200MB")
     change_config(`"now*",`, `"order.txt", "importance": "high",`)
+    change_config("[", `[{"files": "*.jpg", "importance": "low"},`)  // Or they'd go by day.
     wait_until(march(1, "17:00"))
     var untouched = List.filled_by(200, at => "{at}.jpg"), rng = random.new(1)
     rng.shuffle(edit untouched)

@@ -51,6 +51,11 @@ pub fn Terms.needs_tonight(self, deadline: Moment) -> Bool {
   @period.is_night and deadline < @next_period.end
 }
 
+// Returns true if only the first of these deadlines has passed, or only the first needs tonight.
+pub fn Terms.is_more_pressing(self, deadline: Moment, other: Moment) -> Bool {
+  deadline <= @now < other or (@needs_tonight(deadline) and not @needs_tonight(other))
+}
+
 // `settles_at` is when the file's burst of edits will probably be over, if it's left alone.
 pub data Timing { waiting_since: Moment, settles_at: Moment, deadline: Moment }
 
@@ -269,12 +274,29 @@ fn rank(file: Candidate, terms: Terms) -> (Int, Int, Moment) {
   (if terms.needs_tonight(file.deadline) { 2 } else { 3 }, weighted_cost, file.deadline)
 }
 
+// True if the file fits, and either can't wait for the next period or leaves this one's reserve.
+// By day it also has to be small for its importance, unless it's too large for the night.
+pub spec fn may_go(file: Candidate, left: Int, terms: Terms) -> Bool {
+  (period, spare) = (terms.period, left - file.cost)
+  spare >= 0
+    and (file.deadline < period.end
+      or if period.is_night {
+        spare >= period.allowance / 10 or terms.is_last_call()
+      } else {
+        file.cost > terms.next_period.allowance
+          or (spare >= period.allowance / 2
+            and file.cost * 100 <= period.allowance * file.importance.daytime_percent)
+      })
+}
+
 pub fn verdict_for(
   file: Candidate,
   left: Size,
   terms: Terms,
   is_behind_urgent: Bool = false,
 ) -> Verdict {
+  claim if result is :send { may_go(file, left, terms) }
+
   period = terms.period
   fits_next_period = file.cost <= terms.next_period.allowance
   if file.cost > left {

@@ -77,6 +77,7 @@ pub fn Watcher.run_round(edit self, changes: Changes) -> Outcome? {
       @blame_outbox()
     }
 
+    @look_for_vanished()
     if @is_save_due(changes) { @save() }
   } catch e {
     problems.push(e.unquoted())
@@ -220,6 +221,18 @@ fn Watcher.look(edit self, changes: Changes) {
   _ = tasks.sleep(longest_tick * 2)
 }
 
+// Keeps a file out of the ledger if it couldn't be read because it has gone since the last look.
+fn Watcher.look_for_vanished(edit self) {
+  var vanished = Set<Text>()
+  for name, reason in @reasons {
+    if reason is not :unreadable(_) { continue }
+    stamp = office.stamp_of(@config, name) catch _ { continue }  // Its reason stands.
+    if stamp is none { vanished.add(name) }
+  }
+
+  if not vanished.is_empty() { @look(Changes { files: vanished }) }
+}
+
 fn Watcher.see(edit self, name: Str, stamp: Stamp?, was_reported: Bool, now: Moment) {
   claim @state.stamp_of(name) == stamp
   claim if stamp is not none and (was_reported or (old @state).stamp_of(name) != stamp) {
@@ -247,13 +260,7 @@ fn Watcher.release(edit self) {
   claim before State.open_batch(_, period, parcels) {
     last Watcher.terms returned terms
       and period == terms.period
-      and every later in 0..parcels.size {
-        every earlier in 0..later {
-          if (old self).is_overdue(parcels[later], terms) {
-            (old self).is_overdue(parcels[earlier], terms)
-          }
-        }
-      }
+      and (old self).has_overdue_first(parcels, terms)
   }
 
   // Nothing is paid for until it's on the disk.
@@ -297,7 +304,6 @@ fn Watcher.release(edit self) {
       @check_outbox(decisions, terms)
     }
 
-    troubles_before = @unreadable.size + @passed_over.size
     parcels = {
       if is_cutting { @pack_cut(cuts, terms) } else { @pack_chosen(decisions, terms) }
     } catch GiveUp(given_up) {
@@ -305,12 +311,11 @@ fn Watcher.release(edit self) {
       continue
     }
 
-    // A file that fails partway, as on a bad sector, mustn't keep its room from the others.
-    if @unreadable.size + @passed_over.size > troubles_before { continue }
-    if decisions.any(each => @has_lost_its_turn(each.file.name, each.file.deadline, terms)) {
-      continue
-    }
-
+    // What's left is planned again without any file that has dropped out. That may put a piece
+    // after other files. Other parcels stand, or nothing would go for as long as files kept
+    // dropping out.
+    is_upset = files.any(file => @has_dropped_out(file, terms))
+    if is_upset and (is_cutting or parcels.is_empty()) { continue }
     if parcels.is_empty() { return }
     @depot.sync_staged(parcels)
     @check_outbox(decisions, terms)  // The packing may have taken minutes.
@@ -318,7 +323,7 @@ fn Watcher.release(edit self) {
     @deliver()
 
     // A cut piece is a batch of its own, and may come before or after another.
-    if files.all(file => file.split is none) { return }
+    if not is_upset and files.all(file => file.split is none) { return }
   }
 }
 
@@ -371,6 +376,15 @@ fn Watcher.has_lost_its_turn(self, name: Str, deadline: Moment, terms: Terms) ->
     and @reasons.get(name) is some(:changed_while_copied)
 }
 
+// Returns true if this file was in the plan, and won't be in the next one.
+fn Watcher.has_dropped_out(self, file: Candidate, terms: Terms) -> Bool {
+  @passed_over.has(file.name)
+    or (@unreadable.has(file.name) and file.split?.is_started != true)
+    or @has_lost_its_turn(file.name, file.deadline, terms)
+}
+
+// If a file drops out, those that are just as pressing share its room, and the batch ends with
+// them.
 fn Watcher.pack_chosen(edit self, decisions: [Decision], terms: Terms) -> List<Packed> {
   proved require decisions.all_distinct(decision => decision.file.name)
   proved require every decision in decisions { @describes(decision.file) }
@@ -383,6 +397,9 @@ fn Watcher.pack_chosen(edit self, decisions: [Decision], terms: Terms) -> List<P
   claim if succeeds {
     @carries_out(decisions, result, terms) and keeps_order(decisions, result)
   }
+
+  claim if succeeds { keeps_reserves(decisions, result, terms) }
+  claim if succeeds { @has_overdue_first(result, terms) }
 
   // An overdue file that fits is only put off by a change, a full disk or a last piece that ends
   // the batch, and then none that can wait goes.
@@ -397,6 +414,7 @@ fn Watcher.pack_chosen(edit self, decisions: [Decision], terms: Terms) -> List<P
 
   var parcels = List<Packed>(), left = terms.left
   var has_put_off_overdue = false, has_put_off_urgent = false
+  var dropped_deadline: Moment? = none
   for at, decision in decisions {
     invariant @state.can_release_all(parcels) and keeps_order(decisions, parcels)
     invariant @carries_out(decisions[..at], parcels, terms)
@@ -422,9 +440,31 @@ fn Watcher.pack_chosen(edit self, decisions: [Decision], terms: Terms) -> List<P
         and (has_put_off_urgent or left == terms.left - @urgent_bytes(parcels, terms))
     }
 
+    invariant left <= terms.left - bytes_in(parcels)
+    invariant keeps_reserves(decisions, parcels, terms)
+    invariant @has_overdue_first(parcels, terms)
+    invariant if dropped_deadline is some(dropped) {
+      Watcher.pack returned :left_out
+        and (terms.can_skip_tonight(dropped)
+          or every packed in parcels { not @can_skip_tonight(packed, terms) })
+    }
+
+    // After a last piece, its file's next change may have to go first, so the rest are planned
+    // again.
+    if parcels.last()?.parcel.piece is not none { return parcels }
+
     file = decision.file
+    if dropped_deadline is some(dropped) and terms.is_more_pressing(dropped, file.deadline) {
+      return parcels
+    }
+
     is_urgent = terms.needs_tonight(file.deadline)
-    verdict = decision.verdict_with(left, terms)
+    verdict = if dropped_deadline is none {
+      decision.verdict_with(left, terms)
+    } else {
+      plan.verdict_for(file, left, terms)
+    }
+
     @reasons[file.name] = :decided(verdict)
     if verdict is not :send {
       // One that fits will go in the last half hour or in the next round, so it keeps its room.
@@ -448,11 +488,19 @@ fn Watcher.pack_chosen(edit self, decisions: [Decision], terms: Terms) -> List<P
     }
 
     if file.split is not none { @check_worth_finishing(file.name, terms) }
+    prove not state.is_among(file.name, parcels)
 
     // Only an overdue file may go if it has grown since it was weighed.
     most = if is_overdue { left } else { file.cost }
     packing: Packing = if @depot.has_room_for(file.cost, @state) {
-      @pack(file.name, @state.next_number + parcels.size, most, @is_settled(file, terms))
+      keeps_turn = is_overdue or not is_urgent
+      @pack(
+        file.name,
+        @state.next_number + parcels.size,
+        most,
+        @is_settled(file, terms),
+        keeps_turn,
+      )
     } else {
       @reasons[file.name] = :disk_full
       :put_off
@@ -461,18 +509,14 @@ fn Watcher.pack_chosen(edit self, decisions: [Decision], terms: Terms) -> List<P
     match packing {
       :staged(packed) => {
         left -= packed.parcel.cost()
-        is_piece = packed.parcel.piece is not none
         parcels.push(packed)
-
-        // The file's next change may have to go before the others, so they're planned again.
-        if is_piece { return parcels }
       }
       :put_off => {
         left -= file.cost  // It'll be tried again, so it keeps its room.
         if is_overdue { has_put_off_overdue = true }
         if is_urgent { has_put_off_urgent = true }
       }
-      :left_out => {}
+      :left_out => if @has_dropped_out(file, terms) { dropped_deadline = file.deadline }
     }
   }
 
@@ -689,11 +733,19 @@ fn Watcher.parcel_for(edit self, name: Str, file: io.File) -> Parcel? {
 type Packing =
   | staged(Packed)
   | put_off   // It changed while it was being read, or the depot's disk has no room for it.
-  | left_out  // It can't be read, has nothing new, or has outgrown its room.
+  | left_out  // It can't be read, has nothing new, has outgrown its room or has lost its turn.
 
 // Stages the file's parcel, if that costs no more than `most`. A file that was chosen because it
-// `is_settled` has to be as it was at the last look.
-fn Watcher.pack(edit self, name: Str, number: Int, most: Size, is_settled: Bool) -> Packing {
+// `is_settled` has to be as it was at the last look. One that changes is put off if it
+// `keeps_turn`.
+fn Watcher.pack(
+  edit self,
+  name: Str,
+  number: Int,
+  most: Size,
+  is_settled: Bool,
+  keeps_turn: Bool,
+) -> Packing {
   claim @state.differs_only_in_wait(old @state, name)
   claim if succeeds and result is :staged(packed) {
     packed.number == number
@@ -734,7 +786,7 @@ fn Watcher.pack(edit self, name: Str, number: Int, most: Size, is_settled: Bool)
   } catch e {
     if e.path != file.name { return @put_off_for_disk(name, e) }
     @hold(name, e)
-    if e.reason is :changed { :put_off } else { :left_out }
+    if e.reason is :changed and keeps_turn { :put_off } else { :left_out }
   }
 }
 

@@ -9,6 +9,14 @@ spec fn Watcher.is_overdue(self, packed: Packed, terms: Terms) -> Bool {
   @deadline(packed.parcel.name, packed.waiting_since) <= terms.now
 }
 
+spec fn Watcher.has_overdue_first(self, parcels: [Packed], terms: Terms) -> Bool {
+  every later in 0..parcels.size {
+    every earlier in 0..later {
+      if @is_overdue(parcels[later], terms) { @is_overdue(parcels[earlier], terms) }
+    }
+  }
+}
+
 // True if the file is waiting, and has the deadline and the importance that the config gives it.
 spec fn Watcher.describes(self, file: Candidate) -> Bool {
   @state.waits_since(file.name) is some(since)
@@ -29,8 +37,8 @@ spec fn Watcher.leaves_out_nothing_overdue(self, files: [Candidate], terms: Term
   }
 }
 
-// True if each parcel is of a file in the plan. One that can wait has to have been chosen, and to
-// cost no more than it was weighed at.
+// True if each parcel is of a file in the plan. One that can wait has to cost no more than it was
+// weighed at, and to have been chosen, unless another was left out.
 spec fn Watcher.carries_out(self, decisions: [Decision], parcels: [Packed], terms: Terms) -> Bool {
   every packed in parcels {
     any decision in decisions {
@@ -38,7 +46,21 @@ spec fn Watcher.carries_out(self, decisions: [Decision], parcels: [Packed], term
       file.name == packed.parcel.name
         and file.deadline == @deadline(file.name, packed.waiting_since)
         and (file.deadline <= terms.now
-          or (decision.verdict is :send and packed.parcel.cost() <= file.cost))
+          or (packed.parcel.cost() <= file.cost
+            and (decision.verdict is :send or Watcher.pack returned :left_out)))
+    }
+  }
+}
+
+spec fn bytes_in(parcels: [Packed]) -> Int { parcels.sum(packed => packed.parcel.cost()) }
+
+// True if each parcel's file may go in what the parcels before it have left.
+spec fn keeps_reserves(decisions: [Decision], parcels: [Packed], terms: Terms) -> Bool {
+  every at, packed in parcels {
+    every decision in decisions {
+      if decision.file.name == packed.parcel.name {
+        plan.may_go(decision.file, terms.left - bytes_in(parcels[..at]), terms)
+      }
     }
   }
 }

@@ -27,3 +27,4 @@ trap 'kill $mover 2> /dev/null || true' EXIT
 grep -q office/order.txt depot/outbox/0000000001.parcel || fail "the order wasn't first"
 find depot/outbox -type f -exec head -qn 1 {} + | cut -d '"' -f 4 | cut -d / -f 2 | sort > sent
 [ -z "$(comm -23 untouched sent)" ] || fail "an untouched photo didn't go"
+grep -q 'Nothing is waiting' depot/ledger.txt || fail "the ledger lists a photo that has gone"
