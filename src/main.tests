@@ -2256,3 +2256,56 @@ test "at night, an order and the untouched photos go while the others are tagged
     expect ledger_text().starts_with("Overnight")
   })
 }
+
+// At 17:00 there's a film of low importance, which is due at 18:00. All else is overdue at once.
+fn with_late_film(size: Size, scene: fn(edit Link)) {
+  at_splitting_station("1h", link => {
+    change_config("7d", "0s")
+    change_config("high", "normal")
+    change_config(`"*.mp4",`, `"*.mp4", "importance": "low",`)
+    write_footage("film.mp4", size)
+    scene(edit link)
+  })
+}
+
+// Saves the database at 17:00, and returns what a run then releases.
+fn Link.save_herd(edit self, day: Int, size: Size = 1500) -> List<Text> {
+  if day > 1 { wait_until(march(day, "17:00")) }
+  write_footage("herd.db", size, seed: day)
+  @run_at(day, "17:01")
+}
+
+const herd = "herd.db for 1614"
+
+test "a film that never fits behind the database is split, once it's a day overdue" with scenarios {
+  with_late_film(9000, link => {
+    expect link.save_herd(1).is_empty() and link.run_at(1, "23:00") == [herd]
+    expect link.run_at(2, "05:30").is_empty() and link.save_herd(2).is_empty()
+    expect link.run_at(2, "23:00") == [herd, "film.mp4 at 0 for 7386"]
+    expect link.run_at(3, "05:30") == ["film.mp4 at 7264 for 1000"]
+    expect link.save_herd(3) == ["film.mp4 at 8139 for 986"]
+    expect link.run_at(3, "23:00") == [herd]
+    expect link.has("film.mp4", footage(9000)) and is_all_done()
+  })
+}
+
+test "without smallest_piece, a film that's a day overdue keeps waiting for room" with scenarios {
+  with_late_film(9000, link => {
+    change_config(`"smallest_piece": 500,`, "")
+    for day in 1..=3 {
+      expect link.save_herd(day) + link.run_at(day, "23:00") + link.run_at(day + 1, "05:30")
+        == [herd]
+      expect ledger_says("film.mp4", "not enough is left")
+    }
+  })
+}
+
+test "a film that's a day overdue goes whole if it fits, even with no byte to spare"
+    with scenarios {
+  size = each(9000, 9885)
+  with_late_film(Size(size), link => {
+    expect link.save_herd(1) + link.run_at(1, "23:00") == [herd]
+    expect link.run_at(2, "05:30").is_empty() and link.run_at(2, "17:00").is_empty()
+    expect link.run_at(2, "23:00") == ["film.mp4 for {size + 115}"] and is_all_done()
+  })
+}
