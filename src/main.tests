@@ -2309,3 +2309,27 @@ test "a film that's a day overdue goes whole if it fits, even with no byte to sp
     expect link.run_at(2, "23:00") == ["film.mp4 for {size + 115}"] and is_all_done()
   })
 }
+
+test "behind a database that leaves some of each night, a film of any size arrives" (
+  is_ending: Bool,
+) with scenarios {
+  set_time_limit(120s)
+  (film, database) = (each(1..=30) * 700, each(1500, 4000, 7000))
+  with_late_film(0, link => {
+    if is_ending {
+      write_footage("film.mp4", 300)
+      expect link.run_at(1, "19:00").size == 1
+    }
+
+    write_footage("film.mp4", film)
+
+    // The first night may be lost. Each other carries all that's left, but for the headers.
+    nights = 1 + film.ceil_div(9400 - database)
+    for day in 1..=nights {
+      write_footage("herd.db", database, seed: day)
+      _ = link.run_at(day, "23:00") + link.run_at(day + 1, "05:30")
+    }
+
+    expect link.has("film.mp4", footage(film))
+  })
+}
