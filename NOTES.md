@@ -95,6 +95,8 @@
   that can't be read for another reason is kept and tried again, and holds up nothing.
 - A started file that's gone or ignored stays in the ledger and the depot until its next piece would go.
   If it's back by then, its pieces carry on. So they do while the original or its folder can't be read.
+- A file that's only split for being 24 hours overdue may go unsplit until its first piece is cut. Until then,
+  the ledger only has it as `going in pieces` overnight.
 - Removing `smallest_piece` abandons every started file at the next start, by day too.
 - What remains of a started file may be less than `smallest_piece`. If it fits, it's never cut, even while
   it waits for the night's last half hour.

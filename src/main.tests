@@ -1258,7 +1258,7 @@ test "the last of an overdue film goes by day" with scenarios {
   })
 }
 
-test "a file is only split if the setting is there, and it costs more than both allowances"
+test "a file that can wait is only split with the setting, if it costs more than both allowances"
     with scenarios {
   at_splitting_station("7d", link => {
     (before, after, size, reason): (Str, Str, Size, Str) = each(
@@ -1555,7 +1555,11 @@ data Drawn { hundreds: Hundreds, importance: Importance, patience: Patience }
 // A file in a slow model of the order, which is written from README.md and not from the plan.
 data Modeled { name: Text, size: Int, importance: Importance, deadline: Moment, at: Int? = none }
 
-fn Modeled.is_split(self) -> Bool { 104 + "{@size}".size + @size > 10_000 }
+fn Modeled.is_split(self) -> Bool { @at is not none or 104 + "{@size}".size + @size > 10_000 }
+
+fn Modeled.may_be_cut(self, now: Moment) -> Bool {
+  @is_split() or (@deadline + 24h <= now and @cost() > 1000)
+}
 
 fn Modeled.header_size(self) -> Int {
   104 + "{@size}".size + if @is_split() { `,"at":`.size + "{@at else 0}".size } else { 0 }
@@ -1603,10 +1607,11 @@ fn model_run(edit waiting: List<Modeled>, edit left: Int, now: Moment) -> List<T
     if not period.is_night or is_held { continue }
     if not is_urgent and waiting.any(file => file.cost() <= left) { continue }
     for file in place.sorted_by(each => (-each.importance.weight, each.at is none, each.deadline)) {
-      size = left - reserve - file.header_size()
+      piece = Modeled { ..file, at: file.at else 0 }
+      size = left - reserve - piece.header_size()
       edit cut = waiting.first_where(other => other.name == file.name) else continue
-      if not file.is_split() or size < 500 { continue }
-      sent.push(file.summary(left - reserve))
+      if not file.may_be_cut(now) or size < 500 { continue }
+      sent.push(piece.summary(left - reserve))
       cut.at = (file.at else 0) + size
       left = reserve
     }
@@ -2331,5 +2336,43 @@ test "behind a database that leaves some of each night, a film of any size arriv
     }
 
     expect link.has("film.mp4", footage(film))
+  })
+}
+
+test "a running watcher cuts a piece just as the film has been overdue for 24 hours"
+    with scenarios {
+  with_late_film(9000, link => {
+    change_config(`"1h"`, `"7h"`)
+    expect link.save_herd(1) + link.run_at(1, "23:00") == [herd]
+    expect link.save_herd(2) + link.run_at(2, "23:59") == [herd]
+    wait(20s)
+    while_watching(() => {
+      expect costs().is_empty() and ledger_says("film.mp4", "not enough is left")
+      wait_until(march(3, "00:00") + 5s)
+      expect costs() == [7386]
+    })
+  })
+}
+
+test "a late film's piece goes before a map, unless it's too small to cut" with scenarios {
+  with_late_film(9000, link => {
+    expect link.save_herd(1) + link.run_at(1, "23:00") == [herd]
+    change_config("[", `[{"files": "*.pdf", "longest_delay": "7d"},`)
+    write_footage("map.pdf", 100)
+    (size, sent, progress): (Size, List<Text>, Str) = each(
+      (1500, [herd, "film.mp4 at 0 for 7386"], "7.3 kB"),
+      (8500, ["herd.db for 8614", "map.pdf for 213"], "0 B"),
+    )
+
+    expect link.save_herd(2, size) + link.run_at(2, "23:00") == sent
+    expect ledger_says("film.mp4", "going in pieces, {progress} of 9.0 kB released")
+  })
+}
+
+test "however late it is, a file isn't split if a day has room for it" with scenarios {
+  (size, rest): (Size, List<Text>) = each((886, []), (887, ["film.mp4 at 0 for 886"]))
+  with_late_film(size, link => {
+    write_footage("herd.db", 9000)
+    expect link.run_at(3, "05:30") == ["herd.db for 9114"] + rest
   })
 }

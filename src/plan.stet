@@ -10,7 +10,9 @@ pub table Importance | weight: Int | daytime_percent: Int {
 }
 
 // How far a split file has got, counting only its own bytes that the pieces have to carry.
-pub data Progress { released: Size, remaining: Size, is_started: Bool }
+// If it may yet go unsplit, it's weighed so, and `header_growth` is what a piece's header would
+// add.
+pub data Progress { released: Size, remaining: Size, is_started: Bool, header_growth: Size = 0 }
 
 // A file that's overdue, or that seems to have stopped changing. `cost` is its parcel's size, and
 // for a split file that's all that remains, as one piece.
@@ -184,7 +186,7 @@ pub fn piece_size(file: Candidate, left: Size, terms: Terms) -> Size? {
   // left but for the last tenth, or in the last half hour, all of it.
   claim if file.split is some(split) and terms.smallest_piece is some(smallest) {
     kept = if terms.now < terms.period.end - 30m { terms.period.allowance / 10 } else { 0 }
-    size = left - kept - (file.cost - split.remaining)
+    size = left - kept - (file.cost + split.header_growth - split.remaining)
     if terms.period.is_night and file.cost > left and size >= smallest {
       result is some(cut) and cut == size and cut < split.remaining
     } else {
@@ -197,7 +199,7 @@ pub fn piece_size(file: Candidate, left: Size, terms: Terms) -> Size? {
   (split, smallest) = (try file.split, try terms.smallest_piece)
   if not terms.period.is_night or file.cost <= left { return none }
   room = if terms.is_last_call() { left } else { left - terms.period.allowance / 10 }
-  header_size = file.cost - split.remaining
+  header_size = file.cost - split.remaining + split.header_growth
   if room - header_size >= smallest { Size(room - header_size) } else { none }
 }
 

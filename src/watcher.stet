@@ -12,6 +12,7 @@ import ./office
 import ./parcel { Parcel }
 import ./plan { Candidate, Decision, Progress, Terms, Timing }
 import ./state { Packed, Stamp, State }
+import ./tariff { Period }
 
 pub type Watcher {
   pub readonly config: Config,
@@ -138,6 +139,7 @@ fn next_decision(waiting: [Entry], terms: Terms) -> Moment {
   var moments: List<Moment> = [terms.period.end - plan.last_call]
   for entry in waiting {
     moments.push(if entry.reason is :being_edited(until) { until } else { entry.deadline })
+    moments.push(entry.deadline + overdue_before_split)
   }
 
   moments.filter(moment => terms.now < moment < terms.period.end).min() else terms.period.end
@@ -617,7 +619,7 @@ fn Watcher.ready_files(edit self, terms: Terms) -> List<Candidate> {
 
     // A started file goes from its copy, whatever has become of the original.
     if @state.files[name].split is some(started) {
-      Weight { cost, split } = weigh_rest(started.rest(name), is_started: true)
+      Weight { cost, split, .. } = weigh_rest(started.rest(name), is_started: true)
       deadline = started.waiting_since + longest_delay
       ready.push(Candidate { name, cost, importance, deadline, split })
       continue
@@ -629,7 +631,8 @@ fn Watcher.ready_files(edit self, terms: Terms) -> List<Candidate> {
       @reasons[name] = :unreadable(why)
     } else if not timing.is_ready(terms) {
       @reasons[name] = :being_edited(min(timing.settles_at, timing.deadline))
-    } else if @cost_of(name) is some(Weight { cost, split }) {
+    } else if @cost_of(name) is some(weight) {
+      (cost, split) = (weight.cost, weight.split_at(terms.now, terms.period, timing.deadline))
       ready.push(Candidate { name, cost, importance, deadline: timing.deadline, split })
     }
   }
@@ -811,13 +814,19 @@ fn Watcher.hold(edit self, name: Str, failure: io.Error) {
 fn Watcher.ledger(self, problems: List<Text>) -> Ledger {
   claim @lists_all_owed(result)
 
+  // By a clock that's years behind, all that was ever released would seem to be this period's.
+  now = @state.believed_time(Clock.now())
+  period = @config.tariff.period_at(now)
+
   var waiting = List<Entry>()
   (owed, rests) = (@state.waiting(), @state.rests())
   for name, since in owed {
     priority = @config.priority_of(name)
+    deadline = since + priority.longest_delay
     weight = rests.get(name).map(rest => weigh_rest(rest, is_started: true)) else @costs.get(name)
     var reason = @reasons.get(name) else :depot_failed
-    if reason is :decided(:no_room | :too_large) and weight?.split is some(progress) {
+    if reason is :decided(:no_room | :too_large)
+        and weight?.split_at(now, period, deadline) is some(progress) {
       reason = :in_pieces(progress)
     }
 
@@ -825,14 +834,11 @@ fn Watcher.ledger(self, problems: List<Text>) -> Ledger {
       name,
       size: weight?.cost else @state.files[name].stamp?.size else 0,
       importance: priority.importance,
-      deadline: since + priority.longest_delay,
+      deadline,
       reason,
     })
   }
 
-  // By a clock that's years behind, all that was ever released would seem to be this period's.
-  now = @state.believed_time(Clock.now())
-  period = @config.tariff.period_at(now)
   Ledger { now, period, spent: @state.account.spent(period), problems, waiting }
 }
 
