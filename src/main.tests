@@ -2376,3 +2376,39 @@ test "however late it is, a file isn't split if a day has room for it" with scen
     expect link.run_at(3, "05:30") == ["herd.db for 9114"] + rest
   })
 }
+
+fn set_free_bytes(count: Int) {
+  scenarios.main_host().edit_disk(disk => disk.free_bytes = count)
+}
+
+test "a deleted film's copy makes room for the database, and one that's still wanted stays"
+    with scenarios {
+  set_time_limit(120s)
+  at_prompt_station(() => {
+    change_config("1000", `"1MB", "smallest_piece": "500kB"`)
+    change_config("10kB", "10MB")
+    write_sized("film.mp4", 50_000_000)
+    set_free_bytes(65_000_000)
+    wait_until(march(1, "23:00"))
+    look_once()
+    expect costs() == [9_000_000]
+
+    set_free_bytes(2_000_000)
+    is_deleted = each(true, false)
+    if is_deleted { scenarios.remove_file("office/film.mp4") }
+    wait_until(march(2, "09:00"))
+    write_sized("herd.db", 3_000_000)
+    wait(1h)
+    look_once()
+    expect costs().is_empty()
+
+    wait_until(march(2, "23:00"))
+    exit_code = run_command(once).exit_code
+    if is_deleted {
+      expect costs() == [3_000_117] and exit_code == 0 and is_all_done()
+    } else {
+      expect costs().is_empty() and exit_code == 1 and depot_extras().size == 1
+      expect ledger_says("herd.db", "the depot's disk has no room")
+    }
+  })
+}
