@@ -2412,3 +2412,66 @@ test "a deleted film's copy makes room for the database, and one that's still wa
     }
   })
 }
+
+type FilmFate = deleted | ignored | cut_short | still_being_cut | edited | untouched
+
+test "however full the disk is, just the useless copies make room for a parcel or another copy" (
+  fate: FilmFate,
+) with scenarios {
+  set_time_limit(120s)
+  with_film_started(200_000, link => {
+    film_copy = depot_extras()
+    (name, size, sent): (Str, Size, Str) = each(
+      ("bore.csv", 2000, "bore.csv for 2115"),
+      ("pay.xlsx", 2000, "pay.xlsx for 2115"),
+      ("map.pdf", 2000, "map.pdf for 2114"),
+      ("herd.db", 15_000, "herd.db at 0 for 9000"),
+    )
+
+    write_footage(name, size)
+    if fate is :still_being_cut { wait_until(march(2, "22:59")) }
+    match fate {
+      :deleted => scenarios.remove_file("office/film.mp4")
+      :ignored => change_config(`"rules"`, `"ignore": ["*.mp4"], "rules"`)
+      :cut_short | :still_being_cut => write_footage("film.mp4", 20_000)
+      :edited => write_footage("film.mp4", 200_000, seed: 1)
+      :untouched => {}
+    }
+
+    set_free_bytes(each(60_000, 0))
+    if fate is :deleted | :ignored | :cut_short {
+      expect link.run_at(2, "23:00") == [sent] and not depot_extras().has(film_copy[0])
+    } else {
+      expect link.run_at(2, "23:00", exit_code: 1).is_empty() and depot_extras() == film_copy
+    }
+  })
+}
+
+test "a deleted film's copy is freed from a full disk, wherever the run before was cut off"
+    with scenarios {
+  set_time_limit(120s)
+  at_splitting_station("7d", link => {
+    change_config("10kB", "100kB")
+    write_sized("film.mp4", each(150_000, 200_000))  // The second piece may be the last.
+    scenarios.main_host().run_function(() => io.sync_tree("."))
+    wait_until(march(1, "23:00"))
+    look_once()
+    expect costs() == [90_000]
+    wait(24h)
+    operation = each(1..=250)
+    (_, cut) = sim.pause_at_file_operation(
+      operation,
+      1m,
+      () => run_command(once),
+      _ => { scenarios.power_loss() },
+    )
+    if operation == 250 { expect cut is none }
+    _ = collect()
+    if not depot_extras().any(path => path.ends_with(".copy")) { return }
+
+    scenarios.remove_file("office/film.mp4")
+    write_footage("bore.csv", 2000)
+    set_free_bytes(0)
+    expect link.run_at(3, "23:00") == ["bore.csv for 2115"] and is_all_done()
+  })
+}
