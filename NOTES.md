@@ -28,7 +28,7 @@
 15. A release never removes the file's newest parcel, another file's parcel, or anything that isn't a parcel.
 16. No removal leaves a parcel in the outbox without one that it relies on, even if it fails or is cut short.
 17. A waiting file that's found again within 24 hours of being found missing keeps its deadline.
-18. A missing folder never stops the other files from going.
+18. Neither a missing folder nor a deleted file's copy ever stops the other files from going.
 
 ## Other rules
 - The overnight period has an allowance of its own. Nothing that's unused carries over.
@@ -93,8 +93,9 @@
   has room for a night's allowance, so that it doesn't crowd out its own pieces.
 - A copy that's lost or damaged is abandoned when its next piece would go, and the file starts again. One
   that can't be read for another reason is kept and tried again, and holds up nothing.
-- A started file that's gone or ignored stays in the ledger and the depot until its next piece would go.
-  If it's back by then, its pieces carry on. So they do while the original or its folder can't be read.
+- A started file that's gone or ignored stays in the ledger and the depot until its next piece would go,
+  or the disk's room is needed. If it's back by then, its pieces carry on. So they do while the original or
+  its folder can't be read.
 - A file that's only split for being 24 hours overdue may go unsplit until its first piece is cut. Until then,
   the ledger only has it as `going in pieces` overnight.
 - Removing `smallest_piece` abandons every started file at the next start, by day too.

@@ -85,12 +85,12 @@ pub fn Depot.save(self, state: State) {
 
   // Until a batch's end is saved, removing one of its parcels would make that look released.
   claim before io.Folder.remove { state.batch is none and io.Folder.save returned _ }
-  claim before io.Folder.remove(_, name, _) { not is_needed_copy(name, state) }
+  claim before io.Folder.remove(_, name, _) { not is_needed_copy(name, state, []) }
 
   @folder.save("state", state_file.encode(state))
   if state.batch is none {
     @make_folders()
-    needed = copies_needed(state)
+    needed = copies_needed(state, [])
     for name in @folder.list_names("staging") {
       path = "staging/{name}"
       if not needed.has(path) { @folder.remove(path, durable: false) }
@@ -129,11 +129,12 @@ pub fn Depot.check_outbox(self) {
   }
 }
 
-// Frees the room of any parcels and copies that were staged, but never made it into a batch.
-pub fn Depot.discard_unpaid(self, state: State) {
+// Frees the room of any parcels and copies that were staged, but never made it into a batch. So it
+// does for copies that are only needed by files that are being `given_up`.
+pub fn Depot.discard_unpaid(self, state: State, given_up: [Text] = []) {
   claim before io.Folder.remove(_, name, _) {
     (any number: Int { number >= state.next_number and name == staged_name(number) })
-      or (name.ends_with(".copy") and not is_needed_copy(name, state))
+      or (name.ends_with(".copy") and not is_needed_copy(name, state, given_up))
   }
 
   @make_folders()
@@ -141,7 +142,7 @@ pub fn Depot.discard_unpaid(self, state: State) {
     path = "staging/{name}"
     if parcel_number(name) is some(number) and number >= state.next_number {
       @folder.remove(staged_name(number), durable: false)
-    } else if path.ends_with(".copy") and not copies_needed(state).has(path) {
+    } else if path.ends_with(".copy") and not copies_needed(state, given_up).has(path) {
       @folder.remove(path, durable: false)
     }
   }
@@ -164,18 +165,37 @@ pub fn Depot.save_copy<E>(
 
 pub fn Depot.open_copy(self, contents: Fingerprint) -> io.File { @folder.open(copy_name(contents)) }
 
-spec fn is_needed_copy(path: Str, state: State) -> Bool {
+spec fn is_needed_copy(path: Str, state: State, given_up: [Text]) -> Bool {
   any name: Text {
-    state.split_of(name) is some(split) and path == copy_name(split.contents)
+    state.split_of(name) is some(split)
+      and path == copy_name(split.contents)
+      and not given_up.has(name)
   }
 }
 
-fn copies_needed(state: State) -> List<Text> {
+fn copies_needed(state: State, given_up: [Text]) -> List<Text> {
   claim every name: Text {
-    if state.split_of(name) is some(split) { result.has(copy_name(split.contents)) }
+    if state.split_of(name) is some(split) and not given_up.has(name) {
+      result.has(copy_name(split.contents))
+    }
   }
 
-  state.splits().map((_, split) => copy_name(split.contents))
+  var needed = List<Text>()
+  for name, split in state.splits() {
+    if not given_up.has(name) { needed.push(copy_name(split.contents)) }
+  }
+
+  // A last piece may yet be withdrawn.
+  if state.batch is some(batch) {
+    for packed in batch.parcels {
+      made = packed.parcel
+      if made.piece is not none and not given_up.has(made.name) {
+        needed.push(copy_name(made.contents))
+      }
+    }
+  }
+
+  needed
 }
 
 pub fn Depot.sync_staged(self, parcels: [Packed]) {

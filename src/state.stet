@@ -80,11 +80,11 @@ pub fn Tracked.timing(self, longest_delay: Duration) -> Timing {
   }
 }
 
-// Returns true if the file has started to go in pieces, and the rest isn't worth sending. An
-// ignored file counts as missing.
+// Returns true if the rest of a started file isn't worth sending. An ignored file counts as
+// missing.
 pub fn Tracked.has_useless_split(self, longest_delay: Duration, now: Moment) -> Bool {
-  split = @split else return false
   stamp = @stamp else return true
+  split = @split else return false
 
   // Until it's seen to change, the stamp may be older than the copy.
   @waiting_since is not none

@@ -95,9 +95,7 @@ pub fn Watcher.run_round(edit self, changes: Changes) -> Outcome? {
     )
   }
 
-  if @reasons.any((_, reason) => reason is :disk_full | :no_room_for_copy) {
-    problems.push("the depot's disk is short of room")
-  }
+  if @is_short_of_room() { problems.push("the depot's disk is short of room") }
 
   if @reasons.any((_, reason) => reason is :copy_failed(_)) {
     problems.push("a split file's copy in the depot can't be written or read")
@@ -116,6 +114,10 @@ pub fn Watcher.run_round(edit self, changes: Changes) -> Outcome? {
   news = @ledger(problems)
   @write_ledger(news, changes.everywhere) catch e { problems.push(e.unquoted()) }
   Outcome { problems, next_decision: next_decision(news.waiting, terms_before) }
+}
+
+fn Watcher.is_short_of_room(self) -> Bool {
+  @reasons.any((_, reason) => reason is :disk_full | :no_room_for_copy)
 }
 
 const save_time_every = 10m
@@ -283,12 +285,13 @@ fn Watcher.release(edit self) {
   if @hold_for_clock(Clock.now()) { return }
   if @state.batch is not none { @depot.check_outbox() }
   @deliver()
-  if @config.smallest_piece is none {
-    for name, _ in @state.splits() { @abandon(name) }
-  }
+  if @config.smallest_piece is none { @abandon(@state.splits().keys()) }
 
   var has_retried = false
   loop {
+    invariant @has_forgotten_nothing(old @state)
+    invariant @state.account.keeps_spending_of(old @state.account)
+
     terms = @terms()
     if @hold_for_clock(terms.now) { return }
     files = @ready_files(terms)
@@ -309,9 +312,11 @@ fn Watcher.release(edit self) {
     parcels = {
       if is_cutting { @pack_cut(cuts, terms) } else { @pack_chosen(decisions, terms) }
     } catch GiveUp(given_up) {
-      @abandon(given_up.name)
+      if not @make_room(terms.now) { @abandon([given_up.name]) }
       continue
     }
+
+    if @make_room(terms.now) { continue }
 
     // What's left is planned again without any file that has dropped out. That may put a piece
     // after other files. Other parcels stand, or nothing would go for as long as files kept
@@ -541,7 +546,19 @@ fn Watcher.check_unchanged(self, name: Str, file: io.File) {
   if office.stamp_of_open(file) != @state.files[name].stamp { fail file.error(:changed) }
 }
 
+// A file can't be abandoned until the batch has ended, but its copy can make room for that.
 fn Watcher.deliver(edit self) {
+  @finish_batch() catch io.Error(failure) {
+    now = Clock.now()
+    useless = @useless_splits(now)
+    if failure.reason is not :full or useless.is_empty() { fail failure }
+    @depot.discard_unpaid(@state, useless)
+    @finish_batch()
+    @abandon(@useless_splits(now))
+  }
+}
+
+fn Watcher.finish_batch(edit self) {
   @state.resume_batch(@terms().period)
   if @config.newest_only and @state.batch is some(batch) {
     for packed in batch.parcels { @new_parcels[packed.number] = packed.parcel.name }

@@ -36,17 +36,39 @@ fn weigh_rest(rest: Parcel, is_started: Bool) -> Weight {
 // A started file's next piece was about to go, and the rest has to be abandoned instead.
 data GiveUp { name: Text }
 
-fn Watcher.check_worth_finishing(self, name: Str, terms: Terms) {
-  longest_delay = @config.priority_of(name).longest_delay
-  if @state.files[name].has_useless_split(longest_delay, terms.now) { fail GiveUp { name } }
+fn Watcher.has_useless_split(self, name: Str, now: Moment) -> Bool {
+  @state.files[name].has_useless_split(@config.priority_of(name).longest_delay, now)
 }
 
-// The save frees the room of the depot's copy.
-fn Watcher.abandon(edit self, name: Str) {
-  @state.abandon(name)
+fn Watcher.check_worth_finishing(self, name: Str, terms: Terms) {
+  if @has_useless_split(name, terms.now) { fail GiveUp { name } }
+}
+
+fn Watcher.useless_splits(self, now: Moment) -> List<Text> {
+  @state.rests().keys().filter(name => @has_useless_split(name, now))
+}
+
+// Returns true if something had no room on the disk, and files were abandoned for it.
+fn Watcher.make_room(edit self, now: Moment) -> Bool {
+  if not @is_short_of_room() { return false }
+  useless = @useless_splits(now)
+  if useless.is_empty() { return false }
+  @abandon(useless)
+  @passed_over.clear()
+  true
+}
+
+// This discards any parcels that haven't been paid for.
+fn Watcher.abandon(edit self, names: [Text]) {
+  if names.is_empty() { return }
+
+  // The copies go first, since the disk may have no room to save the state. If it's never saved,
+  // the files are abandoned later, as ones whose copies are lost.
+  @depot.discard_unpaid(@state, names)
+  for name in names { @state.abandon(name) }
   @has_unsaved_edits = true
   @save()
-  Log.line("abandoned the rest of the pieces of {name}")
+  for name in names { Log.line("abandoned the rest of the pieces of {name}") }
 }
 
 // Stages a piece of the first of these files that it can, and passes over those before it.
