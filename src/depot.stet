@@ -76,6 +76,10 @@ pub fn Depot.load(self) -> State {
 
 spec fn lacks(name: Str) -> Bool { io.Folder.exists(path: name) returned false }
 
+spec fn Depot.is_in_staging(self, folder: io.Folder, name: Str) -> Bool {
+  folder.name == @folder.name and name.starts_with("staging/")
+}
+
 pub fn Depot.save(self, state: State) {
   claim if succeeds {
     any io.Folder.save(_, name, saved, _, durable) returned _ {
@@ -86,6 +90,7 @@ pub fn Depot.save(self, state: State) {
   // Until a batch's end is saved, removing one of its parcels would make that look released.
   claim before io.Folder.remove { state.batch is none and io.Folder.save returned _ }
   claim before io.Folder.remove(_, name, _) { not is_needed_copy(name, state, []) }
+  claim before io.Folder.remove(folder, name, _) { @is_in_staging(folder, name) }
 
   @folder.save("state", state_file.encode(state))
   if state.batch is none {
@@ -132,6 +137,7 @@ pub fn Depot.check_outbox(self) {
 // Frees the room of any parcels and copies that were staged, but never made it into a batch. So it
 // does for copies that are only needed by files that are being `given_up`.
 pub fn Depot.discard_unpaid(self, state: State, given_up: [Text] = []) {
+  claim before io.Folder.remove(folder, name, _) { @is_in_staging(folder, name) }
   claim before io.Folder.remove(_, name, _) {
     (any number: Int { number >= state.next_number and name == staged_name(number) })
       or (name.ends_with(".copy") and not is_needed_copy(name, state, given_up))

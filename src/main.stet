@@ -32,6 +32,14 @@ claim never uses State.stall_batch except [Depot.deliver]
 // A paid parcel that was removed from staging/ would count as released.
 claim never uses io.Folder.remove except [Depot.save, Depot.discard_unpaid]
 
+// That and pruning are the only removals, by any call, apart from a save's own temporary file.
+claim never uses Fs.remove except [
+  io.Folder.remove,
+  Depot.prune,
+  io.Folder.save,
+  io.Folder.save_with,
+]
+
 // Parcels are only removed from the outbox if the setting is on.
 claim never uses Depot.prune except [Watcher.prune_outbox]
 
