@@ -1,17 +1,14 @@
 # Notes
 
 ## Open questions about the spec
-- Should an ending or a piece remove the earlier parcels that it relies on? The ticket for `newest_only`
-  says that any parcel removes its file's earlier ones, but the far end could then never make the file,
-  against rules 2, 5 and 11. So those stay, and a growing log keeps all its endings. Sending the file
-  whole instead would change its cost, which the ticket rules out.
+None.
 
 ## Rules that must always hold
 1. We never release more bytes in a period than its allowance, even across restarts.
 2. An ending is sent alone only when the earlier bytes match what was already released.
 3. Overdue files that fit go before files that can still wait. A split file fits only if all that remains of it does.
 4. What's in the outbox is a fixed copy of the file as it stood, whatever happens to the original afterward.
-5. No change is forgotten. A changed file is either released, or in the ledger with the reason why not.
+5. No change that's noticed is forgotten. A changed file is either released, or in the ledger with the reason why not.
 6. The office's own files are never changed.
 7. No period's allowance is exceeded because the clock went back by more than an hour, if it's put right
    before it has run on to within an hour of the latest time on record.
@@ -109,5 +106,5 @@
 - A parcel that can't be read might rely on any before it. So it stays, and they do, and that's a problem
   in the ledger.
 - Only a regular file with a ten-digit parcel's name, a header and just the bytes that that gives is
-  taken for a parcel. Anything else in the outbox is left alone, and nothing is said.
+  taken for a parcel. Removals leave anything else in the outbox alone, and say nothing of it.
 - The run that finishes a batch after a crash or a locked outbox also removes what that batch made stale.

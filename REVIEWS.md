@@ -1,4 +1,6 @@
 # Reviews
+Bugs 1, 2, 5 and 6 and question 8 below have been mended. The owner has settled the rest as they are, and
+README.md gives them as limits.
 
 ## 2027-01-08, of 180031a
 Unless a case says otherwise, the allowances are 1,000 bytes by day and 10,000 from 23:00 to 06:00, the

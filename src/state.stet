@@ -395,8 +395,8 @@ spec fn State.has_only_aged(self, name: Str, earlier: State, now: Moment) -> Boo
     and is_no_later(@kept_wait(name, now), earlier.kept_wait(name, now))
 }
 
-// Ends a look at the files. If the clock has gone back and is believed, no file is left waiting for
-// it to catch up.
+// Ends a look at the files, and forgets those that have been missing too long. If the clock has
+// gone back and is believed, no file is left waiting for it to catch up.
 pub fn State.finish_look(edit self, now: Moment) {
   claim every name: Text { @stamp_of(name) == (old self).stamp_of(name) }
   claim every name: Text {

@@ -318,9 +318,8 @@ fn Watcher.release(edit self) {
 
     if @make_room(terms.now) { continue }
 
-    // What's left is planned again without any file that has dropped out. That may put a piece
-    // after other files. Other parcels stand, or nothing would go for as long as files kept
-    // dropping out.
+    // If a file has dropped out, the rest are planned again, which may put a cut piece later. Other
+    // parcels are kept, or nothing would go for as long as files kept dropping out.
     is_upset = files.any(file => @has_dropped_out(file, terms))
     if is_upset and (is_cutting or parcels.is_empty()) { continue }
     if parcels.is_empty() { return }
@@ -390,8 +389,7 @@ fn Watcher.has_dropped_out(self, file: Candidate, terms: Terms) -> Bool {
     or @has_lost_its_turn(file.name, file.deadline, terms)
 }
 
-// If a file drops out, those that are just as pressing share its room, and the batch ends with
-// them.
+// If a file drops out, those that are as pressing share its room, and the batch ends with them.
 fn Watcher.pack_chosen(edit self, decisions: [Decision], terms: Terms) -> List<Packed> {
   proved require decisions.all_distinct(decision => decision.file.name)
   proved require every decision in decisions { @describes(decision.file) }
@@ -456,8 +454,7 @@ fn Watcher.pack_chosen(edit self, decisions: [Decision], terms: Terms) -> List<P
           or every packed in parcels { not @can_skip_tonight(packed, terms) })
     }
 
-    // After a last piece, its file's next change may have to go first, so the rest are planned
-    // again.
+    // The change that waited behind a last piece may have to go next, so the rest need a new plan.
     if parcels.last()?.parcel.piece is not none { return parcels }
 
     file = decision.file
