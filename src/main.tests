@@ -2421,11 +2421,11 @@ test "however full the disk is, just the useless copies make room for a parcel o
   set_time_limit(120s)
   with_film_started(200_000, link => {
     film_copy = depot_extras()
-    (name, size, sent): (Str, Size, Str) = each(
-      ("bore.csv", 2000, "bore.csv for 2115"),
-      ("pay.xlsx", 2000, "pay.xlsx for 2115"),
-      ("map.pdf", 2000, "map.pdf for 2114"),
-      ("herd.db", 15_000, "herd.db at 0 for 9000"),
+    (name, size, sent, spare): (Str, Size, Str, Int) = each(
+      ("bore.csv", 2000, "bore.csv for 2115", 6885),
+      ("pay.xlsx", 2000, "pay.xlsx for 2115", 6885),
+      ("map.pdf", 2000, "map.pdf for 2114", 6886),
+      ("herd.db", 15_000, "herd.db at 0 for 9000", 0),
     )
 
     write_footage(name, size)
@@ -2440,7 +2440,10 @@ test "however full the disk is, just the useless copies make room for a parcel o
 
     set_free_bytes(each(60_000, 0))
     if fate is :deleted | :ignored | :cut_short {
-      expect link.run_at(2, "23:00") == [sent] and not depot_extras().has(film_copy[0])
+      // What's left of a film that was cut short starts again, if the night still has room.
+      var expected: List<Text> = [sent]
+      if fate is :cut_short and spare > 0 { expected.push("film.mp4 at 0 for {spare}") }
+      expect link.run_at(2, "23:00") == expected and not depot_extras().has(film_copy[0])
     } else {
       expect link.run_at(2, "23:00", exit_code: 1).is_empty() and depot_extras() == film_copy
     }
