@@ -318,10 +318,10 @@ fn Watcher.release(edit self) {
 
     if @make_room(terms.now) { continue }
 
-    // If a file has dropped out, the rest are planned again, which may put a cut piece later. Other
-    // parcels are kept, or nothing would go for as long as files kept dropping out.
+    // If a file has dropped out, the rest are planned again. What's packed goes first, or nothing
+    // would go for as long as files kept dropping out.
     is_upset = files.any(file => @has_dropped_out(file, terms))
-    if is_upset and (is_cutting or parcels.is_empty()) { continue }
+    if is_upset and parcels.is_empty() { continue }
     if parcels.is_empty() { return }
     @depot.sync_staged(parcels)
     @check_outbox(decisions, terms)  // The packing may have taken minutes.

@@ -493,3 +493,10 @@ test "whichever files drop out of a release, the rest go as they would alone, an
     == release_while_sorting(files.filter(((_, file)) => file.fate is :untouched), delay).0
   expect written == sent.size
 }
+
+test "a piece is only packed once, though the split file before it has been deleted" {
+  film = Sorted { urgency: :overdue, blocks: 8, fate: :untouched }
+  (sent, written) =
+    release_while_sorting([("a", Sorted { ..film, fate: :deleted }), ("b", film)], 14h)
+  expect sent == [("b", 900)] and written == 1
+}
