@@ -187,6 +187,7 @@ fn Watcher.look(edit self, changes: Changes) {
     }
 
     for name, stamp in scan.files {
+      invariant every other: Text { not @keeps_ignored(other, scan) }
       invariant @has_forgotten_nothing(old @state)
       invariant every other, found in scan.files {
         if _rest.has(other) {
@@ -317,6 +318,7 @@ fn Watcher.release(edit self) {
     }
 
     if @make_room(terms.now) { continue }
+    prove @state.can_release_all(parcels)
 
     // If a file has dropped out, the rest are planned again. What's packed goes first, or nothing
     // would go for as long as files kept dropping out.

@@ -50,6 +50,8 @@ fn Watcher.useless_splits(self, now: Moment) -> List<Text> {
 
 // Returns true if something had no room on the disk, and files were abandoned for it.
 fn Watcher.make_room(edit self, now: Moment) -> Bool {
+  claim if succeeds and not result { identical(self, old self) }
+
   if not @is_short_of_room() { return false }
   useless = @useless_splits(now)
   if useless.is_empty() { return false }
