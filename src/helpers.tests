@@ -1,9 +1,13 @@
 import codec
-import json
+import io
+import json { Json }
+import settings
 import sha256
 import time
 import zone { Zone }
+import ./config { Config, Written }
 import ./parcel { Fingerprint }
+import ./plan { Importance }
 import ./tariff { Period, Tariff }
 
 // Returns a moment in March 2027, in UTC, as in `march(2, "23:00")`.
@@ -27,6 +31,40 @@ pub fn small_tariff() -> Tariff {
 }
 
 pub fn period_at(now: Moment) -> Period { small_tariff().period_at(now) }
+
+pub data FileRule { files: Text, importance: Importance? = none, longest_delay: Text? = none }
+
+// A config file. The defaults are those of `small_tariff`, and a setting that's none is left out.
+pub data Settings {
+  folders: Map<Text, Text> = Map.of_pairs([("office", "office")]),
+  day_allowance: Int = 1000,
+  night_allowance: Int = 10_000,
+  night_starts: Text = "23:00",
+  night_ends: Text = "06:00",
+  longest_delay: Text? = none,
+  rules: List<FileRule> = [],
+  ignore: List<Text>? = none,
+  smallest_piece: Int? = none,
+  newest_only: Bool? = none,
+}
+
+pub Settings is Json
+
+// Returns the file with these settings put in as they're spelled, for what the fields can't say.
+pub fn Settings.text_with(self, spelled: [(Str, Str)]) -> Text {
+  var tree = json.Tree.read_json(json.encode(self)) else panic("it was just encoded")
+  for (name, value) in spelled {
+    _ = tree.put(name, json.Tree.read_json(value) else panic("a setting is spelled as JSON"))
+  }
+
+  tree.json()
+}
+
+// Saves the file on the test's own disk, and reads it as the program does, in UTC.
+pub fn Settings.load(self, spelled: [(Str, Str)] = []) -> Config {
+  io.save("worth.json", @text_with(spelled))
+  Config.new(settings.load(() => settings.read_json<Written>("worth.json")), Zone.new_utc())
+}
 
 pub fn fingerprint(contents: [u8]) -> Fingerprint {
   Fingerprint { size: contents.size, sha256: sha256.sha256(contents) }

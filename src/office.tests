@@ -1,19 +1,11 @@
-import settings
 import system { FakeDisk }
-import zone { Zone }
-import ./config { Written }
+import ./helpers { Settings }
 
 with Fs, Disk, FileInfo, FileControl = FakeDisk.new()
 
 fn two_folders(paths: [Str]) -> Config {
   for path in paths { Fs.files[path] = path.bytes }
-  io.save(
-    "worth.json",
-    `{"folders": {"office": "a", "yards": "b"}, "ignore": ["private/"], "day_allowance": 1,`
-      + `"night_allowance": 1, "night_starts": "23:00", "night_ends": "06:00"}`,
-  )
-
-  Config.new(settings.load(() => settings.read_json<Written>("worth.json")), Zone.new_utc())
+  Settings { folders: Map.of_pairs([("office", "a"), ("yards", "b")]), ignore: ["private/"] }.load()
 }
 
 test "files are found in every folder, and named after it" {

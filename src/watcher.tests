@@ -1,36 +1,28 @@
-import settings
 import system { FakeDisk, FakeLog }
-import zone { Zone }
-import ./config { Written }
-import ./helpers { FarEnd }
+import ./helpers { FarEnd, FileRule, Settings }
 
 with Fs, Disk, FileInfo, FileControl = FakeDisk.new(), Log = FakeLog.new()
 
-// The day allows 1,000 bytes. A file is overdue at once, unless it's in office/waits/, and then
-// it's ready after five minutes and falls due later that day. Its ending can give its importance.
-// Those in office/tomorrow/ and office/week/ have a day and a week.
-fn impatient_watcher(
-  day_allowance: Int = 1000,
-  splits: Bool = false,
-  newest_only: Bool = false,
-) -> Watcher {
-  io.save(
-    "worth.json",
-    `{"folders": {"office": "office"}, "longest_delay": "0s", "day_allowance": `
-      + "{day_allowance},"
-      + (if splits { `"smallest_piece": 100,` } else { "" })
-      + (if newest_only { `"newest_only": true,` } else { "" })
-      + `"night_allowance": 1000, "night_starts": "23:00", "night_ends": "06:00", "rules": [`
-      + `{"files": "office/waits/*.high", "longest_delay": "2h", "importance": "high"},`
-      + `{"files": "office/waits/*.low", "longest_delay": "2h", "importance": "low"},`
-      + `{"files": "office/waits/", "longest_delay": "2h"},`
-      + `{"files": "office/tomorrow/", "longest_delay": "24h"},`
-      + `{"files": "office/week/", "longest_delay": "7d"},`
-      + `{"files": "*.high", "importance": "high"}, {"files": "*.low", "importance": "low"}]}`,
-  )
+// A file in office/waits/ is ready after five minutes, and falls due later that day.
+const impatient = Settings {
+  night_allowance: 1000,
+  longest_delay: "0s",
+  rules: [
+    FileRule { files: "office/waits/*.high", importance: :high, longest_delay: "2h" },
+    FileRule { files: "office/waits/*.low", importance: :low, longest_delay: "2h" },
+    FileRule { files: "office/waits/", longest_delay: "2h" },
+    FileRule { files: "office/tomorrow/", longest_delay: "24h" },
+    FileRule { files: "office/week/", longest_delay: "7d" },
+    FileRule { files: "*.high", importance: :high },
+    FileRule { files: "*.low", importance: :low },
+  ],
+}
 
-  written = settings.load(() => settings.read_json<Written>("worth.json"))
-  Watcher.start(Config.new(written, Zone.new_utc()), Depot.open("depot"))
+const splitting = Settings { ..impatient, smallest_piece: 100 }
+const pruning = Settings { ..impatient, newest_only: true }
+
+fn start_watcher(settings: Settings) -> Watcher {
+  Watcher.start(settings.load(), Depot.open("depot"))
 }
 
 fn Watcher.look_everywhere(edit self) {
@@ -39,7 +31,7 @@ fn Watcher.look_everywhere(edit self) {
 
 test "a file that fails as it's read gives up its room, and is tried again later" {
   for name in ["a", "b"] { Fs.files["office/{name}"] = List.filled(500, u8(0)) }
-  var watcher = impatient_watcher()
+  var watcher = start_watcher(impatient)
   Disk.read_at.answer_next(:failed(:other))
   watcher.look_everywhere()
   expect watcher.state.waiting().keys() == ["office/a"]
@@ -63,7 +55,7 @@ fn write_costing(name: Str, cost: Int) {
 fn settled_watcher(files: [(Str, Int)]) -> Watcher {
   io.make_folders("office")
   for (name, cost) in files { write_costing(name, cost) }
-  var watcher = impatient_watcher()
+  var watcher = start_watcher(impatient)
   watcher.look(Changes { everywhere: true })
   _ = tasks.sleep(5m)
   watcher
@@ -169,7 +161,7 @@ test "an overdue file that can be read again goes before one that can wait, with
   io.make_folders("office")
   write_costing("a", 600)
   write_costing("waits/b", 600)
-  var watcher = impatient_watcher()
+  var watcher = start_watcher(impatient)
   Disk.read_at.answer_next(:failed(:busy))
   watcher.look_everywhere()
   _ = tasks.sleep(5m)
@@ -189,7 +181,7 @@ test "whatever went wrong in the last round, no overdue file that fits is overta
   names = ["a", "b", "waits/c", "waits/d"]
   io.make_folders("office")
   for at, name in names { write_costing(name, costs[at]) }
-  var watcher = impatient_watcher()
+  var watcher = start_watcher(impatient)
   watcher.look(Changes { everywhere: true })
   match mishap {
     :denied => Fs.denied = ["office/a"]
@@ -228,7 +220,7 @@ test "a small disk passes on every parcel that it can hold, as the sender makes 
     Fs.write_file("office/{at}", List.filled(size * 1000, u8(0)))
   }
 
-  var watcher = impatient_watcher(day_allowance: 2_000_000)
+  var watcher = start_watcher(Settings { ..impatient, day_allowance: 2_000_000 })
 
   // That's enough for `room`, and for the watcher's own files.
   bytes = room * 1000 + 100_000
@@ -247,7 +239,7 @@ test "a small disk passes on every parcel that it can hold, as the sender makes 
 // The fake disk's stamps are exact, so this can only check the wait that a coarse one needs.
 test "a file isn't read in the same tick of the disk's clock as its stamp was taken" {
   io.make_folders("office")
-  var watcher = impatient_watcher()
+  var watcher = start_watcher(impatient)
   write_costing("a", 200)
   watcher.look(Changes { everywhere: true })
   stamp = watcher.state.files["office/a"].stamp else panic("it was found")
@@ -256,7 +248,7 @@ test "a file isn't read in the same tick of the disk's clock as its stamp was ta
 
 // Starts a watcher on an outbox that seems writable but refuses a parcel, as under a quota.
 fn run_refused() -> Watcher {
-  var watcher = impatient_watcher()
+  var watcher = start_watcher(impatient)
   Fs.rename.answer_next(:failed(each(:denied, :full, :other)))
   expect watcher.run_round(Changes { everywhere: true })?.problems.size == 1
   watcher
@@ -270,7 +262,7 @@ test "an outbox that gives no warning of its lock is only paid for once, over an
     expect watcher.terms().left == 700
   }
 
-  var mended = impatient_watcher()
+  var mended = start_watcher(impatient)
   mended.look_everywhere()
   expect outbox() == ["a"] and mended.terms().left == 700
 }
@@ -339,7 +331,7 @@ test "a file with a week doesn't overtake one that's due tomorrow and waits for 
 fn splitting_watcher(files: [(Str, Int)]) -> Watcher {
   io.make_folders("office")
   for (name, cost) in files { write_costing(name, cost) }
-  var watcher = impatient_watcher(splits: true)
+  var watcher = start_watcher(splitting)
   watcher.look(Changes { everywhere: true })
   _ = tasks.sleep(14h)
   watcher
@@ -392,7 +384,7 @@ test "a piece that the outbox refuses is only paid for once, and goes unless spl
   }
 
   splits = each(true, false)
-  var mended = impatient_watcher(splits: splits)
+  var mended = start_watcher(if splits { splitting } else { impatient })
   mended.look_everywhere()
   expect outbox().size == (if splits { 1 } else { 0 }) and mended.terms().left == 100
   expect io.list_names("depot/staging").size == outbox().size
@@ -402,7 +394,7 @@ test "a piece that the outbox refuses is only paid for once, and goes unless spl
 // since.
 fn pruning_watcher() -> Watcher {
   io.make_folders("office")
-  var watcher = impatient_watcher(newest_only: true)
+  var watcher = start_watcher(pruning)
   for name in ["a", "b"] { Fs.write_file("office/{name}", "one") }
   watcher.look_everywhere()
   for name in ["a", "b"] { Fs.write_file("office/{name}", "second") }
@@ -435,7 +427,7 @@ test "of a batch that the outbox refuses partway, only what got in removes anyth
     expect outbox() == ["b", "a"]
   }
 
-  var mended = impatient_watcher(newest_only: true)
+  var mended = start_watcher(pruning)
   mended.look_everywhere()
   expect outbox() == ["a", "b"]
 }
@@ -462,7 +454,7 @@ fn release_while_sorting(files: [(Text, Sorted)], delay: Duration) -> (List<(Tex
   io.make_folders("office")
   _ = tasks.sleep(24h - Duration.from_ms(Clock.now().ms() % 24h.ms()) + 9h)
   for (name, file) in files { write_costing(name, file.blocks * 150) }
-  var watcher = impatient_watcher(splits: true)
+  var watcher = start_watcher(splitting)
   watcher.look(Changes { everywhere: true })
   _ = tasks.sleep(delay)
   _ = watcher.ready_files(watcher.terms())
