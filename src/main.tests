@@ -5,7 +5,7 @@ import json
 import random
 import sim
 import server/scenarios { CommandResult, read_file, run_command, start_command, wait, write_file }
-import ./helpers { FarEnd, fingerprint, march, period_at }
+import ./helpers { FarEnd, FileRule, Settings, fingerprint, march, period_at }
 import ./parcel { Parcel }
 import ./plan { Importance }
 import ./state { Packed }
@@ -14,21 +14,51 @@ import ./state_file
 const watch = "--config worth.json --depot depot"
 const once = "{watch} --once"
 
-const config_text = """
-  \{
-    "folders": \{"office": "office"},
-    "day_allowance": 1000, "night_allowance": "10kB", "night_starts": "23:00", "night_ends": "06:00",
-    "rules": [
-      \{"files": "now*", "longest_delay": "0s"},
-      \{"files": "wages*", "importance": "high", "longest_delay": "2h"}
-    ]
+// A file has a day, unless its name starts with "now" or "wages".
+const mixed = Settings {
+  rules: [
+    FileRule { files: "now*", longest_delay: "0s" },
+    FileRule { files: "wages*", importance: :high, longest_delay: "2h" },
+  ],
+}
+
+// A file is overdue at once, unless it's a payroll, a photo or a map.
+const prompt = Settings {
+  longest_delay: "0s",
+  rules: [
+    FileRule { files: "*.xlsx", longest_delay: "16h" },
+    FileRule { files: "*.jpg", longest_delay: "7d" },
+    FileRule { files: "*.pdf", longest_delay: "7d" },
+  ],
+}
+
+// Large files go in pieces. A file has a week, unless it's a film, a payroll or a log.
+fn splitting(film_delay: Str) -> Settings {
+  Settings {
+    smallest_piece: 500,
+    longest_delay: "7d",
+    rules: [
+      FileRule { files: "*.mp4", longest_delay: film_delay },
+      FileRule { files: "*.xlsx", longest_delay: "16h" },
+      FileRule { files: "*.csv", longest_delay: "0s" },
+      FileRule { files: "*.db", importance: :high },
+    ],
   }
-  """
+}
 
 // The scene starts at 09:00 on Monday 1 March.
-fn at_station(scene: fn()) {
-  files: List<(Str, [u8])> = [("worth.json", config_text), ("office/scratch.tmp", "ignored")]
+fn at_station(settings: Settings, scene: fn()) {
+  config = json.encode(settings)
+  files: List<(Str, [u8])> = [("worth.json", config), ("office/scratch.tmp", "ignored")]
   scenarios.run(main, autostart: false, files: files, scene)
+}
+
+fn configure(settings: Settings) { write_file("worth.json", json.encode(settings)) }
+
+fn reconfigure(change: fn(edit Settings)) {
+  var settings = json.decode<Settings>(read_file("worth.json") else panic("there's a config"))
+  change(edit settings)
+  configure(settings)
 }
 
 fn look_once() { expect run_command(once).exit_code == 0 }
@@ -58,25 +88,25 @@ fn ledger_says(name: Str, reason: Str) -> Bool {
 }
 
 test "--help says how to run it" with scenarios {
-  at_station(() => { expect run_command("--help").stdout.contains("usage") })
+  at_station(mixed, () => { expect run_command("--help").stdout.contains("usage") })
 }
 
-table Mistake   | right: Str           | wrong: Str                         | message: Str {
-  size          | `"10kB"`             | `"lots"`                           | "must be a size"
-  negative_size | "1000"               | "-1"                               | "must be a size"
-  hours         | "06:00"              | "23:00"                            | "the night can't start and end at the same time"
-  delay         | "2h"                 | "-2h"                              | "must be a length of time"
-  importance    | "high"               | "huge"                             | "importance"
-  pattern       | "now*"               | ""                                 | "must be one pattern"
-  ignored       | `"rules"`            | `"ignore": ["#recycle/"], "rules"` | "must be one pattern"
-  folder_name   | `"office":`          | `"a/b":`                           | "must be a plain name"
-  no_folder     | `"office": "office"` | ""                                 | "must name a folder"
-  misspelling   | "rules"              | "rulez"                            | "rulez"
+table Mistake   | setting: Str      | spelled: Str                               | message: Str {
+  size          | "night_allowance" | `"lots"`                                   | "must be a size"
+  negative_size | "day_allowance"   | "-1"                                       | "must be a size"
+  hours         | "night_ends"      | `"23:00"`                                  | "the night can't start and end at the same time"
+  delay         | "rules"           | `[{"files": "a", "longest_delay": "-2h"}]` | "must be a length of time"
+  importance    | "rules"           | `[{"files": "a", "importance": "huge"}]`   | "importance"
+  pattern       | "rules"           | `[{"files": ""}]`                          | "must be one pattern"
+  ignored       | "ignore"          | `["#recycle/"]`                            | "must be one pattern"
+  folder_name   | "folders"         | `{"a/b": "office"}`                        | "must be a plain name"
+  no_folder     | "folders"         | `{}`                                       | "must name a folder"
+  misspelling   | "rulez"           | "[]"                                       | "rulez"
 }
 
 test "a mistake in the config is refused, with the reason" (mistake: Mistake) with scenarios {
-  at_station(() => {
-    write_file("worth.json", config_text.replace(mistake.right, mistake.wrong))
+  at_station(mixed, () => {
+    write_file("worth.json", mixed.text_with([(mistake.setting, mistake.spelled)]))
     result = run_command(once)
     expect result.exit_code == 2 and result.stderr.contains(mistake.message)
   })
@@ -84,7 +114,7 @@ test "a mistake in the config is refused, with the reason" (mistake: Mistake) wi
 
 test "a file is held while it may change, then for the night, and then released once"
     with scenarios {
-  at_station(() => {
+  at_station(mixed, () => {
     write_file("office/letter", "Dear Sir")
     look_once()
     expect ledger_says("letter", "ready if left until Mon 01 Mar 09:05")
@@ -99,7 +129,7 @@ test "a file is held while it may change, then for the night, and then released 
 }
 
 test "a file goes as an ending, whole or not at all, by what was released" with scenarios {
-  at_station(() => {
+  at_station(mixed, () => {
     for contents in ["one", "one two", "one two", "One two three", "One"] {
       write_file("office/now", contents)
       look_once()
@@ -111,7 +141,7 @@ test "a file goes as an ending, whole or not at all, by what was released" with 
 }
 
 test "an edit that keeps the size isn't missed, even straight after a release" with scenarios {
-  at_station(() => {
+  at_station(mixed, () => {
     for contents in ["one", "two"] {
       write_file("office/now", contents)
       look_once()
@@ -122,7 +152,7 @@ test "an edit that keeps the size isn't missed, even straight after a release" w
 }
 
 test "a restart doesn't renew the allowance, and the next period does" with scenarios {
-  at_station(() => {
+  at_station(mixed, () => {
     for name in ["a", "b"] {
       write_file("office/now-{name}", name.repeat(500))
       look_once()
@@ -136,7 +166,7 @@ test "a restart doesn't renew the allowance, and the next period does" with scen
 }
 
 test "it won't start on a damaged state, and leaves that as it is" with scenarios {
-  at_station(() => {
+  at_station(mixed, () => {
     write_file("office/now-a", "a".repeat(500))
     look_once()
     var saved = scenarios.read_file_bytes("depot/state") else panic("it was just saved")
@@ -153,7 +183,7 @@ test "it won't start on a damaged state, and leaves that as it is" with scenario
 }
 
 test "removing the depot's files doesn't renew the allowance" with scenarios {
-  at_station(() => {
+  at_station(mixed, () => {
     write_file("office/now", "a".repeat(800))
     look_once()
     expect bodies().size == 1
@@ -166,7 +196,7 @@ test "removing the depot's files doesn't renew the allowance" with scenarios {
 }
 
 test "a state that has lost its mark and checksum is refused as damaged" with scenarios {
-  at_prompt_station(() => {
+  at_station(prompt, () => {
     write_sized("a", 100)
     look_once()
     expect costs() == [207]
@@ -180,7 +210,7 @@ test "a state that has lost its mark and checksum is refused as damaged" with sc
 
 test "a clock that has gone back gives no allowance, until the operator vouches for it"
     with scenarios {
-  at_station(() => {
+  at_station(mixed, () => {
     scenarios.move_clock(24h * 365)
     write_file("office/now-a", "a".repeat(500))
     look_once()
@@ -197,7 +227,7 @@ test "a clock that has gone back gives no allowance, until the operator vouches 
 }
 
 test "a file that can't be read or can never fit holds nothing up" with scenarios {
-  at_station(() => {
+  at_station(mixed, () => {
     write_file("office/now-huge", "x".repeat(10_000))
     write_file("office/now-locked", "x".repeat(800))
     write_file("office/now-small", "small")
@@ -209,7 +239,7 @@ test "a file that can't be read or can never fit holds nothing up" with scenario
 }
 
 test "a file that's too large for a day, with its header, goes in the night" with scenarios {
-  at_station(() => {
+  at_station(mixed, () => {
     write_file("office/now", "+".repeat(892))
     look_once()
     wait(12h)
@@ -222,8 +252,7 @@ test "a file that's too large for a day, with its header, goes in the night" wit
 }
 
 test "a missing folder is reported, and the others still go" with scenarios {
-  at_station(() => {
-    write_file("worth.json", config_text.replace(`"office": `, `"yards": "nowhere", "office": `))
+  at_station(with_folders(mixed, [("yards", "nowhere")]), () => {
     write_file("office/now", "one")
     expect run_command(once).exit_code == 1 and bodies() == ["one"]
     expect ledger_text().contains("Problem: yards: no such file or folder")
@@ -232,10 +261,10 @@ test "a missing folder is reported, and the others still go" with scenarios {
 
 test "a waiting file isn't sent once it's ignored, even if its folder can't be listed"
     with scenarios {
-  at_station(() => {
+  at_station(mixed, () => {
     write_file("office/home/diary", "private")
     look_once()
-    write_file("worth.json", config_text.replace(`"rules"`, `"ignore": ["diary"], "rules"`))
+    configure(Settings { ..mixed, ignore: ["diary"] })
     scenarios.main_host().run_function(() => file_details.chmod("office/home", 0o300))
     wait(24h)
     expect run_command(once).exit_code == 1 and bodies().is_empty()
@@ -244,13 +273,13 @@ test "a waiting file isn't sent once it's ignored, even if its folder can't be l
 }
 
 test "the depot and the folders have to be apart" with scenarios {
-  at_station(() => {
-    (folders, depot) = each(
-      (`"office"`, "office/depot"),
-      (`"depot/outbox"`, "depot"),
-      (`"office", "again": "office/a"`, "depot"),
-    )
-    write_file("worth.json", config_text.replace(`: "office"`, ": {folders}"))
+  (folders, depot): (List<(Text, Text)>, Str) = each(
+    ([("office", "office")], "office/depot"),
+    ([("office", "depot/outbox")], "depot"),
+    ([("office", "office"), ("again", "office/a")], "depot"),
+  )
+
+  at_station(Settings { ..mixed, folders: Map.of_pairs(folders) }, () => {
     result = run_command("--config worth.json --depot {depot}")
     expect result.exit_code == 2 and result.stderr.contains("overlap")
   })
@@ -272,7 +301,7 @@ fn while_watching(scene: fn()) {
 }
 
 test "a change is noticed within seconds, even in a new folder" with scenarios {
-  at_station(() => while_watching(() => {
+  at_station(mixed, () => while_watching(() => {
     scenarios.main_host().run_function(() => io.make_folders("office/a/b"))
     save("a/b/now", "one")
     wait(2s)
@@ -284,8 +313,7 @@ test "a change is noticed within seconds, even in a new folder" with scenarios {
 }
 
 test "a burst is learned, remembered over a restart, and then costs one parcel" with scenarios {
-  at_station(() => {
-    write_file("worth.json", config_text.replace("1000", "100000"))
+  at_station(Settings { ..mixed, day_allowance: 100_000 }, () => {
     while_watching(() => {
       for draft in 1..=4 {
         save("wages", "Monday, draft {draft}")
@@ -311,18 +339,18 @@ test "a burst is learned, remembered over a restart, and then costs one parcel" 
 }
 
 test "a folder that's added after a quiet spell isn't overdue at once" with scenarios {
-  at_station(() => {
+  at_station(mixed, () => {
     write_file("yards/tally", "40 head")
     wait(1h)
     while_watching(() => wait(25h))
-    write_file("worth.json", config_text.replace(`"office": `, `"yards": "yards", "office": `))
+    configure(with_folders(mixed, [("yards", "yards")]))
     look_once()
     expect bodies().is_empty() and ledger_text().contains("Wed 03 Mar 11:00")
   })
 }
 
 test "a file that never settles goes when it's due, and not before" with scenarios {
-  at_station(() => while_watching(() => {
+  at_station(mixed, () => while_watching(() => {
     for minute in 0..120 {
       expect bodies().is_empty()
       save("wages", "{minute}")
@@ -335,7 +363,7 @@ test "a file that never settles goes when it's due, and not before" with scenari
 }
 
 test "the night's start releases what was waiting for it" with scenarios {
-  at_station(() => while_watching(() => {
+  at_station(mixed, () => while_watching(() => {
     save("letter", "Dear Sir")
     wait(14h - 6s)
     expect bodies().is_empty()
@@ -345,7 +373,7 @@ test "the night's start releases what was waiting for it" with scenarios {
 }
 
 test "a file that's removed, or whose folder is moved away, leaves the ledger" with scenarios {
-  at_station(() => {
+  at_station(mixed, () => {
     for name in ["a", "old/b", "c"] { write_file("office/{name}", "text") }
     while_watching(() => {
       scenarios.main_host().run_function(() => io.remove("office/a"))
@@ -359,7 +387,7 @@ test "a file that's removed, or whose folder is moved away, leaves the ledger" w
 }
 
 test "a change that inotify doesn't report is found within ten minutes" with scenarios {
-  at_station(() => while_watching(() => {
+  at_station(mixed, () => while_watching(() => {
     scenarios.main_host().edit_disk(disk => disk.files["office/now"] = "unseen".bytes)
     wait(10m)
     expect bodies() == ["unseen"]
@@ -368,7 +396,7 @@ test "a change that inotify doesn't report is found within ten minutes" with sce
 
 test "a write through a mapping, which leaves the times alone, is found when the file is closed"
     with scenarios {
-  at_station(() => while_watching(() => {
+  at_station(mixed, () => while_watching(() => {
     save("now", "one")
     wait(1m)
     scenarios.main_host().edit_disk(disk => disk.files["office/now"][0] = 'O')
@@ -381,7 +409,7 @@ test "a write through a mapping, which leaves the times alone, is found when the
 }
 
 test "a folder that goes away is followed again when it's back" with scenarios {
-  at_station(() => while_watching(() => {
+  at_station(mixed, () => while_watching(() => {
     scenarios.main_host().run_function(() => io.rename("office", "away"))
     wait(2s)
     expect ledger_text().contains("Problem: office")
@@ -394,7 +422,7 @@ test "a folder that goes away is followed again when it's back" with scenarios {
 }
 
 test "with no watches to spare, it looks every minute" with scenarios {
-  at_station(() => {
+  at_station(mixed, () => {
     scenarios.main_host().edit_disk(disk => disk.max_watches = 0)
     while_watching(() => {
       save("now", "one")
@@ -405,7 +433,7 @@ test "with no watches to spare, it looks every minute" with scenarios {
 }
 
 test "a second watcher is refused" with scenarios {
-  at_station(() => while_watching(() => {
+  at_station(mixed, () => while_watching(() => {
     expect run_command(each(watch, once)) == CommandResult {
       exit_code: 2,
       stderr: "worth: can't use depot: another watcher is using it\n",
@@ -462,7 +490,7 @@ fn Link.catch_up(edit self, names: [Str]) {
 
 test "whatever fails during a release, nothing is overspent, torn or lost" with scenarios {
   set_time_limit(120s)
-  at_station(() => {
+  at_station(mixed, () => {
     var link = Link {}
     write_file("office/now-log", "one")
     look_once()
@@ -484,7 +512,7 @@ test "whatever fails during a release, nothing is overspent, torn or lost" with 
 }
 
 test "a first run that fails leaves a depot that can be used" with scenarios {
-  at_station(() => {
+  at_station(mixed, () => {
     write_file("office/now", "one")
     simulate(() => { _ = run_command(once) })
     var link = Link {}
@@ -495,7 +523,7 @@ test "a first run that fails leaves a depot that can be used" with scenarios {
 
 test "a running watcher that meets a fault still overspends and loses nothing" with scenarios {
   set_time_limit(120s)
-  at_station(() => {
+  at_station(mixed, () => {
     for name in ["a", "b", "c"] { write_file("office/now-{name}", name.repeat(300)) }
     scenarios.main_host().run_function(() => io.sync_tree("office"))
     var link = Link {}
@@ -512,7 +540,7 @@ test "a running watcher that meets a fault still overspends and loses nothing" w
 }
 
 test "a watcher waits out an outbox that it can't write, and only pays once" with scenarios {
-  at_station(() => while_watching(() => {
+  at_station(mixed, () => while_watching(() => {
     set_outbox_mode(0o500)
     save("now", "x".repeat(500))
     wait(5m)
@@ -524,7 +552,7 @@ test "a watcher waits out an outbox that it can't write, and only pays once" wit
 }
 
 test "a watcher carries on if an outbox that it couldn't write is removed" with scenarios {
-  at_station(() => while_watching(() => {
+  at_station(mixed, () => while_watching(() => {
     set_outbox_mode(0o500)
     save("now", "x".repeat(500))
     wait(5m)
@@ -536,7 +564,7 @@ test "a watcher carries on if an outbox that it couldn't write is removed" with 
 
 test "the sender may remove an empty outbox at any point of a release" with scenarios {
   set_time_limit(120s)
-  at_station(() => while_watching(() => {
+  at_station(mixed, () => while_watching(() => {
     save("now", "x".repeat(500))
     operation = each(1..=150)
     (_, removed) = sim.pause_at_file_operation(
@@ -555,8 +583,7 @@ test "the sender may remove an empty outbox at any point of a release" with scen
 }
 
 test "a parcel that the disk has no room for doesn't hold up a more urgent one" with scenarios {
-  at_station(() => {
-    write_file("worth.json", config_text.replace("1000", "1000000"))
+  at_station(Settings { ..mixed, day_allowance: 1_000_000 }, () => {
     write_file("office/wages", "w".repeat(500_000))
     look_once()
     wait(5m)
@@ -572,7 +599,7 @@ test "a parcel that the disk has no room for doesn't hold up a more urgent one" 
 
 test "a file that's saved at any point of a release isn't torn, or forgotten" with scenarios {
   set_time_limit(120s)
-  at_station(() => {
+  at_station(mixed, () => {
     var link = Link {}
     write_file("office/now", "one")
     look_once()
@@ -596,7 +623,7 @@ test "a file that's saved at any point of a release isn't torn, or forgotten" wi
 test "whenever a file that can wait is saved during a release, only its settled contents go"
     with scenarios {
   set_time_limit(120s)
-  at_station(() => {
+  at_station(mixed, () => {
     write_file("office/wages", "one two")
     look_once()
     wait(5m)
@@ -660,7 +687,7 @@ fn Link.accounts_for(self, name: Str, is_clock_behind: Bool) -> Bool {
 test "through any edits and restarts, the far end catches up within the allowances" (steps: Steps)
     with scenarios {
   set_time_limit(120s)
-  at_station(() => {
+  at_station(mixed, () => {
     var link = Link {}, set_back = 0s, latest_look = Moment.epoch()
     for at, step in steps {
       match step {
@@ -699,27 +726,6 @@ test "through any edits and restarts, the far end catches up within the allowanc
   })
 }
 
-const prompt_config_text = """
-  \{
-    "folders": \{"office": "office"},
-    "day_allowance": 1000, "night_allowance": "10kB", "night_starts": "23:00", "night_ends": "06:00",
-    "longest_delay": "0s",
-    "rules": [
-      \{"files": "*.xlsx", "longest_delay": "16h"},
-      \{"files": "*.jpg", "longest_delay": "7d"},
-      \{"files": "*.pdf", "longest_delay": "7d"}
-    ]
-  }
-  """
-
-// Here a file is overdue at once, unless its ending gives it longer.
-fn at_prompt_station(scene: fn()) {
-  at_station(() => {
-    write_file("worth.json", prompt_config_text)
-    scene()
-  })
-}
-
 fn write_sized(name: Str, size: Size) { write_file("office/{name}", "x".repeat(size)) }
 
 // Empties the outbox, and returns what each parcel cost.
@@ -737,7 +743,7 @@ fn has_problem(words: Str) -> Bool {
 const ten_years = 24h * 3653
 
 test "nothing goes while the clock is years behind, so the day isn't overspent" with scenarios {
-  at_prompt_station(() => {
+  at_station(prompt, () => {
     write_sized("a", 100)
     look_once()
     expect costs() == [207]
@@ -762,7 +768,7 @@ test "nothing goes while the clock is years behind, so the day isn't overspent" 
 }
 
 test "a waiting file keeps its deadline through a clock that's years behind" with scenarios {
-  at_prompt_station(() => {
+  at_station(prompt, () => {
     wait_until(march(2, "08:00"))
     look_once()
     wait_until(march(2, "09:00"))
@@ -780,7 +786,7 @@ test "a waiting file keeps its deadline through a clock that's years behind" wit
 
 test "one start with --clock-is-right ends the hold, if the recorded time was wrong"
     with scenarios {
-  at_prompt_station(() => {
+  at_station(prompt, () => {
     scenarios.move_clock(ten_years)
     look_once()
     scenarios.move_clock(-ten_years)
@@ -796,7 +802,7 @@ test "one start with --clock-is-right ends the hold, if the recorded time was wr
 }
 
 test "a clock that's set back by half an hour holds nothing" with scenarios {
-  at_prompt_station(() => {
+  at_station(prompt, () => {
     write_sized("a", 100)
     look_once()
     expect costs() == [207]
@@ -825,7 +831,7 @@ test "a slow clock that's put right overspends no true period, and moves no dead
   visits: Visits,
 ) with scenarios {
   set_time_limit(120s)
-  at_station(() => {
+  at_station(mixed, () => {
     var link = Link {}, last_right = station_time()
     look_once()
     for at, visit in visits {
@@ -860,7 +866,7 @@ test "a watcher that has been idle is held by a slow clock, and carries on when 
   restart: Restart,
 ) with scenarios {
   set_time_limit(120s)
-  at_station(() => {
+  at_station(mixed, () => {
     process = start_command(watch)
     wait(3h + 5m)
     if restart is :stops_first {
@@ -889,7 +895,7 @@ test "a watcher that has been idle is held by a slow clock, and carries on when 
 test "nothing is released if the clock goes back at any point before the payment is saved"
     with scenarios {
   set_time_limit(120s)
-  at_station(() => {
+  at_station(mixed, () => {
     look_once()
     write_file("office/now", "one")
     operation = each(1..=200)
@@ -916,7 +922,7 @@ fn set_outbox_mode(mode: Int) {
 }
 
 test "nothing is charged while the outbox is read-only" with scenarios {
-  at_prompt_station(() => {
+  at_station(prompt, () => {
     look_once()
     set_outbox_mode(0o500)
     write_sized("order.txt", 200)
@@ -943,7 +949,7 @@ table Lockout  | mode: Int {
 test "however the outbox is locked, it costs nothing, and the ledger says what it holds up" (
   lockout: Lockout,
 ) with scenarios {
-  at_prompt_station(() => {
+  at_station(prompt, () => {
     look_once()
     set_outbox_mode(lockout.mode)
     host = scenarios.main_host()
@@ -978,7 +984,7 @@ test "however the outbox is locked, it costs nothing, and the ledger says what i
 test "an outbox that's locked at any point costs one batch at most, and only ever has parcels"
     with scenarios {
   set_time_limit(120s)
-  at_prompt_station(() => {
+  at_station(prompt, () => {
     look_once()
     for name in ["a", "b"] { write_sized(name, 100) }
     (operation, mode) = (each(1..=250), each(0o500, 0))
@@ -1032,7 +1038,7 @@ fn stall_a_batch(body: Str) {
 
 test "whatever fails as a stalled batch is resumed, it isn't released twice" with scenarios {
   set_time_limit(120s)
-  at_prompt_station(() => {
+  at_station(prompt, () => {
     stall_a_batch("x".repeat(600))
     var link = Link {}
     simulate(() => { _ = run_command(once) })
@@ -1044,11 +1050,15 @@ test "whatever fails as a stalled batch is resumed, it isn't released twice" wit
 }
 
 test "a stalled batch only goes as it is under the terms that paid for it" with scenarios {
-  at_prompt_station(() => {
+  at_station(prompt, () => {
     stall_a_batch("x".repeat(600))
-    (before, after, sent): (Str, Str, List<Int>) =
-      each(("7d", "8d", [707]), ("1000", "700", []), (`"rules"`, `"ignore": ["a"], "rules"`, []))
-    write_file("worth.json", prompt_config_text.replace(before, after))
+    (changed, sent): (Settings, List<Int>) = each(
+      (Settings { ..prompt, rules: [FileRule { files: "*.jpg", longest_delay: "8d" }] }, [707]),
+      (Settings { ..prompt, day_allowance: 700 }, []),
+      (Settings { ..prompt, ignore: ["a"] }, []),
+    )
+
+    configure(changed)
     look_once()
     expect costs() == sent and ledger_text().contains(": 707 B of")
   })
@@ -1066,7 +1076,7 @@ fn start_night_with_payroll(size: Size) {
 }
 
 test "the night goes to a payroll that's due next morning, and not a smaller map" with scenarios {
-  at_prompt_station(() => {
+  at_station(prompt, () => {
     start_night_with_payroll(6000)
     expect costs() == [6115] and ledger_says("map.pdf", "not enough is left")
     wait_until(march(2, "23:00"))
@@ -1076,7 +1086,7 @@ test "the night goes to a payroll that's due next morning, and not a smaller map
 }
 
 test "while a payroll only waits for the night's last half hour, the map waits too" with scenarios {
-  at_prompt_station(() => {
+  at_station(prompt, () => {
     start_night_with_payroll(9200)
     expect costs().is_empty() and ledger_says("pay.xlsx", "is kept for")
     expect ledger_says("map.pdf", "due before the next night has to go first")
@@ -1087,14 +1097,14 @@ test "while a payroll only waits for the night's last half hour, the map waits t
 }
 
 test "a payroll that's too large for the night doesn't hold up the map" with scenarios {
-  at_prompt_station(() => {
+  at_station(prompt, () => {
     start_night_with_payroll(12_000)
     expect costs() == [5114]
   })
 }
 
 test "a payroll that's still being edited doesn't hold up the map" with scenarios {
-  at_prompt_station(() => {
+  at_station(prompt, () => {
     write_sized("map.pdf", 5000)
     look_once()
     wait_until(march(1, "23:00"))
@@ -1104,24 +1114,10 @@ test "a payroll that's still being edited doesn't hold up the map" with scenario
   })
 }
 
-const split_config_text = """
-  \{
-    "folders": \{"office": "office"},
-    "day_allowance": 1000, "night_allowance": "10kB", "night_starts": "23:00", "night_ends": "06:00",
-    "smallest_piece": 500,
-    "longest_delay": "7d",
-    "rules": [
-      \{"files": "*.xlsx", "longest_delay": "16h"},
-      \{"files": "*.csv", "longest_delay": "0s"},
-      \{"files": "*.db", "importance": "high"}
-    ]
-  }
-  """
-
 test "smallest_piece is from 1 byte to half the night's allowance" with scenarios {
-  at_station(() => {
+  at_station(mixed, () => {
     (size, exit_code) = each(("0", 2), ("1", 0), (`"5kB"`, 0), ("5001", 2), (`"lots"`, 2))
-    write_file("worth.json", split_config_text.replace("500", size))
+    write_file("worth.json", mixed.text_with([("smallest_piece", size)]))
     result = run_command(once)
     expect result.exit_code == exit_code
     expect result.stderr.contains("smallest_piece") == (exit_code == 2)
@@ -1138,11 +1134,9 @@ fn write_footage(name: Str, size: Size, seed: Int = 0) {
   write_file("office/{name}", footage(size, seed))
 }
 
-// Has a first run at 16:00, and starts the scene at 17:00. A film's longest delay is `film_delay`.
-fn at_splitting_station(film_delay: Str, scene: fn(edit Link)) {
-  at_station(() => {
-    rule = `{"files": "*.mp4", "longest_delay": "` + film_delay + `"},`
-    write_file("worth.json", split_config_text.replace("[", "[{rule}"))
+// Has a first run at 16:00, and starts the scene at 17:00.
+fn at_five_pm(settings: Settings, scene: fn(edit Link)) {
+  at_station(settings, () => {
     wait_until(march(1, "16:00"))
     look_once()
     wait_until(march(1, "17:00"))
@@ -1184,7 +1178,7 @@ fn is_all_done() -> Bool {
 }
 
 test "a film goes in five pieces, over three nights" with scenarios {
-  at_splitting_station("7d", link => {
+  at_five_pm(splitting(film_delay: "7d"), link => {
     write_footage("film.mp4", 25_000)
     expect link.run_at(1, "18:00").is_empty()
     expect ledger_says("film.mp4", "  going in pieces, 0 B of 25.0 kB released")
@@ -1203,7 +1197,7 @@ test "a film goes in five pieces, over three nights" with scenarios {
 }
 
 test "pieces come from one copy, and a later edit goes after the last" with scenarios {
-  at_splitting_station("7d", link => {
+  at_five_pm(splitting(film_delay: "7d"), link => {
     write_footage("film.mp4", 12_000)
     expect link.run_at(1, "23:00") == ["film.mp4 at 0 for 9000"]
     wait_until(march(2, "00:00"))
@@ -1226,7 +1220,7 @@ test "a piece goes after a payroll, and before a map only if the film can't wait
     ("1h", ["pay.xlsx for 3115", "film.mp4 at 0 for 5885"]),
   )
 
-  at_splitting_station(film_delay, link => {
+  at_five_pm(splitting(film_delay), link => {
     write_footage("film.mp4", 25_000)
     write_footage("pay.xlsx", 3000)
     write_footage("map.pdf", 2000)
@@ -1239,7 +1233,7 @@ test "no piece is cut while a payroll waits for the last tenth, or if it would b
     with scenarios {
   (payroll_size, sent): (Size, List<Text>) =
     each((9200, ["pay.xlsx for 9315", "film.mp4 at 0 for 685"]), (9300, ["pay.xlsx for 9415"]))
-  at_splitting_station("1h", link => {
+  at_five_pm(splitting(film_delay: "1h"), link => {
     write_footage("film.mp4", 25_000)
     write_footage("pay.xlsx", payroll_size)
     expect link.run_at(1, "23:00").is_empty()
@@ -1248,7 +1242,7 @@ test "no piece is cut while a payroll waits for the last tenth, or if it would b
 }
 
 test "the last of an overdue film goes by day" with scenarios {
-  at_splitting_station("1h", link => {
+  at_five_pm(splitting(film_delay: "1h"), link => {
     write_footage("film.mp4", 10_300)
     expect link.run_at(1, "18:00").is_empty()
     expect link.run_at(1, "23:00") == ["film.mp4 at 0 for 9000"]
@@ -1260,19 +1254,18 @@ test "the last of an overdue film goes by day" with scenarios {
 
 test "a file that can wait is only split with the setting, if it costs more than both allowances"
     with scenarios {
-  at_splitting_station("7d", link => {
-    (before, after, size, reason): (Str, Str, Size, Str) = each(
-      (
-        `"smallest_piece": 500,`,
-        "",
-        25_000,
-        "larger than any period's allowance, so it can't be sent",
-      ),
-      ("7d", "7d", 9885, "is kept for files that fall due"),
-      ("1000", "26000", 25_000, "not enough is left"),
-    )
+  usual = splitting(film_delay: "7d")
+  (settings, size, reason): (Settings, Size, Str) = each(
+    (
+      Settings { ..usual, smallest_piece: none },
+      25_000,
+      "larger than any period's allowance, so it can't be sent",
+    ),
+    (usual, 9885, "is kept for files that fall due"),
+    (Settings { ..usual, day_allowance: 26_000 }, 25_000, "not enough is left"),
+  )
 
-    write_file("worth.json", split_config_text.replace(before, after))
+  at_five_pm(settings, link => {
     write_footage("film.mp4", size)
     expect link.run_at(1, "23:00").is_empty() and ledger_says("film.mp4", reason)
   })
@@ -1280,7 +1273,7 @@ test "a file that can wait is only split with the setting, if it costs more than
 
 test "a log that's cut short gives up its pieces, and goes as an ending of what did arrive"
     with scenarios {
-  at_splitting_station("7d", link => {
+  at_five_pm(splitting(film_delay: "7d"), link => {
     write_footage("bore.csv", 300)
     expect link.run_at(1, "17:00") == ["bore.csv for 414"]
     wait_until(march(1, "18:00"))
@@ -1296,7 +1289,7 @@ test "a log that's cut short gives up its pieces, and goes as an ending of what 
 }
 
 test "a more important file takes over the pieces, until it's deleted" with scenarios {
-  at_splitting_station("7d", link => {
+  at_five_pm(splitting(film_delay: "7d"), link => {
     write_footage("film.mp4", 25_000)
     expect link.run_at(1, "23:00") == ["film.mp4 at 0 for 9000"]
     film_copy = depot_extras()
@@ -1312,7 +1305,7 @@ test "a more important file takes over the pieces, until it's deleted" with scen
 
 // Sends the first 8,877 bytes of a film that has a week, and carries on at midnight.
 fn with_film_started(size: Size, scene: fn(edit Link)) {
-  at_splitting_station("7d", link => {
+  at_five_pm(splitting(film_delay: "7d"), link => {
     write_footage("film.mp4", size)
     expect link.run_at(1, "23:00") == ["film.mp4 at 0 for 9000"]
     wait_until(march(2, "00:00"))
@@ -1320,17 +1313,12 @@ fn with_film_started(size: Size, scene: fn(edit Link)) {
   })
 }
 
-fn change_config(before: Str, after: Str) {
-  config = read_file("worth.json") else panic("there's a config")
-  write_file("worth.json", config.replace(before, after))
-}
-
 test "no more goes of a file that's deleted or ignored, not even its last piece" with scenarios {
   with_film_started(each(9900, 25_000), link => {
     if each(true, false) {
       scenarios.remove_file("office/film.mp4")
     } else {
-      change_config(`"rules"`, `"ignore": ["*.mp4"], "rules"`)
+      reconfigure(settings => settings.ignore = ["*.mp4"])
     }
 
     expect link.run_at(2, "23:00").is_empty() and is_all_done()
@@ -1364,10 +1352,10 @@ test "a file is only given up once it has settled at fewer bytes than remain" wi
 
 test "removing the setting abandons the pieces, and the file keeps its deadline" with scenarios {
   with_film_started(12_000, link => {
-    change_config(`"smallest_piece": 500,`, "")
+    reconfigure(settings => settings.smallest_piece = none)
     expect link.run_at(2, "12:00").is_empty() and depot_extras().is_empty()
     expect ledger_says("film.mp4", "Mon 08 Mar 17:00  larger than any")
-    write_file("worth.json", split_config_text)
+    reconfigure(settings => settings.smallest_piece = 500)
     expect link.run_at(2, "23:00") == ["film.mp4 at 0 for 9000"]
   })
 }
@@ -1388,7 +1376,7 @@ test "a file starts again if its copy is lost or damaged" with scenarios {
 
 test "a change that waited behind the last piece goes before another file's piece, or a map"
     with scenarios {
-  at_splitting_station("1h", link => {
+  at_five_pm(splitting(film_delay: "1h"), link => {
     write_footage("film.mp4", 12_000)
     expect link.run_at(1, "23:00") == ["film.mp4 at 0 for 9000"]
     write_footage("film.mp4", 5000, seed: 1)
@@ -1402,7 +1390,7 @@ test "a change that waited behind the last piece goes before another file's piec
 test "a running watcher sends each piece on time, and holds a film that's still changing"
     with scenarios {
   set_time_limit(120s)
-  at_splitting_station("7d", link => {
+  at_five_pm(splitting(film_delay: "7d"), link => {
     wait_until(march(1, "22:58"))
     write_footage("film.mp4", 10_300)
     while_watching(() => {
@@ -1427,7 +1415,7 @@ table Obstacle | exit_code: Int | reason: Str {
 
 test "a film that can't be copied holds up neither a map nor another's piece" (obstacle: Obstacle)
     with scenarios {
-  at_splitting_station("1h", link => {
+  at_five_pm(splitting(film_delay: "1h"), link => {
     write_footage("film.mp4", 200_000)
     write_footage("herd.db", 15_000)
     write_footage("map.pdf", 2000)
@@ -1464,7 +1452,7 @@ test "pieces carry on while the original's folder is away" with scenarios {
 }
 
 test "nothing is copied or charged for a piece while the outbox is locked" with scenarios {
-  at_splitting_station("7d", link => {
+  at_five_pm(splitting(film_delay: "7d"), link => {
     write_footage("film.mp4", 25_000)
     set_outbox_mode(0o500)
     expect link.run_at(1, "23:00", exit_code: 1).is_empty() and depot_extras().is_empty()
@@ -1490,7 +1478,7 @@ fn Link.finish_film(edit self, versions: [List<u8>]) {
 // The far end has the film's first 300 bytes. Its ending is in three pieces, and this many have
 // gone.
 fn with_ending_split(pieces_gone: Int, scene: fn(edit Link)) {
-  at_splitting_station("0s", link => {
+  at_five_pm(splitting(film_delay: "0s"), link => {
     write_footage("film.mp4", 300)
     expect link.run_at(1, "17:00").size == 1
     write_footage("film.mp4", 12_000)
@@ -1623,21 +1611,12 @@ fn model_run(edit waiting: List<Modeled>, edit left: Int, now: Moment) -> List<T
 test "over three nights, parcels and pieces go just as a slow model says" (drawn: [Drawn; 5])
     with scenarios {
   set_time_limit(120s)
-  at_splitting_station("7d", link => {
+  at_five_pm(splitting(film_delay: "7d"), link => {
     var waiting = List<Modeled>(), left = 0
     for at, name in ["a", "b", "c", "d", "e"] {
       Drawn { hundreds, importance, patience } = drawn[at]
-      change_config(
-        "[",
-        `[{"files": "`
-          + name
-          + `", "importance": "`
-          + importance.name
-          + `", "longest_delay": "`
-          + "{patience.hours}"
-          + `h"},`,
-      )
-
+      rule = FileRule { files: name, importance, longest_delay: "{patience.hours}h" }
+      reconfigure(settings => settings.rules.push(rule))
       deadline = march(1, "17:00") + 1h * patience.hours
       waiting.push(Modeled { name, size: hundreds * 100, importance, deadline })
     }
@@ -1719,9 +1698,8 @@ test "through any edits, power cuts and changes of setting, the far end only has
         }
         :delete => scenarios.remove_file("office/film.mp4")
         :switch_splitting => {
-          (on, off) = (`"smallest_piece": 500,`, "\t")
-          if splits { change_config(on, off) } else { change_config(off, on) }
           splits = not splits
+          reconfigure(settings => settings.smallest_piece = if splits { 500 } else { none })
         }
         :run => look_once()
         :run_until_power_cut(operation) => _ = link.run_until_power_cut(operation)
@@ -1733,21 +1711,12 @@ test "through any edits, power cuts and changes of setting, the far end only has
       wait(if step is :run | :run_until_power_cut(_) { 24h } else { 1s })
     }
 
-    write_file("worth.json", split_config_text.replace("7d", "0s"))
+    reconfigure(settings => settings.smallest_piece = 500)
     link.finish_film(versions)
   })
 }
 
-const newest_only = `"newest_only": true,`
-
-// Here every file is overdue at once, and only its newest parcel is kept.
-fn at_pruning_station(scene: fn()) {
-  at_prompt_station(() => {
-    change_config("7d", "0s")
-    change_config(`"rules"`, newest_only + `"rules"`)
-    scene()
-  })
-}
+const pruning = Settings { longest_delay: "0s", newest_only: true }
 
 // Saves wholly new bytes at this time in March, runs once, and returns what that logs.
 fn save_at(day: Int, clock_time: Str, name: Str, size: Size = 100) -> Text {
@@ -1767,8 +1736,9 @@ fn queued() -> List<Int> {
 }
 
 test "newest_only is either true or false" with scenarios {
-  at_pruning_station(() => {
-    change_config("true", each(`"yes"`, `"true"`, "1", "null", "[]"))
+  at_station(pruning, () => {
+    spelled = each(`"yes"`, `"true"`, "1", "null", "[]")
+    write_file("worth.json", pruning.text_with([("newest_only", spelled)]))
     result = run_command(once)
     expect result.exit_code == 2 and result.stderr.contains("newest_only")
   })
@@ -1776,11 +1746,10 @@ test "newest_only is either true or false" with scenarios {
 
 test "after six nights, the outbox has one herd database with the setting, and six without"
     with scenarios {
-  at_pruning_station(() => {
-    setting = each(newest_only, `"newest_only": false,`, "")
-    change_config(newest_only, setting)
+  newest_only: Bool? = each(true, false, none)
+  at_station(Settings { ..pruning, newest_only }, () => {
     for day in 1..=6 { _ = save_at(day, "23:00", "herd.db", 1500) }
-    expect queued() == if setting == newest_only { [6] } else { [1, 2, 3, 4, 5, 6] }
+    expect queued() == if newest_only == true { [6] } else { [1, 2, 3, 4, 5, 6] }
     var link = Link {}
     expect link.take_parcels().all(sent => sent.size == 1614)
     expect link.has("herd.db", footage(1500, seed: march(6, "23:00").seconds()))
@@ -1788,7 +1757,7 @@ test "after six nights, the outbox has one herd database with the setting, and s
 }
 
 test "a removal is logged, isn't refunded, and leaves another file's parcel" with scenarios {
-  at_pruning_station(() => {
+  at_station(pruning, () => {
     _ = save_at(1, "09:00", "herd.db")
     _ = save_at(1, "10:00", "map.pdf")
     expect save_at(1, "11:00", "herd.db").lines() == [
@@ -1801,7 +1770,7 @@ test "a removal is logged, isn't refunded, and leaves another file's parcel" wit
 }
 
 test "a parcel stays while its file's next one waits for room" with scenarios {
-  at_pruning_station(() => {
+  at_station(pruning, () => {
     expect save_at(1, "09:00", "herd.db", 500).contains("613 bytes")
     _ = save_at(1, "10:00", "herd.db", 500)
     expect queued() == [1] and ledger_says("herd.db", "not enough is left")
@@ -1812,7 +1781,7 @@ test "a parcel stays while its file's next one waits for room" with scenarios {
 }
 
 test "nothing is said of a parcel that the sender has taken" with scenarios {
-  at_pruning_station(() => {
+  at_station(pruning, () => {
     _ = save_at(1, "09:00", "herd.db")
     expect costs() == [213]
     expect not save_at(1, "10:00", "herd.db").contains("removed") and queued() == [2]
@@ -1821,13 +1790,12 @@ test "nothing is said of a parcel that the sender has taken" with scenarios {
 
 test "parcels from before the setting was on are removed, but only by their own file's release"
     with scenarios {
-  at_pruning_station(() => {
-    change_config("true", "false")
+  at_station(Settings { ..pruning, newest_only: false }, () => {
     for hour, name in ["herd.db", "map.pdf", "herd.db", "map.pdf"] {
       _ = save_at(2, "0{hour}:00", name)
     }
 
-    change_config("false", "true")
+    configure(pruning)
     wait_until(march(2, "04:00"))
     look_once()
     expect queued() == [1, 2, 3, 4]
@@ -1838,26 +1806,25 @@ test "parcels from before the setting was on are removed, but only by their own 
 
 test "a parcel stays when its file is deleted or ignored, until that's released again"
     with scenarios {
-  at_pruning_station(() => {
+  at_station(pruning, () => {
     _ = save_at(1, "09:00", "herd.db")
-    ignore = `"ignore": ["herd.db"],`
     if each(true, false) {
       scenarios.remove_file("office/herd.db")
     } else {
-      change_config(newest_only, newest_only + ignore)
+      configure(Settings { ..pruning, ignore: ["herd.db"] })
     }
 
     wait_until(march(1, "10:00"))
     look_once()
     expect queued() == [1]
-    change_config(ignore, "")
+    configure(pruning)
     _ = save_at(1, "11:00", "herd.db")
     expect queued() == [2]
   })
 }
 
 test "a running watcher keeps what an ending follows, until the file goes whole" with scenarios {
-  at_pruning_station(() => while_watching(() => {
+  at_station(pruning, () => while_watching(() => {
     saves: List<(Str, List<Int>)> = [
       ("one", [1]),
       ("one two", [1, 2]),
@@ -1879,8 +1846,7 @@ fn far_end_after(parcels: [List<u8>]) -> FarEnd {
 }
 
 test "a film's pieces all stay, and only the last removes the version before" with scenarios {
-  at_pruning_station(() => {
-    change_config(newest_only, newest_only + `"smallest_piece": 500,`)
+  at_station(Settings { ..pruning, smallest_piece: 500 }, () => {
     write_footage("film.mp4", 300)
     look_once()
     _ = save_at(1, "23:00", "film.mp4", 12_000)
@@ -1913,7 +1879,7 @@ fn collect_first(count: Size) -> List<List<u8>> {
 
 // The outbox has a log, two endings of it and a map. The log has since been written afresh.
 fn with_stale_log(scene: fn()) {
-  at_pruning_station(() => {
+  at_station(pruning, () => {
     for (name, contents) in [("log", "a"), ("log", "ab"), ("log", "abc"), ("map", "roads")] {
       write_file("office/{name}", contents)
       look_once()
@@ -2005,7 +1971,7 @@ test "over a poor link, through edits and power cuts, the far end can use all th
 ) with scenarios {
   set_time_limit(120s)
   with_ending_split(0, link => {
-    change_config(`"rules"`, newest_only + `"rules"`)
+    reconfigure(settings => settings.newest_only = true)
     var versions: List<List<u8>> = [footage(300)], seed = 0
     for night in nights {
       if night.is_rewritten { seed += 1 }
@@ -2036,9 +2002,7 @@ test "over a poor link, through edits and power cuts, the far end can use all th
 test "an hourly backup goes each night, whether it's saved in place or deleted and made again"
     with scenarios {
   set_time_limit(120s)
-  at_station(() => {
-    change_config("1000", `"20MB"`)
-    change_config("10kB", "200MB")
+  at_station(Settings { day_allowance: 20_000_000, night_allowance: 200_000_000 }, () => {
     is_deleted = each(true, false)
     var sent = List<(Moment, Int)>()
     for hour in 0..120 {
@@ -2061,8 +2025,7 @@ test "an hourly backup goes each night, whether it's saved in place or deleted a
 
 test "a deleted file keeps its deadline if it's found again within a day, and not if it's later"
     with scenarios {
-  at_prompt_station(() => {
-    change_config("0s", "2h")
+  at_station(Settings { longest_delay: "2h" }, () => {
     var link = Link {}
     write_footage("a", 2000)
     expect link.run_at(1, "09:00").is_empty() and ledger_says("a", "Mon 01 Mar 11:00")
@@ -2093,22 +2056,26 @@ test "a film that's abandoned while it's gone starts again with its old deadline
 
 test "a file that the config leaves out for a while is a new change when it's brought back"
     with scenarios {
-  at_prompt_station(() => {
+  at_station(prompt, () => {
     var link = Link {}
     write_sized("map.pdf", 100)
     look_once()
-    (before, after) = each((`"rules"`, `"ignore": ["*.pdf"], "rules"`), (`"office":`, `"shed":`))
-    change_config(before, after)
+    configure(
+      each(
+        Settings { ..prompt, ignore: ["*.pdf"] },
+        Settings { ..prompt, folders: Map.of_pairs([("shed", "office")]) },
+      )
+    )
+
     expect link.run_at(1, "10:00").is_empty()
-    change_config(after, before)
+    configure(prompt)
     expect link.run_at(1, "11:00").is_empty() and ledger_says("map.pdf", "Mon 08 Mar 11:00")
   })
 }
 
-fn add_folders(folders: [(Str, Str)]) {
-  for (name, path) in folders {
-    change_config(`"office":`, "\"{name}\": \"{path}\", \"office\":")
-  }
+// Returns the settings with these folders, by name and path, ahead of the office.
+fn with_folders(settings: Settings, folders: List<(Text, Text)>) -> Settings {
+  Settings { ..settings, folders: Map.of_pairs(folders + [("office", "office")]) }
 }
 
 fn make_folders(path: Path) {
@@ -2120,8 +2087,8 @@ fn remove_tree(path: Path) {
 }
 
 test "an unplugged disk is a problem in the ledger, and an order still goes" with scenarios {
-  at_prompt_station(() => {
-    add_folders([("photos", each("media/usb/photos", "/here/media/usb/photos"))])
+  path = each("media/usb/photos", "/here/media/usb/photos")
+  at_station(with_folders(prompt, [("photos", path)]), () => {
     make_folders("media/usb/photos")
     look_once()
     remove_tree(if each(true, false) { "media/usb" } else { "media" })
@@ -2131,8 +2098,7 @@ test "an unplugged disk is a problem in the ledger, and an order still goes" wit
 }
 
 test "a watcher starts without a disk, and sends its files once it's plugged in" with scenarios {
-  at_prompt_station(() => {
-    add_folders([("photos", "media/usb/photos")])
+  at_station(with_folders(prompt, [("photos", "media/usb/photos")]), () => {
     while_watching(() => {
       expect has_problem("photos")
       write_file("media/usb/photos/a.png", footage(50))
@@ -2159,9 +2125,8 @@ test "however much of the folders' paths is there, the office's files go unless 
   second: Spot,
 ) with scenarios {
   set_time_limit(120s)
-  at_prompt_station(() => {
-    spelled = each(copy second.path, "./{second.path.replace("/", "//")}/")
-    add_folders([("first", first.path), ("second", spelled)])
+  spelled = each(copy second.path, "./{second.path.replace("/", "//")}/")
+  at_station(with_folders(prompt, [("first", first.path), ("second", spelled)]), () => {
     made = each("office", "media", "media/usb", "media/usb/photos")
     write_file("{made}/scratch.tmp", "ignored")
     write_sized("order.txt", 100)
@@ -2179,9 +2144,8 @@ test "however much of the folders' paths is there, the office's files go unless 
 }
 
 test "a missing folder is refused if a link leads it into another" with scenarios {
-  at_prompt_station(() => {
+  at_station(with_folders(prompt, [("photos", "link/usb/photos")]), () => {
     scenarios.main_host().run_function(() => file_details.make_symlink("office", "link"))
-    add_folders([("photos", "link/usb/photos")])
     result = run_command(once)
     expect result.exit_code == 2 and result.stderr.contains("overlap")
   })
@@ -2189,8 +2153,11 @@ test "a missing folder is refused if a link leads it into another" with scenario
 
 test "an overlap that only shows once a disk is back is refused then, before anything goes twice"
     with scenarios {
-  at_prompt_station(() => {
-    add_folders([("photos", "media/usb/photos"), ("again", "/here/media/usb/photos")])
+  folders: List<(Text, Text)> = [
+    ("photos", "media/usb/photos"),
+    ("again", "/here/media/usb/photos"),
+  ]
+  at_station(with_folders(prompt, folders), () => {
     process = start_command(watch)
     wait(5m)
     write_file("media/usb/photos/a.png", footage(50))
@@ -2199,8 +2166,8 @@ test "an overlap that only shows once a disk is back is refused then, before any
 }
 
 test "a folder whose path is blocked, and not missing, still stops the start" with scenarios {
-  at_prompt_station(() => {
-    add_folders([("photos", "media/usb/photos"), ("tally", "yards/north/tally")])
+  folders: List<(Text, Text)> = [("photos", "media/usb/photos"), ("tally", "yards/north/tally")]
+  at_station(with_folders(prompt, folders), () => {
     if each(true, false) {
       make_folders("yards/north/tally")
       scenarios.main_host().run_function(() => file_details.chmod("yards", 0))
@@ -2214,8 +2181,7 @@ test "a folder whose path is blocked, and not missing, still stops the start" wi
 
 test "a payroll stops holding up the map once its disk is unplugged" with scenarios {
   set_time_limit(120s)
-  at_prompt_station(() => {
-    add_folders([("books", "media/usb/books")])
+  at_station(with_folders(prompt, [("books", "media/usb/books")]), () => {
     wait_until(march(1, "22:00"))
     write_file("media/usb/books/pay.xlsx", footage(9200))
     write_sized("map.pdf", 5000)
@@ -2232,11 +2198,16 @@ test "a payroll stops holding up the map once its disk is unplugged" with scenar
 test "at night, an order and the untouched photos go while the others are tagged one by one"
     with scenarios {
   set_time_limit(120s)
-  at_station(() => {
-    change_config("1000", `"200MB"`)
-    change_config("10kB", "200MB")
-    change_config(`"now*",`, `"order.txt", "importance": "high",`)
-    change_config("[", `[{"files": "*.jpg", "importance": "low"},`)  // Or they'd go by day.
+  settings = Settings {
+    day_allowance: 200_000_000,
+    night_allowance: 200_000_000,
+    rules: [
+      FileRule { files: "*.jpg", importance: :low },  // Or they'd go by day.
+      FileRule { files: "order.txt", importance: :high, longest_delay: "0s" },
+    ],
+  }
+
+  at_station(settings, () => {
     wait_until(march(1, "17:00"))
     var untouched = List.filled_by(200, at => "{at}.jpg"), rng = random.new(1)
     rng.shuffle(edit untouched)
@@ -2264,10 +2235,13 @@ test "at night, an order and the untouched photos go while the others are tagged
 
 // At 17:00 there's a film of low importance, which is due at 18:00. All else is overdue at once.
 fn with_late_film(size: Size, scene: fn(edit Link)) {
-  at_splitting_station("1h", link => {
-    change_config("7d", "0s")
-    change_config("high", "normal")
-    change_config(`"*.mp4",`, `"*.mp4", "importance": "low",`)
+  settings = Settings {
+    smallest_piece: 500,
+    longest_delay: "0s",
+    rules: [FileRule { files: "*.mp4", importance: :low, longest_delay: "1h" }],
+  }
+
+  at_five_pm(settings, link => {
     write_footage("film.mp4", size)
     scene(edit link)
   })
@@ -2296,7 +2270,7 @@ test "a film that never fits behind the database is split, once it's a day overd
 
 test "without smallest_piece, a film that's a day overdue keeps waiting for room" with scenarios {
   with_late_film(9000, link => {
-    change_config(`"smallest_piece": 500,`, "")
+    reconfigure(settings => settings.smallest_piece = none)
     for day in 1..=3 {
       expect link.save_herd(day) + link.run_at(day, "23:00") + link.run_at(day + 1, "05:30")
         == [herd]
@@ -2342,7 +2316,8 @@ test "behind a database that leaves some of each night, a film of any size arriv
 test "a running watcher cuts a piece just as the film has been overdue for 24 hours"
     with scenarios {
   with_late_film(9000, link => {
-    change_config(`"1h"`, `"7h"`)
+    film_rule = FileRule { files: "*.mp4", importance: :low, longest_delay: "7h" }
+    reconfigure(settings => settings.rules = [film_rule])
     expect link.save_herd(1) + link.run_at(1, "23:00") == [herd]
     expect link.save_herd(2) + link.run_at(2, "23:59") == [herd]
     wait(20s)
@@ -2357,7 +2332,7 @@ test "a running watcher cuts a piece just as the film has been overdue for 24 ho
 test "a late film's piece goes before a map, unless it's too small to cut" with scenarios {
   with_late_film(9000, link => {
     expect link.save_herd(1) + link.run_at(1, "23:00") == [herd]
-    change_config("[", `[{"files": "*.pdf", "longest_delay": "7d"},`)
+    reconfigure(settings => settings.rules.push(FileRule { files: "*.pdf", longest_delay: "7d" }))
     write_footage("map.pdf", 100)
     (size, sent, progress): (Size, List<Text>, Str) = each(
       (1500, [herd, "film.mp4 at 0 for 7386"], "7.3 kB"),
@@ -2384,9 +2359,14 @@ fn set_free_bytes(count: Int) {
 test "a deleted film's copy makes room for the database, and one that's still wanted stays"
     with scenarios {
   set_time_limit(120s)
-  at_prompt_station(() => {
-    change_config("1000", `"1MB", "smallest_piece": "500kB"`)
-    change_config("10kB", "10MB")
+  settings = Settings {
+    day_allowance: 1_000_000,
+    night_allowance: 10_000_000,
+    smallest_piece: 500_000,
+    longest_delay: "0s",
+  }
+
+  at_station(settings, () => {
     write_sized("film.mp4", 50_000_000)
     set_free_bytes(65_000_000)
     wait_until(march(1, "23:00"))
@@ -2432,7 +2412,7 @@ test "however full the disk is, just the useless copies make room for a parcel o
     if fate is :still_being_cut { wait_until(march(2, "22:59")) }
     match fate {
       :deleted => scenarios.remove_file("office/film.mp4")
-      :ignored => change_config(`"rules"`, `"ignore": ["*.mp4"], "rules"`)
+      :ignored => reconfigure(settings => settings.ignore = ["*.mp4"])
       :cut_short | :still_being_cut => write_footage("film.mp4", 20_000)
       :edited => write_footage("film.mp4", 200_000, seed: 1)
       :untouched => {}
@@ -2453,8 +2433,7 @@ test "however full the disk is, just the useless copies make room for a parcel o
 test "a deleted film's copy is freed from a full disk, wherever the run before was cut off"
     with scenarios {
   set_time_limit(120s)
-  at_splitting_station("7d", link => {
-    change_config("10kB", "100kB")
+  at_five_pm(Settings { ..splitting(film_delay: "7d"), night_allowance: 100_000 }, link => {
     write_sized("film.mp4", each(150_000, 200_000))  // The second piece may be the last.
     scenarios.main_host().run_function(() => io.sync_tree("."))
     wait_until(march(1, "23:00"))
