@@ -61,7 +61,31 @@ fn reconfigure(change: fn(edit Settings)) {
   configure(settings)
 }
 
-fn look_once() { expect run_command(once).exit_code == 0 }
+fn try_once() -> CommandResult { run_command(once) }
+
+fn look_once() { expect try_once().exit_code == 0 }
+
+// Does `work`, and pauses the program for `meanwhile` just before this file operation. The second
+// result is none if the work ended first.
+fn pause_at<A, B>(
+  operation: Int,
+  work: concurrent fn() -> A,
+  meanwhile: concurrent fn() -> B,
+) -> (A, B?) {
+  sim.pause_at_file_operation(operation, 1m, work, _ => meanwhile())
+}
+
+// Has the test run once for each of the work's file operations, of which there are under `limit`.
+fn pause_at_each<A, B>(
+  limit: Int,
+  work: concurrent fn() -> A,
+  meanwhile: concurrent fn() -> B,
+) -> (A, B?) {
+  operation = each(1..=limit)
+  results = pause_at(operation, work, meanwhile)
+  if operation == limit { expect results.1 is none }  // So no operation was left out.
+  results
+}
 
 // Plays the sender: empties the outbox, and returns its parcels in order.
 fn collect() -> List<List<u8>> {
@@ -107,7 +131,7 @@ table Mistake   | setting: Str      | spelled: Str                              
 test "a mistake in the config is refused, with the reason" (mistake: Mistake) with scenarios {
   at_station(mixed, () => {
     write_file("worth.json", mixed.text_with([(mistake.setting, mistake.spelled)]))
-    result = run_command(once)
+    result = try_once()
     expect result.exit_code == 2 and result.stderr.contains(mistake.message)
   })
 }
@@ -122,7 +146,7 @@ test "a file is held while it may change, then for the night, and then released 
     look_once()
     expect ledger_says("letter", "it can wait for the overnight period") and bodies().is_empty()
     wait(14h)
-    expect run_command(once).stderr.contains("released all of office/letter")
+    expect try_once().stderr.contains("released all of office/letter")
     look_once()
     expect bodies() == ["Dear Sir"] and ledger_text().contains("Nothing is waiting")
   })
@@ -188,7 +212,7 @@ test "removing the depot's files doesn't renew the allowance" with scenarios {
     look_once()
     expect bodies().size == 1
     for name in ["state", "ledger.txt"] { scenarios.remove_file("depot/{name}") }
-    expect run_command(once) == CommandResult {
+    expect try_once() == CommandResult {
       exit_code: 2,
       stderr: "worth: can't use depot: it has been used before, but its state file is missing\n",
     }
@@ -203,7 +227,7 @@ test "a state that has lost its mark and checksum is refused as damaged" with sc
     saved = scenarios.read_file_bytes("depot/state") else panic("it was just saved")
     write_file("depot/state", saved[44..])
     write_sized("b", 100)
-    result = run_command(once)
+    result = try_once()
     expect result.exit_code == 2 and result.stderr.contains("damaged") and costs().is_empty()
   })
 }
@@ -217,7 +241,7 @@ test "a clock that has gone back gives no allowance, until the operator vouches 
     scenarios.move_clock(24h * -365)
     write_file("office/now-b", "b".repeat(500))
     wait(24h)
-    expect run_command(once).exit_code == 1 and ledger_text().contains("--clock-is-right")
+    expect try_once().exit_code == 1 and ledger_text().contains("--clock-is-right")
     expect run_command("{once} --clock-is-right").exit_code == 0
     expect bodies() == ["a".repeat(500)]
     wait(24h)
@@ -254,7 +278,7 @@ test "a file that's too large for a day, with its header, goes in the night" wit
 test "a missing folder is reported, and the others still go" with scenarios {
   at_station(with_folders(mixed, [("yards", "nowhere")]), () => {
     write_file("office/now", "one")
-    expect run_command(once).exit_code == 1 and bodies() == ["one"]
+    expect try_once().exit_code == 1 and bodies() == ["one"]
     expect ledger_text().contains("Problem: yards: no such file or folder")
   })
 }
@@ -267,7 +291,7 @@ test "a waiting file isn't sent once it's ignored, even if its folder can't be l
     configure(Settings { ..mixed, ignore: ["diary"] })
     scenarios.main_host().run_function(() => file_details.chmod("office/home", 0o300))
     wait(24h)
-    expect run_command(once).exit_code == 1 and bodies().is_empty()
+    expect try_once().exit_code == 1 and bodies().is_empty()
     expect ledger_text().contains("Nothing is waiting")
   })
 }
@@ -500,7 +524,7 @@ test "whatever fails during a release, nothing is overspent, torn or lost" with 
     write_file("office/now-log", "one two")
     for name in ["a", "b"] { write_file("office/now-{name}", name.repeat(300)) }
     scenarios.main_host().run_function(() => io.sync_tree("office"))
-    simulate(() => { _ = run_command(once) })
+    simulate(() => { _ = try_once() })
     link.send()
 
     wait(each(0s, 24h))
@@ -514,7 +538,7 @@ test "whatever fails during a release, nothing is overspent, torn or lost" with 
 test "a first run that fails leaves a depot that can be used" with scenarios {
   at_station(mixed, () => {
     write_file("office/now", "one")
-    simulate(() => { _ = run_command(once) })
+    simulate(() => { _ = try_once() })
     var link = Link {}
     link.send()
     link.catch_up(["now"])
@@ -566,17 +590,14 @@ test "the sender may remove an empty outbox at any point of a release" with scen
   set_time_limit(120s)
   at_station(mixed, () => while_watching(() => {
     save("now", "x".repeat(500))
-    operation = each(1..=150)
-    (_, removed) = sim.pause_at_file_operation(
-      operation,
-      1m,
+    _ = pause_at_each(
+      150,
       () => wait(5s),
-      _ => {
+      () => {
         scenarios.main_host().run_function(() => { _ = io.remove_folder_if_empty("depot/outbox") })
       },
     )
 
-    if operation == 150 { expect removed is none }
     wait(2m)
     expect bodies() == ["x".repeat(500)] and not ledger_text().contains("Problem")
   }))
@@ -589,7 +610,7 @@ test "a parcel that the disk has no room for doesn't hold up a more urgent one" 
     wait(5m)
     write_file("office/now", "order")
     scenarios.main_host().edit_disk(disk => disk.free_bytes = 400_000)
-    expect run_command(once).exit_code == 1 and bodies() == ["order"]
+    expect try_once().exit_code == 1 and bodies() == ["order"]
     expect ledger_says("wages", "disk") and ledger_text().contains("Problem")
     scenarios.main_host().edit_disk(disk => disk.free_bytes = 600_000)
     look_once()
@@ -605,15 +626,8 @@ test "a file that's saved at any point of a release isn't torn, or forgotten" wi
     look_once()
     write_file("office/now", "one two")
     wait(1m)
-    (operation, latest) = (each(1..=150), each("one two three", "ONE TWO", "on"))
-    (_, saved) = sim.pause_at_file_operation(
-      operation,
-      1m,
-      () => run_command(once),
-      _ => { write_file("office/now", latest) },
-    )
-
-    if operation == 150 { expect saved is none }  // So no operation was left out.
+    latest = each("one two three", "ONE TWO", "on")
+    _ = pause_at_each(150, try_once, () => write_file("office/now", latest))
     link.send()
     expect ["one", "one two", latest].any(version => link.far_end.files["office/now"] == version)
     link.catch_up(["now"])
@@ -627,18 +641,15 @@ test "whenever a file that can wait is saved during a release, only its settled 
     write_file("office/wages", "one two")
     look_once()
     wait(5m)
-    (operation, latest) = (each(1..=150), each("one two three", "ONE TWO", "on"))
-    (_, saved) = sim.pause_at_file_operation(
-      operation,
-      1m,
-      () => run_command(once),
-      _ => { write_file("office/wages", latest) },
-    )
-
+    latest = each("one two three", "ONE TWO", "on")
+    (_, saved) = pause_at_each(150, try_once, () => write_file("office/wages", latest))
     sent = bodies()
     expect sent.all(body => body == "one two")
-    if operation == 150 { expect saved is none and sent.size == 1 }
-    if saved is none { return }
+    if saved is none {
+      expect sent.size == 1
+      return
+    }
+
     wait(1h)
     look_once()
     expect bodies().size == 1 and ledger_text().contains("Nothing is waiting")
@@ -707,7 +718,7 @@ test "through any edits and restarts, the far end catches up within the allowanc
           before = office_files()
           latest_look = max(latest_look, station_time())
           is_clock_behind = latest_look - station_time() > 1h
-          _ = run_command(once)
+          _ = try_once()
           link.send()
           expect office_files() == before
           for document in Document.all { expect link.accounts_for(document.file, is_clock_behind) }
@@ -750,7 +761,7 @@ test "nothing goes while the clock is years behind, so the day isn't overspent" 
     scenarios.move_clock(-ten_years)
     write_sized("b", 600)
     for _ in 0..2 {
-      expect run_command(once).exit_code == 1 and costs().is_empty()
+      expect try_once().exit_code == 1 and costs().is_empty()
       expect has_problem("Mon 01 Mar 09:00 2027") and has_problem("--clock-is-right")
       expect ledger_says("b", "Mon 01 Mar 09:00 OVERDUE  the clock")
     }
@@ -776,7 +787,7 @@ test "a waiting file keeps its deadline through a clock that's years behind" wit
     wait(1h)
     look_once()
     scenarios.move_clock(-ten_years)
-    _ = run_command(once)
+    _ = try_once()
     scenarios.move_clock(ten_years)
     wait(1h)
     look_once()
@@ -792,7 +803,7 @@ test "one start with --clock-is-right ends the hold, if the recorded time was wr
     scenarios.move_clock(-ten_years)
     wait_until(march(1, "11:00"))
     write_sized("order.txt", 200)
-    expect run_command(once).exit_code == 1 and costs().is_empty()
+    expect try_once().exit_code == 1 and costs().is_empty()
     expect run_command("{once} --clock-is-right").exit_code == 0 and costs() == [315]
     wait(5m)
     write_sized("a", 100)
@@ -841,7 +852,7 @@ test "a slow clock that's put right overspends no true period, and moves no dead
         before = saved_state().waiting()
         error = station_time() - last_right + 1h + 1m * (1 << doublings)
         scenarios.move_clock(-error)
-        exit_code = run_command(once).exit_code
+        exit_code = try_once().exit_code
         scenarios.move_clock(error)
         for name, since in saved_state().waiting() {
           expect 0s <= since - (before.get(name) else last_right) < 1s
@@ -898,18 +909,11 @@ test "nothing is released if the clock goes back at any point before the payment
   at_station(mixed, () => {
     look_once()
     write_file("office/now", "one")
-    operation = each(1..=200)
-    (_, was_paid) = sim.pause_at_file_operation(
-      operation,
-      1m,
-      () => run_command(once),
-      _ => {
-        scenarios.move_clock(-2h)
-        saved_state().next_number > 1
-      },
-    )
+    (_, was_paid) = pause_at_each(200, try_once, () => {
+      scenarios.move_clock(-2h)
+      saved_state().next_number > 1
+    })
 
-    if operation == 200 { expect was_paid is none }
     if was_paid == false { expect bodies().is_empty() }
     scenarios.move_clock(2h)
     look_once()
@@ -927,7 +931,7 @@ test "nothing is charged while the outbox is read-only" with scenarios {
     set_outbox_mode(0o500)
     write_sized("order.txt", 200)
     for _ in 0..4 {
-      expect run_command(once).exit_code == 1 and ledger_text().contains(": 0 B of")
+      expect try_once().exit_code == 1 and ledger_text().contains(": 0 B of")
       expect has_problem("outbox") and ledger_says("order.txt", "outbox")
     }
 
@@ -964,7 +968,7 @@ test "however the outbox is locked, it costs nothing, and the ledger says what i
     for name in ["a", "b"] { write_sized(name, 600) }
     for _ in 0..3 {
       wait(5m)
-      expect run_command(once).exit_code == 1 and ledger_text().contains(": 0 B of")
+      expect try_once().exit_code == 1 and ledger_text().contains(": 0 B of")
       expect has_problem("outbox") and ledger_says("a", "outbox") and ledger_says("b", "outbox")
       expect ledger_says("photo.jpg", "it can wait") and costs().is_empty()
     }
@@ -987,22 +991,16 @@ test "an outbox that's locked at any point costs one batch at most, and only eve
   at_station(prompt, () => {
     look_once()
     for name in ["a", "b"] { write_sized(name, 100) }
-    (operation, mode) = (each(1..=250), each(0o500, 0))
-    (_, locked) = sim.pause_at_file_operation(
-      operation,
-      1m,
-      () => run_command(once),
-      _ => {
-        names = scenarios.main_host().run_function(() => io.list_names("depot/outbox"))
-        expect names.all(name => name.ends_with(".parcel"))
-        set_outbox_mode(mode)
-      },
-    )
+    mode = each(0o500, 0)
+    _ = pause_at_each(250, try_once, () => {
+      names = scenarios.main_host().run_function(() => io.list_names("depot/outbox"))
+      expect names.all(name => name.ends_with(".parcel"))
+      set_outbox_mode(mode)
+    })
 
-    if operation == 250 { expect locked is none }
     for delay in [1m, 1m, 24h] {
       wait(delay)
-      _ = run_command(once)
+      _ = try_once()
     }
 
     // The first day is charged with what's spent on the later ones too.
@@ -1018,7 +1016,7 @@ fn stall_a_batch(body: Str) {
   look_once()
   set_outbox_mode(0o500)
   write_file("office/a", body)
-  _ = run_command(once)
+  _ = try_once()
   scenarios.main_host().run_function(() => {
     io.sync_tree("office")
     opened = Depot.open("depot")
@@ -1041,7 +1039,7 @@ test "whatever fails as a stalled batch is resumed, it isn't released twice" wit
   at_station(prompt, () => {
     stall_a_batch("x".repeat(600))
     var link = Link {}
-    simulate(() => { _ = run_command(once) })
+    simulate(() => { _ = try_once() })
     link.send()
     look_once()
     link.send()
@@ -1118,7 +1116,7 @@ test "smallest_piece is from 1 byte to half the night's allowance" with scenario
   at_station(mixed, () => {
     (size, exit_code) = each(("0", 2), ("1", 0), (`"5kB"`, 0), ("5001", 2), (`"lots"`, 2))
     write_file("worth.json", mixed.text_with([("smallest_piece", size)]))
-    result = run_command(once)
+    result = try_once()
     expect result.exit_code == exit_code
     expect result.stderr.contains("smallest_piece") == (exit_code == 2)
   })
@@ -1149,7 +1147,7 @@ fn at_five_pm(settings: Settings, scene: fn(edit Link)) {
 // `at`, and its cost.
 fn Link.run_at(edit self, day: Int, clock_time: Str, exit_code: Int = 0) -> List<Text> {
   wait_until(march(day, clock_time))
-  expect run_command(once).exit_code == exit_code
+  expect try_once().exit_code == exit_code
   @take_parcels().map(sent => {
     header = json.parse(sent.cut('\n').0)
     var summary = header.at("file").text().replace("office/", "")
@@ -1499,7 +1497,7 @@ test "whatever fails as a piece goes, none is skipped and no later ending relies
     with scenarios {
   set_time_limit(120s)
   with_ending_split(each(0, 1, 2), link => {
-    simulate(() => { _ = run_command(once) })
+    simulate(() => { _ = try_once() })
     link.send()
 
     // The film either grows, or is cut back to what the far end had and abandoned.
@@ -1514,15 +1512,8 @@ test "whatever fails as a piece goes, none is skipped and no later ending relies
 test "a film that's saved at any point of its first piece isn't torn, or forgotten" with scenarios {
   set_time_limit(120s)
   with_ending_split(0, link => {
-    (operation, latest) = (each(1..=250), footage(each(12_100, 400), seed: each(0, 1)))
-    (_, saved) = sim.pause_at_file_operation(
-      operation,
-      1m,
-      () => run_command(once),
-      _ => { write_file("office/film.mp4", latest) },
-    )
-
-    if operation == 250 { expect saved is none }
+    latest = footage(each(12_100, 400), seed: each(0, 1))
+    _ = pause_at_each(250, try_once, () => write_file("office/film.mp4", latest))
     link.send()
     link.finish_film([footage(300), footage(12_000), latest])
   })
@@ -1639,31 +1630,18 @@ test "over three nights, parcels and pieces go just as a slow model says" (drawn
 
 type Operation = Int where 1 <= it <= 250
 
-// The sender takes what it can just before the cut, which may undo those moves. Returns false if
-// the run ended first.
-fn Link.run_until_power_cut(edit self, operation: Int) -> Bool {
-  (_, taken) = sim.pause_at_file_operation(
-    operation,
-    1m,
-    () => run_command(once),
-    _ => {
-      parcels = collect()
-      scenarios.power_loss()
-      parcels
-    },
-  )
-
-  @receive(taken else [])
-  taken is not none
+// Returns what the sender took just before the cut, which may undo those moves.
+fn collect_and_cut_power() -> List<List<u8>> {
+  parcels = collect()
+  scenarios.power_loss()
+  parcels
 }
 
 test "a piece that was sent just before a power cut is repeated, or else isn't relied on"
     with scenarios {
   set_time_limit(120s)
   with_ending_split(each(0, 1, 2), link => {
-    operation = each(1..=250)
-    was_cut = link.run_until_power_cut(operation)
-    if operation == 250 { expect not was_cut }
+    link.receive(pause_at_each(250, try_once, collect_and_cut_power).1 else [])
     link.send()
     latest = footage(each(12_100, 300))
     write_file("office/film.mp4", latest)
@@ -1702,7 +1680,8 @@ test "through any edits, power cuts and changes of setting, the far end only has
           reconfigure(settings => settings.smallest_piece = if splits { 500 } else { none })
         }
         :run => look_once()
-        :run_until_power_cut(operation) => _ = link.run_until_power_cut(operation)
+        :run_until_power_cut(operation) =>
+          link.receive(pause_at(operation, try_once, collect_and_cut_power).1 else [])
       }
 
       link.send()
@@ -1722,7 +1701,7 @@ const pruning = Settings { longest_delay: "0s", newest_only: true }
 fn save_at(day: Int, clock_time: Str, name: Str, size: Size = 100) -> Text {
   wait_until(march(day, clock_time))
   write_footage(name, size, seed: march(day, clock_time).seconds())
-  result = run_command(once)
+  result = try_once()
   expect result.exit_code == 0
   result.stderr
 }
@@ -1739,7 +1718,7 @@ test "newest_only is either true or false" with scenarios {
   at_station(pruning, () => {
     spelled = each(`"yes"`, `"true"`, "1", "null", "[]")
     write_file("worth.json", pruning.text_with([("newest_only", spelled)]))
-    result = run_command(once)
+    result = try_once()
     expect result.exit_code == 2 and result.stderr.contains("newest_only")
   })
 }
@@ -1904,7 +1883,7 @@ fn check_stale_log_recovers() {
 test "whatever fails as stale parcels are removed, what's left can be sent" with scenarios {
   set_time_limit(120s)
   with_stale_log(() => {
-    simulate(() => { _ = run_command(once) })
+    simulate(() => { _ = try_once() })
     check_stale_log_recovers()
   })
 }
@@ -1913,14 +1892,8 @@ test "a power cut at any point loses no version, and leaves no ending without it
     with scenarios {
   set_time_limit(120s)
   with_stale_log(() => {
-    operation = each(1..=250)
-    (_, cut) = sim.pause_at_file_operation(
-      operation,
-      1m,
-      () => run_command(once),
-      _ => { scenarios.power_loss() },
-    )
-    if operation == 250 { expect cut is none and queued() == [4, 5] }
+    (_, cut) = pause_at_each(250, try_once, () => scenarios.power_loss())
+    if cut is none { expect queued() == [4, 5] }
     check_stale_log_recovers()
   })
 }
@@ -1929,15 +1902,8 @@ test "the sender may take parcels at any point, and only the others are logged a
     with scenarios {
   set_time_limit(120s)
   with_stale_log(() => {
-    (operation, count) = (each(1..=250), each(1, 5))
-    (result, taken) = sim.pause_at_file_operation(
-      operation,
-      1m,
-      () => run_command(once),
-      _ => (queued(), collect_first(count)),
-    )
-
-    if operation == 250 { expect taken is none }
+    count = each(1, 5)
+    (result, taken) = pause_at_each(250, try_once, () => (queued(), collect_first(count)))
     (listed, parcels) = taken else ([], [])
     for number in 1..=5 {
       is_removed = number <= 3 and not listed.first_items(count).has(number)
@@ -1952,10 +1918,8 @@ test "the sender may take parcels at any point, and only the others are logged a
 test "a watcher that's stopped during a release still removes what that made stale" with scenarios {
   set_time_limit(120s)
   with_stale_log(() => {
-    (process, operation) = (start_command(watch), each(1..=250))
-    (_, stopped) =
-      sim.pause_at_file_operation(operation, 1m, () => wait(5s), _ => { process.signal(:term) })
-    if operation == 250 { expect stopped is none }
+    process = start_command(watch)
+    _ = pause_at_each(250, () => wait(5s), () => process.signal(:term))
     expect queued() == [1, 2, 3, 4] or queued() == [4, 5]
   })
 }
@@ -1979,12 +1943,7 @@ test "over a poor link, through edits and power cuts, the far end can use all th
       write_footage("film.mp4", night.hundreds * 100, seed)
       scenarios.main_host().run_function(() => io.sync_tree("."))
       if night.power_cut is some(operation) {
-        _ = sim.pause_at_file_operation(
-          operation,
-          1m,
-          () => run_command(once),
-          _ => { scenarios.power_loss() },
-        )
+        _ = pause_at(operation, try_once, () => scenarios.power_loss())
       } else {
         look_once()
       }
@@ -2093,7 +2052,7 @@ test "an unplugged disk is a problem in the ledger, and an order still goes" wit
     look_once()
     remove_tree(if each(true, false) { "media/usb" } else { "media" })
     write_sized("order.txt", 100)
-    expect run_command(once).exit_code == 1 and costs() == [215] and has_problem("photos")
+    expect try_once().exit_code == 1 and costs() == [215] and has_problem("photos")
   })
 }
 
@@ -2131,7 +2090,7 @@ test "however much of the folders' paths is there, the office's files go unless 
     write_file("{made}/scratch.tmp", "ignored")
     write_sized("order.txt", 100)
 
-    result = run_command(once)
+    result = try_once()
     places: List<Str> = [first.path, second.path, "office", "depot"]
     if places.any(path => places.count(folder => is_below(path, folder)) > 1) {
       expect result.exit_code == 2 and result.stderr.contains("overlap") and costs().is_empty()
@@ -2146,7 +2105,7 @@ test "however much of the folders' paths is there, the office's files go unless 
 test "a missing folder is refused if a link leads it into another" with scenarios {
   at_station(with_folders(prompt, [("photos", "link/usb/photos")]), () => {
     scenarios.main_host().run_function(() => file_details.make_symlink("office", "link"))
-    result = run_command(once)
+    result = try_once()
     expect result.exit_code == 2 and result.stderr.contains("overlap")
   })
 }
@@ -2175,7 +2134,7 @@ test "a folder whose path is blocked, and not missing, still stops the start" wi
       write_file("yards", "not a folder")
     }
 
-    expect run_command(once).exit_code == 2
+    expect try_once().exit_code == 2
   })
 }
 
@@ -2383,7 +2342,7 @@ test "a deleted film's copy makes room for the database, and one that's still wa
     expect costs().is_empty()
 
     wait_until(march(2, "23:00"))
-    exit_code = run_command(once).exit_code
+    exit_code = try_once().exit_code
     if is_deleted {
       expect costs() == [3_000_117] and exit_code == 0 and is_all_done()
     } else {
@@ -2440,14 +2399,7 @@ test "a deleted film's copy is freed from a full disk, wherever the run before w
     look_once()
     expect costs() == [90_000]
     wait(24h)
-    operation = each(1..=250)
-    (_, cut) = sim.pause_at_file_operation(
-      operation,
-      1m,
-      () => run_command(once),
-      _ => { scenarios.power_loss() },
-    )
-    if operation == 250 { expect cut is none }
+    _ = pause_at_each(250, try_once, () => scenarios.power_loss())
     _ = collect()
     if not depot_extras().any(path => path.ends_with(".copy")) { return }
 
