@@ -87,7 +87,7 @@ fn run_until_signal(edit watcher: Watcher, depot_path: Path, are_apart: Bool) ->
   0
 }
 
-fn main() -> u8 {
+pub fn main() -> u8 {
   options = cli.read<Options>("worth") catch e { return cli.report(e) }
   var (watcher, are_apart) = start(options) catch e {
     return match e {
