@@ -1,8 +1,10 @@
 // Starting and stopping the real main, on a simulated machine. scenarios/ has the rest, by subject.
-import server/scenarios { CommandResult, run_command, write_file }
+import file_details
+import json
+import server/scenarios { CommandResult, run_command, start_command, wait, write_file }
 import ./scenarios/station {
-  at_station, bodies, costs, look_once, mixed, once, prompt, try_once, watch, while_watching,
-  write_sized,
+  at_station, bodies, costs, ledger_says, ledger_text, look_once, mixed, once, prompt, try_once,
+  watch, while_watching, write_sized,
 }
 
 test "--help says how to run it" with scenarios {
@@ -46,6 +48,30 @@ test "newest_only is either true or false" with scenarios {
     write_file("worth.json", prompt.text_with([("newest_only", spelled)]))
     result = try_once()
     expect result.exit_code == 2 and result.stderr.contains("newest_only")
+  })
+}
+
+test "an allowance in MiB is kept to the byte, and a new depot is private" with scenarios {
+  at_station(prompt, () => {
+    allowances: List<(Str, Str)> = [("day_allowance", `"1MiB"`), ("night_allowance", `"2MB"`)]
+    write_file("worth.json", prompt.text_with(allowances))
+    (size, sent): (Size, List<Int>) = each((1_048_465, [1_048_576]), (1_048_466, []))
+    write_sized("a", size)
+    look_once()
+    expect costs() == sent and ledger_says("a", "not enough is left") == sent.is_empty()
+
+    mode = scenarios.main_host().run_function(() => file_details.metadata("depot", true)?.mode)
+    expect mode == 0o700
+  })
+}
+
+test "a config that's in the depot is refused" with scenarios {
+  at_station(prompt, () => {
+    write_file("depot/worth.json", json.encode(prompt))
+    write_sized("a", 100)
+    result = run_command("--config depot/worth.json --depot depot --once")
+    expect result.exit_code == 2 and result.stderr.contains("depot/worth.json")
+    expect costs().is_empty()
   })
 }
 
@@ -99,4 +125,18 @@ test "a second watcher is refused" with scenarios {
       stderr: "worth: can't use depot: another watcher is using it\n",
     }
   }))
+}
+
+test "SIGINT and SIGHUP stop a watcher cleanly, and the next run knows what it released"
+    with scenarios {
+  at_station(prompt, () => {
+    write_sized("a", 100)
+    process = start_command(watch)
+    wait(5s)
+    expect costs() == [207]
+    process.signal(each(:int, :hup))
+    expect process.wait_for_exit(10s) == 0
+    look_once()
+    expect costs().is_empty() and ledger_text().contains(": 207 B of 1.0 kB released")
+  })
 }

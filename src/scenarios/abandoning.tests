@@ -1,10 +1,10 @@
 // When the rest of a file's pieces is abandoned. full_disk.tests has those that make room.
-import server/scenarios
-import ../helpers { march }
+import server/scenarios { CommandResult }
+import ../helpers { Settings, march }
 import ./link { at_five_pm, with_film_started }
 import ./station {
-  depot_extras, footage, is_all_done, ledger_says, reconfigure, splitting, wait_until,
-  write_footage,
+  at_station, collect, depot_extras, footage, is_all_done, ledger_says, reconfigure, splitting,
+  try_once, wait_until, write_footage,
 }
 
 test "a log that's cut short gives up its pieces, and goes as an ending of what did arrive"
@@ -97,5 +97,26 @@ test "a file starts again if its copy is lost or damaged" with scenarios {
 
     expect link.run_at(2, "23:00") == ["film.mp4 at 0 for 9000"]
     expect ledger_says("film.mp4", "Mon 08 Mar 17:00  going in pieces, 8.9 kB of")
+  })
+}
+
+test "the log tells a piece from the last piece, and says when the rest is abandoned"
+    with scenarios {
+  at_station(Settings { longest_delay: "0s", smallest_piece: 500 }, () => {
+    lines = [
+      "released a piece of office/film.mp4 as 0000000001.parcel, 9000 bytes",
+      "released the last piece of office/film.mp4 as 0000000002.parcel, 3249 bytes",
+      "released a piece of office/film.mp4 as 0000000003.parcel, 9000 bytes",
+      "abandoned the rest of the pieces of office/film.mp4",
+    ]
+
+    for night in 1..=4 {
+      if night == 1 { write_footage("film.mp4", 12_000) }
+      if night == 3 { write_footage("film.mp4", 25_000, seed: 1) }
+      if night == 4 { scenarios.remove_file("office/film.mp4") }
+      wait_until(march(night, "23:00"))
+      expect try_once() == CommandResult { exit_code: 0, stderr: "{lines[night - 1]}\n" }
+      _ = collect()
+    }
   })
 }

@@ -1,11 +1,12 @@
 // Crashes, failing disks and edits in the middle of a release.
 import io
 import server/scenarios { read_file, start_command, wait, write_file }
+import ../helpers { march }
 import ./draws { Document, Length, Minutes }
 import ./link { Link }
 import ./station {
-  at_station, bodies, ledger_says, ledger_text, look_once, mixed, pause_at_each, station_time,
-  try_once, watch,
+  at_station, bodies, costs, ledger_says, ledger_text, look_once, mixed, pause_at_each, prompt,
+  station_time, try_once, wait_until, watch, write_sized,
 }
 
 test "whatever fails during a release, nothing is overspent, torn or lost" with scenarios {
@@ -166,5 +167,24 @@ test "through any edits and restarts, the far end catches up within the allowanc
     link.send()
     link.use_a_night()
     link.catch_up(["now", "wages", "letter"])
+  })
+}
+
+test "a ledger that can't be written is reported, and the release still counts" with scenarios {
+  at_station(prompt, () => {
+    wait_until(march(2, "08:00"))
+    look_once()
+    scenarios.remove_file("depot/ledger.txt")
+    scenarios.main_host().run_function(() => io.make_folders("depot/ledger.txt"))
+    write_sized("a", 100)
+
+    wait_until(march(2, "09:00"))
+    result = try_once()
+    expect result.exit_code == 1 and result.stderr.contains("ledger.txt") and costs() == [207]
+
+    scenarios.main_host().run_function(() => io.remove("depot/ledger.txt"))
+    wait_until(march(2, "10:00"))
+    look_once()
+    expect costs().is_empty() and ledger_text().contains(": 207 B of 1.0 kB released")
   })
 }

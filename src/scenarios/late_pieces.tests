@@ -124,3 +124,19 @@ test "however late it is, a file isn't split if a day has room for it" with scen
     expect link.run_at(3, "05:30") == ["herd.db for 9114"] + rest
   })
 }
+
+test "until its first piece, a late film is only listed as going in pieces overnight"
+    with scenarios {
+  with_late_film(9000, link => {
+    no_room = "not enough is left of this period's allowance"
+    write_footage("herd.db", 8500, seed: 1)
+    expect link.run_at(1, "23:00") == ["herd.db for 8614"]
+    expect link.run_at(2, "19:00").is_empty() and ledger_says("film.mp4", no_room)
+
+    wait_until(march(2, "22:00"))
+    write_footage("herd.db", 8500, seed: 2)
+    expect link.run_at(2, "23:00") == ["herd.db for 8614"]
+    expect ledger_says("film.mp4", "going in pieces, 0 B of 9.0 kB released")
+    expect link.run_at(3, "06:00").is_empty() and ledger_says("film.mp4", no_room)
+  })
+}

@@ -5,8 +5,8 @@ import server/scenarios { wait, write_file }
 import ../helpers { Settings, march }
 import ./link { Link, with_film_started }
 import ./station {
-  at_station, bodies, configure, costs, is_all_done, ledger_says, ledger_text, look_once, mixed,
-  prompt, try_once, wait_until, while_watching, write_footage, write_sized,
+  at_station, bodies, configure, costs, footage, is_all_done, ledger_says, ledger_text, look_once,
+  mixed, prompt, try_once, wait_until, while_watching, write_footage, write_sized,
 }
 
 test "a file that's removed, or whose folder is moved away, leaves the ledger" with scenarios {
@@ -107,5 +107,20 @@ test "a file that the config leaves out for a while is a new change when it's br
     expect link.run_at(1, "10:00").is_empty()
     configure(prompt)
     expect link.run_at(1, "11:00").is_empty() and ledger_says("map.pdf", "Mon 08 Mar 11:00")
+  })
+}
+
+test "a renamed file goes as a new one, and costs nothing when it gets its old name back"
+    with scenarios {
+  at_station(prompt, () => {
+    var link = Link {}
+    write_footage("a", 100)
+    expect link.run_at(1, "09:00") == ["a for 207"]
+    scenarios.main_host().run_function(() => io.rename("office/a", "office/b"))
+    expect link.run_at(1, "10:00") == ["b for 207"] and link.has("b", footage(100))
+    scenarios.main_host().run_function(() => io.rename("office/b", "office/a"))
+    expect link.run_at(1, "11:00").is_empty()
+    expect ledger_text().contains(": 414 B of 1.0 kB released")
+    expect ledger_text().contains("Nothing is waiting.")
   })
 }

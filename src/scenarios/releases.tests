@@ -4,8 +4,8 @@ import random
 import server/scenarios { start_command, wait, write_file }
 import ../helpers { FarEnd, FileRule, Settings, march }
 import ./station {
-  at_station, bodies, collect, costs, ledger_says, ledger_text, look_once, mixed, once, prompt,
-  save, station_time, try_once, wait_until, watch, write_sized,
+  at_station, bodies, collect, configure, costs, ledger_says, ledger_text, look_once, mixed, once,
+  prompt, save, station_time, try_once, wait_until, watch, write_sized,
 }
 
 test "a file is held while it may change, then for the night, and then released once"
@@ -58,6 +58,25 @@ test "a restart doesn't renew the allowance, and the next period does" with scen
     wait(14h)
     look_once()
     expect bodies() == ["b".repeat(500)]
+  })
+}
+
+test "after a change of hours, what the old night spent counts against the day that it overlaps"
+    with scenarios {
+  at_station(prompt, () => {
+    wait_until(march(1, "23:00"))
+    write_sized("a", 5000)
+    look_once()
+    expect costs() == [5108]
+
+    configure(Settings { ..prompt, night_ends: "05:00" })
+    wait_until(march(2, "09:00"))
+    write_sized("b", 100)
+    look_once()
+    expect costs().is_empty() and ledger_text().contains(": 5.1 kB of 1.0 kB released")
+    wait_until(march(2, "23:00"))
+    look_once()
+    expect costs() == [207]
   })
 }
 
