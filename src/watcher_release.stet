@@ -1,0 +1,167 @@
+// Planning a release, paying for each batch and getting it to the outbox.
+part of watcher
+
+// Fails if the depot can't be written. Trouble with an office file only holds up that file.
+fn Watcher.release(edit self) {
+  // In a batch, no file that can still wait comes before an overdue one.
+  claim before State.open_batch(_, period, parcels) {
+    last Watcher.terms returned terms
+      and period == terms.period
+      and (old self).has_overdue_first(parcels, terms)
+  }
+
+  // Nothing is paid for until it's on the disk.
+  claim before State.open_batch(_, _, parcels) {
+    last Depot.sync_staged(_, synced) returned _ and synced == parcels
+  }
+
+  claim before State.open_batch { last Depot.check_outbox returned _ }
+
+  // A piece is only cut if the plan allows it, given all the files that are ready.
+  claim before Watcher.pack_cut(_, cuts, terms) {
+    last Watcher.terms returned latest
+      and terms == latest
+      and last Watcher.ready_files returned files
+      and cuts == plan.cuts(files, terms)
+  }
+
+  if @hold_for_clock(Clock.now()) { return }
+  if @state.batch is not none { @depot.check_outbox() }
+  @deliver()
+  if @config.smallest_piece is none { @abandon(@state.splits().keys()) }
+
+  var has_retried = false
+  loop {
+    invariant @has_forgotten_nothing(old @state)
+    invariant @state.account.keeps_spending_of(old @state.account)
+
+    terms = @terms()
+    if @hold_for_clock(terms.now) { return }
+    files = @ready_files(terms)
+    (decisions, cuts) = (plan.decide(files, terms), plan.cuts(files, terms))
+    is_cutting = not cuts.is_empty()
+    if not has_retried and (is_cutting or plan.sends_what_can_wait(decisions, terms)) {
+      has_retried = true
+      if @forget_trouble_with_urgent(terms) { continue }
+    }
+
+    @depot.discard_unpaid(@state)
+
+    // This saves copying the files for nothing.
+    if is_cutting or decisions.any(decision => decision.verdict is :send) {
+      @check_outbox(decisions, terms)
+    }
+
+    parcels = {
+      if is_cutting { @pack_cut(cuts, terms) } else { @pack_chosen(decisions, terms) }
+    } catch GiveUp(given_up) {
+      if not @make_room(terms.now) { @abandon([given_up.name]) }
+      continue
+    }
+
+    if @make_room(terms.now) { continue }
+    prove @state.can_release_all(parcels)
+
+    // If a file has dropped out, the rest are planned again. What's packed goes first, or nothing
+    // would go for as long as files kept dropping out.
+    is_upset = files.any(file => @has_dropped_out(file, terms))
+    if is_upset and parcels.is_empty() { continue }
+    if parcels.is_empty() { return }
+    @depot.sync_staged(parcels)
+    @check_outbox(decisions, terms)  // The packing may have taken minutes.
+    @state.open_batch(terms.period, parcels) catch _ { panic("the parcels fit in what was left") }
+    @deliver()
+
+    // A cut piece is a batch of its own, and may come before or after another.
+    if not is_upset and files.all(file => file.split is none) { return }
+  }
+}
+
+// Returns true if nothing may go while the clock reads `now`, and gives that as each file's reason.
+fn Watcher.hold_for_clock(edit self, now: Moment) -> Bool {
+  if not @state.doubts_clock(now) { return false }
+  for name, _ in @state.waiting() { @reasons[name] = :clock_behind }
+  true
+}
+
+// If the outbox is locked, no file takes another's room, so each gets the verdict that it has
+// alone.
+fn Watcher.check_outbox(edit self, decisions: [Decision], terms: Terms) {
+  claim if succeeds { identical(self, old self) }
+
+  @depot.check_outbox() catch locked {
+    for decision in decisions {
+      @reasons[decision.file.name] = :decided(plan.verdict_for(decision.file, terms.left, terms))
+    }
+
+    fail locked
+  }
+}
+
+// Lets the files that couldn't be read be tried again, if they're overdue or need tonight. Returns
+// false if there are none.
+fn Watcher.forget_trouble_with_urgent(edit self, terms: Terms) -> Bool {
+  urgent = @unreadable.keys().filter(name => {
+    since = @state.files.get(name)?.waiting_since else return false
+    deadline = since + @config.priority_of(name).longest_delay
+    deadline <= terms.now or terms.needs_tonight(deadline)
+  })
+
+  for name in urgent { @unreadable.swap_remove(name) }
+  not urgent.is_empty()
+}
+
+// If this round finds a file being edited after all, the night is planned again without it, so that
+// it holds up nothing. An overdue file keeps its turn.
+fn Watcher.has_lost_its_turn(self, name: Str, deadline: Moment, terms: Terms) -> Bool {
+  deadline > terms.now
+    and terms.needs_tonight(deadline)
+    and @reasons.get(name) is some(:changed_while_copied)
+}
+
+// Returns true if this file was in the plan, and won't be in the next one.
+fn Watcher.has_dropped_out(self, file: Candidate, terms: Terms) -> Bool {
+  @passed_over.has(file.name)
+    or (@unreadable.has(file.name) and file.split?.is_started != true)
+    or @has_lost_its_turn(file.name, file.deadline, terms)
+}
+
+// A file can't be abandoned until the batch has ended, but its copy can make room for that.
+fn Watcher.deliver(edit self) {
+  @finish_batch() catch io.Error(failure) {
+    now = Clock.now()
+    useless = @useless_splits(now)
+    if failure.reason is not :full or useless.is_empty() { fail failure }
+    @depot.discard_unpaid(@state, useless)
+    @finish_batch()
+    @abandon(@useless_splits(now))
+  }
+}
+
+fn Watcher.finish_batch(edit self) {
+  @state.resume_batch(@terms().period)
+  if @config.newest_only and @state.batch is some(batch) {
+    for packed in batch.parcels { @new_parcels[packed.number] = packed.parcel.name }
+  }
+
+  // Stopping halfway would waste what has been paid.
+  allows_pieces = @config.smallest_piece is not none
+  released = tasks.uncanceled(forever, () => @depot.deliver(edit @state, allows_pieces))
+  for packed in released { log_release(packed) }
+}
+
+// Removes the parcels that this round's have made stale, and returns any problems with that.
+fn Watcher.prune_outbox(edit self) -> List<Text> {
+  claim if not @config.newest_only { Depot.prune never called }
+
+  if not @config.newest_only { return [] }
+
+  // No later run would finish this.
+  pruning = tasks.uncanceled(forever, () => @depot.prune(@new_parcels))
+  @new_parcels.clear()
+  for queued in pruning.removed {
+    Log.line("removed {depot.parcel_name(queued.number)}, an older parcel of {queued.parcel.name}")
+  }
+
+  pruning.problems
+}
