@@ -8,10 +8,11 @@ import ./config { Config, Priority }
 import ./contents
 import ./depot { Depot }
 import ./follow { Changes }
-import ./ledger { Entry, Ledger, Reason }
+import ./ledger { Entry, Ledger }
 import ./office
 import ./parcel { Parcel }
 import ./plan { Candidate, Decision, Progress, Terms, Timing }
+import ./round { Round, Setback }
 import ./state { Packed, Stamp, State }
 import ./tariff { Period }
 
@@ -26,13 +27,10 @@ pub type Watcher {
   ledger_page: Text = "",
   // What each waiting file's parcel would cost, so that it isn't read again until it changes.
   costs: Map<Text, Weight> = Map(),
-  // Why each of these files is waiting, as of the latest round.
-  reasons: Map<Text, Reason> = Map(),
   // The folders and files that couldn't be read, and why. Each is tried again when it changes, and
   // at each full scan. One that's overdue or needs tonight is also tried before any that can wait.
   unreadable: Map<Text, Text> = Map(),
-  // The split files whose piece couldn't be made in this round, which goes on without them.
-  passed_over: Set<Text> = Set(),
+  round: Round = Round.new(),
   // With `newest_only`, the file of each parcel in this round's batches, by the parcel's number.
   new_parcels: Map<Int, Text> = Map(),
 }
@@ -68,8 +66,7 @@ pub fn Watcher.run_round(edit self, changes: Changes) -> Outcome? {
     }
   }
 
-  @reasons.clear()
-  @passed_over.clear()
+  @round = Round.new()
   terms_before = @terms()
   var problems = List<Text>()
   {

@@ -35,7 +35,7 @@ test "a file that fails as it's read gives up its room, and is tried again later
   Disk.read_at.answer_next(:failed(:other))
   watcher.look_everywhere()
   expect watcher.state.waiting().keys() == ["office/a"]
-  expect watcher.reasons["office/a"] is :unreadable(_)
+  expect watcher.round.reasons["office/a"] is :unreadable(_)
 
   _ = tasks.sleep(24h)
   watcher.look_everywhere()
@@ -101,12 +101,13 @@ fn release_after_change(files: [(Str, Int)], changed: Str, new_cost: Int) -> Wat
 
 test "a file that can wait doesn't go if it has grown since it was weighed" {
   watcher = release_after_change([("waits/a", 200), ("waits/b", 300)], "waits/a", 201)
-  expect outbox() == ["waits/b"] and watcher.reasons["office/waits/a"] is :changed_while_copied
+  expect outbox() == ["waits/b"]
+    and watcher.round.reasons["office/waits/a"] is :changed_while_copied
 }
 
 test "a settled file doesn't go half saved, if a save begins as its turn comes" {
   watcher = release_after_change([("waits/a", 600)], "waits/a", 130)
-  expect outbox().is_empty() and watcher.reasons["office/waits/a"] is :changed_while_copied
+  expect outbox().is_empty() and watcher.round.reasons["office/waits/a"] is :changed_while_copied
 }
 
 test "an overdue file that has grown goes if it fits, even in the room of one that can wait" {
@@ -120,7 +121,7 @@ test "room that one overdue file turns out not to need goes to the next, not to 
   (new_cost, sent): (Int, List<Text>) = each((200, ["a.high", "b"]), (1001, ["b"]))
   files: List<(Str, Int)> = [("a.high", 600), ("b", 700), ("waits/c", 350)]
   watcher = release_after_change(files, "a.high", new_cost)
-  expect outbox() == sent and watcher.reasons["office/waits/c"] is :decided(:no_room)
+  expect outbox() == sent and watcher.round.reasons["office/waits/c"] is :decided(:no_room)
 }
 
 // The next file that's read seems to end early, as if it were being rewritten.
@@ -129,7 +130,7 @@ fn cut_next_reading_short() { Disk.read_at.answer_next(:ok(0)) }
 test "an overdue file that changes during its copy keeps its room, though another has grown" {
   cut_next_reading_short()
   var watcher = release_after_change([("a.high", 500), ("b", 200), ("waits/c", 300)], "b", 400)
-  expect outbox() == ["b"] and watcher.reasons["office/a.high"] is :changed_while_copied
+  expect outbox() == ["b"] and watcher.round.reasons["office/a.high"] is :changed_while_copied
   watcher.look_everywhere()
   expect outbox() == ["b", "a.high"]
 }
@@ -140,7 +141,7 @@ test "a file that can wait doesn't go while an overdue one is in the middle of a
   var watcher = settled_watcher([("a.high", 600), ("b", 700), ("waits/c", 350)])
   cut_next_reading_short()
   watcher.look_everywhere()
-  expect watcher.reasons["office/waits/c"] is :behind_overdue
+  expect watcher.round.reasons["office/waits/c"] is :behind_overdue
   write_costing("a.high", new_cost)
   watcher.look_everywhere()
   expect outbox() == sent
@@ -295,17 +296,17 @@ test "however a night's plan is upset, a file with a week overtakes none that fi
 
   watcher.release()
   sent = outbox()
-  var left = 1000, passed_over = List<Int>()
+  var left = 1000, overtaken = List<Int>()
   for at, name in names[..3] {
     if sent.has(name) {
       left -= costs[at]
-    } else if watcher.reasons["office/{name}"] is not :changed_while_copied {
-      passed_over.push(costs[at])
+    } else if watcher.round.reasons["office/{name}"] is not :changed_while_copied {
+      overtaken.push(costs[at])
     }
   }
 
   if sent.has("week/d") {
-    expect sent.last() == "week/d" and passed_over.all(cost => cost > left)
+    expect sent.last() == "week/d" and overtaken.all(cost => cost > left)
   }
 }
 
@@ -314,7 +315,8 @@ test "a file that's due tomorrow holds up nothing if it's being saved as its tur
   _ = tasks.sleep(14h)
   cut_next_reading_short()
   watcher.look_everywhere()
-  expect outbox() == ["week/b"] and watcher.reasons["office/tomorrow/a"] is :changed_while_copied
+  expect outbox() == ["week/b"]
+    and watcher.round.reasons["office/tomorrow/a"] is :changed_while_copied
 }
 
 test "a file with a week doesn't overtake one that's due tomorrow and waits for the disk" {
@@ -341,14 +343,14 @@ test "an overdue file that changes while the depot copies it holds nothing up" {
   var watcher = splitting_watcher([("a", 3000), ("week/b", 500)])
   cut_next_reading_short()
   watcher.look_everywhere()
-  expect outbox() == ["week/b"] and watcher.reasons["office/a"] is :changed_while_copied
+  expect outbox() == ["week/b"] and watcher.round.reasons["office/a"] is :changed_while_copied
 }
 
 test "a settled file isn't copied half saved, if a save begins as its piece is due" {
   var watcher = splitting_watcher([("week/a", 3000)])
   write_costing("week/a", 2000)
   watcher.release()
-  expect outbox().is_empty() and watcher.reasons["office/week/a"] is :changed_while_copied
+  expect outbox().is_empty() and watcher.round.reasons["office/week/a"] is :changed_while_copied
 }
 
 test "a file that has shrunk since it was weighed isn't split" {
@@ -438,7 +440,7 @@ table Urgency | folder: Str {
   week        | "week/"
 }
 
-// Only a file that's due tomorrow loses its turn by being edited, so any other is deleted instead.
+// Only a file that's due tomorrow drops out by being edited, so any other is deleted instead.
 type Fate = untouched | deleted | edited
 
 // A parcel costs 150 bytes for each of these, so the two largest are split.

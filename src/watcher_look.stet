@@ -83,7 +83,7 @@ fn Watcher.look(edit self, changes: Changes) {
 // Keeps a file out of the ledger if it couldn't be read because it has gone since the last look.
 fn Watcher.look_for_vanished(edit self) {
   var vanished = Set<Text>()
-  for name, reason in @reasons {
+  for name, reason in @round.reasons {
     if reason is not :unreadable(_) { continue }
     stamp = office.stamp_of(@config, name) catch _ { continue }  // Its reason stands.
     if stamp is none { vanished.add(name) }

@@ -61,7 +61,7 @@ fn Watcher.pack_chosen(edit self, decisions: [Decision], terms: Terms) -> List<P
     invariant keeps_reserves(decisions, parcels, terms)
     invariant @has_overdue_first(parcels, terms)
     invariant if dropped_deadline is some(dropped) {
-      Watcher.pack returned :left_out
+      Watcher.pack returned :dropped_out
         and (terms.can_skip_tonight(dropped)
           or every packed in parcels { not @can_skip_tonight(packed, terms) })
     }
@@ -81,7 +81,7 @@ fn Watcher.pack_chosen(edit self, decisions: [Decision], terms: Terms) -> List<P
       plan.verdict_for(file, left, terms)
     }
 
-    @reasons[file.name] = :decided(verdict)
+    @round.explain(file.name, :decided(verdict))
     if verdict is not :send {
       // One that fits will go in the last half hour or in the next round, so it keeps its room.
       if is_urgent and file.cost <= left {
@@ -94,35 +94,17 @@ fn Watcher.pack_chosen(edit self, decisions: [Decision], terms: Terms) -> List<P
 
     is_overdue = file.deadline <= terms.now
     if has_put_off_overdue and not is_overdue {
-      @reasons[file.name] = :behind_overdue
+      @round.explain(file.name, :behind_overdue)
       continue
     }
 
     if has_put_off_urgent and not is_urgent {
-      @reasons[file.name] = :decided(:behind_urgent)
+      @round.explain(file.name, :decided(:behind_urgent))
       continue
     }
 
-    if file.split is not none { @check_worth_finishing(file.name, terms) }
     prove not state.is_among(file.name, parcels)
-
-    // Only an overdue file may go if it has grown since it was weighed.
-    most = if is_overdue { left } else { file.cost }
-    packing: Packing = if @depot.has_room_for(file.cost, @state) {
-      keeps_turn = is_overdue or not is_urgent
-      @pack(
-        file.name,
-        @state.next_number + parcels.size,
-        most,
-        @is_settled(file, terms),
-        keeps_turn,
-      )
-    } else {
-      @reasons[file.name] = :disk_full
-      :put_off
-    }
-
-    match packing {
+    match @pack(file, @state.next_number + parcels.size, left, terms) {
       :staged(packed) => {
         left -= packed.parcel.cost()
         parcels.push(packed)
@@ -132,35 +114,29 @@ fn Watcher.pack_chosen(edit self, decisions: [Decision], terms: Terms) -> List<P
         if is_overdue { has_put_off_overdue = true }
         if is_urgent { has_put_off_urgent = true }
       }
-      :left_out => if @has_dropped_out(file, terms) { dropped_deadline = file.deadline }
+      :skipped => {}
+      :dropped_out => dropped_deadline = file.deadline
     }
   }
 
   parcels
 }
 
+// What became of a file when its turn came.
 type Packing =
   | staged(Packed)
-  | put_off   // It changed while it was being read, or the depot's disk has no room for it.
-  | left_out  // It can't be read, has nothing new, has outgrown its room or has lost its turn.
+  | put_off      // It keeps its room, since it'll be tried again soon.
+  | skipped      // It has nothing new, or has outgrown its room. Overdue files may use that room.
+  | dropped_out  // It's in no more of this round's plans, so any file may use its room.
 
-// Stages the file's parcel, if that costs no more than `most`. A file that was chosen because it
-// `is_settled` has to be as it was at the last look. One that changes is put off if it
-// `keeps_turn`.
-fn Watcher.pack(
-  edit self,
-  name: Str,
-  number: Int,
-  most: Size,
-  is_settled: Bool,
-  keeps_turn: Bool,
-) -> Packing {
-  claim @state.differs_only_in_wait(old @state, name)
+// Stages all that the file has to send as one parcel, if that fits in what's `left`.
+fn Watcher.pack(edit self, file: Candidate, number: Int, left: Size, terms: Terms) -> Packing {
+  claim @state.differs_only_in_wait(old @state, file.name)
   claim if succeeds and result is :staged(packed) {
     packed.number == number
-      and packed.parcel.name == name
+      and packed.parcel.name == file.name
       and packed.parcel.is_last()
-      and packed.parcel.cost() <= most
+      and packed.parcel.cost() <= (if file.deadline <= terms.now { left } else { file.cost })
       and @state.can_release(packed)
       and identical(@state, old @state)
   }
@@ -169,66 +145,75 @@ fn Watcher.pack(
     Depot.stage(number: number) returned _ and contents.pack(parcel: packed.parcel) returned _
   }
 
-  if @state.files[name].split is some(split) {
-    rest = split.rest(name)
-    if rest.cost() > most { panic("what remains was weighed from this") }
-    return @pack_piece(rest, number)
-  }
+  if file.split is not none { @check_worth_finishing(file.name, terms) }
 
-  @costs.swap_remove(name)
-  file = office.open(@config, name) catch e {
-    @hold(name, e)
-    return :left_out
-  }
-
+  // Only an overdue file may go if it has grown since it was weighed.
+  most = if file.deadline <= terms.now { left } else { file.cost }
   {
-    made = @parcel_for(name, file) else return :left_out
-    if is_settled { @check_unchanged(name, file) }
-    if made.cost() > most {
-      @reasons[name] = :changed_while_copied
-      return :left_out
+    if not @depot.has_room_for(file.cost, @state) { fail Setback.disk_full }
+    if @state.files[file.name].split is some(split) {
+      rest = split.rest(file.name)
+      if rest.cost() > most { panic("what remains was weighed from this") }
+      return :staged(@stage_piece(rest, number))
     }
 
-    @depot.stage(number, add => { _ = contents.pack(file, made, add) })
-    waiting_since = @state.files[name].waiting_since else panic("only a waiting file is packed")
-    :staged(Packed { number, parcel: made, waiting_since })
-  } catch e {
-    if e.path != file.name { return @put_off_for_disk(name, e) }
-    @hold(name, e)
-    if e.reason is :changed and keeps_turn { :put_off } else { :left_out }
+    :staged(@stage_original(file, number, most, terms) else return :skipped)
+  } catch Setback(setback) {
+    @set_back(file.name, setback, is_cutting: false)
+    if @round.has_dropped_out(file.name, file.deadline, terms) { return :dropped_out }
+    if setback is :outgrown { :skipped } else { :put_off }
   }
 }
 
-// Returns true if the file can wait, and is in the plan because it has stopped changing.
-fn Watcher.is_settled(self, file: Candidate, terms: Terms) -> Bool {
-  file.deadline > terms.now
-    and @state.files[file.name].split is none
-    and @settles_at(file.name) <= terms.now
+// Stages the whole file or its ending, from the office. Returns none if it has nothing new.
+fn Watcher.stage_original(
+  edit self,
+  file: Candidate,
+  number: Int,
+  most: Size,
+  terms: Terms,
+) -> Packed? {
+  proved require @state.split_of(file.name) is none
+
+  name = file.name
+  @costs.swap_remove(name)
+  source = office.open(@config, name) catch e { fail reading_setback(e) }
+  {
+    made = try @parcel_for(name, source)
+    @check_still_settled(file, source, terms)
+    if made.cost() > most { fail Setback.outgrown }
+    @depot.stage(number, add => { _ = contents.pack(source, made, add) })
+    waiting_since = @state.files[name].waiting_since else panic("only a waiting file is packed")
+    Packed { number, parcel: made, waiting_since }
+  } catch io.Error(e) {
+    fail if e.path == source.name { reading_setback(e) } else { staging_setback(e) }
+  }
 }
 
-fn Watcher.settles_at(self, name: Str) -> Moment {
-  @state.files[name].timing(@config.priority_of(name).longest_delay).settles_at
+// A file that can wait, and is in the plan because it has settled, has to be as it was at the last
+// look. Fails with `changed` if it isn't.
+fn Watcher.check_still_settled(self, file: Candidate, source: io.File, terms: Terms) {
+  if file.deadline <= terms.now { return }
+  tracked = @state.files[file.name]
+  if tracked.timing(@config.priority_of(file.name).longest_delay).settles_at > terms.now { return }
+  if office.stamp_of_open(source) != tracked.stamp { fail source.error(:changed) }
 }
 
-// Fails with `changed` unless the file is as it was at the last look.
-fn Watcher.check_unchanged(self, name: Str, file: io.File) {
-  if office.stamp_of_open(file) != @state.files[name].stamp { fail file.error(:changed) }
-}
-
-// Fails unless the depot's disk was short of room.
-fn Watcher.put_off_for_disk(edit self, name: Str, failure: io.Error) -> Packing {
-  if failure.reason is not :full | :too_large { fail failure }
-  @reasons[name] = :disk_full
-  :put_off
-}
-
-fn Watcher.hold(edit self, name: Str, failure: io.Error) {
+// Trouble with an office file only holds up that file. This fails if the task was canceled.
+fn reading_setback(failure: io.Error) -> Setback {
   match failure.reason {
     :canceled => fail failure
-    :changed => @reasons[name] = :changed_while_copied
-    else => {
-      @unreadable[name] = "{failure.reason}"
-      @reasons[name] = :unreadable("{failure.reason}")
-    }
+    :changed => :changed
+    else => :unreadable("{failure.reason}")
   }
+}
+
+// Any trouble with the depot but a lack of room fails the whole release.
+fn staging_setback(failure: io.Error) -> Setback {
+  if failure.reason is :full | :too_large { :disk_full } else { fail failure }
+}
+
+fn Watcher.set_back(edit self, name: Str, setback: Setback, is_cutting: Bool) {
+  if setback is :unreadable(why) { @unreadable[name] = why }
+  @round.set_back(name, setback, is_cutting)
 }

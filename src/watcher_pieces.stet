@@ -52,11 +52,11 @@ fn Watcher.useless_splits(self, now: Moment) -> List<Text> {
 fn Watcher.make_room(edit self, now: Moment) -> Bool {
   claim if succeeds and not result { identical(self, old self) }
 
-  if not @is_short_of_room() { return false }
+  if not @round.needs_disk_room() { return false }
   useless = @useless_splits(now)
   if useless.is_empty() { return false }
   @abandon(useless)
-  @passed_over.clear()
+  @round.retry_pieces()
   true
 }
 
@@ -73,7 +73,7 @@ fn Watcher.abandon(edit self, names: [Text]) {
   for name in names { Log.line("abandoned the rest of the pieces of {name}") }
 }
 
-// Stages a piece of the first of these files that it can, and passes over those before it.
+// Stages a piece of the first of these files that it can, and those before it drop out.
 fn Watcher.pack_cut(edit self, files: [Candidate], terms: Terms) -> List<Packed> {
   claim @state.account == old @state.account and @state.next_number == old @state.next_number
   claim if succeeds { @state.can_release_all(result) and result.size <= 1 }
@@ -85,26 +85,26 @@ fn Watcher.pack_cut(edit self, files: [Candidate], terms: Terms) -> List<Packed>
   }
 
   for file in files {
-    @reasons[file.name] = :decided(:send)
+    @round.explain(file.name, :decided(:send))
     @check_worth_finishing(file.name, terms)
-    if @cut_piece(file, terms) is some(piece) {
-      if @pack_piece(piece, @state.next_number) is :staged(packed) { return [packed] }
+    {
+      piece = @cut_piece(file, terms) else continue
+      return [@stage_piece(piece, @state.next_number)]
+    } catch Setback(setback) {
+      @set_back(file.name, setback, is_cutting: true)
     }
-
-    @passed_over.add(file.name)
   }
 
   []
 }
 
-// Returns none if the depot has no room for the piece, or can't take a copy for it.
+// Returns none if the file has nothing new after all.
 fn Watcher.cut_piece(edit self, file: Candidate, terms: Terms) -> Parcel? {
   split = @state.files[file.name].split else return @take_copy(file, terms)
   size = plan.piece_size(file, terms.left, terms) else panic("the plan chose it for a piece")
   piece = split.rest(file.name).cut(size)
-  if @depot.has_room_for(piece.cost(), @state) { return piece }
-  @reasons[file.name] = :disk_full
-  none
+  if not @depot.has_room_for(piece.cost(), @state) { fail Setback.disk_full }
+  piece
 }
 
 // Copies the file into the depot, and returns its first piece.
@@ -115,21 +115,16 @@ fn Watcher.take_copy(edit self, file: Candidate, terms: Terms) -> Parcel? {
   }
 
   name = file.name
-  source = office.open(@config, name) catch e {
-    @hold(name, e)
-    return none
-  }
-
+  source = office.open(@config, name) catch e { fail reading_setback(e) }
   {
     // A copy that filled the disk would keep its own pieces from going, and all other parcels.
     if not @depot.has_room_for(source.size() + terms.period.allowance, @state) {
-      @reasons[name] = :no_room_for_copy
-      return none
+      fail Setback.no_room_for_copy
     }
 
     @costs.swap_remove(name)
     made = try @parcel_for(name, source)
-    if @is_settled(file, terms) { @check_unchanged(name, source) }
+    @check_still_settled(file, source, terms)
 
     // It may have changed since it was weighed, and may not even be split now.
     weight = @weigh(made, source)
@@ -139,45 +134,37 @@ fn Watcher.take_copy(edit self, file: Candidate, terms: Terms) -> Parcel? {
 
     @depot.save_copy(made.contents, add => contents.duplicate(source, made.contents, add))
     made.cut(size)
-  } catch e {
-    if e.path == source.name or e.reason is :canceled {
-      @hold(name, e)
-    } else {
-      @reasons[name] = if e.reason is :full | :too_large {
-        :no_room_for_copy
-      } else {
-        :copy_failed("{e.reason}")
-      }
-    }
-
-    none
+  } catch io.Error(e) {
+    if e.path == source.name or e.reason is :canceled { fail reading_setback(e) }
+    if e.reason is :full | :too_large { fail Setback.no_room_for_copy }
+    fail Setback.copy_failed("{e.reason}")
   }
 }
 
 // Stages a piece from the depot's copy, all of which is checked as that's done.
-fn Watcher.pack_piece(edit self, piece: Parcel, number: Int) -> Packing {
-  claim identical(@state, old @state)
-  claim if succeeds and result is :staged(packed) {
-    packed.number == number
-      and packed.parcel == piece
-      and @state.waits_since(piece.name) == packed.waiting_since
+fn Watcher.stage_piece(self, piece: Parcel, number: Int) -> Packed {
+  claim if succeeds {
+    result.number == number
+      and result.parcel == piece
+      and @state.waits_since(piece.name) == result.waiting_since
       and Depot.stage(number: number) returned _
       and contents.pack(parcel: piece) returned _
   }
 
   name = piece.name
-  source = @depot.open_copy(piece.contents) catch e { return @pass_over_copy(name, e) }
+  source = @depot.open_copy(piece.contents) catch e { fail @copy_setback(name, e) }
   @depot.stage(number, add => { _ = contents.pack(source, piece, add) }) catch e {
-    return if e.path == source.name { @pass_over_copy(name, e) } else { @put_off_for_disk(name, e) }
+    fail if e.path == source.name { @copy_setback(name, e) } else { staging_setback(e) }
   }
 
   file = @state.files[name]
   waiting_since =
     file.split?.waiting_since else file.waiting_since else panic("only a waiting file is packed")
-  :staged(Packed { number, parcel: piece, waiting_since })
+  Packed { number, parcel: piece, waiting_since }
 }
 
-fn Watcher.pass_over_copy(edit self, name: Str, failure: io.Error) -> Packing {
+// For trouble with reading the depot's copy of a file.
+fn Watcher.copy_setback(self, name: Str, failure: io.Error) -> Setback {
   if failure.reason is :canceled { fail failure }
 
   // A copy that's lost or damaged won't mend, so the file has to start again.
@@ -185,7 +172,5 @@ fn Watcher.pass_over_copy(edit self, name: Str, failure: io.Error) -> Packing {
     fail GiveUp { name }
   }
 
-  @reasons[name] = :copy_failed("{failure.reason}")
-  @passed_over.add(name)
-  :left_out
+  :copy_failed("{failure.reason}")
 }

@@ -64,7 +64,8 @@ fn Watcher.release(edit self) {
 
     // If a file has dropped out, the rest are planned again. What's packed goes first, or nothing
     // would go for as long as files kept dropping out.
-    is_upset = files.any(file => @has_dropped_out(file, terms))
+    is_upset =
+      is_cutting or files.any(file => @round.has_dropped_out(file.name, file.deadline, terms))
     if is_upset and parcels.is_empty() { continue }
     if parcels.is_empty() { return }
     @depot.sync_staged(parcels)
@@ -80,7 +81,7 @@ fn Watcher.release(edit self) {
 // Returns true if nothing may go while the clock reads `now`, and gives that as each file's reason.
 fn Watcher.hold_for_clock(edit self, now: Moment) -> Bool {
   if not @state.doubts_clock(now) { return false }
-  for name, _ in @state.waiting() { @reasons[name] = :clock_behind }
+  for name, _ in @state.waiting() { @round.explain(name, :clock_behind) }
   true
 }
 
@@ -91,7 +92,8 @@ fn Watcher.check_outbox(edit self, decisions: [Decision], terms: Terms) {
 
   @depot.check_outbox() catch locked {
     for decision in decisions {
-      @reasons[decision.file.name] = :decided(plan.verdict_for(decision.file, terms.left, terms))
+      verdict = plan.verdict_for(decision.file, terms.left, terms)
+      @round.explain(decision.file.name, :decided(verdict))
     }
 
     fail locked
@@ -107,23 +109,12 @@ fn Watcher.forget_trouble_with_urgent(edit self, terms: Terms) -> Bool {
     deadline <= terms.now or terms.needs_tonight(deadline)
   })
 
-  for name in urgent { @unreadable.swap_remove(name) }
+  for name in urgent {
+    @unreadable.swap_remove(name)
+    @round.retry_reading(name)
+  }
+
   not urgent.is_empty()
-}
-
-// If this round finds a file being edited after all, the night is planned again without it, so that
-// it holds up nothing. An overdue file keeps its turn.
-fn Watcher.has_lost_its_turn(self, name: Str, deadline: Moment, terms: Terms) -> Bool {
-  deadline > terms.now
-    and terms.needs_tonight(deadline)
-    and @reasons.get(name) is some(:changed_while_copied)
-}
-
-// Returns true if this file was in the plan, and won't be in the next one.
-fn Watcher.has_dropped_out(self, file: Candidate, terms: Terms) -> Bool {
-  @passed_over.has(file.name)
-    or (@unreadable.has(file.name) and file.split?.is_started != true)
-    or @has_lost_its_turn(file.name, file.deadline, terms)
 }
 
 // A file can't be abandoned until the batch has ended, but its copy can make room for that.

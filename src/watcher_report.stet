@@ -13,14 +13,16 @@ fn Watcher.standing_problems(self, changes: Changes, is_clock_behind: Bool) -> L
     )
   }
 
-  if @is_short_of_room() { problems.push("the depot's disk is short of room") }
+  if @round.reasons.any((_, reason) => reason is :disk_full | :no_room_for_copy) {
+    problems.push("the depot's disk is short of room")
+  }
 
-  if @reasons.any((_, reason) => reason is :copy_failed(_)) {
+  if @round.reasons.any((_, reason) => reason is :copy_failed(_)) {
     problems.push("a split file's copy in the depot can't be written or read")
   }
 
   for name, why in @unreadable {
-    if not @reasons.has(name) { problems.push("{name}: {why}") }
+    if not @round.reasons.has(name) { problems.push("{name}: {why}") }
   }
 
   for name, why in changes.unwatched {
@@ -32,14 +34,12 @@ fn Watcher.standing_problems(self, changes: Changes, is_clock_behind: Bool) -> L
   problems
 }
 
-fn Watcher.is_short_of_room(self) -> Bool {
-  @reasons.any((_, reason) => reason is :disk_full | :no_room_for_copy)
-}
-
 // Gives the outbox as the reason for each file that has no other.
 fn Watcher.blame_outbox(edit self) {
   for name, _ in @state.waiting() {
-    if @reasons.get(name) is none | some(:decided(:send)) { @reasons[name] = :outbox_locked }
+    if @round.reasons.get(name) is none | some(:decided(:send)) {
+      @round.explain(name, :outbox_locked)
+    }
   }
 }
 
@@ -56,7 +56,7 @@ fn Watcher.ledger(self, problems: List<Text>) -> Ledger {
     priority = @config.priority_of(name)
     deadline = since + priority.longest_delay
     weight = rests.get(name).map(rest => weigh_rest(rest, is_started: true)) else @costs.get(name)
-    var reason = @reasons.get(name) else :depot_failed
+    var reason = @round.reasons.get(name) else :depot_failed
     if reason is :decided(:no_room | :too_large)
         and weight?.split_at(now, period, deadline) is some(progress) {
       reason = :in_pieces(progress)

@@ -24,21 +24,17 @@ spec fn Watcher.describes(self, file: Candidate) -> Bool {
     and file.importance == @config.priority_of(file.name).importance
 }
 
-spec fn Watcher.is_in_trouble(self, name: Str) -> Bool {
-  @reasons.get(name) is some(:unreadable(_) | :changed_while_copied) or @passed_over.has(name)
-}
-
 // True if `files` has every overdue file that could be read.
 spec fn Watcher.leaves_out_nothing_overdue(self, files: [Candidate], terms: Terms) -> Bool {
   every name: Text {
     if @state.waits_since(name) is some(since) and @deadline(name, since) <= terms.now {
-      files.any(file => file.name == name) or @is_in_trouble(name)
+      files.any(file => file.name == name) or @round.is_in_trouble(name)
     }
   }
 }
 
 // True if each parcel is of a file in the plan. One that can wait has to cost no more than it was
-// weighed at, and to have been chosen, unless another was left out.
+// weighed at, and to have been chosen, unless another dropped out.
 spec fn Watcher.carries_out(self, decisions: [Decision], parcels: [Packed], terms: Terms) -> Bool {
   every packed in parcels {
     any decision in decisions {
@@ -47,7 +43,7 @@ spec fn Watcher.carries_out(self, decisions: [Decision], parcels: [Packed], term
         and file.deadline == @deadline(file.name, packed.waiting_since)
         and (file.deadline <= terms.now
           or (packed.parcel.cost() <= file.cost
-            and (decision.verdict is :send or Watcher.pack returned :left_out)))
+            and (decision.verdict is :send or Watcher.pack returned :dropped_out)))
     }
   }
 }
@@ -96,7 +92,7 @@ spec fn Watcher.has_what_fits(
   every decision in decisions {
     file = decision.file
     if file.deadline <= terms.now and file.cost <= terms.left - @overdue_bytes(parcels, terms) {
-      state.is_among(file.name, parcels) or Watcher.pack(name: file.name) returned :left_out
+      state.is_among(file.name, parcels) or gave_up_its_room(file)
     }
   }
 }
@@ -121,13 +117,15 @@ spec fn Watcher.has_what_is_urgent(
     terms.can_skip_tonight(file.deadline)
       or file.cost > terms.left - @urgent_bytes(parcels, terms)
       or state.is_among(file.name, parcels)
-      or Watcher.pack(name: file.name) returned :left_out
+      or gave_up_its_room(file)
   }
 }
 
-spec fn has_put_off_a_file() -> Bool {
-  Watcher.pack returned :put_off or Depot.has_room_for returned false
+spec fn gave_up_its_room(file: Candidate) -> Bool {
+  Watcher.pack(file: file) returned :skipped or Watcher.pack(file: file) returned :dropped_out
 }
+
+spec fn has_put_off_a_file() -> Bool { Watcher.pack returned :put_off }
 
 // True if every change that `earlier` owed is still owed, unless this call has released it, or
 // found that its file is gone or has nothing new.

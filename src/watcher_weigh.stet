@@ -17,27 +17,27 @@ fn Watcher.ready_files(edit self, terms: Terms) -> List<Candidate> {
     invariant every file in ready { @describes(file) and not _rest.has(file.name) }
     invariant every other: Text {
       if @state.waits_since(other) is some(since) and @deadline(other, since) <= terms.now {
-        _rest.has(other) or ready.any(file => file.name == other) or @is_in_trouble(other)
+        _rest.has(other) or ready.any(file => file.name == other) or @round.is_in_trouble(other)
       }
     }
 
-    if @passed_over.has(name) { continue }
     Priority { importance, longest_delay } = @config.priority_of(name)
 
     // A started file goes from its copy, whatever has become of the original.
     if @state.files[name].split is some(started) {
       Weight { cost, split, .. } = weigh_rest(started.rest(name), is_started: true)
       deadline = started.waiting_since + longest_delay
+      if @round.has_dropped_out(name, deadline, terms) { continue }
       ready.push(Candidate { name, cost, importance, deadline, split })
       continue
     }
 
     timing = @state.files[name].timing(longest_delay)
-    if @has_lost_its_turn(name, timing.deadline, terms) { continue }
+    if @round.has_dropped_out(name, timing.deadline, terms) { continue }
     if @unreadable.get(name) is some(why) {
-      @reasons[name] = :unreadable(why)
+      @round.set_back(name, :unreadable(why), is_cutting: false)
     } else if not timing.is_ready(terms) {
-      @reasons[name] = :being_edited(min(timing.settles_at, timing.deadline))
+      @round.explain(name, :being_edited(min(timing.settles_at, timing.deadline)))
     } else if @cost_of(name) is some(weight) {
       (cost, split) = (weight.cost, weight.split_at(terms.now, terms.period, timing.deadline))
       ready.push(Candidate { name, cost, importance, deadline: timing.deadline, split })
@@ -53,16 +53,16 @@ fn Watcher.cost_of(edit self, name: Str) -> Weight? {
   claim @state.differs_only_in_wait(old @state, name)
   claim if succeeds and result is not none { identical(@state, old @state) }
   claim if succeeds and result is none {
-    @state.changed_since(name) is none or @is_in_trouble(name)
+    @state.changed_since(name) is none or @round.is_in_trouble(name)
   }
 
   claim every other: Text {
-    other == name or @reasons.get(other) == (old @reasons).get(other)
+    other == name or @round.is_in_trouble(other) == (old @round).is_in_trouble(other)
   }
 
   if @costs.get(name) is some(known) { return known }
   cost = @measure(name) catch e {
-    @hold(name, e)
+    @set_back(name, reading_setback(e), is_cutting: false)
     return none
   }
 
