@@ -53,9 +53,15 @@ pub fn Terms.needs_tonight(self, deadline: Moment) -> Bool {
   @period.is_night and deadline < @next_period.end
 }
 
-// Returns true if only the first of these deadlines has passed, or only the first needs tonight.
-pub fn Terms.is_more_pressing(self, deadline: Moment, other: Moment) -> Bool {
-  deadline <= @now < other or (@needs_tonight(deadline) and not @needs_tonight(other))
+// A file is `tonight`'s if it isn't overdue, but it's night and it can't wait until the next one.
+pub table Urgency | rank: Int {
+  can_wait        | 0
+  tonight         | 1
+  overdue         | 2
+}
+
+pub fn Terms.urgency(self, deadline: Moment) -> Urgency {
+  if deadline <= @now { :overdue } else if @needs_tonight(deadline) { :tonight } else { :can_wait }
 }
 
 // `settles_at` is when the file's burst of edits will probably be over, if it's left alone.

@@ -51,7 +51,7 @@ pub fn Round.has_dropped_out(self, name: Str, deadline: Moment, terms: Terms) ->
   attempt.stopped_piece or match attempt.setback {
     :unreadable(_) => true
     // It's still being edited, and mustn't hold up the night. An overdue file keeps its turn.
-    :changed | :outgrown => deadline > terms.now and terms.needs_tonight(deadline)
+    :changed | :outgrown => terms.urgency(deadline) is :tonight
     :disk_full | :no_room_for_copy | :copy_failed(_) => false
   }
 }

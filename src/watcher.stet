@@ -9,6 +9,7 @@ import ./contents
 import ./depot { Depot }
 import ./follow { Changes }
 import ./ledger { Entry, Ledger }
+import ./load { Load, Packing }
 import ./office
 import ./parcel { Parcel }
 import ./plan { Candidate, Decision, Progress, Terms, Timing }

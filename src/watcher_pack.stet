@@ -1,7 +1,7 @@
 // Writing the parcels that a plan has chosen to the depot's staging folder.
 part of watcher
 
-// If a file drops out, those that are as pressing share its room, and the batch ends with them.
+// Returns the next batch, in the plan's order.
 fn Watcher.pack_chosen(edit self, decisions: [Decision], terms: Terms) -> List<Packed> {
   proved require decisions.all_distinct(decision => decision.file.name)
   proved require every decision in decisions { @describes(decision.file) }
@@ -29,105 +29,28 @@ fn Watcher.pack_chosen(edit self, decisions: [Decision], terms: Terms) -> List<P
     every packed in result { not @can_skip_tonight(packed, terms) }
   }
 
-  var parcels = List<Packed>(), left = terms.left
-  var has_put_off_overdue = false, has_put_off_urgent = false
-  var dropped_deadline: Moment? = none
+  var load = Load { left: terms.left }
   for at, decision in decisions {
-    invariant @state.can_release_all(parcels) and keeps_order(decisions, parcels)
-    invariant @carries_out(decisions[..at], parcels, terms)
-    invariant if has_put_off_overdue {
-      has_put_off_a_file() and every packed in parcels { @is_overdue(packed, terms) }
-    } else {
-      @has_what_fits(decisions[..at], parcels, terms)
-    }
-
     invariant every later in at..decisions.size { @describes(decisions[later].file) }
-    invariant if at < decisions.size and decisions[at].file.deadline <= terms.now {
-      has_put_off_overdue or left == terms.left - @overdue_bytes(parcels, terms)
-    }
-
-    invariant if has_put_off_urgent {
-      terms.period.is_night and every packed in parcels { not @can_skip_tonight(packed, terms) }
-    } else if terms.period.is_night {
-      not has_put_off_overdue and @has_what_is_urgent(decisions[..at], parcels, terms)
-    }
-
-    invariant if at < decisions.size and terms.needs_tonight(decisions[at].file.deadline) {
-      (every packed in parcels { not @can_skip_tonight(packed, terms) })
-        and (has_put_off_urgent or left == terms.left - @urgent_bytes(parcels, terms))
-    }
-
-    invariant left <= terms.left - bytes_in(parcels)
-    invariant keeps_reserves(decisions, parcels, terms)
-    invariant @has_overdue_first(parcels, terms)
-    invariant if dropped_deadline is some(dropped) {
-      Watcher.pack returned :dropped_out
-        and (terms.can_skip_tonight(dropped)
-          or every packed in parcels { not @can_skip_tonight(packed, terms) })
-    }
-
-    // The change that waited behind a last piece may have to go next, so the rest need a new plan.
-    if parcels.last()?.parcel.piece is not none { return parcels }
+    invariant @follows_plan(load, decisions, at, terms)
+    invariant @serves_overdue(load, decisions, at, terms)
+    invariant @serves_tonight(load, decisions, at, terms)
 
     file = decision.file
-    if dropped_deadline is some(dropped) and terms.is_more_pressing(dropped, file.deadline) {
-      return parcels
-    }
-
-    is_urgent = terms.needs_tonight(file.deadline)
-    verdict = if dropped_deadline is none {
-      decision.verdict_with(left, terms)
-    } else {
-      plan.verdict_for(file, left, terms)
-    }
-
-    @round.explain(file.name, :decided(verdict))
-    if verdict is not :send {
-      // One that fits will go in the last half hour or in the next round, so it keeps its room.
-      if is_urgent and file.cost <= left {
-        left -= file.cost
-        has_put_off_urgent = true
-      }
-
+    if load.ends_before(file, terms) { return load.parcels }
+    if load.hold_back(decision, terms) is some(reason) {
+      @round.explain(file.name, reason)
       continue
     }
 
-    is_overdue = file.deadline <= terms.now
-    if has_put_off_overdue and not is_overdue {
-      @round.explain(file.name, :behind_overdue)
-      continue
-    }
-
-    if has_put_off_urgent and not is_urgent {
-      @round.explain(file.name, :decided(:behind_urgent))
-      continue
-    }
-
-    prove not state.is_among(file.name, parcels)
-    match @pack(file, @state.next_number + parcels.size, left, terms) {
-      :staged(packed) => {
-        left -= packed.parcel.cost()
-        parcels.push(packed)
-      }
-      :put_off => {
-        left -= file.cost  // It'll be tried again, so it keeps its room.
-        if is_overdue { has_put_off_overdue = true }
-        if is_urgent { has_put_off_urgent = true }
-      }
-      :skipped => {}
-      :dropped_out => dropped_deadline = file.deadline
-    }
+    prove not state.is_among(file.name, load.parcels)
+    @round.explain(file.name, :decided(:send))
+    packing = @pack(file, @state.next_number + load.parcels.size, load.left, terms)
+    load.add(file, packing, terms)
   }
 
-  parcels
+  load.parcels
 }
-
-// What became of a file when its turn came.
-type Packing =
-  | staged(Packed)
-  | put_off      // It keeps its room, since it'll be tried again soon.
-  | skipped      // It has nothing new, or has outgrown its room. Overdue files may use that room.
-  | dropped_out  // It's in no more of this round's plans, so any file may use its room.
 
 // Stages all that the file has to send as one parcel, if that fits in what's `left`.
 fn Watcher.pack(edit self, file: Candidate, number: Int, left: Size, terms: Terms) -> Packing {

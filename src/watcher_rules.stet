@@ -127,6 +127,64 @@ spec fn gave_up_its_room(file: Candidate) -> Bool {
 
 spec fn has_put_off_a_file() -> Bool { Watcher.pack returned :put_off }
 
+// These three describe a load once the first `done` of the plan's files have had their turns.
+spec fn Watcher.follows_plan(
+  self,
+  load: Load,
+  decisions: [Decision],
+  done: Size,
+  terms: Terms,
+) -> Bool {
+  parcels = load.parcels
+  done <= decisions.size
+    and @state.can_release_all(parcels)
+    and keeps_order(decisions, parcels)
+    and @carries_out(decisions[..done], parcels, terms)
+    and load.left <= terms.left - bytes_in(parcels)
+    and keeps_reserves(decisions, parcels, terms)
+    and (load.freed_by is none or Watcher.pack returned :dropped_out)
+}
+
+spec fn Watcher.serves_overdue(
+  self,
+  load: Load,
+  decisions: [Decision],
+  done: Size,
+  terms: Terms,
+) -> Bool {
+  parcels = load.parcels
+  done <= decisions.size
+    and @has_overdue_first(parcels, terms)
+    and if load.kept_for is :overdue {
+      has_put_off_a_file() and every packed in parcels { @is_overdue(packed, terms) }
+    } else {
+      @has_what_fits(decisions[..done], parcels, terms)
+        and if done < decisions.size and decisions[done].file.deadline <= terms.now {
+          load.left == terms.left - @overdue_bytes(parcels, terms)
+        }
+    }
+}
+
+spec fn Watcher.serves_tonight(
+  self,
+  load: Load,
+  decisions: [Decision],
+  done: Size,
+  terms: Terms,
+) -> Bool {
+  parcels = load.parcels
+  is_next_urgent = done < decisions.size and terms.needs_tonight(decisions[done].file.deadline)
+  is_holding = load.kept_for is not :can_wait or load.freed_by is some(:tonight | :overdue)
+  done <= decisions.size
+    and (if is_next_urgent or is_holding {
+      every packed in parcels { not @can_skip_tonight(packed, terms) }
+    })
+    and if terms.period.is_night and load.kept_for is :can_wait {
+      @has_what_is_urgent(decisions[..done], parcels, terms)
+        and if is_next_urgent { load.left == terms.left - @urgent_bytes(parcels, terms) }
+    }
+}
+
 // True if every change that `earlier` owed is still owed, unless this call has released it, or
 // found that its file is gone or has nothing new.
 spec fn Watcher.has_forgotten_nothing(self, earlier: State) -> Bool {
