@@ -43,6 +43,26 @@ pub type Verdict =
 
 pub data Decision { file: Candidate, verdict: Verdict }
 
+// What's to go next. If there are any `cuts`, that's a piece of one of them. Otherwise it's a batch
+// of the files that the `decisions` send.
+pub data Plan { terms: Terms, decisions: List<Decision>, cuts: List<Candidate> }
+
+pub fn Plan.new(files: [Candidate], terms: Terms) -> Plan {
+  Plan { terms, decisions: decide(files, terms), cuts: cuts(files, terms) }
+}
+
+pub fn Plan.is_cutting(self) -> Bool { not @cuts.is_empty() }
+
+pub fn Plan.sends_anything(self) -> Bool {
+  @is_cutting() or @decisions.any(decision => decision.verdict is :send)
+}
+
+// Returns true if something is to go that an overdue file would have gone before.
+pub fn Plan.sends_what_can_wait(self) -> Bool {
+  @is_cutting()
+    or @decisions.any(decision => decision.verdict is :send and decision.file.deadline > @terms.now)
+}
+
 // The end of the night, when what's left of its allowance is about to be lost.
 pub const last_call = 30m
 
@@ -251,10 +271,6 @@ pub fn cuts(files: [Candidate], terms: Terms) -> List<Candidate> {
         file.name[..],
       )
     )
-}
-
-pub fn sends_what_can_wait(decisions: [Decision], terms: Terms) -> Bool {
-  decisions.any(decision => decision.verdict is :send and decision.file.deadline > terms.now)
 }
 
 // Returns the verdict when the file's turn comes, and `left` is what really remains. That isn't

@@ -31,6 +31,8 @@ pub type Round {
   // These are only for the ledger. No release is decided by them.
   pub readonly reasons: Map<Text, Reason> = Map(),
   attempts: Map<Text, Attempt> = Map(),
+  // The urgent files that couldn't be read get one more try in each round.
+  pub has_retried_urgent: Bool = false,
 }
 
 pub fn Round.new() -> Round { Round {} }

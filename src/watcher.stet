@@ -12,7 +12,7 @@ import ./ledger { Entry, Ledger }
 import ./load { Load, Packing }
 import ./office
 import ./parcel { Parcel }
-import ./plan { Candidate, Decision, Progress, Terms, Timing }
+import ./plan { Candidate, Decision, Plan, Progress, Terms, Timing }
 import ./round { Round, Setback }
 import ./state { Packed, Stamp, State }
 import ./tariff { Period }

@@ -30,52 +30,74 @@ fn Watcher.release(edit self) {
   @deliver()
   if @config.smallest_piece is none { @abandon(@state.splits().keys()) }
 
-  var has_retried = false
   loop {
     invariant @has_forgotten_nothing(old @state)
     invariant @state.account.keeps_spending_of(old @state.account)
 
-    terms = @terms()
-    if @hold_for_clock(terms.now) { return }
-    files = @ready_files(terms)
-    (decisions, cuts) = (plan.decide(files, terms), plan.cuts(files, terms))
-    is_cutting = not cuts.is_empty()
-    if not has_retried and (is_cutting or plan.sends_what_can_wait(decisions, terms)) {
-      has_retried = true
-      if @forget_trouble_with_urgent(terms) { continue }
-    }
-
-    @depot.discard_unpaid(@state)
-
-    // This saves copying the files for nothing.
-    if is_cutting or decisions.any(decision => decision.verdict is :send) {
-      @check_outbox(decisions, terms)
-    }
-
-    parcels = {
-      if is_cutting { @pack_cut(cuts, terms) } else { @pack_chosen(decisions, terms) }
-    } catch GiveUp(given_up) {
-      if not @make_room(terms.now) { @abandon([given_up.name]) }
-      continue
-    }
-
-    if @make_room(terms.now) { continue }
-    prove @state.can_release_all(parcels)
-
-    // If a file has dropped out, the rest are planned again. What's packed goes first, or nothing
-    // would go for as long as files kept dropping out.
-    is_upset =
-      is_cutting or files.any(file => @round.has_dropped_out(file.name, file.deadline, terms))
-    if is_upset and parcels.is_empty() { continue }
-    if parcels.is_empty() { return }
-    @depot.sync_staged(parcels)
-    @check_outbox(decisions, terms)  // The packing may have taken minutes.
-    @state.open_batch(terms.period, parcels) catch _ { panic("the parcels fit in what was left") }
-    @deliver()
-
-    // A cut piece is a batch of its own, and may come before or after another.
-    if not is_upset and files.all(file => file.split is none) { return }
+    next = @make_plan() else return
+    if @carry_out(next) is :finished { return }
   }
+}
+
+// Returns none if the clock holds everything.
+fn Watcher.make_plan(edit self) -> Plan? {
+  draft = try @draft_plan()
+  if draft.sends_what_can_wait() and @retry_urgent(draft.terms) { @draft_plan() } else { draft }
+}
+
+fn Watcher.draft_plan(edit self) -> Plan? {
+  terms = @terms()
+  if @hold_for_clock(terms.now) { return none }
+  Plan.new(@ready_files(terms), terms)
+}
+
+type NextStep = finished | plan_again
+
+// Releases one batch, if the plan has anything that can be packed.
+fn Watcher.carry_out(edit self, next: Plan) -> NextStep {
+  terms = next.terms
+  @depot.discard_unpaid(@state)
+  if next.sends_anything() { @check_outbox(next) }  // This saves copying the files for nothing.
+  parcels = {
+    if next.is_cutting() {
+      @pack_cut(next.cuts, terms)
+    } else {
+      @pack_chosen(next.decisions, terms)
+    }
+  } catch GiveUp(given_up) {
+    if not @make_room(terms.now) { @abandon([given_up.name]) }
+    return :plan_again
+  }
+
+  if @make_room(terms.now) { return :plan_again }
+
+  // What's packed goes even if the plan no longer holds, or nothing would go for as long as files
+  // kept dropping out.
+  has_batch = not parcels.is_empty()
+  if has_batch { @pay_and_deliver(parcels, next) }
+  if @needs_new_plan(next, has_batch) { :plan_again } else { :finished }
+}
+
+fn Watcher.pay_and_deliver(edit self, take parcels: List<Packed>, next: Plan) {
+  proved require @state.can_release_all(parcels)
+
+  @depot.sync_staged(parcels)
+  @check_outbox(next)  // The packing may have taken minutes.
+  @state.open_batch(next.terms.period, parcels) catch _ {
+    panic("the parcels fit in what was left")
+  }
+
+  @deliver()
+}
+
+// A file that has dropped out leaves its room to the rest. And a cut piece is a batch of its own,
+// which may come before or after another.
+fn Watcher.needs_new_plan(self, done: Plan, had_batch: Bool) -> Bool {
+  done.is_cutting() or done.decisions.any(decision => {
+    file = decision.file
+    @round.has_dropped_out(file.name, file.deadline, done.terms)
+      or (had_batch and file.split is not none)
+  })
 }
 
 // Returns true if nothing may go while the clock reads `now`, and gives that as each file's reason.
@@ -87,12 +109,12 @@ fn Watcher.hold_for_clock(edit self, now: Moment) -> Bool {
 
 // If the outbox is locked, no file takes another's room, so each gets the verdict that it has
 // alone.
-fn Watcher.check_outbox(edit self, decisions: [Decision], terms: Terms) {
+fn Watcher.check_outbox(edit self, next: Plan) {
   claim if succeeds { identical(self, old self) }
 
   @depot.check_outbox() catch locked {
-    for decision in decisions {
-      verdict = plan.verdict_for(decision.file, terms.left, terms)
+    for decision in next.decisions {
+      verdict = plan.verdict_for(decision.file, next.terms.left, next.terms)
       @round.explain(decision.file.name, :decided(verdict))
     }
 
@@ -101,12 +123,13 @@ fn Watcher.check_outbox(edit self, decisions: [Decision], terms: Terms) {
 }
 
 // Lets the files that couldn't be read be tried again, if they're overdue or need tonight. Returns
-// false if there are none.
-fn Watcher.forget_trouble_with_urgent(edit self, terms: Terms) -> Bool {
+// false if there are none, or this round has already done that.
+fn Watcher.retry_urgent(edit self, terms: Terms) -> Bool {
+  if @round.has_retried_urgent { return false }
+  @round.has_retried_urgent = true
   urgent = @unreadable.keys().filter(name => {
     since = @state.files.get(name)?.waiting_since else return false
-    deadline = since + @config.priority_of(name).longest_delay
-    deadline <= terms.now or terms.needs_tonight(deadline)
+    terms.urgency(since + @config.priority_of(name).longest_delay) is not :can_wait
   })
 
   for name in urgent {
