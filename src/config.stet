@@ -119,11 +119,6 @@ pub fn Config.largest_allowance(self) -> Size {
   max(@tariff.day_allowance, @tariff.night_allowance)
 }
 
-// Returns true if a parcel of this cost can only go in pieces.
-pub fn Config.splits(self, cost: Int) -> Bool {
-  @smallest_piece is not none and cost > @largest_allowance()
-}
-
 pub fn Config.ignores(self, name: Str, is_folder: Bool) -> Bool {
   @ignored.ignores(name, is_folder)
 }

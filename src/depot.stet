@@ -187,7 +187,7 @@ fn copies_needed(state: State, given_up: [Text]) -> List<Text> {
   }
 
   var needed = List<Text>()
-  for name, split in state.splits() {
+  for name, split in state.started() {
     if not given_up.has(name) { needed.push(copy_name(split.contents)) }
   }
 

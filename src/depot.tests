@@ -76,7 +76,7 @@ test "what's left of a batch is withdrawn after a restart, or once its period is
 fn pay_for_piece(depot: Depot, edit state: State, name: Str) {
   now = Clock.now()
   var rest = Parcel { name, contents: fingerprint("ab"), follows: none }
-  if state.splits().get(name) is some(split) {
+  if state.started().get(name) is some(split) {
     rest = split.rest(name)
   } else {
     stamp = Stamp { inode: 1, size: 2, modified: FileTime.of(now), changed: FileTime.of(now) }
@@ -207,7 +207,7 @@ test "an older state opens with its missing files" {
   Fs.files["depot/state"] = codec.from_base64(state_without_absences) else panic("it's base64")
   state = Depot.open("depot").load()
   expect state.waiting().keys() == ["office/film", "office/b"]
-  expect state.splits()["office/film"].at == 675 and state.files["office/a"].released is not none
+  expect state.started()["office/film"].at == 675 and state.files["office/a"].released is not none
 }
 
 type Number = Int where 0 <= it < 10_000_000_000

@@ -9,20 +9,19 @@ pub table Importance | weight: Int | daytime_percent: Int {
   high               | 100         | 10
 }
 
-// How far a split file has got, counting only its own bytes that the pieces have to carry.
-// If it may yet go unsplit, it's weighed so, and `header_growth` is what a piece's header would
-// add.
-pub data Progress { released: Size, remaining: Size, is_started: Bool, header_growth: Size = 0 }
+// How far a split file has got. `released` and `remaining` only count its own bytes that the pieces
+// have to carry, and `header_size` is what its next piece adds to those.
+pub data Progress { released: Size, remaining: Size, header_size: Size, is_started: Bool }
 
-// A file that's overdue, or that seems to have stopped changing. `cost` is its parcel's size, and
-// for a split file that's all that remains, as one piece.
+// A file that's overdue, or that seems to have stopped changing. `cost` is what it takes to send
+// all that's left of it in one parcel. If that doesn't fit and it's `split`, a piece may be cut.
 pub data Candidate {
   name: Text,
   cost: Size,
   importance: Importance,
   deadline: Moment,
   split: Progress? = none,
-}
+} where if split is some(progress) { cost <= progress.header_size + progress.remaining }
 
 // `left` is what remains of this period's allowance.
 pub data Terms {
@@ -67,6 +66,11 @@ pub fn Plan.sends_what_can_wait(self) -> Bool {
 pub const last_call = 30m
 
 pub fn Terms.is_last_call(self) -> Bool { @period.is_night and @now >= @period.end - last_call }
+
+// The night's last tenth is kept for files that fall due, until the last call.
+fn Terms.night_reserve(self) -> Size {
+  if @is_last_call() { 0 } else { @period.allowance / 10 }
+}
 
 // Returns true if it's night, and a file with this deadline can't wait until the next one.
 pub fn Terms.needs_tonight(self, deadline: Moment) -> Bool {
@@ -212,7 +216,7 @@ pub fn piece_size(file: Candidate, left: Size, terms: Terms) -> Size? {
   // left but for the last tenth, or in the last half hour, all of it.
   claim if file.split is some(split) and terms.smallest_piece is some(smallest) {
     kept = if terms.now < terms.period.end - 30m { terms.period.allowance / 10 } else { 0 }
-    size = left - kept - (file.cost + split.header_growth - split.remaining)
+    size = left - kept - split.header_size
     if terms.period.is_night and file.cost > left and size >= smallest {
       result is some(cut) and cut == size and cut < split.remaining
     } else {
@@ -224,9 +228,8 @@ pub fn piece_size(file: Candidate, left: Size, terms: Terms) -> Size? {
 
   (split, smallest) = (try file.split, try terms.smallest_piece)
   if not terms.period.is_night or file.cost <= left { return none }
-  room = if terms.is_last_call() { left } else { left - terms.period.allowance / 10 }
-  header_size = file.cost - split.remaining + split.header_growth
-  if room - header_size >= smallest { Size(room - header_size) } else { none }
+  size = left - terms.night_reserve() - split.header_size
+  if size >= smallest { Size(size) } else { none }
 }
 
 // Returns the files that may have a piece cut now, before anything else goes. The piece is for the
@@ -332,7 +335,7 @@ pub fn verdict_for(
   // This file could wait, so it has to leave something for those that won't be able to.
   spare = left - file.cost
   if period.is_night {
-    if spare < period.allowance / 10 and not terms.is_last_call() { return :keeping_reserve }
+    if spare < terms.night_reserve() { return :keeping_reserve }
     return if is_behind_urgent { :behind_urgent } else { :send }
   }
 

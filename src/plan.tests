@@ -141,7 +141,7 @@ fn split(
   importance: Importance = :normal,
   is_started: Bool = false,
 ) -> Candidate {
-  progress = Progress { released: 0, remaining: 20_000, is_started }
+  progress = Progress { released: 0, remaining: 20_000, header_size: 100, is_started }
   Candidate { name, cost: 20_100, importance, deadline, split: progress }
 }
 
@@ -164,7 +164,7 @@ test "a piece is cut overnight, and leaves the last tenth until the last half ho
 }
 
 test "what remains of a file isn't cut if it fits, even if only in the last tenth" {
-  progress = Progress { released: 9000, remaining: 9400, is_started: true }
+  progress = Progress { released: 9000, remaining: 9400, header_size: 100, is_started: true }
   files = [Candidate { ..file("film", 9500, next_week), split: progress }]
   expect outcome(files, terms_at(midnight, 10_000)) == "film:keeping_reserve"
   expect cut_order(files, 9500) == "" and cut_order(files, 9499) == "film"

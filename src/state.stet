@@ -282,22 +282,22 @@ pub fn State.waiting(self) -> Map<Text, Moment> {
 }
 
 // Returns the files whose pieces have started to go.
-pub fn State.splits(self) -> Map<Text, Split> {
+pub fn State.started(self) -> Map<Text, Split> {
   claim every name: Text { result.get(name) == @split_of(name) }
 
-  var splits = Map<Text, Split>()
+  var started = Map<Text, Split>()
   for name, file in @files {
-    if file.split is some(split) { splits[name] = split }
+    if file.split is some(split) { started[name] = split }
   }
 
-  splits
+  started
 }
 
 // Returns all that remains of each started file, counting a piece that may not be in the outbox
 // yet.
 pub fn State.rests(self) -> Map<Text, Parcel> {
   var rests = Map<Text, Parcel>()
-  for name, split in @splits() { rests[name] = split.rest(name) }
+  for name, split in @started() { rests[name] = split.rest(name) }
   if @batch is some(batch) {
     for packed in batch.parcels {
       made = packed.parcel

@@ -229,7 +229,7 @@ test "until it has gone, a file waits from its first change, unless it's missing
   var missing_since: Moment? = none, payments = 0
   state.edit_at(now)
   for setback in setbacks {
-    (is_paid, is_started) = (state.batch is not none, state.splits().has("a"))
+    (is_paid, is_started) = (state.batch is not none, state.started().has("a"))
     can_pay = not is_paid and missing_since is none and payments < 4  // That's all the day allows.
     match setback {
       :save => {
@@ -251,7 +251,7 @@ test "until it has gone, a file waits from its first change, unless it's missing
 
     state.finish_look(now)
     if state.batch is not none and not is_paid { payments += 1 }
-    is_listed = missing_since is none or state.batch is not none or state.splits().has("a")
+    is_listed = missing_since is none or state.batch is not none or state.started().has("a")
     expect state.waiting().get("a") == if is_listed { some(first_change) } else { none }
   }
 }

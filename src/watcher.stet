@@ -12,10 +12,11 @@ import ./ledger { Entry, Ledger }
 import ./load { Load, Packing }
 import ./office
 import ./parcel { Parcel }
-import ./plan { Candidate, Decision, Plan, Progress, Terms, Timing }
+import ./plan { Candidate, Decision, Plan, Terms, Timing }
 import ./round { Round, Setback }
 import ./state { Packed, Stamp, State }
 import ./tariff { Period }
+import ./weight { Weight, overdue_before_split }
 
 pub type Watcher {
   pub readonly config: Config,
@@ -26,8 +27,8 @@ pub type Watcher {
   // The state on the disk has at least this time on record.
   saved_time: Moment,
   ledger_page: Text = "",
-  // What each waiting file's parcel would cost, so that it isn't read again until it changes.
-  costs: Map<Text, Weight> = Map(),
+  // Each waiting file's weight, so that it isn't read again until it changes.
+  weights: Map<Text, Weight> = Map(),
   // The folders and files that couldn't be read, and why. Each is tried again when it changes, and
   // at each full scan. One that's overdue or needs tonight is also tried before any that can wait.
   unreadable: Map<Text, Text> = Map(),

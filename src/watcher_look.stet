@@ -57,7 +57,7 @@ fn Watcher.look(edit self, changes: Changes) {
     @unreadable = scan.unreadable
 
     // A file whose folder is missing mustn't keep its room in the plan.
-    @costs.retain((name, _) => scan.files.has(name))
+    @weights.retain((name, _) => scan.files.has(name))
   } else {
     for name in changes.files {
       invariant @has_forgotten_nothing(old @state)
@@ -109,6 +109,6 @@ fn Watcher.see(edit self, name: Str, stamp: Stamp?, was_reported: Bool, now: Mom
     @state.see_missing(name, now, @config.watches(name))
   }
 
-  @costs.swap_remove(name)
+  @weights.swap_remove(name)
   @has_unsaved_edits = true
 }

@@ -99,7 +99,7 @@ fn Watcher.stage_original(
   proved require @state.split_of(file.name) is none
 
   name = file.name
-  @costs.swap_remove(name)
+  @weights.swap_remove(name)
   source = office.open(@config, name) catch e { fail reading_setback(e) }
   {
     made = try @parcel_for(name, source)

@@ -1,38 +1,6 @@
 // The watcher's work on a file that's too large to go at once, and goes in pieces.
 part of watcher
 
-// What a file's parcel would cost. If it's split, that's all that remains, as one piece.
-// A file that only a night has room for has a `late_split` instead.
-data Weight { cost: Size, split: Progress? = none, late_split: Progress? = none }
-
-const overdue_before_split = 24h
-
-// Returns how the file is split if it doesn't fit now.
-fn Weight.split_at(self, now: Moment, period: Period, deadline: Moment) -> Progress? {
-  is_late = period.is_night and now - deadline >= overdue_before_split
-  if is_late { @split else @late_split } else { @split }
-}
-
-// Weighs a parcel of this file, none of which has gone.
-fn Watcher.weigh(self, made: Parcel, file: io.File) -> Weight {
-  cost = Size.of(made.cost()) else fail file.error(:too_large)
-  if @config.smallest_piece is none or cost <= @config.tariff.day_allowance {
-    return Weight { cost }
-  }
-
-  rest = made.cut(made.end() - made.from())
-  if Size.of(rest.cost()) is none { fail file.error(:too_large) }
-  if @config.splits(cost) { return weigh_rest(rest, is_started: false) }
-  (remaining, header_growth) = (rest.end() - rest.from(), rest.cost() - cost)
-  Weight { cost, late_split: Progress { released: 0, remaining, is_started: false, header_growth } }
-}
-
-fn weigh_rest(rest: Parcel, is_started: Bool) -> Weight {
-  released = rest.from() - (rest.follows?.size else 0)
-  progress = Progress { released, remaining: rest.end() - rest.from(), is_started }
-  Weight { cost: rest.cost(), split: progress }
-}
-
 // A started file's next piece was about to go, and the rest has to be abandoned instead.
 data GiveUp { name: Text }
 
@@ -122,13 +90,13 @@ fn Watcher.take_copy(edit self, file: Candidate, terms: Terms) -> Parcel? {
       fail Setback.no_room_for_copy
     }
 
-    @costs.swap_remove(name)
+    @weights.swap_remove(name)
     made = try @parcel_for(name, source)
     @check_still_settled(file, source, terms)
 
     // It may have changed since it was weighed, and may not even be split now.
-    weight = @weigh(made, source)
-    (cost, split) = (weight.cost, weight.split_at(terms.now, terms.period, file.deadline))
+    fresh = @weigh(made, source)
+    (cost, split) = (fresh.cost, fresh.split_at(terms.now, terms.period, file.deadline))
     size = plan.piece_size(Candidate { ..file, cost, split }, terms.left, terms)
       else fail source.error(:changed)
 

@@ -28,7 +28,7 @@ fn Watcher.release(edit self) {
   if @hold_for_clock(Clock.now()) { return }
   if @state.batch is not none { @depot.check_outbox() }
   @deliver()
-  if @config.smallest_piece is none { @abandon(@state.splits().keys()) }
+  if @config.smallest_piece is none { @abandon(@state.started().keys()) }
 
   loop {
     invariant @has_forgotten_nothing(old @state)

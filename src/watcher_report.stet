@@ -55,16 +55,16 @@ fn Watcher.ledger(self, problems: List<Text>) -> Ledger {
   for name, since in owed {
     priority = @config.priority_of(name)
     deadline = since + priority.longest_delay
-    weight = rests.get(name).map(rest => weigh_rest(rest, is_started: true)) else @costs.get(name)
+    weighed = rests.get(name).map(rest => Weight.of_rest(rest)) else @weights.get(name)
     var reason = @round.reasons.get(name) else :depot_failed
     if reason is :decided(:no_room | :too_large)
-        and weight?.split_at(now, period, deadline) is some(progress) {
+        and weighed?.split_at(now, period, deadline) is some(progress) {
       reason = :in_pieces(progress)
     }
 
     waiting.push(Entry {
       name,
-      size: weight?.cost else @state.files[name].stamp?.size else 0,
+      size: weighed?.cost else @state.files[name].stamp?.size else 0,
       importance: priority.importance,
       deadline,
       reason,

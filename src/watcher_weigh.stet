@@ -25,9 +25,10 @@ fn Watcher.ready_files(edit self, terms: Terms) -> List<Candidate> {
 
     // A started file goes from its copy, whatever has become of the original.
     if @state.files[name].split is some(started) {
-      Weight { cost, split, .. } = weigh_rest(started.rest(name), is_started: true)
       deadline = started.waiting_since + longest_delay
       if @round.has_dropped_out(name, deadline, terms) { continue }
+      rest = Weight.of_rest(started.rest(name))
+      (cost, split) = (rest.cost, rest.split_at(terms.now, terms.period, deadline))
       ready.push(Candidate { name, cost, importance, deadline, split })
       continue
     }
@@ -38,8 +39,8 @@ fn Watcher.ready_files(edit self, terms: Terms) -> List<Candidate> {
       @round.set_back(name, :unreadable(why), is_cutting: false)
     } else if not timing.is_ready(terms) {
       @round.explain(name, :being_edited(min(timing.settles_at, timing.deadline)))
-    } else if @cost_of(name) is some(weight) {
-      (cost, split) = (weight.cost, weight.split_at(terms.now, terms.period, timing.deadline))
+    } else if @weight_of(name) is some(found) {
+      (cost, split) = (found.cost, found.split_at(terms.now, terms.period, timing.deadline))
       ready.push(Candidate { name, cost, importance, deadline: timing.deadline, split })
     }
   }
@@ -48,7 +49,7 @@ fn Watcher.ready_files(edit self, terms: Terms) -> List<Candidate> {
 }
 
 // Returns none if the file has nothing new after all, or can't be read.
-fn Watcher.cost_of(edit self, name: Str) -> Weight? {
+fn Watcher.weight_of(edit self, name: Str) -> Weight? {
   proved require @state.split_of(name) is none
   claim @state.differs_only_in_wait(old @state, name)
   claim if succeeds and result is not none { identical(@state, old @state) }
@@ -60,14 +61,14 @@ fn Watcher.cost_of(edit self, name: Str) -> Weight? {
     other == name or @round.is_in_trouble(other) == (old @round).is_in_trouble(other)
   }
 
-  if @costs.get(name) is some(known) { return known }
-  cost = @measure(name) catch e {
+  if @weights.get(name) is some(known) { return known }
+  measured = @measure(name) catch e {
     @set_back(name, reading_setback(e), is_cutting: false)
     return none
   }
 
-  @costs[name] = try cost
-  cost
+  @weights[name] = try measured
+  measured
 }
 
 fn Watcher.measure(edit self, name: Str) -> Weight? {
@@ -93,13 +94,17 @@ fn Watcher.measure(edit self, name: Str) -> Weight? {
       return @weigh(try made, file)
     }
 
-    // The rest of a split file isn't read until its first piece goes.
-    if @config.splits(size - earlier.size) and contents.starts_with(file, earlier) {
+    // Such an ending can only go in pieces, and isn't read until the first of them goes.
+    if @config.smallest_piece is not none and contents.starts_with(file, earlier) {
       return @weigh(parcel.outline(name, size, follows: earlier), file)
     }
   }
 
   @weigh(parcel.outline(name, file.size()), file)
+}
+
+fn Watcher.weigh(self, made: Parcel, file: io.File) -> Weight {
+  Weight.of(made, @config) else fail file.error(:too_large)
 }
 
 // Reads the file. If it holds just what was released, it stops waiting and this returns none.
