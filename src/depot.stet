@@ -87,19 +87,25 @@ pub fn Depot.save(self, state: State) {
     }
   }
 
+  @folder.save("state", state_file.encode(state))
+}
+
+// Unless a batch is open, this leaves nothing in staging/ but the copies that started files need.
+pub fn Depot.save_and_clear_staging(self, state: State) {
+  claim if succeeds { Depot.save(state: state) returned _ }
+
   // Until a batch's end is saved, removing one of its parcels would make that look released.
   claim before io.Folder.remove { state.batch is none and io.Folder.save returned _ }
   claim before io.Folder.remove(_, name, _) { not is_needed_copy(name, state, []) }
   claim before io.Folder.remove(folder, name, _) { @is_in_staging(folder, name) }
 
-  @folder.save("state", state_file.encode(state))
-  if state.batch is none {
-    @make_folders()
-    needed = copies_needed(state, [])
-    for name in @folder.list_names("staging") {
-      path = "staging/{name}"
-      if not needed.has(path) { @folder.remove(path, durable: false) }
-    }
+  @save(state)
+  if state.batch is not none { return }
+  @make_folders()
+  needed = copies_needed(state, [])
+  for name in @folder.list_names("staging") {
+    path = "staging/{name}"
+    if not needed.has(path) { @folder.remove(path, durable: false) }
   }
 }
 
@@ -134,13 +140,13 @@ pub fn Depot.check_outbox(self) {
   }
 }
 
-// Frees the room of any parcels and copies that were staged, but never made it into a batch. So it
-// does for copies that are only needed by files that are being `given_up`.
-pub fn Depot.discard_unpaid(self, state: State, given_up: [Text] = []) {
+// Removes from staging/ the parcels that were never paid for, and the copies that no started file
+// needs. The files that the watcher is `abandoning` no longer need theirs.
+pub fn Depot.discard_unneeded(self, state: State, abandoning: [Text] = []) {
   claim before io.Folder.remove(folder, name, _) { @is_in_staging(folder, name) }
   claim before io.Folder.remove(_, name, _) {
     (any number: Int { number >= state.next_number and name == staged_name(number) })
-      or (name.ends_with(".copy") and not is_needed_copy(name, state, given_up))
+      or (name.ends_with(".copy") and not is_needed_copy(name, state, abandoning))
   }
 
   @make_folders()
@@ -148,7 +154,7 @@ pub fn Depot.discard_unpaid(self, state: State, given_up: [Text] = []) {
     path = "staging/{name}"
     if parcel_number(name) is some(number) and number >= state.next_number {
       @folder.remove(staged_name(number), durable: false)
-    } else if path.ends_with(".copy") and not copies_needed(state, given_up).has(path) {
+    } else if path.ends_with(".copy") and not copies_needed(state, abandoning).has(path) {
       @folder.remove(path, durable: false)
     }
   }
@@ -171,31 +177,31 @@ pub fn Depot.save_copy<E>(
 
 pub fn Depot.open_copy(self, contents: Fingerprint) -> io.File { @folder.open(copy_name(contents)) }
 
-spec fn is_needed_copy(path: Str, state: State, given_up: [Text]) -> Bool {
+spec fn is_needed_copy(path: Str, state: State, abandoning: [Text]) -> Bool {
   any name: Text {
     state.split_of(name) is some(split)
       and path == copy_name(split.contents)
-      and not given_up.has(name)
+      and not abandoning.has(name)
   }
 }
 
-fn copies_needed(state: State, given_up: [Text]) -> List<Text> {
+fn copies_needed(state: State, abandoning: [Text]) -> List<Text> {
   claim every name: Text {
-    if state.split_of(name) is some(split) and not given_up.has(name) {
+    if state.split_of(name) is some(split) and not abandoning.has(name) {
       result.has(copy_name(split.contents))
     }
   }
 
   var needed = List<Text>()
   for name, split in state.started() {
-    if not given_up.has(name) { needed.push(copy_name(split.contents)) }
+    if not abandoning.has(name) { needed.push(copy_name(split.contents)) }
   }
 
   // A last piece may yet be withdrawn.
   if state.batch is some(batch) {
     for packed in batch.parcels {
       made = packed.parcel
-      if made.piece is not none and not given_up.has(made.name) {
+      if made.piece is not none and not abandoning.has(made.name) {
         needed.push(copy_name(made.contents))
       }
     }
@@ -283,7 +289,7 @@ pub fn Depot.deliver(self, edit state: State, allows_pieces: Bool = true) -> Lis
 
   @folder.sync_all(["outbox", "staging"])
   state.close_batch(withdrawn)
-  @save(state)
+  @save_and_clear_staging(state)
   released
 }
 

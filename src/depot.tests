@@ -49,7 +49,7 @@ test "nothing reaches the outbox unless its payment is saved" {
 // Stops after the first parcel's move, and has the sender take that parcel.
 fn interrupt(depot: Depot) -> State {
   state = pay_for_two(depot)
-  depot.save(state)
+  depot.save_and_clear_staging(state)
   depot.move_to_outbox(state.batch?.parcels.first() else panic("it has just paid for two"))
   io.remove("depot/outbox/0000000001.parcel")
   state
@@ -98,7 +98,7 @@ test "a copy is kept until the last piece of the last file that shares it has go
   for (name, is_kept) in [("a", true), ("b", true), ("a", true), ("b", false)] {
     pay_for_piece(depot, edit state, name)
     _ = depot.deliver(edit state)
-    depot.discard_unpaid(state)
+    depot.discard_unneeded(state)
     expect has_copy(depot) == is_kept
   }
 }
@@ -109,7 +109,7 @@ test "a copy outlasts a last piece that's withdrawn" {
   pay_for_piece(depot, edit state, "a")
   _ = depot.deliver(edit state)
   pay_for_piece(depot, edit state, "a")
-  depot.save(state)
+  depot.save_and_clear_staging(state)
   state = depot.load()
   expect depot.deliver(edit state).is_empty()
   expect depot.open_copy(fingerprint("ab")).read_all() == "ab".bytes
@@ -119,7 +119,12 @@ test "a copy whose first piece was never paid for is discarded" {
   depot = Depot.open("depot")
   state = depot.load()
   depot.save_copy(fingerprint("ab"), add => add("ab"))
-  if each(true, false) { depot.discard_unpaid(state) } else { depot.save(state) }
+  if each(true, false) {
+    depot.discard_unneeded(state)
+  } else {
+    depot.save_and_clear_staging(state)
+  }
+
   expect names_in("staging") == ""
 }
 

@@ -30,7 +30,7 @@ claim never uses State.close_batch except [Depot.deliver]
 claim never uses State.stall_batch except [Depot.deliver]
 
 // A paid parcel that was removed from staging/ would count as released.
-claim never uses io.Folder.remove except [Depot.save, Depot.discard_unpaid]
+claim never uses io.Folder.remove except [Depot.save_and_clear_staging, Depot.discard_unneeded]
 
 // That and pruning are the only removals, by any call, apart from a save's own temporary file.
 claim never uses Fs.remove except [

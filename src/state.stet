@@ -80,11 +80,9 @@ pub fn Tracked.timing(self, longest_delay: Duration) -> Timing {
   }
 }
 
-// Returns true if the rest of a started file isn't worth sending. An ignored file counts as
-// missing.
-pub fn Tracked.has_useless_split(self, longest_delay: Duration, now: Moment) -> Bool {
-  stamp = @stamp else return true
-  split = @split else return false
+// Returns true if the file has stopped changing at fewer bytes than its pieces have yet to carry.
+pub fn Tracked.has_settled_below_rest(self, longest_delay: Duration, now: Moment) -> Bool {
+  (some(stamp), some(split)) = (@stamp, @split) else return false
 
   // Until it's seen to change, the stamp may be older than the copy.
   @waiting_since is not none
@@ -450,7 +448,7 @@ pub fn State.see_unchanged(edit self, name: Str) {
   @files[name].waiting_since = none
 }
 
-// Gives up the rest of a file's pieces. It waits with their deadline, or will if it's back in time.
+// Drops the rest of a file's pieces. It waits with their deadline, or will if it's back in time.
 pub fn State.abandon(edit self, name: Str) {
   require @batch is none
   claim @split_of(name) is none and @stamp_of(name) == (old self).stamp_of(name)

@@ -1,6 +1,6 @@
 // One round of the work: look at the files, release what's worth sending, and write the ledger.
-part watcher_look, watcher_weigh, watcher_release, watcher_pack, watcher_pieces, watcher_report
-part watcher_rules
+part watcher_look, watcher_weigh, watcher_release, watcher_pack, watcher_pieces, watcher_abandon
+part watcher_report, watcher_rules
 
 import io
 import tasks
@@ -105,7 +105,10 @@ fn Watcher.is_save_due(self, changes: Changes) -> Bool {
 }
 
 pub fn Watcher.save(edit self) {
-  if @has_unsaved_edits or @saved_time != @state.latest_time() { @depot.save(@state) }
+  if @has_unsaved_edits or @saved_time != @state.latest_time() {
+    @depot.save_and_clear_staging(@state)
+  }
+
   @has_unsaved_edits = false
   @saved_time = @state.latest_time()
 }

@@ -68,7 +68,7 @@ fn Watcher.pack(edit self, file: Candidate, number: Int, left: Size, terms: Term
     Depot.stage(number: number) returned _ and contents.pack(parcel: packed.parcel) returned _
   }
 
-  if file.split is not none { @check_worth_finishing(file.name, terms) }
+  @stop_if_abandoning(file, terms.now)
 
   // Only an overdue file may go if it has grown since it was weighed.
   most = if file.deadline <= terms.now { left } else { file.cost }

@@ -1,46 +1,6 @@
 // The watcher's work on a file that's too large to go at once, and goes in pieces.
 part of watcher
 
-// A started file's next piece was about to go, and the rest has to be abandoned instead.
-data GiveUp { name: Text }
-
-fn Watcher.has_useless_split(self, name: Str, now: Moment) -> Bool {
-  @state.files[name].has_useless_split(@config.priority_of(name).longest_delay, now)
-}
-
-fn Watcher.check_worth_finishing(self, name: Str, terms: Terms) {
-  if @has_useless_split(name, terms.now) { fail GiveUp { name } }
-}
-
-fn Watcher.useless_splits(self, now: Moment) -> List<Text> {
-  @state.rests().keys().filter(name => @has_useless_split(name, now))
-}
-
-// Returns true if something had no room on the disk, and files were abandoned for it.
-fn Watcher.make_room(edit self, now: Moment) -> Bool {
-  claim if succeeds and not result { identical(self, old self) }
-
-  if not @round.needs_disk_room() { return false }
-  useless = @useless_splits(now)
-  if useless.is_empty() { return false }
-  @abandon(useless)
-  @round.retry_pieces()
-  true
-}
-
-// This discards any parcels that haven't been paid for.
-fn Watcher.abandon(edit self, names: [Text]) {
-  if names.is_empty() { return }
-
-  // The copies go first, since the disk may have no room to save the state. If it's never saved,
-  // the files are abandoned later, as ones whose copies are lost.
-  @depot.discard_unpaid(@state, names)
-  for name in names { @state.abandon(name) }
-  @has_unsaved_edits = true
-  @save()
-  for name in names { Log.line("abandoned the rest of the pieces of {name}") }
-}
-
 // Stages a piece of the first of these files that it can, and those before it drop out.
 fn Watcher.pack_cut(edit self, files: [Candidate], terms: Terms) -> List<Packed> {
   claim @state.account == old @state.account and @state.next_number == old @state.next_number
@@ -54,7 +14,7 @@ fn Watcher.pack_cut(edit self, files: [Candidate], terms: Terms) -> List<Packed>
 
   for file in files {
     @round.explain(file.name, :decided(:send))
-    @check_worth_finishing(file.name, terms)
+    @stop_if_abandoning(file, terms.now)
     {
       piece = @cut_piece(file, terms) else continue
       return [@stage_piece(piece, @state.next_number)]
@@ -137,7 +97,7 @@ fn Watcher.copy_setback(self, name: Str, failure: io.Error) -> Setback {
 
   // A copy that's lost or damaged won't mend, so the file has to start again.
   if failure.reason is :missing | :changed and @state.files[name].split is not none {
-    fail GiveUp { name }
+    fail MustAbandon { name }
   }
 
   :copy_failed("{failure.reason}")

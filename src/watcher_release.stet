@@ -27,7 +27,7 @@ fn Watcher.release(edit self) {
 
   if @hold_for_clock(Clock.now()) { return }
   if @state.batch is not none { @depot.check_outbox() }
-  @deliver()
+  @finish_batch()
   if @config.smallest_piece is none { @abandon(@state.started().keys()) }
 
   loop {
@@ -56,7 +56,7 @@ type NextStep = finished | plan_again
 // Releases one batch, if the plan has anything that can be packed.
 fn Watcher.carry_out(edit self, next: Plan) -> NextStep {
   terms = next.terms
-  @depot.discard_unpaid(@state)
+  @depot.discard_unneeded(@state)
   if next.sends_anything() { @check_outbox(next) }  // This saves copying the files for nothing.
   parcels = {
     if next.is_cutting() {
@@ -64,21 +64,21 @@ fn Watcher.carry_out(edit self, next: Plan) -> NextStep {
     } else {
       @pack_chosen(next.decisions, terms)
     }
-  } catch GiveUp(given_up) {
-    if not @make_room(terms.now) { @abandon([given_up.name]) }
+  } catch MustAbandon(file) {
+    if not @abandon_for_room(terms.now) { @abandon([file.name]) }
     return :plan_again
   }
 
-  if @make_room(terms.now) { return :plan_again }
+  if @abandon_for_room(terms.now) { return :plan_again }
 
   // What's packed goes even if the plan no longer holds, or nothing would go for as long as files
   // kept dropping out.
   has_batch = not parcels.is_empty()
-  if has_batch { @pay_and_deliver(parcels, next) }
+  if has_batch { @release_batch(parcels, next) }
   if @needs_new_plan(next, has_batch) { :plan_again } else { :finished }
 }
 
-fn Watcher.pay_and_deliver(edit self, take parcels: List<Packed>, next: Plan) {
+fn Watcher.release_batch(edit self, take parcels: List<Packed>, next: Plan) {
   proved require @state.can_release_all(parcels)
 
   @depot.sync_staged(parcels)
@@ -87,7 +87,7 @@ fn Watcher.pay_and_deliver(edit self, take parcels: List<Packed>, next: Plan) {
     panic("the parcels fit in what was left")
   }
 
-  @deliver()
+  @finish_batch()
 }
 
 // A file that has dropped out leaves its room to the rest. And a cut piece is a batch of its own,
@@ -140,19 +140,16 @@ fn Watcher.retry_urgent(edit self, terms: Terms) -> Bool {
   not urgent.is_empty()
 }
 
-// A file can't be abandoned until the batch has ended, but its copy can make room for that.
-fn Watcher.deliver(edit self) {
-  @finish_batch() catch io.Error(failure) {
-    now = Clock.now()
-    useless = @useless_splits(now)
-    if failure.reason is not :full or useless.is_empty() { fail failure }
-    @depot.discard_unpaid(@state, useless)
-    @finish_batch()
-    @abandon(@useless_splits(now))
+// Ends the batch that's open, if there is one, even on a full disk if that can be done.
+fn Watcher.finish_batch(edit self) {
+  @try_delivery() catch io.Error(failure) {
+    if failure.reason is not :full { fail failure }
+    @abandon_to_finish_batch(failure)
   }
 }
 
-fn Watcher.finish_batch(edit self) {
+// Makes one call of `Depot.deliver`, and logs what that released.
+fn Watcher.try_delivery(edit self) {
   @state.resume_batch(@terms().period)
   if @config.newest_only and @state.batch is some(batch) {
     for packed in batch.parcels { @new_parcels[packed.number] = packed.parcel.name }

@@ -7,7 +7,7 @@ import ./station {
   try_once, wait_until, write_footage,
 }
 
-test "a log that's cut short gives up its pieces, and goes as an ending of what did arrive"
+test "a log that's cut short abandons its pieces, and goes as an ending of what did arrive"
     with scenarios {
   at_five_pm(splitting(film_delay: "7d"), link => {
     write_footage("bore.csv", 300)
@@ -61,7 +61,7 @@ test "a file that's back before its next piece carries on" with scenarios {
   })
 }
 
-test "a file is only given up once it has settled at fewer bytes than remain" with scenarios {
+test "a file is only abandoned once it has settled at fewer bytes than remain" with scenarios {
   with_film_started(25_000, link => {
     // Its edits are seven hours apart, so it takes until 10:30 to settle.
     (size, run_time, sent): (Size, Str, Str) = each(

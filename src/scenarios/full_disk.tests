@@ -67,7 +67,7 @@ test "a deleted film's copy makes room for the database, and one that's still wa
 
 type FilmFate = deleted | ignored | cut_short | still_being_cut | edited | untouched
 
-test "however full the disk is, just the useless copies make room for a parcel or another copy" (
+test "however full the disk is, just abandoned copies make room for a parcel or another copy" (
   fate: FilmFate,
 ) with scenarios {
   set_time_limit(120s)
