@@ -298,7 +298,7 @@ fn may_move(packed: Packed, batch: Batch, state: State, allows_pieces: Bool, now
   batch.paid_in is some(period)
     and period.has(now)
     and not state.doubts_clock(now)
-    and state.files[packed.parcel.name].stamp is not none
+    and state.files[packed.parcel.name].stamp() is not none
     and (allows_pieces or packed.parcel.piece is none)
 }
 

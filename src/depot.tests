@@ -69,7 +69,7 @@ test "what's left of a batch is withdrawn after a restart, or once its period is
   if each(true, false) { state = depot.load() } else { _ = tasks.sleep(24h) }
   expect names_of(depot.deliver(edit state)) == "a"
   expect names_in("outbox") == "" and names_in("staging") == ""
-  expect state.files["a"].waiting_since is none and state.files["b"].waiting_since is not none
+  expect state.files["a"].changed_since() is none and state.files["b"].changed_since() is not none
 }
 
 // Pays for one byte of a file that holds "ab", and copies it if that's its first piece.
@@ -182,7 +182,8 @@ test "a state is refused if it's cut at either end, added to, or zeroed from any
   }
 }
 
-// The program saved this before it kept `latest_look`, having released office/a but not office/b.
+// The program saved this before it kept a time on record, having released office/a but not
+// office/b.
 const older_state =
   "d29ydGggc3RhdGUKGrdvmQR1d945skXuU2avv0yjfJMRgFD6rN3/NgBU5BqFnVp3fvjFX+kT7h4hi11OhWQGZEhv"
     + "ZmZpY2UvYYTGDQoV+rLJyIQFB7Kud978+hqBQJhiGwBDQGsbefZgGmIbAENAaxt59mAaA+CC7YJwo4Iuqfz6WCB2"
@@ -194,7 +195,7 @@ test "an older state opens, and its last look is the latest time on record" {
   Fs.files["depot/state"] = codec.from_base64(older_state) else panic("it's base64")
   state = Depot.open("depot").load()
   saved_at = time.parse("2027-01-08T01:59:28Z") else panic("it's a valid time")
-  expect state.latest_time().seconds() == saved_at.seconds()
+  expect state.time_on_record.seconds() == saved_at.seconds()
   expect state.account.spent(period_at(saved_at)) == 108 and state.waiting().keys() == ["office/b"]
 }
 
@@ -213,6 +214,38 @@ test "an older state opens with its missing files" {
   state = Depot.open("depot").load()
   expect state.waiting().keys() == ["office/film", "office/b"]
   expect state.started()["office/film"].at == 675 and state.files["office/a"].released is not none
+}
+
+// The program saved this before it kept a `Presence`. office/sent, office/ignored and a piece of
+// office/film had gone. Two seconds later the film had grown, and office/went had been deleted.
+const state_without_presence =
+  "d29ydGggc3RhdGUKMRN8PgmZnYNs0ywoI76NfuAHJHDzXNANMGA0jVXpWS6GnVp3fvjFSOFf6RPuHpqhUjGLZAZq"
+    + "S29mZmljZS9maWxthsYNChVLbFuq+rLJyIQFB7Kud978+hrTQJhiG8KlQGsbOZB+OmIbwqVAaxs5kH46GboLHvxt"
+    + "UjGLZAbghAoVrULtgjmPHq34MjGLZAYZ4wKCLqn8+lggyByl7aWUfHgmrQRv29wqJahGuDWmw0wjfMizr76exswZ"
+    + "uAvg4IKeImg16gFPdR8AHvxtUjGLZAZOb2ZmaWNlL2lnbm9yZWSGxg0KFUtsW6r6ssnI4ODg4ILtgnCjgi6p/PpY"
+    + "IIdCj8UigD0xBl57zjzwP+R1CWYx5eB7vXoP3mDEzyXHAgCCniJoNUAerfgyMYtkBktvZmZpY2Uvc2VudIbGDQoV"
+    + "S2xbqvqyyciEBQeyrnfe/Poa0kCYYhvApUBrGy3vgzViG8ClQGsbLe+DNQLg4OCC7YJwo4Iuqfz6WCDLyAu1wMD4"
+    + "lEv3OzpClQWsXN4WZEl4vJoedMV1X4ylVgIAgp4iaDVAHq34MjGLZAZMb2ZmaWNlL3dhaXRzhsYNChVLbFuq+rLJ"
+    + "yIQFB7Kud978+hrUQJhiG8ClQGsbozf9NWIbwKVAaxujN/01Ah6t+DIxi2QG4ODggp4iaDVAHq34MjGLZAZLb2Zm"
+    + "aWNlL3dlbnSGxg0KFUtsW6r6ssnI4OCCChWrHB6t+DIxi2QGHpOhUjGLZAbg4IKeImg1QB6t+DIxi2QG4B6aoVIx"
+    + "i2QGBIGuy6ECgoi1tR4AXL41kGQGGTgE"
+
+test "an older state opens with each file present, missing or gone, and with its wait" {
+  Fs.files["depot/state"] = codec.from_base64(state_without_presence) else panic("it's base64")
+  state = Depot.open("depot").load()
+  first_run = time.parse("2027-01-08T09:00:48Z") else panic("it's a valid time")
+  seconds = Map.of_pairs(state.files.map((name, file) => {
+    (name, file.first_change.map(change => (change - first_run).seconds()))
+  }))
+
+  expect seconds["office/waits"] == 0
+    and seconds["office/went"] == 0
+    and seconds["office/film"] == 2
+  expect seconds["office/sent"] is none and seconds["office/ignored"] is none
+  expect state.files["office/went"].presence is :missing(_)
+  expect state.files["office/ignored"].presence is :gone
+  expect state.waiting().keys().sorted() == ["office/film", "office/waits"]
+  expect state.waiting()["office/film"].seconds() == first_run.seconds()
 }
 
 type Number = Int where 0 <= it < 10_000_000_000

@@ -81,9 +81,9 @@ fn explain(reason: Reason, tariff: Tariff) -> Text {
   }
 }
 
-pub fn clock_problem(latest_time: Moment, tariff: Tariff) -> Text {
-  "the clock is more than an hour before {local_time(latest_time, tariff)} "
-    + "{tariff.zone.format("%Y", latest_time)}, the latest time on record. "
+pub fn clock_problem(time_on_record: Moment, tariff: Tariff) -> Text {
+  "the clock is more than an hour before {local_time(time_on_record, tariff)} "
+    + "{tariff.zone.format("%Y", time_on_record)}, the latest time on record. "
     + "Put it right, or if it's right, restart with --clock-is-right"
 }
 

@@ -1,4 +1,6 @@
 // All that the watcher remembers from one run to the next.
+part state_tracked, state_upgrade
+
 import bytes { Bytes }
 import system { FileTime }
 import ./account { Account }
@@ -6,89 +8,6 @@ import ./parcel { Fingerprint, Parcel, Piece, Released }
 import ./plan { Timing }
 import ./rhythm { Rhythm }
 import ./tariff { Period }
-
-// Tells whether a file may have changed, without reading it. `changed` is the kernel's ctime, which
-// no program can put back.
-pub data Stamp { inode: Int, size: Int, modified: FileTime, changed: FileTime }
-
-// A parcel whose pieces have started to go, from the depot's copy of `contents`. `at` is where the
-// next piece starts, and `waiting_since` is the first change that the copy has.
-pub data Split { contents: Fingerprint, follows: Fingerprint?, at: Size, waiting_since: Moment }
-  where (follows?.size else 0) <= at <= contents.size
-
-fn Split.of(made: Parcel, at: Size, waiting_since: Moment) -> Split {
-  Split { contents: made.contents, follows: made.follows, at, waiting_since }
-}
-
-// Returns all that remains, as one piece.
-pub fn Split.rest(self, name: Str) -> Parcel {
-  piece = Piece { at: @at, end: @contents.size }
-  Parcel { name, contents: @contents, follows: @follows, piece }
-}
-
-// A file was found missing at `since`. If it's back in time, it has this `waiting_since` again.
-pub data Absence { since: Moment, waiting_since: Moment? }
-
-const longest_absence = 24h
-
-pub data Tracked {
-  stamp: Stamp?,  // It's none while the file is missing.
-  rhythm: Rhythm,
-  waiting_since: Moment?,      // the first change that hasn't been released, or copied for `split`
-  released: Released? = none,  // Pieces only count once the last has gone.
-  split: Split? = none,
-  absence: Absence? = none,
-} where split?.follows is none or split?.follows == released?.contents
-
-// A missing file only waits if it's back in time.
-fn Tracked.wait_again(edit self, since: Moment) {
-  if @stamp is not none { @waiting_since = since }
-  if edit @absence is some(absence) { absence.waiting_since = since }
-}
-
-fn Tracked.set_clock_back(edit self, now: Moment) {
-  @waiting_since = @waiting_since.map(since => min(since, now))
-  if edit @split is some(split) { split.waiting_since = min(split.waiting_since, now) }
-  if @rhythm.last_edit > now { @rhythm.add_edit(now) }
-  if edit @absence is some(absence) {
-    absence.since = min(absence.since, now)
-    absence.waiting_since = absence.waiting_since.map(since => min(since, now))
-  }
-}
-
-fn Tracked.forget_long_absence(edit self, now: Moment) {
-  if @absence is some(absence) and now - absence.since > longest_absence { @absence = none }
-}
-
-// Returns true if the file is gone, and there's nothing to remember it for.
-fn Tracked.is_forgotten(self) -> Bool {
-  @stamp is none
-    and @waiting_since is none
-    and @released is none
-    and @split is none
-    and @absence is none
-}
-
-pub fn Tracked.timing(self, longest_delay: Duration) -> Timing {
-  claim @waiting_since is some(since) and result.deadline == since + longest_delay
-
-  waiting_since = @waiting_since else panic("only a waiting file has a deadline")
-  Timing {
-    waiting_since,
-    settles_at: @rhythm.last_edit + @rhythm.quiet_needed(longest_delay),
-    deadline: waiting_since + longest_delay,
-  }
-}
-
-// Returns true if the file has stopped changing at fewer bytes than its pieces have yet to carry.
-pub fn Tracked.has_settled_below_rest(self, longest_delay: Duration, now: Moment) -> Bool {
-  (some(stamp), some(split)) = (@stamp, @split) else return false
-
-  // Until it's seen to change, the stamp may be older than the copy.
-  @waiting_since is not none
-    and stamp.size < split.contents.size - split.at
-    and @timing(longest_delay).settles_at <= now
-}
 
 // A parcel that has been written to the staging folder, under its number.
 pub data Packed { number: Int, parcel: Parcel, waiting_since: Moment }
@@ -109,9 +28,12 @@ pub type State {
   pub readonly files: Map<Text, Tracked> = Map(),
   pub readonly next_number: Int = 1,
   pub readonly batch: Batch? = none,
-  last_look: Moment,
-  // It stays when the clock goes back, so that small steps add up. An older state doesn't have it.
-  latest_look: Moment? = none,
+  // The latest time that any look has ended at. It stays when the clock goes back, so that small
+  // steps add up.
+  pub readonly time_on_record: Moment,
+  // When the previous look ended, by a clock that was believed. It goes back with the clock, and a
+  // change that's found afterward is dated no earlier.
+  previous_look: Moment,
 }
   claim if @batch is some(open) {
     every at, packed in open.parcels { packed.number == @next_number - open.parcels.size + at }
@@ -121,20 +43,20 @@ pub type State {
   claim every method except [open_batch, trust_clock] { @account == old @account }
 
   // Only the operator's word takes back the latest time on record.
-  claim every method except [trust_clock] { @latest_time() >= (old self).latest_time() }
+  claim every method except [trust_clock] { @time_on_record >= (old self).time_on_record }
 
   // A new stamp is never noted without its change, which would hide that from every later look.
   claim every method { @notes_stamps_as_changes(old self) }
 
   // A change is only dropped if its file is gone, has nothing new, or was in a batch that's closed.
-  claim every method except [see_missing, see_unchanged, close_batch] {
+  claim every method except [see_missing, see_unwatched, see_unchanged, close_batch] {
     every name: Text {
       if (old self).owes(name) { @owes(name) }
     }
   }
 
   // A change that waits behind a file's pieces isn't dropped with them.
-  claim every method except [see_missing, see_unchanged, open_batch] {
+  claim every method except [see_missing, see_unwatched, see_unchanged, open_batch] {
     every name: Text {
       if (old self).changed_since(name) is not none and @stamp_of(name) is not none {
         @changed_since(name) is not none
@@ -163,30 +85,53 @@ pub type State {
     @batch == old @batch
   }
 
-pub State is Bytes { is_saved = true }
+pub State is Bytes {
+  is_saved = true
+  version = 2
 
-pub fn State.new(now: Moment) -> State { State { account: Account.new(), last_look: now } }
+  fn upgrade(take old: StateV1) -> State {
+    var files = Map<Text, Tracked>()
+    for name, file in old.files { files[name] = upgrade_file(file) }
+    State {
+      account: old.account,
+      files,
+      next_number: old.next_number,
+      batch: old.batch,
+      time_on_record: old.latest_look else old.last_look,
+      previous_look: old.last_look,
+    }
+  }
+}
 
-pub fn State.latest_time(self) -> Moment { @latest_look else @last_look }
+pub fn State.new(now: Moment) -> State {
+  State { account: Account.new(), time_on_record: now, previous_look: now }
+}
 
 // Returns true if a clock that reads `now` has gone back too far to be believed.
 pub fn State.doubts_clock(self, now: Moment) -> Bool {
-  claim result == (@latest_time().micros() - now.micros() > 1h.micros())
+  claim result == (@time_on_record.micros() - now.micros() > 1h.micros())
 
-  @latest_time() - now > 1h
+  @time_on_record - now > 1h
 }
 
 // Returns the time that's believed, if the clock reads `now`.
 pub fn State.believed_time(self, now: Moment) -> Moment {
-  if @doubts_clock(now) { @latest_time() } else { now }
+  if @doubts_clock(now) { @time_on_record } else { now }
 }
 
-spec fn State.absence_of(self, name: Str) -> Absence? { @files.get(name)?.absence }
+// When a file was found missing, and the change that was set aside then.
+spec fn State.absence_of(self, name: Str) -> (Moment, Moment?)? {
+  if @files.get(name) is some(file) and file.presence is :missing(since) {
+    (since, file.first_change)
+  } else {
+    none
+  }
+}
 
 // When a missing file would wait from, if it were found again at this time.
 spec fn State.kept_wait(self, name: Str, time: Moment) -> Moment? {
-  if @absence_of(name) is some(absence) and time.micros() - absence.since.micros() <= 24h.micros() {
-    absence.waiting_since
+  if @absence_of(name) is some((since, change)) and time.micros() - since.micros() <= 24h.micros() {
+    change
   } else {
     none
   }
@@ -199,14 +144,18 @@ pub spec fn State.place_of(self, name: Str) -> (Fingerprint, Fingerprint?, Size)
   if @split_of(name) is some(split) { (split.contents, split.follows, split.at) } else { none }
 }
 
-pub spec fn State.changed_since(self, name: Str) -> Moment? { @files.get(name)?.waiting_since }
+pub spec fn State.changed_since(self, name: Str) -> Moment? {
+  if @stamp_of(name) is none { none } else { @files.get(name)?.first_change }
+}
 
 // A later change waits behind a file's pieces.
 pub spec fn State.waits_since(self, name: Str) -> Moment? {
-  @split_of(name)?.waiting_since else @changed_since(name)
+  @split_of(name)?.first_change else @changed_since(name)
 }
 
-pub spec fn State.stamp_of(self, name: Str) -> Stamp? { @files.get(name)?.stamp }
+pub spec fn State.stamp_of(self, name: Str) -> Stamp? {
+  if @files.get(name)?.presence is some(:present(stamp)) { stamp } else { none }
+}
 
 pub spec fn State.is_in_batch(self, name: Str) -> Bool {
   @batch is some(open) and is_among(name, open.parcels)
@@ -269,7 +218,7 @@ pub fn State.waiting(self) -> Map<Text, Moment> {
 
   var waiting = Map<Text, Moment>()
   for name, file in @files {
-    if (file.split?.waiting_since else file.waiting_since) is some(since) { waiting[name] = since }
+    if file.waiting_since() is some(since) { waiting[name] = since }
   }
 
   if @batch is some(batch) {
@@ -324,59 +273,65 @@ pub fn State.see(edit self, name: Str, stamp: Stamp, was_reported: Bool, now: Mo
   } else if (old self).kept_wait(name, @believed_time(now)) is some(since) {
     not result or @changed_since(name) == since
   } else if @changed_since(name) is some(since) {
-    if @doubts_clock(now) { since == @latest_time() } else { since <= now }
+    if @doubts_clock(now) { since == @time_on_record } else { since <= now }
   }
 
   // A file that's found with an old time, as on the first run, has only just become our business.
   changed = stamp.changed.moment()
-  is_old_find = changed < @last_look and @files.get(name)?.stamp is none
+  is_old_find = changed < @previous_look and @files.get(name)?.stamp() is none
   edited_at = if @doubts_clock(now) {
-    @latest_time()
+    @time_on_record
   } else if is_old_find {
     now
   } else {
-    min(max(changed, @last_look), now)
+    min(max(changed, @previous_look), now)
   }
 
   found_at = @believed_time(now)
   edit file = @files.get(name) else {
-    @files[name] = Tracked { stamp, rhythm: Rhythm.new(edited_at), waiting_since: edited_at }
+    @files[name] = Tracked {
+      presence: :present(stamp),
+      rhythm: Rhythm.new(edited_at),
+      first_change: edited_at,
+    }
+
     return true
   }
 
-  if file.stamp == stamp and not was_reported { return false }
-  file.forget_long_absence(found_at)
+  is_same = file.stamp() == stamp
+  if is_same and not was_reported { return false }
+  file.end_long_absence(found_at)
   if file.is_forgotten() { file.rhythm = Rhythm.new(edited_at) }
 
   // A program that only keeps opening and closing a file mustn't stop it from settling.
-  if file.stamp != stamp { file.rhythm.add_edit(edited_at) }
-  file.stamp = stamp
-  file.waiting_since = file.waiting_since else file.absence?.waiting_since else edited_at
-  file.absence = none
+  if not is_same { file.rhythm.add_edit(edited_at) }
+  file.presence = :present(stamp)
+  file.first_change = file.first_change else edited_at
   true
 }
 
-// What was released of a missing file is remembered, in case it comes back. So are its pieces.
-// Its wait is set aside too, unless it's only missing because the config leaves it out.
-pub fn State.see_missing(edit self, name: Str, now: Moment, is_watched: Bool = true) {
-  require @files.get(name)?.stamp is not none
+// Sets a missing file's wait aside. What was released of it is remembered, and so are its pieces.
+pub fn State.see_missing(edit self, name: Str, now: Moment) {
+  require @files.get(name)?.stamp() is not none
   claim @stamp_of(name) is none and @changed_since(name) is none
-  claim if is_watched {
-    @absence_of(name)
-      == Absence { since: @believed_time(now), waiting_since: (old self).changed_since(name) }
-  }
-
+  claim @absence_of(name) == (@believed_time(now), (old self).changed_since(name))
   claim every other: Text {
     other == name or @files.get(other) == (old @files).get(other)
   }
 
   since = @believed_time(now)
-  edit file = @files[name]
-  if is_watched {
-    file.absence = Absence { since, waiting_since: file.waiting_since }
+  @files[name].presence = :missing(since)
+}
+
+// The same for a file that the config now leaves out, except that its wait is dropped.
+pub fn State.see_unwatched(edit self, name: Str) {
+  require @files.get(name)?.stamp() is not none
+  claim @stamp_of(name) is none and @changed_since(name) is none
+  claim every other: Text {
+    other == name or @files.get(other) == (old @files).get(other)
   }
 
-  (file.stamp, file.waiting_since) = (none, none)
+  @files[name].mark_gone()
 }
 
 spec fn is_no_later(since: Moment?, earlier: Moment?) -> Bool {
@@ -409,25 +364,25 @@ pub fn State.finish_look(edit self, now: Moment) {
     }
   }
 
-  claim @latest_time() == max((old self).latest_time(), now)
+  claim @time_on_record == max((old self).time_on_record, now)
   claim if @doubts_clock(now) { identical(self, old self) }
 
   if @doubts_clock(now) { return }
-  has_gone_back = now < @last_look
+  has_gone_back = now < @previous_look
   for _, edit file in @files {
     invariant every name: Text { @has_only_aged(name, old self, now) }
 
     if has_gone_back { file.set_clock_back(now) }
-    file.forget_long_absence(now)
+    file.end_long_absence(now)
   }
 
   @files.retain((_, file) => not file.is_forgotten())
-  @latest_look = max(@latest_time(), now)
-  @last_look = now
+  @time_on_record = max(@time_on_record, now)
+  @previous_look = now
 }
 
 pub fn State.trust_clock(edit self, now: Moment, period: Period) {
-  claim @latest_time() == now
+  claim @time_on_record == now
   claim every other: Period {
     if other.start < period.end { @account.counted(other) == (old @account).counted(other) }
   }
@@ -437,7 +392,7 @@ pub fn State.trust_clock(edit self, now: Moment, period: Period) {
   }
 
   @account.trust_clock(period)
-  @latest_look = now
+  @time_on_record = now
 }
 
 // Notes that a file turned out to hold just what was already released.
@@ -445,7 +400,8 @@ pub fn State.see_unchanged(edit self, name: Str) {
   proved require @split_of(name) is none  // Its pieces are about to change what was released.
   claim @differs_only_in_wait(old self, name) and @changed_since(name) is none
 
-  @files[name].waiting_since = none
+  edit file = @files[name]
+  if file.presence is :present(_) { file.first_change = none }
 }
 
 // Drops the rest of a file's pieces. It waits with their deadline, or will if it's back in time.
@@ -453,8 +409,8 @@ pub fn State.abandon(edit self, name: Str) {
   require @batch is none
   claim @split_of(name) is none and @stamp_of(name) == (old self).stamp_of(name)
   claim if @stamp_of(name) is not none { @waits_since(name) == (old self).waits_since(name) }
-  claim if (old self).absence_of(name) is some(absence) {
-    @absence_of(name) == Absence { ..absence, waiting_since: (old self).waits_since(name) }
+  claim if (old self).absence_of(name) is some((since, _)) {
+    @absence_of(name) == (since, (old self).waits_since(name))
   }
 
   claim every other: Text {
@@ -463,7 +419,7 @@ pub fn State.abandon(edit self, name: Str) {
 
   edit file = @files[name]
   split = file.split.take() else panic("only a started file is abandoned")
-  file.wait_again(split.waiting_since)
+  file.wait_again(split.first_change)
 }
 
 pub spec fn is_among(name: Str, parcels: [Packed]) -> Bool {
@@ -525,7 +481,7 @@ pub fn State.open_batch(edit self, period: Period, take parcels: List<Packed>) {
 
     made = packed.parcel
     edit file = @files[made.name]
-    if file.split is none { file.waiting_since = none }
+    if file.split is none { file.first_change = none }
     if made.is_last() {
       file.split = none
       file.released = Released { contents: made.contents }
@@ -556,14 +512,13 @@ pub fn State.resume_batch(edit self, period: Period) {
 // True if the parcel's file waits as it did, or will if it's back in time, and its record only has
 // what the far end holds with or without the parcel. If it's a piece, the next starts where it did.
 spec fn State.has_withdrawn(self, packed: Packed) -> Bool {
-  (made, since) = (packed.parcel, min(packed.waiting_since, @last_look))
+  (made, since) = (packed.parcel, min(packed.waiting_since, @previous_look))
   @files.get(made.name) is some(file)
     and (if made.piece is some(part) {
       @place_of(made.name) == (made.contents, made.follows, part.at)
         and @waits_since(made.name) == since
     } else {
-      (file.stamp is none or file.waiting_since == since)
-        and (file.absence is none or file.absence?.waiting_since == since)
+      file.presence is :gone or file.first_change == since
     })
     and (not made.is_last()
       or (file.released?.contents == made.follows and file.released?.may_have_more != false))
@@ -603,7 +558,7 @@ pub fn State.close_batch(edit self, withdrawn: [Packed]) {
       }
     }
 
-    (made, since) = (packed.parcel, min(packed.waiting_since, @last_look))
+    (made, since) = (packed.parcel, min(packed.waiting_since, @previous_look))
     edit file = @files[made.name]
     if made.is_last() {
       file.released = made.follows.map(contents => Released { contents, may_have_more: true })

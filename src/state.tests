@@ -19,7 +19,7 @@ fn State.release(edit self, contents: Str, follows: Str? = none) -> Packed {
     follows: follows.map(it => fingerprint(it)),
   }
 
-  waiting_since = @files["a"].waiting_since else panic("it's waiting")
+  waiting_since = @files["a"].changed_since() else panic("it's waiting")
   packed = Packed { number: @next_number, parcel: made, waiting_since }
   @open_batch(period_at(noon), [packed])
   packed
@@ -34,12 +34,12 @@ fn edited_at_noon() -> State {
 test "the delay runs from the first change that hasn't been released" {
   var state = edited_at_noon()
   state.edit_at(noon + 1h)
-  expect state.files["a"].waiting_since == noon
+  expect state.files["a"].changed_since() == noon
   _ = state.release("one")
   state.close_batch([])
-  expect state.files["a"].waiting_since is none
+  expect state.files["a"].changed_since() is none
   state.edit_at(noon + 2h)
-  expect state.files["a"].waiting_since == noon + 2h
+  expect state.files["a"].changed_since() == noon + 2h
 }
 
 test "the same stamp is only a change if the system reported one, and teaches nothing" {
@@ -53,7 +53,7 @@ test "a file's own time counts, if it's between the last look and now" {
   (changed, since) = each((noon - 9h, noon + 2h), (noon + 1h, noon + 1h), (noon + 9h, noon + 2h))
   var state = State.new(noon)
   _ = state.see("a", stamp_at(changed), false, noon + 2h)
-  expect state.files["a"].waiting_since == since
+  expect state.files["a"].changed_since() == since
 }
 
 type Hours = Int where -100 <= it <= 100
@@ -66,10 +66,11 @@ test "a file that comes into view waits from when it changed or was found, and n
   var state = edited_at_noon()
   if was_here_before { _ = state.release("one") }
   state.close_batch([])
-  state.see_missing("a", noon, is_watched: was_here_before and each(true, false))
+  is_watched = was_here_before and each(true, false)
+  if is_watched { state.see_missing("a", noon) } else { state.see_unwatched("a") }
   (changed_at, now) = (noon + 1h * changed, noon + 1h * found)
   _ = state.see("a", stamp_at(changed_at), false, now)
-  since = state.files["a"].waiting_since
+  since = state.files["a"].changed_since()
 
   // A clock that's over an hour behind gives way to the time on record.
   expect if found < -1 { since == noon } else { since == changed_at or since == now }
@@ -86,7 +87,7 @@ fn State.go_back(edit self) -> Moment {
 test "a clock that goes back doesn't add to a file's wait" {
   var state = edited_at_noon()
   now = state.go_back()
-  expect state.files["a"].waiting_since == now
+  expect state.files["a"].changed_since() == now
   expect state.files["a"].rhythm.last_edit == now
 }
 
@@ -95,7 +96,7 @@ test "a clock that goes back doesn't add to the wait of a file whose parcel is t
   packed = state.release("one")
   now = state.go_back()
   state.close_batch([packed])
-  expect state.files["a"].waiting_since == now
+  expect state.files["a"].changed_since() == now
 }
 
 test "small steps back add up, and put the clock in doubt once they pass an hour" {
@@ -121,7 +122,7 @@ test "a withdrawn file keeps its deadline, isn't refunded, and goes whole next t
   var state = edited_at_noon()
   packed = state.release("one")
   state.close_batch([packed])
-  expect state.files["a"].waiting_since == noon and state.files["a"].released is none
+  expect state.files["a"].changed_since() == noon and state.files["a"].released is none
   expect state.account.spent(period_at(noon)) == packed.parcel.cost() and state.next_number == 2
 }
 

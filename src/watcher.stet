@@ -46,7 +46,7 @@ pub fn Watcher.start(take config: Config, take depot: Depot) -> Watcher {
   }
 
   state = depot.load()
-  Watcher { config, depot, saved_time: state.latest_time(), state }
+  Watcher { config, depot, saved_time: state.time_on_record, state }
 }
 
 pub fn Watcher.trust_clock(edit self) {
@@ -62,6 +62,7 @@ pub data Outcome { problems: List<Text>, next_decision: Moment }
 pub fn Watcher.run_round(edit self, changes: Changes) -> Outcome? {
   claim never uses State.see_unchanged except [Watcher.parcel_for]
   claim never uses State.see_missing except [Watcher.look]
+  claim never uses State.see_unwatched except [Watcher.look]
   claim if result is not none {
     any Watcher.ledger returned news {
       @lists_all_owed(news) and Watcher.write_ledger(news: news) called
@@ -98,19 +99,19 @@ const save_time_every = 10m
 // A release saves the state itself. Edits and the time are only saved now and then, to spare the
 // disk. But a time that puts the clock in doubt is saved at once, so that a restart doubts it too.
 fn Watcher.is_save_due(self, changes: Changes) -> Bool {
-  unsaved_time = @state.latest_time() - @saved_time
+  unsaved_time = @state.time_on_record - @saved_time
   (changes.everywhere and @has_unsaved_edits)
     or unsaved_time >= save_time_every
     or (unsaved_time > 0s and @state.doubts_clock(Clock.now()))
 }
 
 pub fn Watcher.save(edit self) {
-  if @has_unsaved_edits or @saved_time != @state.latest_time() {
+  if @has_unsaved_edits or @saved_time != @state.time_on_record {
     @depot.save_and_clear_staging(@state)
   }
 
   @has_unsaved_edits = false
-  @saved_time = @state.latest_time()
+  @saved_time = @state.time_on_record
 }
 
 fn next_decision(waiting: [Entry], terms: Terms) -> Moment {

@@ -243,7 +243,7 @@ test "a file isn't read in the same tick of the disk's clock as its stamp was ta
   var watcher = start_watcher(impatient)
   write_costing("a", 200)
   watcher.look(Changes { everywhere: true })
-  stamp = watcher.state.files["office/a"].stamp else panic("it was found")
+  stamp = watcher.state.files["office/a"].stamp() else panic("it was found")
   expect Clock.now() - stamp.changed.moment() > 10ms
 }
 

@@ -11,7 +11,7 @@ data MustAbandon { name: Text }
 // Only ask this of a started file.
 fn Watcher.should_abandon(self, name: Str, now: Moment) -> Bool {
   file = @state.files[name]
-  file.stamp is none or file.has_settled_below_rest(@config.priority_of(name).longest_delay, now)
+  file.stamp() is none or file.has_settled_below_rest(@config.priority_of(name).longest_delay, now)
 }
 
 fn Watcher.stop_if_abandoning(self, file: Candidate, now: Moment) {

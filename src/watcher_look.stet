@@ -19,11 +19,8 @@ fn Watcher.look(edit self, changes: Changes) {
     if succeeds and not changes.everywhere { @has_followed_up(name) }
   }
 
-  claim before State.see_missing(_, name) {
-    (old @config).ignores(name, false)
-      or office.Scan.shows_missing(name: name) returned true
-      or office.stamp_of(name: name) returned none
-  }
+  claim before State.see_missing(_, name) { is_out_of_view(name, old @config) }
+  claim before State.see_unwatched(_, name) { is_out_of_view(name, old @config) }
 
   if changes.everywhere {
     scan = office.scan(@config)
@@ -105,8 +102,8 @@ fn Watcher.see(edit self, name: Str, stamp: Stamp?, was_reported: Bool, now: Mom
   if stamp is some(found) {
     if not @state.see(name, found, was_reported, now) { return }
   } else {
-    if @state.files.get(name)?.stamp is none { return }
-    @state.see_missing(name, now, @config.watches(name))
+    if @state.files.get(name)?.stamp() is none { return }
+    if @config.watches(name) { @state.see_missing(name, now) } else { @state.see_unwatched(name) }
   }
 
   @weights.swap_remove(name)

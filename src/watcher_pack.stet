@@ -106,11 +106,16 @@ fn Watcher.stage_original(
     @check_still_settled(file, source, terms)
     if made.cost() > most { fail Setback.outgrown }
     @depot.stage(number, add => { _ = contents.pack(source, made, add) })
-    waiting_since = @state.files[name].waiting_since else panic("only a waiting file is packed")
-    Packed { number, parcel: made, waiting_since }
+    @packed(made, number)
   } catch io.Error(e) {
     fail if e.path == source.name { reading_setback(e) } else { staging_setback(e) }
   }
+}
+
+fn Watcher.packed(self, made: Parcel, number: Int) -> Packed {
+  waiting_since =
+    @state.files[made.name].waiting_since() else panic("only a waiting file is packed")
+  Packed { number, parcel: made, waiting_since }
 }
 
 // A file that can wait, and is in the plan because it has settled, has to be as it was at the last
@@ -119,7 +124,7 @@ fn Watcher.check_still_settled(self, file: Candidate, source: io.File, terms: Te
   if file.deadline <= terms.now { return }
   tracked = @state.files[file.name]
   if tracked.timing(@config.priority_of(file.name).longest_delay).settles_at > terms.now { return }
-  if office.stamp_of_open(source) != tracked.stamp { fail source.error(:changed) }
+  if office.stamp_of_open(source) != tracked.stamp() { fail source.error(:changed) }
 }
 
 // Trouble with an office file only holds up that file. This fails if the task was canceled.

@@ -85,10 +85,7 @@ fn Watcher.stage_piece(self, piece: Parcel, number: Int) -> Packed {
     fail if e.path == source.name { @copy_setback(name, e) } else { staging_setback(e) }
   }
 
-  file = @state.files[name]
-  waiting_since =
-    file.split?.waiting_since else file.waiting_since else panic("only a waiting file is packed")
-  Packed { number, parcel: piece, waiting_since }
+  @packed(piece, number)
 }
 
 // For trouble with reading the depot's copy of a file.

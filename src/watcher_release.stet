@@ -128,7 +128,7 @@ fn Watcher.retry_urgent(edit self, terms: Terms) -> Bool {
   if @round.has_retried_urgent { return false }
   @round.has_retried_urgent = true
   urgent = @unreadable.keys().filter(name => {
-    since = @state.files.get(name)?.waiting_since else return false
+    since = @state.files.get(name)?.changed_since() else return false
     terms.urgency(since + @config.priority_of(name).longest_delay) is not :can_wait
   })
 

@@ -5,7 +5,7 @@ part of watcher
 fn Watcher.standing_problems(self, changes: Changes, is_clock_behind: Bool) -> List<Text> {
   var problems = List<Text>()
   if is_clock_behind {
-    problems.push(ledger.clock_problem(@state.latest_time(), @config.tariff))
+    problems.push(ledger.clock_problem(@state.time_on_record, @config.tariff))
   } else if @state.account.is_ahead_of(@terms().next_period) {
     problems.push(
       "releases with later dates are counted against this period. "
@@ -64,7 +64,7 @@ fn Watcher.ledger(self, problems: List<Text>) -> Ledger {
 
     waiting.push(Entry {
       name,
-      size: weighed?.cost else @state.files[name].stamp?.size else 0,
+      size: weighed?.cost else @state.files[name].stamp()?.size else 0,
       importance: priority.importance,
       deadline,
       reason,

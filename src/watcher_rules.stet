@@ -186,13 +186,14 @@ spec fn Watcher.serves_tonight(
 }
 
 // True if every change that `earlier` owed is still owed, unless this call has released it, or
-// found that its file is gone or has nothing new.
+// found that its file is gone, is no longer watched or has nothing new.
 spec fn Watcher.has_forgotten_nothing(self, earlier: State) -> Bool {
   every name: Text {
     if earlier.owes(name) {
       @state.owes(name)
         or depot.has_released(name)
         or State.see_missing(name: name) called
+        or State.see_unwatched(name: name) called
         or State.see_unchanged(name: name) called
     }
   }
@@ -201,6 +202,13 @@ spec fn Watcher.has_forgotten_nothing(self, earlier: State) -> Bool {
 // True if the file has this stamp now, and is owed unless it already had that one.
 spec fn Watcher.has_noted(self, name: Str, stamp: Stamp, earlier: State) -> Bool {
   @state.stamp_of(name) == stamp and (earlier.stamp_of(name) == stamp or @state.owes(name))
+}
+
+// True if the file is ignored, or this call has looked for it and found that it isn't there.
+spec fn is_out_of_view(name: Str, config: Config) -> Bool {
+  config.ignores(name, false)
+    or office.Scan.shows_missing(name: name) returned true
+    or office.stamp_of(name: name) returned none
 }
 
 spec fn Watcher.keeps_ignored(self, name: Str, scan: office.Scan) -> Bool {

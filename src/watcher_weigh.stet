@@ -22,30 +22,30 @@ fn Watcher.ready_files(edit self, terms: Terms) -> List<Candidate> {
     }
 
     Priority { importance, longest_delay } = @config.priority_of(name)
-
-    // A started file goes from its copy, whatever has become of the original.
-    if @state.files[name].split is some(started) {
-      deadline = started.waiting_since + longest_delay
-      if @round.has_dropped_out(name, deadline, terms) { continue }
-      rest = Weight.of_rest(started.rest(name))
-      (cost, split) = (rest.cost, rest.split_at(terms.now, terms.period, deadline))
-      ready.push(Candidate { name, cost, importance, deadline, split })
-      continue
-    }
-
-    timing = @state.files[name].timing(longest_delay)
-    if @round.has_dropped_out(name, timing.deadline, terms) { continue }
-    if @unreadable.get(name) is some(why) {
-      @round.set_back(name, :unreadable(why), is_cutting: false)
-    } else if not timing.is_ready(terms) {
-      @round.explain(name, :being_edited(min(timing.settles_at, timing.deadline)))
-    } else if @weight_of(name) is some(found) {
-      (cost, split) = (found.cost, found.split_at(terms.now, terms.period, timing.deadline))
-      ready.push(Candidate { name, cost, importance, deadline: timing.deadline, split })
-    }
+    since = @state.files[name].waiting_since() else panic("no batch is open as a plan is made")
+    deadline = since + longest_delay
+    if @round.has_dropped_out(name, deadline, terms) { continue }
+    found = @weigh_if_ready(name, longest_delay, terms) else continue
+    split = found.split_at(terms.now, terms.period, deadline)
+    ready.push(Candidate { name, cost: found.cost, importance, deadline, split })
   }
 
   ready
+}
+
+// Returns none if the file isn't ready for a plan, and gives the ledger the reason.
+fn Watcher.weigh_if_ready(edit self, name: Str, longest_delay: Duration, terms: Terms) -> Weight? {
+  // A started file goes from its copy, whatever has become of the original.
+  if @state.files[name].split is some(started) { return Weight.of_rest(started.rest(name)) }
+  if @unreadable.get(name) is some(why) {
+    @round.set_back(name, :unreadable(why), is_cutting: false)
+    return none
+  }
+
+  timing = @state.files[name].timing(longest_delay)
+  if timing.is_ready(terms) { return @weight_of(name) }
+  @round.explain(name, :being_edited(min(timing.settles_at, timing.deadline)))
+  none
 }
 
 // Returns none if the file has nothing new after all, or can't be read.
