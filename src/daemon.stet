@@ -1,5 +1,4 @@
 // Runs a round whenever a file changes or a decision may have.
-import io
 import tasks
 import ./config { Config }
 import ./follow { Gathered, Reports }
@@ -14,14 +13,14 @@ const longest_sleep = 1m
 
 const longest_rest = 30s
 
-// Works until the task is canceled, and then saves what it has learned. Unless it's known that the
-// folders `are_apart`, it fails if one turns out to overlap when it's back.
-pub fn run(edit watcher: Watcher, depot_path: Path, are_apart: Bool) {
+// Works until the task is canceled, and then saves what it has learned. Fails if a missing folder
+// turns out to overlap when it's back.
+pub fn run(edit watcher: Watcher, edit overlaps: overlap.Check) {
   config: Config = copy watcher.config
   arrived = tasks.Notify.new()
   with Reports = Gathered.new(arrived) {
     tasks.cancel_when(
-      () => run_rounds(edit watcher, arrived, depot_path, are_apart),
+      () => run_rounds(edit watcher, edit overlaps, arrived),
       () => follow.all_folders(config),
     )
   }
@@ -29,16 +28,12 @@ pub fn run(edit watcher: Watcher, depot_path: Path, are_apart: Bool) {
   as_cleanup(() => watcher.save())
 }
 
-fn run_rounds(edit watcher: Watcher, arrived: tasks.Notify, depot_path: Path, are_apart: Bool) {
-  var logged = Set<Text>(), is_checked = are_apart
+fn run_rounds(edit watcher: Watcher, edit overlaps: overlap.Check, arrived: tasks.Notify) {
+  var logged = Set<Text>()
   while not tasks.is_canceled() {
     started = Clock.monotonic()
     changes = Reports.collect()
-    if changes.everywhere and not is_checked {
-      // A folder that can't be followed is for the ledger to report.
-      is_checked = overlap.rule_out(watcher.config, depot_path) catch io.Error(_) { false }
-    }
-
+    if changes.everywhere { overlaps.repeat_if_unsure(watcher.config) }
     outcome = watcher.run_round(changes) else return
     for problem in outcome.problems {
       if not logged.has(problem) { Log.line("problem: {problem}") }

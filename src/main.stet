@@ -55,18 +55,9 @@ fn load_config() -> Config {
   Config.new(written, zone.local(system.time_zone()))
 }
 
-// The Bool is false if an overlap couldn't be ruled out, because of a missing folder.
-fn start(options: Options) -> (Watcher, Bool) {
-  config = load_config()
-  are_apart = overlap.rule_out(config, options.depot.path())
-  (Watcher.start(config, Depot.open(options.depot.path())), are_apart)
-}
-
 fn report(exit_code: u8, message: Str) -> u8 {
   io.report(exit_code, "worth: {system.unquoted_line(message)}")
 }
-
-fn report_overlap(both: Overlap) -> u8 { report(2, "{both.first} and {both.second} overlap") }
 
 fn run_once(edit watcher: Watcher) -> u8 {
   outcome = watcher.run_round(Changes { everywhere: true }) else panic("nothing cancels it")
@@ -74,33 +65,32 @@ fn run_once(edit watcher: Watcher) -> u8 {
   if outcome.problems.is_empty() { 0 } else { 1 }
 }
 
-fn run_until_signal(edit watcher: Watcher, depot_path: Path, are_apart: Bool) -> u8 {
+fn run_until_signal(edit watcher: Watcher, edit overlaps: overlap.Check) -> u8 {
   _ = sockets.until_signal([:int, :term, :hup], 10s, () => {
-    daemon.run(edit watcher, depot_path, are_apart)
-  }) catch e {
-    return match e {
-      Overlap(both) => report_overlap(both)
-      io.Error(cause) => report(1, cause.unquoted())
-    }
+    daemon.run(edit watcher, edit overlaps)
+  }) catch io.Error(cause) {
+    return report(1, cause.unquoted())
   }
 
   0
 }
 
+// Fails if the watcher can't start, or finds later that its folders overlap.
+fn run(options: Options) -> u8 {
+  config = load_config()
+  var overlaps = overlap.check(config, options.depot.path())
+  var watcher = Watcher.start(config, Depot.open(options.depot.path()))
+  if options.clock_is_right { watcher.trust_clock() }
+  if options.once { run_once(edit watcher) } else { run_until_signal(edit watcher, edit overlaps) }
+}
+
 pub fn main() -> u8 {
   options = cli.read<Options>("worth") catch e { return cli.report(e) }
-  var (watcher, are_apart) = start(options) catch e {
-    return match e {
-      Overlap(both) => report_overlap(both)
+  run(options) catch e {
+    match e {
+      Overlap(both) => report(2, "{both.first} and {both.second} overlap")
       Refusal(refusal) => report(2, "can't use {options.depot}: {refusal.message}")
       else => report(2, "{e}")
     }
-  }
-
-  if options.clock_is_right { watcher.trust_clock() }
-  if options.once {
-    run_once(edit watcher)
-  } else {
-    run_until_signal(edit watcher, options.depot.path(), are_apart)
   }
 }

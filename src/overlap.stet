@@ -4,35 +4,46 @@ import ./config { Config }
 
 pub data Overlap { first: Text, second: Text }
 
-// Fails if a folder overlaps another or the depot. Returns false if so much of a folder's path is
-// missing that it could only be compared as it's written.
-pub fn rule_out(config: Config, depot_path: Path) -> Bool {
-  var is_sure = true
+// It's not `is_sure` while so much of a folder's path is missing that it can only be compared as
+// it's written.
+pub type Check { depot_path: Path, is_sure: Bool }
+
+// Fails if a folder overlaps another or the depot.
+pub fn check(config: Config, depot_path: Path) -> Check {
+  var made = Check { depot_path, is_sure: true }
   for name, path in config.folders {
-    if is_within(path, depot_path, edit is_sure) or is_within(depot_path, path, edit is_sure) {
+    if made.is_within(path, depot_path) or made.is_within(depot_path, path) {
       fail Overlap { first: name, second: "the depot" }
     }
 
     for other_name, other in config.folders {
-      if other_name != name and is_within(path, other, edit is_sure) {
+      if other_name != name and made.is_within(path, other) {
         fail Overlap { first: name, second: other_name }
       }
     }
   }
 
-  is_sure
+  made
+}
+
+// Fails if a folder that was missing has come back, and turns out to overlap.
+pub fn Check.repeat_if_unsure(edit self, config: Config) {
+  if @is_sure { return }
+
+  // A folder that can't be followed is for the ledger to report.
+  self = check(config, @depot_path) catch io.Error(_) { return }
 }
 
 // To tell where a missing path leads, `io.is_within` looks above it, which our limits may not
 // allow.
-fn is_within(path: Path, folder: Path, edit is_sure: Bool) -> Bool {
+fn Check.is_within(edit self, path: Path, folder: Path) -> Bool {
   io.is_within(path, folder) catch e {
     if e.reason is not :denied | :invalid { fail e }
 
     // Each of these fails if it's the system that denies the path.
     (has_path, has_folder) = (io.exists(path), io.exists(folder))
     if has_path and has_folder { fail e }
-    is_sure = false
+    @is_sure = false
     is_written_within(path.display(), folder.display())
   }
 }
