@@ -30,6 +30,11 @@ pub fn Load.ends_before(self, file: Candidate, terms: Terms) -> Bool {
 
 // Gives the file its turn. Returns why it has to wait, or none if it's to be packed.
 pub fn Load.hold_back(edit self, decision: Decision, terms: Terms) -> Reason? {
+  claim @parcels == old @parcels and @freed_by == old @freed_by
+  claim if result is none {
+    plan.may_go(decision.file, @left, terms) and @left == old @left
+  }
+
   file = decision.file
   verdict = if @freed_by is none {
     decision.verdict_with(@left, terms)
@@ -48,6 +53,11 @@ pub fn Load.hold_back(edit self, decision: Decision, terms: Terms) -> Reason? {
 }
 
 pub fn Load.add(edit self, file: Candidate, take packing: Packing, terms: Terms) {
+  claim @parcels
+    == if old packing is :staged(packed) { old @parcels + [packed] } else { old @parcels }
+
+  claim if old packing is :staged(packed) { @left == old @left - packed.parcel.cost() }
+
   match take packing {
     :staged(packed) => {
       @left -= packed.parcel.cost()

@@ -476,6 +476,11 @@ pub fn State.open_batch(edit self, period: Period, take parcels: List<Packed>) {
   for at, packed in parcels {
     invariant every done in parcels[..at] { @has_counted(done, old self) }
     invariant every name: Text {
+      @stamp_of(name) == (old self).stamp_of(name)
+        and @absence_of(name) == (old self).absence_of(name)
+    }
+
+    invariant every name: Text {
       is_among(name, parcels[..at]) or @files.get(name) == (old @files).get(name)
     }
 

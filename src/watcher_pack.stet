@@ -32,7 +32,12 @@ fn Watcher.pack_chosen(edit self, decisions: [Decision], terms: Terms) -> List<P
   var load = Load { left: terms.left }
   for at, decision in decisions {
     invariant every later in at..decisions.size { @describes(decisions[later].file) }
-    invariant @follows_plan(load, decisions, at, terms)
+    invariant @state.can_release_all(load.parcels) and keeps_order(decisions, load.parcels)
+    invariant @carries_out(decisions[..at], load.parcels, terms)
+    invariant load.freed_by is none or Watcher.pack returned :dropped_out
+    invariant load.left <= terms.left - bytes_in(load.parcels)
+    invariant keeps_reserves(decisions, load.parcels, terms)
+    invariant @has_overdue_first(load.parcels, terms)
     invariant @serves_overdue(load, decisions, at, terms)
     invariant @serves_tonight(load, decisions, at, terms)
 
@@ -43,9 +48,12 @@ fn Watcher.pack_chosen(edit self, decisions: [Decision], terms: Terms) -> List<P
       continue
     }
 
+    proof next_parcel_keeps_plan(decisions, at, load, terms)
     prove not state.is_among(file.name, load.parcels)
     @round.explain(file.name, :decided(:send))
     packing = @pack(file, @state.next_number + load.parcels.size, load.left, terms)
+    prove @state.can_release_all(load.parcels)
+    prove if packing is :staged(packed) { @state.can_release_all(load.parcels + [packed]) }
     load.add(file, packing, terms)
   }
 

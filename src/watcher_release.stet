@@ -3,27 +3,10 @@ part of watcher
 
 // Fails if the depot can't be written. Trouble with an office file only holds up that file.
 fn Watcher.release(edit self) {
-  // In a batch, no file that can still wait comes before an overdue one.
-  claim before State.open_batch(_, period, parcels) {
-    last Watcher.terms returned terms
-      and period == terms.period
-      and (old self).has_overdue_first(parcels, terms)
-  }
-
-  // Nothing is paid for until it's on the disk.
-  claim before State.open_batch(_, _, parcels) {
-    last Depot.sync_staged(_, synced) returned _ and synced == parcels
-  }
-
-  claim before State.open_batch { last Depot.check_outbox returned _ }
-
-  // A piece is only cut if the plan allows it, given all the files that are ready.
-  claim before Watcher.pack_cut(_, cuts, terms) {
-    last Watcher.terms returned latest
-      and terms == latest
-      and last Watcher.ready_files returned files
-      and cuts == plan.cuts(files, terms)
-  }
+  // Only `carry_out` pays or cuts a piece, and its claims say what it does with a plan.
+  claim never uses State.open_batch except [Watcher.carry_out]
+  claim never uses Watcher.pack_cut except [Watcher.carry_out]
+  claim before Watcher.carry_out(_, next) { is_latest(next) }
 
   if @hold_for_clock(Clock.now()) { return }
   if @state.batch is not none { @depot.check_outbox() }
@@ -41,11 +24,15 @@ fn Watcher.release(edit self) {
 
 // Returns none if the clock holds everything.
 fn Watcher.make_plan(edit self) -> Plan? {
+  claim if succeeds and result is some(next) { @is_true_to(next) and is_latest(next) }
+
   draft = try @draft_plan()
   if draft.sends_what_can_wait() and @retry_urgent(draft.terms) { @draft_plan() } else { draft }
 }
 
 fn Watcher.draft_plan(edit self) -> Plan? {
+  claim if succeeds and result is some(next) { @is_true_to(next) and is_latest(next) }
+
   terms = @terms()
   if @hold_for_clock(terms.now) { return none }
   Plan.new(@ready_files(terms), terms)
@@ -55,6 +42,25 @@ type NextStep = finished | plan_again
 
 // Releases one batch, if the plan has anything that can be packed.
 fn Watcher.carry_out(edit self, next: Plan) -> NextStep {
+  proved require @is_true_to(next)
+
+  // In a batch, no file that can still wait comes before an overdue one.
+  claim before State.open_batch(_, period, parcels) {
+    Watcher.terms never called
+      and period == next.terms.period
+      and (old self).has_overdue_first(parcels, next.terms)
+  }
+
+  // Nothing is paid for until it's on the disk.
+  claim before State.open_batch(_, _, parcels) {
+    last Depot.sync_staged(_, synced) returned _ and synced == parcels
+  }
+
+  claim before State.open_batch { last Depot.check_outbox returned _ }
+  claim before Watcher.pack_cut(_, cuts, terms) {
+    Watcher.terms never called and cuts == next.cuts and terms == next.terms
+  }
+
   terms = next.terms
   @depot.discard_unneeded(@state)
   if next.sends_anything() { @check_outbox(next) }  // This saves copying the files for nothing.
@@ -125,6 +131,10 @@ fn Watcher.check_outbox(edit self, next: Plan) {
 // Lets the files that couldn't be read be tried again, if they're overdue or need tonight. Returns
 // false if there are none, or this round has already done that.
 fn Watcher.retry_urgent(edit self, terms: Terms) -> Bool {
+  claim every name: Text {
+    result or @round.is_in_trouble(name) == (old @round).is_in_trouble(name)
+  }
+
   if @round.has_retried_urgent { return false }
   @round.has_retried_urgent = true
   urgent = @unreadable.keys().filter(name => {
@@ -132,12 +142,13 @@ fn Watcher.retry_urgent(edit self, terms: Terms) -> Bool {
     terms.urgency(since + @config.priority_of(name).longest_delay) is not :can_wait
   })
 
+  if urgent.is_empty() { return false }
   for name in urgent {
     @unreadable.swap_remove(name)
     @round.retry_reading(name)
   }
 
-  not urgent.is_empty()
+  true
 }
 
 // Ends the batch that's open, if there is one, even on a full disk if that can be done.

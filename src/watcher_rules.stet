@@ -33,6 +33,26 @@ spec fn Watcher.leaves_out_nothing_overdue(self, files: [Candidate], terms: Term
   }
 }
 
+// True if the plan has every overdue file, in a safe order, and each of its files once and as it
+// is.
+spec fn Watcher.is_true_to(self, next: Plan) -> Bool {
+  (decisions, terms) = (next.decisions, next.terms)
+  decisions.all_distinct(decision => decision.file.name)
+    and (every decision in decisions { @describes(decision.file) })
+    and @leaves_out_nothing_overdue(decisions.map(decision => decision.file), terms)
+    and plan.has_overdue_first(decisions, terms)
+    and plan.has_urgent_first(decisions, terms)
+}
+
+// True if the plan has the latest terms, and only cuts what's allowed given all the files that were
+// last found ready.
+spec fn is_latest(next: Plan) -> Bool {
+  last Watcher.terms returned terms
+    and next.terms == terms
+    and last Watcher.ready_files returned files
+    and next.cuts == plan.cuts(files, terms)
+}
+
 // True if each parcel is of a file in the plan. One that can wait has to cost no more than it was
 // weighed at, and to have been chosen, unless another dropped out.
 spec fn Watcher.carries_out(self, decisions: [Decision], parcels: [Packed], terms: Terms) -> Bool {
@@ -73,6 +93,24 @@ spec fn keeps_order(decisions: [Decision], parcels: [Packed]) -> Bool {
           }
         }
       }
+    }
+  }
+}
+
+// The order and the reserves are kept by adding a parcel of the file whose turn it is.
+proof fn next_parcel_keeps_plan(decisions: [Decision], turn: Size, load: Load, terms: Terms) {
+  require turn < decisions.size and decisions.all_distinct(decision => decision.file.name)
+  require every earlier in load.parcels {
+    any decision in decisions[..turn] { decision.file.name == earlier.parcel.name }
+  }
+
+  require keeps_order(decisions, load.parcels) and keeps_reserves(decisions, load.parcels, terms)
+  require plan.may_go(decisions[turn].file, load.left, terms)
+  require load.left <= terms.left - bytes_in(load.parcels)
+  claim every packed: Packed {
+    if packed.parcel.name == decisions[turn].file.name {
+      keeps_order(decisions, load.parcels + [packed])
+        and keeps_reserves(decisions, load.parcels + [packed], terms)
     }
   }
 }
@@ -127,24 +165,7 @@ spec fn gave_up_its_room(file: Candidate) -> Bool {
 
 spec fn has_put_off_a_file() -> Bool { Watcher.pack returned :put_off }
 
-// These three describe a load once the first `done` of the plan's files have had their turns.
-spec fn Watcher.follows_plan(
-  self,
-  load: Load,
-  decisions: [Decision],
-  done: Size,
-  terms: Terms,
-) -> Bool {
-  parcels = load.parcels
-  done <= decisions.size
-    and @state.can_release_all(parcels)
-    and keeps_order(decisions, parcels)
-    and @carries_out(decisions[..done], parcels, terms)
-    and load.left <= terms.left - bytes_in(parcels)
-    and keeps_reserves(decisions, parcels, terms)
-    and (load.freed_by is none or Watcher.pack returned :dropped_out)
-}
-
+// These two describe a load once the first `done` of the plan's files have had their turns.
 spec fn Watcher.serves_overdue(
   self,
   load: Load,
@@ -154,7 +175,6 @@ spec fn Watcher.serves_overdue(
 ) -> Bool {
   parcels = load.parcels
   done <= decisions.size
-    and @has_overdue_first(parcels, terms)
     and if load.kept_for is :overdue {
       has_put_off_a_file() and every packed in parcels { @is_overdue(packed, terms) }
     } else {
