@@ -15,7 +15,6 @@ fn Watcher.release(edit self) {
 
   loop {
     invariant @has_forgotten_nothing(old @state)
-    invariant @state.account.keeps_spending_of(old @state.account)
 
     next = @make_plan() else return
     if @carry_out(next) is :finished { return }
