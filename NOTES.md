@@ -37,22 +37,25 @@ None.
 - A byte of a name that isn't UTF-8 appears in a parcel's header as a private-use character.
 - Changes are noticed in about a second, or up to half a minute after heavy work. Those that inotify
   misses are found within ten minutes, if the file's size or times have changed.
-- A file's usual pause comes from its last 20 gaps between edits, leaving out those over half its
+- A file has settled once it has been quiet for half as long again as its usual pause, or five minutes
+  if it's new. That pause comes from its last 20 gaps between edits, leaving out those over half its
   longest delay. One that's usually saved once and left waits only 30 seconds.
 - Touching a file, or changing its mode, is learned as an edit, though nothing is sent for it.
-- A missing file that's back within 24 hours keeps its deadline even if its pieces were abandoned, or its
-  parcel withdrawn, meanwhile. One that was ignored, or whose folder was taken out of the config, doesn't.
-- A missing folder's waiting files stay in the ledger, as ones that can't be read. A folder whose path
-  can't be followed for any other reason stops the watcher from starting.
+- A missing file isn't listed or sent, apart from pieces that have started. If it's back within 24 hours, it's
+  as if it had been saved in place, even across restarts, or if its pieces were abandoned or its parcel withdrawn.
+  Any later it's a new change, and so is one that was ignored, or whose folder was taken out of the config.
+- A folder may be missing however much of its path is gone. Its waiting files stay in the ledger as ones that
+  can't be read, and go once it's back. A path that can't be followed for any other reason stops the start.
 
 ### The order
 - Which files are overdue is judged as a release is planned, from the changes noticed by then.
-- A file may be ten times larger for each step of importance, and keep its place in the queue.
-- A file that's too large for the night's allowance doesn't wait for night.
-- In the night's last half hour, a file that's still changing may go once, if it would otherwise fall
-  due the next day.
-- A file that's due in the coming day and waits for that half hour holds up even the others that are
-  due that day and are after it in the order.
+- Within each group of files that aren't overdue, the smallest for its importance goes first. A file may be
+  ten times larger for each step of importance, and keep its place.
+- By day, a file that can wait for night only goes if it's within 10% of the allowance for high importance, or
+  1% for normal, and leaves half unspent. One that's too large for the night's allowance doesn't wait for night.
+- While a file that's due in the coming day waits only for the night's last half hour, all that are after it
+  wait too, even others that are due that day. One that can't fit or is being edited holds up nothing.
+- In that half hour, a file that's still changing may go once, if it would otherwise fall due the next day.
 
 ### Trouble during a release
 - A file that falls due while it's being written goes as far as it has got, and the rest follows as
@@ -66,6 +69,7 @@ None.
   and waits for the disk overnight, it only holds up those that can wait until the next night.
 - A file drops out of a release if it's gone or can't be read, or is found being edited while it needs
   tonight but isn't overdue. It gives its room to those after it, and what's already packed still goes.
+  So files that are moved, deleted or edited one by one neither delay the others nor change their order.
 - Overdue files have the first call on the room that another gives up, because it can't be read, has
   shrunk or no longer fits.
 - A file that can't be read is tried again when it changes, and every ten minutes. One that's
@@ -73,7 +77,8 @@ None.
 
 ### The clock
 - The latest time on record is that of the latest look at the files, so small steps back add up.
-  While the clock holds everything, the ledger shows the period and what's overdue as of that time.
+- While the clock holds everything, waiting files keep their deadlines, and a change that's found counts as
+  made at the time on record. The ledger gives that time, and shows the period and what's overdue as of then.
 - A kill may lose the last ten minutes of learning and of the time on record, and add as much to a
   file's delay.
 - After a step back of an hour or less, or `--clock-is-right`, a waiting change that's dated in the
@@ -87,32 +92,55 @@ None.
 - It won't start if its state is damaged, or missing from a depot that has been used, since it
   couldn't tell what has been spent. A new depot sends everything again, with a fresh allowance.
 - An outbox that can't be opened, isn't a folder or is on another disk counts as one that can't be
-  written. That's only a problem in the ledger when there's something to release.
+  written. Nothing is charged meanwhile, and it's only a problem in the ledger when there's something to release.
 - A batch that the outbox refuses partway keeps its payment, across restarts too, and goes as it was
   packed if the outbox is mended in that period. A file that's since removed or ignored is left out,
   and so is a piece if `smallest_piece` has been removed. A restart does cut it off if the period's
   hours or allowance have changed, or if the outbox couldn't even be opened as it failed.
-- A batch that's cut off, by that, by a crash or by the clock going back, is withdrawn like one that
-  has missed its period.
+- A paid parcel that misses its period, or is cut off by that, by a crash or by the clock going back, is
+  withdrawn, and its file waits again.
 
 ### Pieces
-- The depot's copy of a split file is of all of it, even for an ending. It's only taken if the disk also
-  has room for a night's allowance, so that it doesn't crowd out its own pieces.
-- A copy that's lost or damaged is abandoned when its next piece would go, and the file starts again. One
-  that can't be read for another reason is kept and tried again, and holds up nothing.
-- A started file that's gone or ignored stays in the ledger until it's abandoned. If it's back by then,
-  its pieces carry on. So they do while the original or its folder can't be read.
-- Removing `smallest_piece` takes effect at the next start, by day too.
-- A file that's only split for being 24 hours overdue may go unsplit until its first piece is cut. Until then,
-  the ledger only has it as `going in pieces` overnight.
-- What remains of a started file may be less than `smallest_piece`. If it fits, it's never cut, even while
-  it waits for the night's last half hour.
-- A change that waited behind a file's pieces is weighed as soon as the last has gone, in the same run.
+- A file is split if its parcel, whole or ending, costs more than both allowances. Overnight, so is one that has
+  been overdue for 24 hours or more, costs more than the day's allowance, and doesn't fit in what the files
+  ahead of it leave. That one goes unsplit if it fits before its first piece is cut.
+- A split file is held until it settles, like any other. All that remains is then weighed as one piece, with the
+  file's importance and original deadline. If that fits, it goes as any file would, by day too. It may be less
+  than `smallest_piece`, and is never cut, even while it waits for the night's last half hour.
+- Otherwise a piece is cut overnight. It's as large as the room allows, and leaves the last tenth until the last
+  half hour, even if it's overdue. If it would carry fewer of the file's bytes than `smallest_piece`, it isn't
+  cut and holds up nothing.
+- A cut piece goes before the files that can wait until the next night if its own file can't, and otherwise after
+  them. None is cut while a file ahead of it waits only for the last tenth. Among split files in the same place,
+  the more important gets the piece, then one that's started, then the earlier deadline, then the first name.
+- The depot copies all of the file as its first piece goes, even for an ending, and only if the disk also has
+  room for a night's allowance. If the copy can't be made, or can't be read for now, the ledger says why, it's
+  tried again, and nothing else is held up.
+- Edits after the copy are the file's next change, which has its own deadline. That's weighed as soon as the
+  last piece has gone, in the same run.
+- The rest is abandoned when a piece would go, if the original is gone, is ignored or has settled at fewer bytes
+  than remain, or if the copy is lost or damaged. Until then the file stays in the ledger, and its pieces carry on
+  if it's back. So they do while the original or its folder can't be read.
+- If a parcel or a new copy has no room on the depot's disk, every started file that's gone, is ignored or has
+  shrunk like that is abandoned at once. Whatever then has room goes in the same run.
+- Removing `smallest_piece` abandons every started file at the next start, by day too.
+- An abandoned file that's still watched waits again with its original deadline, and the far end keeps its
+  previous version.
+- The ledger lists a split file once, with the cost of what remains. While that doesn't fit, its reason is like
+  `going in pieces, 8.9 kB of 25.0 kB released`. One that's only split for being late has that only overnight,
+  until its first piece.
 
 ### Removing older parcels
-- A file's stale parcels are removed newest first, after all of the round's releases. The run that finishes
-  a batch after a crash or a locked outbox also removes what that batch made stale.
-- A parcel that can't be removed keeps those before it, back to the whole version that it builds on. One
-  that can't be read might rely on any before it, so it stays with all of those, and is a problem in the ledger.
+- Only a file's new parcel prompts a removal, even of parcels from before the setting was on. It goes when it
+  would have, for the same cost, and nothing is refunded.
+- A whole file makes all its earlier parcels stale. If it goes in pieces, those all stay, and so does the version
+  before them until the last is in the outbox. An ending keeps the latest whole version and the endings since.
+  Anything older than those is stale, and so are abandoned pieces.
+- Stale parcels are removed newest first, after all of the round's releases, even by a run that only finishes a
+  batch after a crash or a locked outbox. Each is logged, like
+  `removed 0000000001.parcel, an older parcel of office/herd.db`.
+- A parcel that can't be removed keeps those before it, back to the whole version that it builds on. One that
+  can't be read keeps all before it. That round's ledger has a `Problem:` line for each, and releases carry on.
+  What's left by that, or by a crash, may stay until the file's next release.
 - Only a regular file with a ten-digit parcel's name, a header and just the bytes that that gives is
   taken for a parcel. Removals leave anything else in the outbox alone, and say nothing of it.

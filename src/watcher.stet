@@ -1,4 +1,8 @@
 // One round of the work: look at the files, release what's worth sending, and write the ledger.
+//
+// `watcher_release` makes a plan from the files that `watcher_weigh` finds ready, and has it packed
+// by `watcher_pack`, or by `watcher_pieces` if a piece is cut. It then pays for that batch, and
+// plans again if need be. round.stet says what becomes of a file that's tried and doesn't go.
 part watcher_look, watcher_weigh, watcher_release, watcher_pack, watcher_pieces, watcher_abandon
 part watcher_report, watcher_rules
 
